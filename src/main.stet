@@ -10,6 +10,7 @@ import server/config
 import server/http
 import server/members
 import server/saved_state
+import ./access
 import ./people
 import ./state { database }
 import ./tickets
@@ -33,7 +34,12 @@ fn main() {
   // Check the settings first, since opening the data may upgrade it, and that can't be undone.
   http_config.validate(host)
   with saved_state.Store = database.open() {
-    members.add_admin_from_env("OFFICER_NAME", "OFFICER_PASSWORD", database, role: 2)
+    members.add_admin_from_env(
+      "OFFICER_NAME",
+      "OFFICER_PASSWORD",
+      database,
+      role: access.Role.officer.rank,
+    )
     cores.each(config.core_count(port), _ => {
       http.serve(
         host,

@@ -1,22 +1,110 @@
 // These tests run the real server on a simulated network, disk and clock.
-import server/scenarios { TestClient, anonymous, as_user, kill, start }
+import json
+import tasks
+import server/scenarios { Reply, TestClient, anonymous, as_user, kill, start }
 
 fn with_server(scenario: fn()) {
   settings: List<Text> = ["OFFICER_NAME=olga", "OFFICER_PASSWORD=olga password"]
   scenarios.run(main, settings: settings, scenario)
 }
 
-fn log_in(name: Str) -> TestClient {
-  as_user(name)
-    .with_login(anonymous().post("/login", "name={name}&password={name}+password", :form))
+fn try_login(name: Str, password: Str) -> Reply {
+  anonymous().post("/login", json.object().put("name", name).put("password", password).finish())
 }
 
-test "only someone who is signed in opens a ticket" with scenarios {
+fn log_in(name: Str) -> TestClient { as_user(name).with_login(try_login(name, "{name} password")) }
+
+fn add_person(by: TestClient, name: Str, role: Str) -> Reply {
+  person = json.object().put("name", name).put("password", "{name} password").put("role", role)
+  by.post("/people", person.finish())
+}
+
+fn hire(officer: TestClient, name: Str, role: Str) -> TestClient {
+  expect add_person(officer, name, role).status() == 201
+  log_in(name)
+}
+
+// One person in each role, and the path of a ticket that the employee has opened.
+data Desk { officer: TestClient, agent: TestClient, employee: TestClient, ticket: Text }
+
+fn with_desk(scenario: fn(Desk)) {
+  with_server(() => {
+    officer = log_in("olga")
+    (agent, employee) = (hire(officer, "abe", "agent"), hire(officer, "eve", "employee"))
+    scenario(Desk { ticket: open_ticket(employee), officer, agent, employee })
+  })
+}
+
+fn open_ticket(employee: TestClient) -> Text {
+  "/tickets/{employee.post("/tickets", "").text_at("id")}"
+}
+
+// People and tickets
+
+test "only an employee who is signed in opens a ticket" with scenarios {
+  with_desk(desk => {
+    expect anonymous().post("/tickets", "").status() == 401
+    expect desk.agent.post("/tickets", "").status() == 403
+    expect desk.employee.post("/logout", "").status() == 204
+    expect desk.employee.post("/tickets", "").status() == 401
+  })
+}
+
+test "an employee sees their own tickets, and staff see them all, newest first" with scenarios {
+  with_desk(desk => {
+    ed = hire(desk.officer, "ed", "employee")
+    newest = open_ticket(ed)
+    expect ed.get(desk.ticket).status() == 404
+    expect ed.get(newest).status() == 200
+    expect ed.get("/tickets").int_at("tickets.size") == 1
+    for staff in [desk.agent, desk.officer] {
+      first = staff.get("/tickets?limit=1")
+      second = staff.get("/tickets?limit=1&from={first.text_at("next")}")
+      expect "/tickets/{first.text_at("tickets.0.id")}" == newest
+      expect "/tickets/{second.text_at("tickets.0.id")}" == desk.ticket
+    }
+  })
+}
+
+test "only an officer manages people, and a removed person's tickets stay" with scenarios {
+  with_desk(desk => {
+    eve = "/people/{desk.officer.get(desk.ticket).text_at("owner")}"
+    for other in [desk.agent, desk.employee] {
+      expect add_person(other, "mal", "officer").status() == 403
+      expect other.get("/people").status() == 403
+      expect other.put("{eve}/password", `{"password":"a stolen account"}`).status() == 403
+      expect other.delete(eve).status() == 403
+    }
+
+    expect desk.officer.get("/people").text_at("people.1.role") == "agent"
+    expect desk.officer.delete(eve).status() == 204
+    expect desk.employee.get(desk.ticket).status() == 401
+    expect desk.agent.get(desk.ticket).status() == 200
+  })
+}
+
+test "a password is changed by its owner, or reset by an officer" with scenarios {
+  with_desk(desk => {
+    change = `{"password":"eve password","new_password":"one of her own"}`
+    eve = desk.employee.post("/password", change).text_at("id")
+    expect try_login("eve", "eve password").status() == 401
+    expect try_login("eve", "one of her own").text_at("role") == "employee"
+    expect desk.officer.put("/people/{eve}/password", `{"password":"a fresh start"}`).status()
+      == 204
+    expect try_login("eve", "a fresh start").status() == 200
+  })
+}
+
+test "an officer remains, even if two remove each other at once" with scenarios {
   with_server(() => {
     olga = log_in("olga")
-    expect olga.post("/tickets", "").status() == 201
-    expect anonymous().post("/tickets", "").status() == 401
-    expect olga.post("/logout", "").status() == 204
-    expect olga.post("/tickets", "").status() == 401
+    officers = [olga, hire(olga, "omar", "officer")]
+    ids = [0, 1].map(i => olga.get("/people").text_at("people.{i}.id"))
+    expect olga.delete("/people/{ids[0]}").status() == 409
+    statuses = simulate(only: [], () => {
+      tasks.map_index(2, i => officers[i].delete("/people/{ids[1 - i]}").status())
+    })
+
+    expect statuses.count(status => status == 204) == 1
   })
 }

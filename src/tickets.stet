@@ -2,9 +2,15 @@
 import json { Json }
 import server/http { Created, Reply, Request, Response, SignedIn }
 import server/verbs { Verbs }
+import ./access
+import ./paging { Wanted }
 import ./state { database, Ticket }
 
-pub fn add_routes(edit router: http.Router<Text>) { router.write("POST /tickets", open) }
+pub fn add_routes(edit router: http.Router<Text>) {
+  router.write("POST /tickets", open)
+  router.read("GET /tickets", list)
+  router.read("GET /tickets/:id", show)
+}
 
 data TicketView is Json { id: Text, owner: Text, opened_at: Moment }
 
@@ -13,10 +19,33 @@ fn view(id: Str, ticket: Ticket) -> TicketView {
 }
 
 fn open(caller: SignedIn<Text>, request: Request) -> Response {
+  _ = access.permit(caller, :open_ticket)
   database.write(request, caller, (state, tx) => {
     id = tx.new_id()
     ticket = Ticket { owner: tx.user_id, opened_at: tx.now }
     state.tickets.insert(id, ticket)
     Created(view(id, ticket)).respond()
   })
+}
+
+data TicketPage is Json { tickets: List<TicketView>, next: Text? }
+
+// Lists the newest first.
+fn list(caller: SignedIn<Text>, request: Request, wanted: Wanted) -> TicketPage {
+  viewer = access.viewer_for(caller)
+  database.read(request, state => {
+    page = if viewer.may(:see_any_ticket) {
+      state.tickets.all().reversed().page(wanted.from, wanted.limit, (id, row) => view(id, row))
+    } else {
+      own = state.tickets.all_with_key(it => it.owner, viewer.id)
+      own.reversed().page(wanted.from, wanted.limit, (id, row) => view(id, row))
+    }
+
+    TicketPage { tickets: page.items, next: page.next }
+  })
+}
+
+fn show(caller: SignedIn<Text>, request: Request, id: Str) -> TicketView {
+  viewer = access.viewer_for(caller)
+  database.read(request, state => view(id, access.ticket(state, viewer, id)))
 }

@@ -1,0 +1,8 @@
+// What a client sends to ask for one page of a list.
+import server/http
+
+pub type PageSize = Int where 1 <= it <= 200
+
+// `from` is the `next` of the page before.
+pub data Wanted { from: Text = "", limit: PageSize = 50 }
+pub Wanted is http.Query
