@@ -1,0 +1,52 @@
+// The places where scanners found values, and how overlapping ones are joined.
+
+// `label` is what a stand-in calls its value.
+pub table Kind | label: Str {
+  email        | "EMAIL"
+  ip           | "IP"
+  mac          | "MAC"
+  secret       | "SECRET"
+  term         | "TERM"
+}
+
+// The bytes from `start` up to, but not including, `end`.
+pub data Span { start: Size, end: Size, kind: Kind } where start < end
+
+pub spec fn covers(spans: [Span], at: Int) -> Bool {
+  any span in spans { span.start <= at < span.end }
+}
+
+pub spec fn are_apart(spans: [Span]) -> Bool {
+  every i in 1..spans.size { spans[i - 1].end <= spans[i].start }
+}
+
+// Returns the spans in order, with each group that overlaps joined into one, which has the kind of
+// the longest that starts first. Spans that only touch stay separate, so each keeps its stand-in.
+pub fn merge(found: [Span]) -> List<Span> {
+  claim are_apart(result)
+  claim every at: Int { covers(result, at) == covers(found, at) }
+
+  in_order = found.sorted_by(each => (each.start, -each.end))
+  join_overlaps(in_order)
+}
+
+fn join_overlaps(in_order: [Span]) -> List<Span> {
+  proved require every i in 1..in_order.size { in_order[i - 1].start <= in_order[i].start }
+  claim are_apart(result)
+  claim every at: Int { covers(result, at) == covers(in_order, at) }
+
+  var merged = List<Span>()
+  for done, span in in_order {
+    invariant are_apart(merged)
+    invariant if merged.last() is some(last) { done > 0 and last.start <= in_order[done - 1].start }
+    invariant every at: Int { covers(merged, at) == covers(in_order[..done], at) }
+
+    if merged.last() is some(last) and span.start < last.end {
+      merged[merged.size - 1] = Span { ..last, end: max(last.end, span.end) }
+    } else {
+      merged.push(span)
+    }
+  }
+
+  merged
+}
