@@ -1,0 +1,104 @@
+// One ticket's stand-ins, and the copy of a text that has them in place of its values.
+import ./spans { are_apart, Kind, Span }
+
+// Values are numbered in the order that they're met, so a stand-in shows nothing of its value.
+pub data StandIn { kind: Kind, number: Size }
+
+pub fn StandIn.text(self) -> Text { "[{@kind.label}-{@number}]" }
+
+pub type StandIns { pub readonly by_value: Map<List<u8>, StandIn> = Map() }
+  claim every _, stand_in in @by_value { stand_in.number <= @by_value.size }
+  // Different values have different numbers.
+  claim every value, stand_in in @by_value {
+    every other, others_stand_in in @by_value {
+      value == other or stand_in.number != others_stand_in.number
+    }
+  }
+
+pub fn StandIns.new() -> StandIns { StandIns {} }
+
+// Gives `value` a stand-in, unless it has one. Returns whether it was new.
+pub fn StandIns.add(edit self, value: [u8], kind: Kind) -> Bool {
+  claim @by_value.has(value) and result == not (old @by_value).has(value)
+
+  // A stand-in never changes, even if its value is later found as another kind.
+  claim every known, stand_in in old @by_value { @by_value.get(known) == stand_in }
+
+  if @by_value.has(value) { return false }
+  @by_value.put(copy value, StandIn { kind, number: @by_value.size + 1 })
+  true
+}
+
+// What's saved of a stand-in. Adding the entries again, in order, gives the same numbers.
+pub data Entry { value: List<u8>, kind: Kind }
+
+// Gives a stand-in to each value in `text`, and returns those that are new.
+pub fn StandIns.add_found(edit self, text: [u8], found: [Span]) -> List<Entry> {
+  require found.all(span => span.end <= text.size)
+  claim every span in found { @by_value.has(text[span.start..span.end]) }
+  claim every known, stand_in in old @by_value { @by_value.get(known) == stand_in }
+
+  var added = List<Entry>()
+  for span in found {
+    value = text[span.start..span.end]
+    if @add(value, span.kind) { added.push(Entry { value: copy value, kind: span.kind }) }
+  }
+
+  added
+}
+
+pub proof fn stand_ins_match_values(stand_ins: StandIns, a: List<u8>, b: List<u8>) {
+  require stand_ins.by_value.has(a) and stand_ins.by_value.has(b)
+
+  claim (stand_ins.by_value[a].text() == stand_ins.by_value[b].text()) == (a == b)
+}
+
+spec fn end_of(found: [Span]) -> Int { found.last()?.end else 0 }
+
+// The copy as far as the end of the last value: before each value come the bytes since the one
+// before it, and then its stand-in.
+spec fn copy_through(text: [u8], found: [Span], stand_ins: StandIns) -> [u8] {
+  last = found.last() else return []
+  earlier = found[..found.size - 1]
+  between = text.slice(end_of(earlier), last.start) else return []
+  value = text.slice(last.start, last.end) else return []
+  stand_in = stand_ins.by_value.get(value) else return []
+  copy_through(text, earlier, stand_ins) + between + stand_in.text().bytes
+}
+
+// Returns `text` with a stand-in in place of each span.
+pub fn StandIns.replace(self, text: [u8], found: [Span]) -> List<u8> {
+  proved require are_apart(found)
+  proved require every span in found {
+    span.end <= text.size and @by_value.has(text[span.start..span.end])
+  }
+
+  claim result == copy_through(text, found, self) + text[end_of(found)..]
+
+  var out = List<u8>(), copied = 0
+  for done, span in found {
+    invariant copied == end_of(found[..done])
+    invariant out == copy_through(text, found[..done], self)
+
+    out.extend(text[copied..span.start])
+    out.extend(@by_value[text[span.start..span.end]].text())
+    copied = span.end
+  }
+
+  out.extend(text[copied..])
+  out
+}
+
+pub data Scrubbed { bytes: List<u8>, added: List<Entry> }
+
+// Returns the copy of `text` that hides all of `found`, which may overlap and be in any order.
+pub fn StandIns.scrub(edit self, text: [u8], found: [Span]) -> Scrubbed {
+  claim every span in spans.merge(found) { @by_value.has(text[span.start..span.end]) }
+  claim result.bytes
+    == copy_through(text, spans.merge(found), self) + text[end_of(spans.merge(found))..]
+  claim every known, stand_in in old @by_value { @by_value.get(known) == stand_in }
+
+  merged = spans.merge(found)
+  added = @add_found(text, merged)
+  Scrubbed { bytes: @replace(text, merged), added }
+}
