@@ -1,0 +1,74 @@
+import json
+import ./helpers { expect_finds, marked }
+
+test "in a settings file, a value takes the rest of its line" {
+  expect_finds(find, [
+    "user=ann\npassword=«hunter2»\nport=80",
+    "[db]\r\nPassword = «correct horse; battery,»  \r\nport = 80\r\n",
+    "\u{feff}password: «a b»\n  - api_key: «a#b)» # the old one\n# secret=«c d»",
+    "export DB_PASS=«x7&k=9»\nTOKEN=«Zm9v YmE=»",
+    "secret=«one \\\n  two»\nport=80",
+    "requirepass «hunter2»\npassword \"«a b»\"\npassword was changed",
+  ])
+}
+
+test "in a log's line, a value is one word" {
+  expect_finds(find, [
+    "09:00 login password=«hunter2» user=ann",
+    "password=«hunter2» user=ann",
+    "09:00 wrong password: «hunter2», try again",
+    "Login(user=ann, password=«a(b)») token=«c)»",
+    `{"message":"sent password=«hunter2»","level":"info"}`,
+    "can't use password=«it's» here",
+    "run --password «hunter2» --token=«abc» --secret --verbose",
+  ])
+}
+
+test "in a query or a connection string, a value ends at its delimiter" {
+  expect_finds(find, [
+    `"GET /a?token=«a;b»&page=2&key=«xyz» HTTP/1.1" key=colour`,
+    `<add connectionString="Server=db;Password=«a b&c»;User Id=ann" />`,
+  ])
+}
+
+test "a quoted value ends at its closing quote" {
+  expect_finds(find, [
+    `{"user":"ann","password":"«a \"b\" c\\»","pin":«1234»,"port":80}`,
+    `{'password': '«it''s»', :token => "«x»"} form[password]="«a b»"`,
+    `body="{\"password\":\"«a \\\"b»\",\"user\":\"ann\"}"`,
+    "secret = \"\"\"«\none\n»\"\"\"\ntoken='«one\ntwo»'",
+    "password=\"«cut sho»\nnext line",
+  ])
+}
+
+test "a header's value is found without its scheme" {
+  expect_finds(find, [
+    "> Authorization: Bearer «abc.def»\n> Cookie: «a=1; b=2»\n> Accept: */*",
+    `curl -H 'Authorization: Basic «YW5uOnB3»' url`,
+    `{"Authorization": "Bearer «abc»"}`,
+  ])
+}
+
+test "a name inside a value doesn't leave its own value showing" {
+  expect_finds(find, ["at secret: «token:» «abc» end", `at secret: «password="a b»" end`])
+}
+
+test "a setting with no value is left alone" {
+  expect_finds(find, [
+    "password",
+    "password=\nuser=ann",
+    `password=""`,
+    "a password= user=ann",
+    `print("password: ", name)`,
+    "Token::new()",
+  ])
+}
+
+test "any value in a JSON string is found whole" (value: Text) {
+  quoted = json.quote(value)
+  text = "\{\"password\":{quoted}}"
+  inside = quoted[1..quoted.size - 1]
+  if not value.is_empty() {
+    expect marked(text, find(text)).starts_with("\{\"password\":\"«{inside}")
+  }
+}
