@@ -12,6 +12,11 @@ const spaces = ascii_set(" \t\r\n")
 // A value's bytes, which may be none at all.
 pub data Extent { start: Size, end: Size }
 
+pub fn Extent.trimmed(self, text: [u8]) -> Extent {
+  start = text[..@end].skip(@start, spaces)
+  Extent { start, end: start + text[start..@end].trim_end().size }
+}
+
 pub fn Extent.span(self) -> Span? {
   if @start < @end { Span { start: @start, end: @end, kind: :secret } } else { none }
 }

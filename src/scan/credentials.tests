@@ -1,0 +1,21 @@
+import ./helpers { expect_finds }
+
+test "a URL's password is found, even if it isn't escaped" {
+  expect_finds(find_in_urls, [
+    "postgres://ann:«hunter2»@db:5432/app?owner=bo@example.com redis://:«1234»@cache",
+    "smtp://ann@example.com:«p@ss»@mail.example.com amqp://ann:«a/b#c»@queue/",
+    "http://host:8080/users/ann@example.com http://[::1]/a:b@c ssh://git@host:22 a://b:@c ://://",
+  ])
+}
+
+test "a long token after Bearer is found" {
+  expect_finds(find_bearer_tokens, ["sent Bearer «eyJhbGciOi.J9-a_b+c/d=», Bearer token missing"])
+}
+
+test "a private key is found, even if it's cut short, and a certificate isn't" {
+  expect_finds(find_private_keys, [
+    "-----BEGIN RSA PRIVATE KEY-----\n«AAAA\nBBBB»\n-----END RSA PRIVATE KEY-----\nnext",
+    "-----BEGIN CERTIFICATE-----\nAAAA\n-----END CERTIFICATE-----",
+    "-----BEGIN -----BEGIN PGP PRIVATE KEY BLOCK-----\n«AAAA\nBB»",
+  ])
+}
