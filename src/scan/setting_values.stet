@@ -7,7 +7,7 @@ pub const line_breaks = ascii_set("\r\n")
 pub const name_bytes =
   ascii_set_where(c => c is 'a'..='z' | 'A'..='Z' | '0'..='9' | '_' | '-' | '.')
 
-const spaces = ascii_set(" \t\r\n")
+pub const spaces = ascii_set(" \t\r\n")
 
 // A value's bytes, which may be none at all.
 pub data Extent { start: Size, end: Size }
