@@ -41,12 +41,17 @@ fn join_overlaps(in_order: [Span]) -> List<Span> {
     invariant if merged.last() is some(last) { done > 0 and last.start <= in_order[done - 1].start }
     invariant every at: Int { covers(merged, at) == covers(in_order[..done], at) }
 
-    if merged.last() is some(last) and span.start < last.end {
-      merged[merged.size - 1] = Span { ..last, end: max(last.end, span.end) }
-    } else {
-      merged.push(span)
-    }
+    extend(edit merged, span)
   }
 
   merged
+}
+
+// Adds a span that starts no earlier than any of `merged`, joining it to the last if they overlap.
+pub fn extend(edit merged: List<Span>, span: Span) {
+  if merged.last() is some(last) and span.start < last.end {
+    merged[merged.size - 1] = Span { ..last, end: max(last.end, span.end) }
+  } else {
+    merged.push(span)
+  }
 }

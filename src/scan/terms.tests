@@ -1,0 +1,24 @@
+import ./helpers { marked }
+
+fn mark(terms: [Text], text: Str) -> Text { marked(text, Terms(terms).find(text)) }
+
+test "a term is found in any case, and inside a word" {
+  expect mark(["Falcon"], "FALCON, falcon_db, fal con") == "«FALCON», «falcon»_db, fal con"
+  expect mark(["Müller", "田中"], "\u{212a} MÜLLER 田中さん") == "\u{212a} «MÜLLER» «田中»さん"
+  expect mark([], "falcon") == "falcon"
+}
+
+test "a term is found with its accents written either way" {
+  expect mark(["José"], "jose\u{301} josé jose") == "«jose\u{301}» «josé» jose"
+}
+
+test "terms that overlap each other or themselves are covered" {
+  expect mark(["Ann Lee", "Lee Corp", "Ann"], "Ann Lee Corp, Ann L") == "«Ann Lee Corp», «Ann» L"
+  expect mark(["aba"], "ababa ab") == "«ababa» ab"
+}
+
+test "no term is left in any text" (before: Text, term: Text, after: Text) {
+  if term.is_empty() { return }
+  found = Terms([copy term]).find(before + term + after)
+  expect found.any(span => span.start <= before.size and before.size + term.size <= span.end)
+}
