@@ -2,7 +2,8 @@
 import error
 import json { Json }
 import server/http
-import ./state { State, Ticket }
+import server/private_rows { Private }
+import ./state { FileKey, State, Ticket }
 
 // `rank` is the number that server/members saves for the role.
 pub table Role | rank: Int {
@@ -17,13 +18,15 @@ pub fn role_of(rank: Int) -> Role {
   Role.all.first_where(role => role.rank == rank) else panic("only a Role's rank is ever saved")
 }
 
-pub type Action = open_ticket | see_any_ticket | manage_people
+pub type Action = open_ticket | attach | see_any_ticket | read_original | manage_people
 
+// An agent mustn't attach a file: a list of guesses would come back with the stand-ins of those
+// that were right.
 table may(role: Role, action: Action) -> Bool {
-  :employee | :open_ticket                      => true
-  :agent    | :see_any_ticket                   => true
-  :officer  | :see_any_ticket or :manage_people => true
-  _         | _                                 => false
+  :employee | :open_ticket or :attach => true
+  :agent    | :see_any_ticket         => true
+  :officer  | :see_any_ticket or :read_original or :manage_people => true
+  _         | _                       => false
 }
 
 // Who is asking.
@@ -32,11 +35,14 @@ pub check Viewer { pub readonly id: Text, pub readonly role: Role }
 // Fails with 403 unless the caller's role allows `action`.
 pub fn permit(caller: http.SignedIn<Text>, action: Action) -> Viewer {
   viewer = viewer_for(caller)
-  if not viewer.may(action) {
+  viewer.permit(action)
+  viewer
+}
+
+fn Viewer.permit(self, action: Action) {
+  if not @may(action) {
     fail error.forbidden("your role doesn't allow that", code: "not_allowed")
   }
-
-  viewer
 }
 
 pub fn viewer_for(caller: http.SignedIn<Text>) -> Viewer {
@@ -54,4 +60,32 @@ pub fn ticket(state: State, viewer: Viewer, id: Str) -> Ticket {
   found = error.found(state.tickets.get(id))
   if found.owner != viewer.id and not viewer.may(:see_any_ticket) { fail error.not_found() }
   found
+}
+
+// Returns what's in a row for an officer, or for the employee whose own it is.
+pub fn reveal_row<T: Copy>(viewer: Viewer, row: Private<T>) -> T? {
+  claim (result is not none)
+    == (viewer.role is :officer or (viewer.role is :employee and row.owner == viewer.id))
+
+  owner = match viewer.role {
+    :officer => row.owner
+    :employee => viewer.id
+    :agent => return none
+  }
+
+  copy try row.read(private_rows.read_as(owner))
+}
+
+pub data File { name: Text, bytes: List<u8> }
+
+pub fn original(state: State, viewer: Viewer, key: FileKey) -> File {
+  claim if succeeds { viewer.role is :officer }
+
+  viewer.permit(:read_original)
+  attachment = error.found(state.attachments.get(key))
+  stored = state.originals.get(key) else panic("an attachment is saved with its original")
+  File {
+    name: reveal_row(viewer, attachment.name) else panic("an officer may read any row"),
+    bytes: reveal_row(viewer, stored) else panic("an officer may read any row"),
+  }
 }

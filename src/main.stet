@@ -9,15 +9,22 @@ import server/auth
 import server/config
 import server/http
 import server/members
+import server/private_rows
 import server/saved_state
+import server/saved_state_disk
 import ./access
+import ./files
 import ./people
 import ./state { database }
 import ./tickets
 
+// There's no other way to look inside a file, or at its name.
+claim never uses private_rows.read_as except [access.reveal_row]
+
 fn add_routes(edit router: http.Router<Text>) {
   people.add_routes(edit router)
   tickets.add_routes(edit router)
+  files.add_routes(edit router)
   router.health("/healthz", () => true)
 }
 
@@ -29,11 +36,11 @@ fn main() {
   system.private_file_modes()  // so that this machine's other users can't read the originals
   host = settings.host("HOST") else "127.0.0.1"
   port = settings.port("PORT") else 8080
-  http_config = http.Config { max_body: 65_536, logged_params: ["id"] }
+  http_config = http.Config { max_body: 65_536, logged_params: ["id", "file"] }
 
   // Check the settings first, since opening the data may upgrade it, and that can't be undone.
   http_config.validate(host)
-  with saved_state.Store = database.open() {
+  with saved_state.Store = saved_state_disk.open(database) {
     members.add_admin_from_env(
       "OFFICER_NAME",
       "OFFICER_PASSWORD",

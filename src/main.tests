@@ -108,3 +108,47 @@ test "an officer remains, even if two remove each other at once" with scenarios 
     expect statuses.count(status => status == 204) == 1
   })
 }
+
+// Originals
+
+fn try_attach(client: TestClient, ticket: Str, name: Str, file: [u8]) -> Reply {
+  client.call_with_bytes("POST", "{ticket}/attachments?name={name.percent_encode()}", file)
+}
+
+// Returns the new attachment's path.
+fn Desk.attach(self, file: [u8], name: Str = "app.log") -> Text {
+  "{@ticket}/attachments/{try_attach(@employee, @ticket, name, file).text_at("id")}"
+}
+
+test "an officer gets any original back, byte for byte, and nobody else does" with scenarios {
+  with_desk(desk => {
+    every_byte = List.filled_by(256, i => u8(i))
+    for file in [every_byte, copy "password=hunter2\r\n".bytes, []] {
+      original = "{desk.attach(file)}/original"
+      expect desk.officer.get(original).bytes() == file
+      expect desk.agent.get(original).status() == 403
+      expect desk.employee.get(original).status() == 403
+      expect anonymous().get(original).status() == 401
+    }
+
+    expect desk.officer.get("{desk.ticket}/attachments/nothing/original").status() == 404
+  })
+}
+
+test "only a ticket's owner attaches a file to it" with scenarios {
+  with_desk(desk => {
+    expect try_attach(desk.agent, desk.ticket, "guesses.txt", "10.0.0.1").status() == 403
+    expect try_attach(hire(desk.officer, "ed", "employee"), desk.ticket, "a", "a").status() == 404
+    expect try_attach(desk.employee, "/tickets/nothing", "a", "a").status() == 404
+    expect try_attach(desk.employee, desk.ticket, each("", "a\nb", "a".repeat(256)), "a").status()
+      == 400
+  })
+}
+
+test "a ticket holds 100 files, even if the last ones come at once" with scenarios {
+  with_desk(desk => {
+    for _ in 0..98 { _ = desk.attach("a") }
+    statuses = tasks.map_index(4, _ => try_attach(desk.employee, desk.ticket, "a", "a").status())
+    expect statuses.sorted() == [201, 201, 409, 409]
+  })
+}

@@ -1,8 +1,16 @@
 // The stored data, and the rules that every change to it has to keep.
+import server/private_rows { Private }
 import server/saved_state { Tx }
-import server/store
+import server/store { InMemory, OnDisk, Table }
 
+pub const max_file_size = 8 << 20
+pub const max_ticket_size = 32 << 20
+pub const max_size_per_employee = 1 << 30
+pub const max_files_per_ticket = 100
 pub const max_tickets_per_employee = 10_000
+
+// The owner of the `Private` rows that only an officer may see. No member has this id.
+pub const confidential = "confidential"
 
 pub data Ticket { owner: Text, opened_at: Moment }
 
@@ -12,8 +20,26 @@ pub TicketIndexes is store.Indexes<Text, Ticket> {
   fn add_keys(edit self, _id: Text, ticket: Ticket) { @owner.add(ticket.owner) }
 }
 
+// A name can hold an address too, so it's private to the employee who chose it.
+pub data Attachment { name: Private<Text>, size: Size, is_text: Bool, attached_at: Moment }
+
+// A ticket's id and an attachment's.
+pub type FileKey = (Text, Text)
+
+pub data AttachmentSizes { ticket: store.Index<Text>, owner: store.Index<Text> }
+
+pub AttachmentSizes is store.Indexes<FileKey, Attachment> {
+  fn add_keys(edit self, key: FileKey, file: Attachment) {
+    @ticket.add_amount(key.0, file.size)
+    @owner.add_amount(file.name.owner, file.size)
+  }
+}
+
 pub type State {
-  pub tickets: store.Table<Text, Ticket, store.InMemory, TicketIndexes> = store.Table(),
+  pub tickets: Table<Text, Ticket, InMemory, TicketIndexes> = Table(),
+  pub attachments: Table<FileKey, Attachment, OnDisk, AttachmentSizes> = Table(),
+  // These are rows and not files, so that a read sees one together with what it's scrubbed by.
+  pub originals: Table<FileKey, Private<List<u8>>, OnDisk> = Table(),
 }
 
 pub State is store.Tables
@@ -25,16 +51,42 @@ pub State is saved_state.Stored {
 
   fn rules(before: State, after: State, edit tx: Tx) {
     // A new table won't compile until it's listed here.
-    State { tickets } = after
+    State { tickets, attachments, originals } = after
 
     true_owner = tickets.all_new_values(before.tickets, row => row.owner, id => id == tx.user_id)
     tx.guard_rule("a ticket belongs to whoever opened it", true_owner)
+
+    by_owner = attachments.all_changes(before.attachments, (key, earlier, _) => {
+      earlier is none and tickets.get(key.0)?.owner == tx.user_id and originals.has(key)
+    })
+
+    tx.guard_rule("only a ticket's owner attaches a file, and it then stays as it is", by_owner)
+
+    originals_fixed = originals.all_changes(before.originals, (key, earlier, now) => {
+      earlier is none and now?.owner == confidential and attachments.has(key)
+    })
+
+    tx.guard_rule("an original is confidential, and stays as it is", originals_fixed)
 
     few_tickets = tickets.count_by(it => it.owner, tx.user_id) <= max_tickets_per_employee
     tx.guard_rule(
       "an employee's tickets are limited",
       few_tickets,
       message: "You have too many tickets.",
+    )
+
+    ticket_has_room = attachments.all_changes(before.attachments, ((ticket, _), _, _) => {
+      attachments.count_under(ticket) <= max_files_per_ticket
+        and attachments.sum_by(it => it.ticket, ticket) <= max_ticket_size
+    })
+
+    tx.guard_rule("a ticket's files are limited", ticket_has_room, message: "The ticket is full.")
+
+    within_quota = attachments.sum_by(it => it.owner, tx.user_id) <= max_size_per_employee
+    tx.guard_rule(
+      "an employee's files are limited",
+      within_quota,
+      message: "Your files take too much room.",
     )
   }
 }
