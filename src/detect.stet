@@ -1,0 +1,41 @@
+// Runs all the scanners over a text.
+import ./scan/credentials
+import ./scan/emails
+import ./scan/networks
+import ./scan/settings
+import ./spans { Span }
+
+const color_parameters = ascii_set("0123456789;")
+
+// The spans may overlap. Of two that are the same, the earlier one gives the stand-in its label.
+pub fn find(text: Str) -> List<Span> {
+  var plain = without_colors(text)
+  var found = find_secrets(plain)
+
+  // Otherwise `ann:hunter2@db.example` would have an email address that takes in its host.
+  for password in credentials.find_in_urls(plain) { plain[password.end] = ' ' }
+  found.append(emails.find(plain))
+  found.append(networks.find(plain))
+  found
+}
+
+fn find_secrets(plain: [u8]) -> List<Span> {
+  settings.find(plain)
+    + credentials.find_in_urls(plain)
+    + credentials.find_bearer_tokens(plain)
+    + credentials.find_private_keys(plain)
+}
+
+// Puts spaces over a terminal's color codes, which would part a name from its value, or be taken
+// for the start of an address.
+fn without_colors(text: [u8]) -> List<u8> {
+  var plain = copy text
+  for start in text.find_all_bytes("\u{1b}[") {
+    last = text.skip(start + 2, color_parameters)
+    if text.get(last) is some('m' | 'K') {
+      for at in start..=last { plain[at] = ' ' }
+    }
+  }
+
+  plain
+}
