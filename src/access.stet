@@ -18,15 +18,23 @@ pub fn role_of(rank: Int) -> Role {
   Role.all.first_where(role => role.rank == rank) else panic("only a Role's rank is ever saved")
 }
 
-pub type Action = open_ticket | attach | see_any_ticket | read_original | manage_people
+pub type Action =
+  | open_ticket
+  | attach
+  | see_any_ticket
+  | read_copy
+  | read_names
+  | read_original
+  | manage_people
 
 // An agent mustn't attach a file: a list of guesses would come back with the stand-ins of those
 // that were right.
 table may(role: Role, action: Action) -> Bool {
-  :employee | :open_ticket or :attach => true
-  :agent    | :see_any_ticket         => true
-  :officer  | :see_any_ticket or :read_original or :manage_people => true
-  _         | _                       => false
+  :employee | :open_ticket or :attach or :read_names => true
+  :agent    | :see_any_ticket or :read_copy          => true
+  :officer  | :open_ticket or :attach                => false
+  :officer  | _                                      => true
+  _         | _                                      => false
 }
 
 // Who is asking.

@@ -5,8 +5,9 @@ import server/http { Created, Reply, Request, Response, SignedIn }
 import server/private_rows { Private }
 import server/verbs { Verbs }
 import ./access
+import ./copies
 import ./readable
-import ./state { Attachment, confidential, database, max_file_size }
+import ./state { Attachment, confidential, database, max_file_size, State }
 
 pub fn add_routes(edit router: http.Router<Text>) {
   router.with(http.Options { max_body: max_file_size }, group => {
@@ -14,6 +15,10 @@ pub fn add_routes(edit router: http.Router<Text>) {
   })
 
   router.read("GET /tickets/:id/attachments/:file/original", download_original)
+
+  // These are writes because they may save new stand-ins.
+  router.write("GET /tickets/:id/attachments", list)
+  router.write("GET /tickets/:id/attachments/:file", download_copy)
 }
 
 data AttachmentView is Json {
@@ -73,4 +78,35 @@ fn download_original(caller: SignedIn<Text>, request: Request, id: Str, file: St
     ("file", "{file}"),
   ])
   http.user_file_download("application/octet-stream", original.name, take original.bytes)
+}
+
+fn download_copy(caller: SignedIn<Text>, request: Request, id: Str, file: Str) -> Response {
+  scrubbed = copies.file(request, caller, id, file)
+  http.user_file_download("text/plain; charset=utf-8", scrubbed.name, take scrubbed.bytes)
+}
+
+data AttachmentList is Json { attachments: List<AttachmentView> }
+
+// Lists the oldest first. An agent gets the names scrubbed, and the others get them as they are.
+fn list(caller: SignedIn<Text>, request: Request, id: Str) -> AttachmentList {
+  viewer = access.viewer_for(caller)
+  if not viewer.may(:read_names) {
+    return copies.scrubbed(request, caller, id, (state, scrubber) => {
+      listing(state, id, name => scrubber.name(name))
+    })
+  }
+
+  database.read(request, state => {
+    _ = access.ticket(state, viewer, id)
+    listing(
+      state,
+      id,
+      name => access.reveal_row(viewer, name) else panic("it's the ticket owner's"),
+    )
+  })
+}
+
+fn listing(state: State, ticket: Str, show: fn(Private<Text>) -> Text) -> AttachmentList {
+  rows = state.attachments.all().under(ticket).to_list()
+  AttachmentList { attachments: rows.map((((_, id), file)) => view(id, show(file.name), file)) }
 }

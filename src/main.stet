@@ -15,11 +15,17 @@ import server/saved_state_disk
 import ./access
 import ./files
 import ./people
+import ./scrubber
 import ./state { database }
 import ./tickets
 
 // There's no other way to look inside a file, or at its name.
-claim never uses private_rows.read_as except [access.reveal_row]
+claim never uses private_rows.read_as except [
+  access.reveal_row,
+  scrubber.Scrubber.load,
+  scrubber.Scrubber.name,
+  scrubber.Scrubber.file,
+]
 
 fn add_routes(edit router: http.Router<Text>) {
   people.add_routes(edit router)

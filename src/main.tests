@@ -152,3 +152,84 @@ test "a ticket holds 100 files, even if the last ones come at once" with scenari
     expect statuses.sorted() == [201, 201, 409, 409]
   })
 }
+
+// Copies
+
+fn Desk.copy_of(self, attachment: Str) -> Text {
+  reply = @agent.get(attachment)
+  expect reply.status() == 200
+  reply.body
+}
+
+test "values have the same stand-ins in each file of a ticket, and after a restart" with scenarios {
+  with_desk(desk => {
+    config = desk.attach("admin = ann@example.com\r\nhost = 10.0.0.1\r\npassword = abc\r\n")
+    log = desk.attach("10.0.0.2 → 10.0.0.1\tann@example.com token=abc pin=ABC")
+    expect desk.copy_of(config) == "admin = [EMAIL-1]\r\nhost = [IP-2]\r\npassword = [SECRET-3]\r\n"
+    kill()
+    start([])
+    for _ in 0..2 {
+      expect desk.copy_of(log) == "[IP-4] → [IP-2]\t[EMAIL-1] token=[SECRET-3] pin=[SECRET-5]"
+    }
+
+    expect desk.officer.get(log).body == desk.copy_of(log)
+    expect desk.employee.get(log).status() == 403
+  })
+}
+
+test "a stand-in says nothing about another ticket" with scenarios {
+  with_desk(desk => {
+    other = Desk { ..desk, ticket: open_ticket(desk.employee) }
+    expect desk.copy_of(desk.attach("10.0.0.1 10.0.0.2")) == "[IP-1] [IP-2]"
+    file = other.attach("10.0.0.2")
+    expect other.copy_of(file) == "[IP-1]"
+    expect desk.agent.get(file.replace(other.ticket, desk.ticket)).status() == 404
+  })
+}
+
+test "an agent gets a file's name scrubbed too" with scenarios {
+  with_desk(desk => {
+    reply = desk.agent.get(desk.attach("from 10.0.0.9", "ann@example.com 10.0.0.9.log"))
+    expect reply.body == "from [IP-2]"
+    expect not reply.contains("example") and not reply.contains("10.0.0")
+    list = "{desk.ticket}/attachments"
+    expect desk.agent.get(list).text_at("attachments.0.name") == "[EMAIL-1] [IP-2].log"
+    for client in [desk.employee, desk.officer] {
+      expect client.get(list).text_at("attachments.0.name") == "ann@example.com 10.0.0.9.log"
+    }
+
+    expect hire(desk.officer, "ed", "employee").get(list).status() == 404
+  })
+}
+
+test "a file that isn't text is listed, and withheld" with scenarios {
+  with_desk(desk => {
+    reply = desk.agent.get(desk.attach(concat(["plain words", [each(u8(0), u8(0xff))]])))
+    expect reply.status() == 403 and reply.text_at("error") == "withheld"
+    expect not reply.contains("plain words")
+    expect desk.agent.get("{desk.ticket}/attachments").json_at("attachments.0.withheld") == "true"
+  })
+}
+
+test "whatever fails or races, no stand-in that was sent is changed or given out again"
+    with scenarios {
+  with_desk(desk => {
+    files = [1, 2, 3].map(i => desk.attach("10.0.0.{i} ann@example.com"))
+    replies = simulate(() => tasks.map_index(3, i => desk.agent.get(files[i])))
+    later = files.reversed().map(file => desk.copy_of(file)).reversed()
+    for i, reply in replies {
+      if reply.end is :status(200) { expect reply.body == later[i] }
+    }
+
+    expect Set.of(later.map(text => copy text.cut(' ').0)).size == 3
+    expect later.all(text => text.ends_with(" [EMAIL-2]"))
+  })
+}
+
+test "agents who download at the same time all get their copies" with scenarios {
+  with_desk(desk => {
+    files = List.filled_by(5, i => desk.attach("10.0.0.{i}"))
+    bodies = simulate(only: [], () => tasks.map_index(5, i => desk.copy_of(files[i])))
+    expect bodies.sorted() == ["[IP-1]", "[IP-2]", "[IP-3]", "[IP-4]", "[IP-5]"]
+  })
+}

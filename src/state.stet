@@ -2,6 +2,7 @@
 import server/private_rows { Private }
 import server/saved_state { Tx }
 import server/store { InMemory, OnDisk, Table }
+import ./stand_ins { Entry }
 
 pub const max_file_size = 8 << 20
 pub const max_ticket_size = 32 << 20
@@ -40,6 +41,8 @@ pub type State {
   pub attachments: Table<FileKey, Attachment, OnDisk, AttachmentSizes> = Table(),
   // These are rows and not files, so that a read sees one together with what it's scrubbed by.
   pub originals: Table<FileKey, Private<List<u8>>, OnDisk> = Table(),
+  // Each ticket's stand-ins, in batches that are numbered from 0.
+  pub stand_ins: Table<(Text, Int), Private<List<Entry>>, OnDisk> = Table(),
 }
 
 pub State is store.Tables
@@ -51,7 +54,7 @@ pub State is saved_state.Stored {
 
   fn rules(before: State, after: State, edit tx: Tx) {
     // A new table won't compile until it's listed here.
-    State { tickets, attachments, originals } = after
+    State { tickets, attachments, originals, stand_ins } = after
 
     true_owner = tickets.all_new_values(before.tickets, row => row.owner, id => id == tx.user_id)
     tx.guard_rule("a ticket belongs to whoever opened it", true_owner)
@@ -67,6 +70,13 @@ pub State is saved_state.Stored {
     })
 
     tx.guard_rule("an original is confidential, and stays as it is", originals_fixed)
+
+    only_added = stand_ins.all_changes(before.stand_ins, ((ticket, number), earlier, now) => {
+      is_next = number == before.stand_ins.count_under(ticket) and tickets.has(ticket)
+      earlier is none and is_next and now?.owner == confidential
+    })
+
+    tx.guard_rule("stand-ins are confidential, and only added at the end", only_added)
 
     few_tickets = tickets.count_by(it => it.owner, tx.user_id) <= max_tickets_per_employee
     tx.guard_rule(

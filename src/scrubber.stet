@@ -1,0 +1,47 @@
+// Turns a ticket's private rows into what an agent may see. It reads the State, and saves nothing.
+import error
+import server/private_rows { Private }
+import ./detect
+import ./readable
+import ./stand_ins { Entry, StandIns }
+import ./state { confidential, State }
+
+pub type Scrubber {
+  stand_ins: StandIns,
+  // How many batches of stand-ins the ticket had, and the stand-ins that have been made since.
+  pub readonly saved_batches: Size,
+  pub readonly unsaved: List<Entry> = [],
+}
+
+pub fn Scrubber.load(state: State, ticket: Str) -> Scrubber {
+  reader = private_rows.read_as(confidential)
+  var known = StandIns(), saved_batches = 0
+  for row in state.stand_ins.all().under(ticket) {
+    batch = row.value()
+    for entry in batch.read(reader) else panic("stand-ins are confidential") {
+      _ = known.add(entry.value, entry.kind)
+    }
+
+    saved_batches += 1
+  }
+
+  Scrubber { stand_ins: known, saved_batches }
+}
+
+pub fn Scrubber.name(edit self, name: Private<Text>) -> Text {
+  original = name.read(private_rows.read_as(name.owner)) else panic("its owner may read a row")
+  @scrub(original).into_text() else panic("a value is made of whole characters")
+}
+
+pub fn Scrubber.file(edit self, file: Private<List<u8>>) -> List<u8> {
+  original = file.read(private_rows.read_as(file.owner)) else panic("its owner may read a row")
+  text = readable.as_text(original)
+    else fail error.forbidden("the file isn't text, so it can't be scrubbed", code: "withheld")
+  @scrub(text)
+}
+
+fn Scrubber.scrub(edit self, text: Str) -> List<u8> {
+  scrubbed = @stand_ins.scrub(text, detect.find(text))
+  @unsaved.append(scrubbed.added)
+  scrubbed.bytes
+}
