@@ -3,6 +3,7 @@ import error
 import json { Json }
 import server/http
 import server/private_rows { Private }
+import server/saved_state { Tx }
 import ./state { FileKey, State, Ticket }
 
 // `rank` is the number that server/members saves for the role.
@@ -25,6 +26,7 @@ pub type Action =
   | read_copy
   | read_names
   | read_original
+  | manage_terms
   | manage_people
 
 // An agent mustn't attach a file: a list of guesses would come back with the stand-ins of those
@@ -58,6 +60,8 @@ pub fn viewer_for(caller: http.SignedIn<Text>) -> Viewer {
 
   Viewer { id: caller.id, role: role_of(caller.role) }
 }
+
+pub fn is_officer(tx: Tx) -> Bool { tx.role == Role.officer.rank }
 
 pub fn Viewer.may(self, action: Action) -> Bool { may(@role, action) }
 

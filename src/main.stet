@@ -17,6 +17,7 @@ import ./files
 import ./people
 import ./scrubber
 import ./state { database }
+import ./term_list
 import ./tickets
 
 // There's no other way to look inside a file, or at its name.
@@ -31,6 +32,7 @@ fn add_routes(edit router: http.Router<Text>) {
   people.add_routes(edit router)
   tickets.add_routes(edit router)
   files.add_routes(edit router)
+  term_list.add_routes(edit router)
   router.health("/healthz", () => true)
 }
 

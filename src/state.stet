@@ -2,6 +2,7 @@
 import server/private_rows { Private }
 import server/saved_state { Tx }
 import server/store { InMemory, OnDisk, Table }
+import ./access
 import ./stand_ins { Entry }
 
 pub const max_file_size = 8 << 20
@@ -9,6 +10,7 @@ pub const max_ticket_size = 32 << 20
 pub const max_size_per_employee = 1 << 30
 pub const max_files_per_ticket = 100
 pub const max_tickets_per_employee = 10_000
+pub const max_terms = 10_000
 
 // The owner of the `Private` rows that only an officer may see. No member has this id.
 pub const confidential = "confidential"
@@ -36,6 +38,8 @@ pub AttachmentSizes is store.Indexes<FileKey, Attachment> {
   }
 }
 
+pub type Term = Text where 2 <= it.size <= 500
+
 pub type State {
   pub tickets: Table<Text, Ticket, InMemory, TicketIndexes> = Table(),
   pub attachments: Table<FileKey, Attachment, OnDisk, AttachmentSizes> = Table(),
@@ -43,6 +47,7 @@ pub type State {
   pub originals: Table<FileKey, Private<List<u8>>, OnDisk> = Table(),
   // Each ticket's stand-ins, in batches that are numbered from 0.
   pub stand_ins: Table<(Text, Int), Private<List<Entry>>, OnDisk> = Table(),
+  pub terms: Table<Text, Private<Term>> = Table(),
 }
 
 pub State is store.Tables
@@ -54,7 +59,7 @@ pub State is saved_state.Stored {
 
   fn rules(before: State, after: State, edit tx: Tx) {
     // A new table won't compile until it's listed here.
-    State { tickets, attachments, originals, stand_ins } = after
+    State { tickets, attachments, originals, stand_ins, terms } = after
 
     true_owner = tickets.all_new_values(before.tickets, row => row.owner, id => id == tx.user_id)
     tx.guard_rule("a ticket belongs to whoever opened it", true_owner)
@@ -77,6 +82,13 @@ pub State is saved_state.Stored {
     })
 
     tx.guard_rule("stand-ins are confidential, and only added at the end", only_added)
+
+    by_officer = terms.all_changes(before.terms, (_, _, _) => access.is_officer(tx))
+      and terms.all_new_values(before.terms, term => term.owner, owner => owner == confidential)
+    tx.guard_rule("terms are confidential, and only an officer changes them", by_officer)
+
+    few_terms = terms.size() <= max_terms
+    tx.guard_rule("terms are limited", few_terms, message: "There are too many terms.")
 
     few_tickets = tickets.count_by(it => it.owner, tx.user_id) <= max_tickets_per_employee
     tx.guard_rule(
