@@ -19,6 +19,18 @@ pub fn find(text: Str) -> List<Span> {
   found
 }
 
+// Returns the secrets that are to be hidden wherever else they are in the ticket, as when a log
+// repeats a password from a settings file. To hide a shorter one, such as `1` or `true`, everywhere
+// would wreck the logs and give it away. A longer one could make the search slow.
+pub fn secrets_to_follow(text: Str) -> List<List<u8>> {
+  var secrets = Set<List<u8>>()
+  for span in find_secrets(without_colors(text)) {
+    if 6 <= span.end - span.start <= 2048 { secrets.add(copy text.bytes[span.start..span.end]) }
+  }
+
+  secrets.keys()
+}
+
 fn find_secrets(plain: [u8]) -> List<Span> {
   settings.find(plain)
     + credentials.find_in_urls(plain)

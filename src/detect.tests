@@ -27,3 +27,9 @@ test "no mix of syntax breaks a scanner, or hides the address after it" (mix: Li
   expect find(text).any(span => span.start <= text.size - 15 and span.end == text.size)
   _ = mark(text[..text.size - 16])
 }
+
+test "secrets of 6 to 2,048 bytes are followed, once each" {
+  longest = "a".repeat(2048)
+  text = "pin=12345\npin=123456\npin=123456\ndb://u:in-url@h\ntoken={longest}\ntoken={longest}a"
+  expect secrets_to_follow(text).map(it => it.utf8_lossy()) == ["123456", longest, "in-url"]
+}

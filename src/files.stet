@@ -6,6 +6,7 @@ import server/private_rows { Private }
 import server/verbs { Verbs }
 import ./access
 import ./copies
+import ./detect
 import ./readable
 import ./state { Attachment, confidential, database, max_file_size, State }
 
@@ -52,7 +53,12 @@ fn attach(
   body: http.Body,
 ) -> Response {
   employee = access.permit(caller, :attach)
-  is_text = readable.as_text(body.bytes) is not none
+  (is_text, secrets) = request.compute(() => {
+    in_name = detect.secrets_to_follow(new.name)
+    text = readable.as_text(body.bytes) else return (false, in_name)
+    (true, in_name + detect.secrets_to_follow(text))
+  })
+
   database.write(request, caller, (state, tx) => {
     _ = access.ticket(state, employee, id)
     file_id = tx.new_id()
@@ -65,6 +71,7 @@ fn attach(
 
     state.attachments.insert((id, file_id), file)
     state.originals.insert((id, file_id), Private(confidential, copy body.bytes))
+    state.secrets.insert((id, file_id), Private(confidential, copy secrets))
     Created(view(file_id, new.name, file)).respond()
   })
 }

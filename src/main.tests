@@ -177,6 +177,19 @@ test "values have the same stand-ins in each file of a ticket, and after a resta
   })
 }
 
+test "a secret from one file is hidden throughout its ticket, and in no other" with scenarios {
+  with_desk(desk => {
+    other = Desk { ..desk, ticket: open_ticket(desk.employee) }
+    line = "10.0.0.1 tried hunter2 1 time"
+    (log, others_log) = (desk.attach(line), other.attach(line))
+    expect desk.copy_of(log) == "[IP-1] tried hunter2 1 time"
+    config = desk.attach("password=hunter2\npin=1\n# was hunter2")
+    expect desk.copy_of(log) == "[IP-1] tried [SECRET-2] 1 time"
+    expect desk.copy_of(config) == "password=[SECRET-2]\npin=[SECRET-3]\n# was [SECRET-2]"
+    expect other.copy_of(others_log) == "[IP-1] tried hunter2 1 time"
+  })
+}
+
 test "a stand-in says nothing about another ticket" with scenarios {
   with_desk(desk => {
     other = Desk { ..desk, ticket: open_ticket(desk.employee) }

@@ -3,12 +3,14 @@ import error
 import server/private_rows { Private }
 import ./detect
 import ./readable
+import ./scan/lexicon { Lexicon }
 import ./scan/terms { Terms }
 import ./stand_ins { Entry, StandIns }
 import ./state { confidential, State }
 
 pub type Scrubber {
   terms: Terms,
+  secrets: Lexicon,
   stand_ins: StandIns,
   // How many batches of stand-ins the ticket had, and the stand-ins that have been made since.
   pub readonly saved_batches: Size,
@@ -27,10 +29,16 @@ pub fn Scrubber.load(state: State, ticket: Str) -> Scrubber {
     saved_batches += 1
   }
 
+  var secrets = List<List<u8>>()
+  for row in state.secrets.all().under(ticket) {
+    stored = row.value()
+    secrets.extend(stored.read(reader) else panic("secrets are confidential"))
+  }
+
   listed = state.terms.all()
     .values()
     .map(term => Text(term.read(reader) else panic("terms are confidential")))
-  Scrubber { terms: Terms(listed), stand_ins: known, saved_batches }
+  Scrubber { terms: Terms(listed), secrets: Lexicon(secrets), stand_ins: known, saved_batches }
 }
 
 pub fn Scrubber.name(edit self, name: Private<Text>) -> Text {
@@ -46,7 +54,8 @@ pub fn Scrubber.file(edit self, file: Private<List<u8>>) -> List<u8> {
 }
 
 fn Scrubber.scrub(edit self, text: Str) -> List<u8> {
-  scrubbed = @stand_ins.scrub(text, detect.find(text) + @terms.find(text))
+  scrubbed =
+    @stand_ins.scrub(text, detect.find(text) + @secrets.find(text, :secret) + @terms.find(text))
   @unsaved.append(scrubbed.added)
   scrubbed.bytes
 }

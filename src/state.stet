@@ -45,6 +45,8 @@ pub type State {
   pub attachments: Table<FileKey, Attachment, OnDisk, AttachmentSizes> = Table(),
   // These are rows and not files, so that a read sees one together with what it's scrubbed by.
   pub originals: Table<FileKey, Private<List<u8>>, OnDisk> = Table(),
+  // The secrets that were found in each file, to be hidden in the ticket's other files too.
+  pub secrets: Table<FileKey, Private<List<List<u8>>>, OnDisk> = Table(),
   // Each ticket's stand-ins, in batches that are numbered from 0.
   pub stand_ins: Table<(Text, Int), Private<List<Entry>>, OnDisk> = Table(),
   pub terms: Table<Text, Private<Term>> = Table(),
@@ -59,13 +61,16 @@ pub State is saved_state.Stored {
 
   fn rules(before: State, after: State, edit tx: Tx) {
     // A new table won't compile until it's listed here.
-    State { tickets, attachments, originals, stand_ins, terms } = after
+    State { tickets, attachments, originals, secrets, stand_ins, terms } = after
 
     true_owner = tickets.all_new_values(before.tickets, row => row.owner, id => id == tx.user_id)
     tx.guard_rule("a ticket belongs to whoever opened it", true_owner)
 
     by_owner = attachments.all_changes(before.attachments, (key, earlier, _) => {
-      earlier is none and tickets.get(key.0)?.owner == tx.user_id and originals.has(key)
+      earlier is none
+        and tickets.get(key.0)?.owner == tx.user_id
+        and originals.has(key)
+        and secrets.has(key)
     })
 
     tx.guard_rule("only a ticket's owner attaches a file, and it then stays as it is", by_owner)
@@ -75,6 +80,12 @@ pub State is saved_state.Stored {
     })
 
     tx.guard_rule("an original is confidential, and stays as it is", originals_fixed)
+
+    secrets_fixed = secrets.all_changes(before.secrets, (key, earlier, now) => {
+      earlier is none and now?.owner == confidential and attachments.has(key)
+    })
+
+    tx.guard_rule("a file's secrets are confidential, and stay as they are", secrets_fixed)
 
     only_added = stand_ins.all_changes(before.stand_ins, ((ticket, number), earlier, now) => {
       is_next = number == before.stand_ins.count_under(ticket) and tickets.has(ticket)
