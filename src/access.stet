@@ -22,6 +22,7 @@ pub fn role_of(rank: Int) -> Role {
 pub type Action =
   | open_ticket
   | attach
+  | delete_ticket
   | see_any_ticket
   | read_copy
   | read_names
@@ -32,11 +33,11 @@ pub type Action =
 // An agent mustn't attach a file: a list of guesses would come back with the stand-ins of those
 // that were right.
 table may(role: Role, action: Action) -> Bool {
-  :employee | :open_ticket or :attach or :read_names => true
-  :agent    | :see_any_ticket or :read_copy          => true
-  :officer  | :open_ticket or :attach                => false
-  :officer  | _                                      => true
-  _         | _                                      => false
+  :employee | :open_ticket or :attach or :read_names or :delete_ticket => true
+  :agent    | :see_any_ticket or :read_copy => true
+  :officer  | :open_ticket or :attach       => false
+  :officer  | _                             => true
+  _         | _                             => false
 }
 
 // Who is asking.

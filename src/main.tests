@@ -293,3 +293,35 @@ test "only an officer sees or changes the terms" with scenarios {
     expect desk.officer.get("/terms").json_at("terms") == "[\{\"id\":\"{id}\",\"term\":\"falcon\"}]"
   })
 }
+
+// Deleting
+
+test "a ticket is deleted with its files by its owner or an officer, and no other is"
+    with scenarios {
+  with_desk(desk => {
+    other = Desk { ..desk, ticket: open_ticket(desk.employee) }
+    (file, others_file) = (desk.attach("password=hunter2"), other.attach("10.0.0.1"))
+    expect desk.copy_of(file) == "password=[SECRET-1]"
+    expect desk.agent.delete(desk.ticket).status() == 403
+    expect hire(desk.officer, "ed", "employee").delete(desk.ticket).status() == 404
+    expect each(desk.employee, desk.officer).delete(desk.ticket).status() == 204
+    for path in [desk.ticket, file, "{file}/original"] {
+      expect desk.officer.get(path).status() == 404
+    }
+
+    expect other.copy_of(others_file) == "[IP-1]"
+  })
+}
+
+test "a download or an upload that races with a deletion succeeds or gets 404" with scenarios {
+  with_desk(desk => {
+    file = desk.attach("10.0.0.1")
+    statuses = simulate(only: [], () => tasks.map_index(3, i => match i {
+      0 => desk.agent.get(file).status()
+      1 => try_attach(desk.employee, desk.ticket, "a", "a").status()
+      else => desk.officer.delete(desk.ticket).status()
+    }))
+
+    expect statuses is [200 | 404, 201 | 404, 204]
+  })
+}

@@ -56,6 +56,14 @@ pub State is store.Tables
 
 pub const database = saved_state.Database<State>.new()
 
+pub fn State.remove_ticket(edit self, id: Str) {
+  @tickets.remove(id)
+  _ = @attachments.remove_range(:under(id))
+  _ = @originals.remove_range(:under(id))
+  _ = @secrets.remove_range(:under(id))
+  _ = @stand_ins.remove_range(:under(id))
+}
+
 pub State is saved_state.Stored {
   keeps_members = true
 
@@ -63,33 +71,46 @@ pub State is saved_state.Stored {
     // A new table won't compile until it's listed here.
     State { tickets, attachments, originals, secrets, stand_ins, terms } = after
 
-    true_owner = tickets.all_new_values(before.tickets, row => row.owner, id => id == tx.user_id)
-    tx.guard_rule("a ticket belongs to whoever opened it", true_owner)
-
-    by_owner = attachments.all_changes(before.attachments, (key, earlier, _) => {
-      earlier is none
-        and tickets.get(key.0)?.owner == tx.user_id
-        and originals.has(key)
-        and secrets.has(key)
+    by_owner = tickets.all_changes(before.tickets, (_, earlier, now) => match earlier {
+      none => now?.owner == tx.user_id
+      some(ticket) => now is none and (ticket.owner == tx.user_id or access.is_officer(tx))
     })
 
-    tx.guard_rule("only a ticket's owner attaches a file, and it then stays as it is", by_owner)
+    tx.guard_rule("a ticket stays its opener's, until they or an officer delete it", by_owner)
 
-    originals_fixed = originals.all_changes(before.originals, (key, earlier, now) => {
-      earlier is none and now?.owner == confidential and attachments.has(key)
+    nothing_left = tickets.all_changes(before.tickets, (id, _, now) => {
+      counts = [
+        attachments.count_under(id),
+        originals.count_under(id),
+        secrets.count_under(id),
+        stand_ins.count_under(id),
+      ]
+      now is not none or counts.sum() == 0
     })
 
+    tx.guard_rule("nothing is kept of a deleted ticket", nothing_left)
+
+    attached_whole = attachments.all_changes(before.attachments, (key, earlier, now) => {
+      file = now else return not tickets.has(key.0)
+      is_owners = tickets.get(key.0)?.owner == tx.user_id and file.name.owner == tx.user_id
+      earlier is none and is_owners and originals.has(key) and secrets.has(key)
+    })
+
+    tx.guard_rule("only a ticket's owner attaches a file, and it then stays", attached_whole)
+
+    originals_fixed = originals.all_changes(
+      before.originals,
+      (key, earlier, now) => after.is_kept(key.0, earlier, now),
+    )
     tx.guard_rule("an original is confidential, and stays as it is", originals_fixed)
 
-    secrets_fixed = secrets.all_changes(before.secrets, (key, earlier, now) => {
-      earlier is none and now?.owner == confidential and attachments.has(key)
-    })
-
+    secrets_fixed =
+      secrets.all_changes(before.secrets, (key, earlier, now) => after.is_kept(key.0, earlier, now))
     tx.guard_rule("a file's secrets are confidential, and stay as they are", secrets_fixed)
 
     only_added = stand_ins.all_changes(before.stand_ins, ((ticket, number), earlier, now) => {
-      is_next = number == before.stand_ins.count_under(ticket) and tickets.has(ticket)
-      earlier is none and is_next and now?.owner == confidential
+      is_next = number == before.stand_ins.count_under(ticket)
+      after.is_kept(ticket, earlier, now) and (now is none or is_next)
     })
 
     tx.guard_rule("stand-ins are confidential, and only added at the end", only_added)
@@ -98,28 +119,43 @@ pub State is saved_state.Stored {
       and terms.all_new_values(before.terms, term => term.owner, owner => owner == confidential)
     tx.guard_rule("terms are confidential, and only an officer changes them", by_officer)
 
-    few_terms = terms.size() <= max_terms
-    tx.guard_rule("terms are limited", few_terms, message: "There are too many terms.")
-
-    few_tickets = tickets.count_by(it => it.owner, tx.user_id) <= max_tickets_per_employee
-    tx.guard_rule(
-      "an employee's tickets are limited",
-      few_tickets,
-      message: "You have too many tickets.",
-    )
-
-    ticket_has_room = attachments.all_changes(before.attachments, ((ticket, _), _, _) => {
-      attachments.count_under(ticket) <= max_files_per_ticket
-        and attachments.sum_by(it => it.ticket, ticket) <= max_ticket_size
-    })
-
-    tx.guard_rule("a ticket's files are limited", ticket_has_room, message: "The ticket is full.")
-
-    within_quota = attachments.sum_by(it => it.owner, tx.user_id) <= max_size_per_employee
-    tx.guard_rule(
-      "an employee's files are limited",
-      within_quota,
-      message: "Your files take too much room.",
-    )
+    guard_quotas(before, after, edit tx)
   }
+}
+
+// Returns whether a change to one of a ticket's rows either adds it as confidential, or removes it
+// along with the ticket.
+fn State.is_kept<T>(self, ticket: Str, earlier: Private<T>?, now: Private<T>?) -> Bool {
+  if @tickets.has(ticket) { earlier is none and now?.owner == confidential } else { now is none }
+}
+
+// A request may break these, and then gets 409 and the message.
+fn guard_quotas(before: State, after: State, edit tx: Tx) {
+  State { tickets, attachments, terms, .. } = after
+  tx.guard_rule(
+    "terms are limited",
+    terms.size() <= max_terms,
+    message: "There are too many terms.",
+  )
+
+  few_tickets = tickets.count_by(it => it.owner, tx.user_id) <= max_tickets_per_employee
+  tx.guard_rule(
+    "an employee's tickets are limited",
+    few_tickets,
+    message: "You have too many tickets.",
+  )
+
+  ticket_has_room = attachments.all_changes(before.attachments, ((ticket, _), _, _) => {
+    attachments.count_under(ticket) <= max_files_per_ticket
+      and attachments.sum_by(it => it.ticket, ticket) <= max_ticket_size
+  })
+
+  tx.guard_rule("a ticket's files are limited", ticket_has_room, message: "The ticket is full.")
+
+  within_quota = attachments.sum_by(it => it.owner, tx.user_id) <= max_size_per_employee
+  tx.guard_rule(
+    "an employee's files are limited",
+    within_quota,
+    message: "Your files take too much room.",
+  )
 }

@@ -10,6 +10,7 @@ pub fn add_routes(edit router: http.Router<Text>) {
   router.write("POST /tickets", open)
   router.read("GET /tickets", list)
   router.read("GET /tickets/:id", show)
+  router.write("DELETE /tickets/:id", delete)
 }
 
 data TicketView is Json { id: Text, owner: Text, opened_at: Moment }
@@ -48,4 +49,14 @@ fn list(caller: SignedIn<Text>, request: Request, wanted: Wanted) -> TicketPage 
 fn show(caller: SignedIn<Text>, request: Request, id: Str) -> TicketView {
   viewer = access.viewer_for(caller)
   database.read(request, state => view(id, access.ticket(state, viewer, id)))
+}
+
+// Files aren't deleted one at a time, since their values would live on among the stand-ins.
+fn delete(caller: SignedIn<Text>, request: Request, id: Str) -> Response {
+  viewer = access.permit(caller, :delete_ticket)
+  database.write(request, caller, (state, _) => {
+    _ = access.ticket(state, viewer, id)
+    state.remove_ticket(id)
+    http.empty(204)
+  })
 }
