@@ -1,7 +1,10 @@
 // These tests run the real server on a simulated network, disk and clock.
 import json
 import tasks
+import server/access_test { Customer }
+import server/request_search
 import server/scenarios { Reply, TestClient, anonymous, as_user, kill, start }
+import server/two_worlds
 
 fn with_server(scenario: fn()) {
   settings: List<Text> = ["OFFICER_NAME=olga", "OFFICER_PASSWORD=olga password"]
@@ -323,5 +326,82 @@ test "a download or an upload that races with a deletion succeeds or gets 404" w
     }))
 
     expect statuses is [200 | 404, 201 | 404, 204]
+  })
+}
+
+// Every route
+
+test "whatever fails, an accepted file is kept, and a retry doesn't attach it twice"
+    with scenarios {
+  with_desk(desk => {
+    clients = [0, 1].map(i => desk.employee.with_header("idempotency-key", "key-{i}"))
+    replies =
+      simulate(() => tasks.map_index(2, i => try_attach(clients[i], desk.ticket, "a", "file {i}")))
+    for i, reply in replies {
+      if reply.end is :status(201) {
+        expect desk.officer.get("{desk.ticket}/attachments/{reply.text_at("id")}/original").body
+          == "file {i}"
+      }
+
+      expect try_attach(clients[i], desk.ticket, "a", "file {i}").status() == 201
+    }
+
+    expect desk.employee.get("{desk.ticket}/attachments").int_at("attachments.size") == 2
+  })
+}
+
+// A customer here is one employee. Agents and officers work for all of them.
+fn set_up_customer(name: Str) -> Customer {
+  officer = log_in("olga")
+  (employee, agent) = (hire(officer, name, "employee"), hire(officer, "{name}-agent", "agent"))
+  desk = Desk { ticket: open_ticket(employee), officer, agent, employee }
+  file = desk.attach("{name} is at 10.0.0.1", "{name}.log")
+  _ = desk.copy_of(file)
+  _ = desk.officer.get("{file}/original")
+  _ = add_term(desk.officer, "falcon")
+  spare = log_in(name)
+  Customer {
+    people: [desk.employee],
+    staff: [desk.officer, desk.agent],
+    staff_only: ["/people/*", "/terms/*", "/tickets/:id/attachments/:file/*"],
+    refused: [
+      (desk.agent, "/people/*"),
+      (desk.agent, "/terms/*"),
+      (desk.agent, "/tickets/:id/attachments/:file/original"),
+      (desk.agent, "POST DELETE /tickets/*"),
+    ],
+    leavers: [(spare, spare.new_request("POST", "/logout", ""))],
+  }
+}
+
+test "each route keeps employees apart, and keeps to its roles" with scenarios {
+  set_time_limit(5m)
+  access_test.run(with_server, set_up_customer)
+}
+
+test "no sequence of requests breaks a rule" (seed: request_search.Seed) with scenarios {
+  set_time_limit(5m)
+  request_search.run(with_server, seed, set_up_customer)
+}
+
+// The file has other values in each of two worlds, and the agent has to be sent just the same.
+test "an agent can't tell anything about a value, not even its length" with scenarios {
+  two_worlds.run(with_server, worlds => {
+    officer = log_in("olga")
+    (agent, employee) = (hire(officer, "abe", "agent"), hire(officer, "eve", "employee"))
+    ticket = open_ticket(employee)
+    reply = worlds.secretly_either(
+      owner: officer,
+      outsiders: [agent, anonymous()],
+      () => try_attach(employee, ticket, "10.0.0.1.log", "password=abc ann=a@b.example"),
+      () => try_attach(
+        employee,
+        ticket,
+        "192.168.0.10.log",
+        "password=abcdefgh ann=ann@example.com",
+      ),
+    )
+    _ = agent.get("{ticket}/attachments")
+    _ = agent.get("{ticket}/attachments/{reply.text_at("id")}")
   })
 }

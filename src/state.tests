@@ -1,0 +1,90 @@
+// These tests break each rule in `State.rules` on purpose. The routes never do, so nothing else
+// would notice if a rule were weakened or removed.
+
+// Returns whether the rules let `user` make this edit, starting from a State in which Eve has the
+// ticket "t", with the file "f" and one batch of stand-ins. Olga is an officer.
+fn is_allowed(user: Str, make_edit: fn(edit State)) -> Bool {
+  var before = State {}
+  open(edit before, "t", "eve")
+  attach(edit before, ("t", "f"), 1)
+  before.stand_ins.put(("t", 0), batch("a"))
+  var after = copy before
+  var tx = saved_state.fake_tx(user, Moment.epoch(), role: if user == "olga" { 2 } else { 0 })
+  make_edit(edit after)
+  saved_state.run_rules(before, after, edit tx)
+  tx.broken_rule is none
+}
+
+fn open(edit state: State, id: Str, owner: Str) {
+  state.tickets.put(id, Ticket { owner, opened_at: Moment.epoch() })
+}
+
+fn attach(edit state: State, key: FileKey, size: Size) {
+  name = Private<Text>("eve", "app.log")
+  state.attachments.put(key, Attachment { name, size, is_text: true, attached_at: Moment.epoch() })
+  state.originals.put(key, Private(confidential, List<u8>()))
+  state.secrets.put(key, Private(confidential, List<List<u8>>()))
+}
+
+fn batch(value: Str) -> Private<List<Entry>> {
+  Private<List<Entry>>(confidential, [Entry { value: copy value.bytes, kind: :term }])
+}
+
+test "a ticket stays its opener's, and is deleted whole by them or an officer" {
+  expect is_allowed(each("eve", "olga"), state => state.remove_ticket("t"))
+  expect not is_allowed("ed", state => state.remove_ticket("t"))
+  expect not is_allowed("ed", state => open(edit state, "t", "ed"))
+  expect not is_allowed("ed", state => open(edit state, "u", "eve"))
+  expect not is_allowed("eve", state => state.tickets.remove("t"))
+}
+
+test "only the owner attaches a file, and nobody changes it" {
+  expect is_allowed("eve", state => attach(edit state, ("t", "g"), 1))
+  expect not is_allowed("olga", state => attach(edit state, ("t", "g"), 1))
+  expect not is_allowed("eve", state => state.attachments.remove(("t", "f")))
+  expect not is_allowed("eve", state => state.originals.remove(("t", "f")))
+  expect not is_allowed("eve", state => state.secrets.remove(("t", "f")))
+  expect not is_allowed(
+    "eve",
+    state => state.originals.put(("t", "f"), Private<List<u8>>(confidential, [1])),
+  )
+  expect not is_allowed(
+    "eve",
+    state => state.originals.put(("t", "g"), Private<List<u8>>("eve", [])),
+  )
+}
+
+test "stand-ins are only added at the end" {
+  expect is_allowed("abe", state => state.stand_ins.put(("t", 1), batch("b")))
+  expect not is_allowed("abe", state => state.stand_ins.put(("t", each(0, 2)), batch("b")))
+  expect not is_allowed("abe", state => state.stand_ins.put(("u", 0), batch("b")))
+  expect not is_allowed("olga", state => state.stand_ins.remove(("t", 0)))
+}
+
+fn add_terms(edit state: State, count: Int) {
+  for i in 0..count {
+    state.terms.put("{i}", Private<Term>(confidential, "falcon"))
+  }
+}
+
+test "only an officer adds terms, up to 10,000" {
+  expect not is_allowed("eve", state => add_terms(edit state, 1))
+  expect is_allowed("olga", state => add_terms(edit state, 10_000))
+  expect not is_allowed("olga", state => add_terms(edit state, 10_001))
+}
+
+fn fill_tickets(edit state: State, count: Int, size: Size) {
+  for i in 0..count {
+    open(edit state, "{i}", "eve")
+    attach(edit state, ("{i}", "f"), size)
+  }
+}
+
+test "a ticket holds 32 MiB, and an employee has 1 GiB and 10,000 tickets" {
+  expect is_allowed("eve", state => attach(edit state, ("t", "g"), (32 << 20) - 1))
+  expect not is_allowed("eve", state => attach(edit state, ("t", "g"), 32 << 20))
+  expect is_allowed("eve", state => fill_tickets(edit state, 32, (32 << 20) - 1))
+  expect not is_allowed("eve", state => fill_tickets(edit state, 32, 32 << 20))
+  expect is_allowed("eve", state => for i in 1..10_000 { open(edit state, "{i}", "eve") })
+  expect not is_allowed("eve", state => for i in 1..10_001 { open(edit state, "{i}", "eve") })
+}
