@@ -8,7 +8,18 @@ const angle_brackets = ascii_set("<>")
 // Returns the lines below that are indented more than `column`, if the line that `at` is on has no
 // value of its own from there on.
 pub fn block(text: [u8], at: Size, column: Size) -> Extent? {
-  marks_end = if text.get(at) is some('|' | '>') { text.skip(at, block_marks) } else { at }
+  after_tag = if text.get(at) == '!' {
+    text.skip(text.skip(text.skip(at, "!"), name_bytes), blanks)
+  } else {
+    at
+  }
+
+  marks_end = if text.get(after_tag) is some('|' | '>') {
+    text.skip(after_tag, block_marks)
+  } else {
+    at
+  }
+
   start = text.skip(marks_end, blanks)
   if text.get(start) is not some('\r' | '\n') { return none }
 

@@ -7,6 +7,9 @@ pub const line_breaks = ascii_set("\r\n")
 pub const name_bytes =
   ascii_set_where(c => c is 'a'..='z' | 'A'..='Z' | '0'..='9' | '_' | '-' | '.')
 
+const margin = ascii_set(" \t-#;/")
+const keywords: List<Text> = ["export ", "set ", "env "]
+const byte_order_mark = "\u{feff}"
 pub const spaces = ascii_set(" \t\r\n")
 
 // A value's bytes, which may be none at all.
@@ -25,17 +28,25 @@ pub fn Extent.span(self) -> Span? {
 pub type Line {
   pub readonly start: Size = 0,
   read_to: Size = 0,
-  // Only indentation, and perhaps a dash, a comment's mark or `export`, came before this place.
+  // Only indentation, and perhaps a dash, a comment's mark or a keyword, came before this place.
   pub readonly margin_end: Size = 0,
   pub readonly open_quote: u8? = none,
   open_brackets: Size = 0,
 }
 
 pub fn Line.new(text: [u8], start: Size) -> Line {
-  margin = ascii_set(" \t-#;/")
-  var margin_end = text.skip(start, margin)
-  if text[margin_end..].starts_with("export ") { margin_end = text.skip(margin_end + 7, blanks) }
-  if text[margin_end..].starts_with("\u{feff}") { margin_end += 3 }
+  after_mark = if text[start..].starts_with(byte_order_mark) {
+    start + byte_order_mark.size
+  } else {
+    start
+  }
+
+  var margin_end = text.skip(after_mark, margin)
+  if keywords.first_where(word => text[margin_end..].starts_with_no_case_ascii(word))
+      is some(keyword) {
+    margin_end = text.skip(margin_end + keyword.size, blanks)
+  }
+
   Line { start, read_to: start, margin_end }
 }
 
@@ -43,7 +54,10 @@ pub fn Line.new(text: [u8], start: Size) -> Line {
 pub fn Line.advance(edit self, text: [u8], place: Size) {
   require @read_to <= place <= text.size
 
-  if text[@read_to..place].find_last('\n') is some(at) { self = Line(text, @read_to + at + 1) }
+  if text[@read_to..place].find_last_where(byte => line_breaks.has(byte)) is some(at) {
+    self = Line(text, @read_to + at + 1)
+  }
+
   for at in @read_to..place {
     byte = text[at]
     previous = text.get(at - 1) else ' '

@@ -68,6 +68,19 @@ test "a value may be in XML, or beside its name" {
   ])
 }
 
+test "values are found in scripts, code and less common files" {
+  expect_finds(find, [
+    "ENV API_TOKEN «abc»\nSET DB_PASSWORD=«two words»",
+    "define('DB_PASSWORD', '«a b»'); has('password', 1)",
+    "ALTER USER app WITH PASSWORD '«a b»';",
+    "machine example.com login ann password «abc» account main",
+    "API Key: «abc»\nmissing key: port",
+    "\{\n  \"password\":\n    \"«a b»\",\n  \"passwords\": [«12, 34»]\n}",
+    "secret: !!binary |\n  «YWJj»\npassword: «!abc»\nport: 80",
+    "port=80\rpassword=«a b»\ruser=ann",
+  ])
+}
+
 test "auth is a secret where it's given one, and not where it names a section or a logger" {
   expect_finds(find, [
     `{"auth": "«YW5u»"} auth=«abc»`,
