@@ -40,6 +40,9 @@ table may(role: Role, action: Action) -> Bool {
   _         | _                             => false
 }
 
+claim not may(:agent, :attach) and not may(:agent, :open_ticket)
+claim every role: Role { may(role, :read_original) == (role is :officer) }
+
 // Who is asking.
 pub check Viewer { pub readonly id: Text, pub readonly role: Role }
 

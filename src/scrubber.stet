@@ -47,6 +47,9 @@ pub fn Scrubber.name(edit self, name: Private<Text>) -> Text {
 }
 
 pub fn Scrubber.file(edit self, file: Private<List<u8>>) -> List<u8> {
+  // Nothing is returned of a file that isn't text.
+  claim if succeeds { readable.as_text returned some(_) }
+
   original = file.read(private_rows.read_as(file.owner)) else panic("its owner may read a row")
   text = readable.as_text(original)
     else fail error.forbidden("the file isn't text, so it can't be scrubbed", code: "withheld")
