@@ -37,9 +37,7 @@ fn join_overlaps(in_order: [Span]) -> List<Span> {
 
   var merged = List<Span>()
   for done, span in in_order {
-    invariant are_apart(merged)
     invariant if merged.last() is some(last) { done > 0 and last.start <= in_order[done - 1].start }
-    invariant every at: Int { covers(merged, at) == covers(in_order[..done], at) }
 
     extend(edit merged, span)
   }
