@@ -1,38 +1,53 @@
-// Runs all the scanners over a text.
+// Runs all the scanners over a text. Each escape in a JSON string counts as its character.
 import ./scan/credentials
 import ./scan/emails
 import ./scan/networks
-import ./scan/settings
+import ./scan/json_settings
+import ./scan/json_strings
+import ./scan/unescaped { Unescaped }
 import ./spans { Span }
 
 const color_parameters = ascii_set("0123456789;")
 
 // The spans may overlap. Of two that are the same, the earlier one gives the stand-in its label.
 pub fn find(text: Str) -> List<Span> {
-  var plain = without_colors(text)
-  var found = find_secrets(plain)
+  unescaped = unescape(text)
+  var plain = without_colors(unescaped.text)
+  var found = find_secrets(plain, unescaped)
 
   // Otherwise `ann:hunter2@db.example` would have an email address that takes in its host.
   for password in credentials.find_in_urls(plain) { plain[password.end] = ' ' }
   found.append(emails.find(plain))
   found.append(networks.find(plain))
-  found
+  found.map(span => unescaped.as_written(span))
 }
 
 // Returns the secrets that are to be hidden wherever else they are in the ticket, as when a log
 // repeats a password from a settings file. To hide a shorter one, such as `1` or `true`, everywhere
 // would wreck the logs and give it away. A longer one could make the search slow.
 pub fn secrets_to_follow(text: Str) -> List<List<u8>> {
+  unescaped = unescape(text)
   var secrets = Set<List<u8>>()
-  for span in find_secrets(without_colors(text)) {
-    if 6 <= span.end - span.start <= 2048 { secrets.add(copy text.bytes[span.start..span.end]) }
+  for span in find_secrets(without_colors(unescaped.text), unescaped) {
+    if not (6 <= span.end - span.start <= 2048) { continue }
+    secrets.add(copy unescaped.text.bytes[span.start..span.end])
+
+    // Its escaped spelling may be repeated too, where that isn't taken for JSON.
+    written = unescaped.as_written(span)
+    if span.end - span.start < written.end - written.start <= 2048 {
+      secrets.add(copy text.bytes[written.start..written.end])
+    }
   }
 
   secrets.keys()
 }
 
-fn find_secrets(plain: [u8]) -> List<Span> {
-  settings.find(plain)
+fn unescape(text: Str) -> Unescaped {
+  Unescaped(text, json_strings.find_escaped(without_colors(text)))
+}
+
+fn find_secrets(plain: [u8], unescaped: Unescaped) -> List<Span> {
+  json_settings.find(plain, unescaped)
     + credentials.find_in_urls(plain)
     + credentials.find_bearer_tokens(plain)
     + credentials.find_private_keys(plain)

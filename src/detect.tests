@@ -33,3 +33,58 @@ test "secrets of 6 to 2,048 bytes are followed, once each" {
   text = "pin=12345\npin=123456\npin=123456\ndb://u:in-url@h\ntoken={longest}\ntoken={longest}a"
   expect secrets_to_follow(text).map(it => it.utf8_lossy()) == ["123456", longest, "in-url"]
 }
+
+// JSON strings
+
+fn expect_marks(examples: [Str]) {
+  for example in examples {
+    expect mark(example.replace("«", "").replace("»", "")) == example
+  }
+}
+
+test "a value in JSON within a JSON string is hidden" {
+  expect_marks([
+    `{"body":"{\"password\":\"«a \\\"b\\n\\\\»\",\"pin\":«1234»,\"user\":\"ann\"}"}`,
+    `{"body":"{\u0022token\u0022:\u0022«a b»\u0022,\u0022secrets\u0022:[«\"a]\"»]}"}`,
+    `{"body":"{\"log\":\"a\\n«fe80::1» token=«b\\nc»\",\"in\":\"{\\\"pw\\\":\\\"«d»\\\"}\"}"}`,
+    `body="{\"password\":\"«a \\\"b»\"}"`,
+  ])
+}
+
+test "a value in a string ends with it, unless it's in quotes or brackets that go on" {
+  expect_marks([
+    `{"a":"x\nCookie: «b=\"c\"»","pin":«1»,"d":"x\npassword: ","e":"\npw=\"«cut»","f":"g"}`,
+    `{"a":"x\npassword:\n","b":"  c\n","d":"token=«e» was refused\n"}`,
+    `{"log":"{\"password\":\"«ab"}` + "\n" + `{"log":"cd»\"}\n"}`,
+    `["secrets = [«'a',\n","'b'»]\n"]`,
+    `["secrets = [\n",«"'a'\n","»]\n"]`,
+    `{"log":"-----BEGIN PRIVATE KEY-----\n«"}{"log":"AAAA\n"}{"log":"»-----END PRIVATE KEY-----"}`,
+  ])
+}
+
+test "an escape doesn't end a value that began outside its string" {
+  expect_marks([
+    `{"password":"«\"\" a\n\\»","\"pin\"":«1»,"secrets":[«"a\"]","b\n"»],"port":80}`,
+    `{"name":"API\u005fKEY","value":"«a\nb»","Authorization":"Bearer\u0020«a\/b»"}`,
+    `secret='«{"a":"it\u0027s"}»' token=«a,"b\tc\nd"» port=80`,
+    "secrets:\n  «" + `"a": "b\nc"` + "\n  d: e»\nport: 80",
+  ])
+}
+
+test "an escaped backslash starts no escape" {
+  expect_marks([`{"a":"CORP\\«nina@example.com» token=«C:\\new\\u0020b\\»"}`])
+}
+
+test "a string is read past the color codes around it, and up to where it's cut short" {
+  expect_marks([
+    "\{\"log\"\u{1b}[0m: \u{1b}[32m" + `"a\ntoken=«b»\n"` + "\u{1b}[0m}",
+    `{"log":"a\ntoken=«b»\u00`,
+    `{"token":"«a\nb\u00»`,
+  ])
+}
+
+test "a secret's length is that of its characters, and it's followed in both spellings" {
+  longest = "é".repeat(1024)
+  text = `{"pin":"\u00e9\u00e9","token":"a\u0026bcde","pw":"@"}`.replace("@", `\u00e9`.repeat(1024))
+  expect secrets_to_follow(text).map(it => it.utf8_lossy()) == ["a&bcde", `a\u0026bcde`, longest]
+}

@@ -4,6 +4,10 @@ import ./nested_values
 import ./setting_names
 import ./setting_values { blanks, Extent, Line, name_bytes, Reach, spaces }
 
+// Put over a byte, this keeps it from being read as a quote, a blank or a line break.
+pub const masked: u8 = 0
+
+const masks = ascii_set_where(c => c == masked)
 const after_name = ascii_set("\\\"']")
 const between_pair = ascii_set(" \t\r\n,\\\"'")
 const signs: List<Text> = ["=>", ":=", "=", ":"]
@@ -18,17 +22,21 @@ data Name { word: Str, start: Size, end: Size }
 // scan keeps how far it has read each kind of value.
 type Scan { line: Line, found: List<Span> = [], bare_to: Size = 0, nested_to: Size = 0 }
 
-pub fn find(text: [u8]) -> List<Span> {
+pub fn find(text: [u8]) -> List<Span> { find_outside(text, []) }
+
+// Leaves out the values that begin in any of `skipped`, which are in order.
+pub fn find_outside(text: [u8], skipped: [Extent]) -> List<Span> {
   var scan = Scan { line: Line(text, 0) }, previous = Name { word: "", start: 0, end: 0 }
   while next_name(text, previous.end) is some(name) {
     scan.line.advance(text, name.start)
     if name.start >= scan.nested_to
         and nested_values.is_tag(text, name.start)
-        and setting_names.is_sensitive(name.word) {
+        and setting_names.is_sensitive(name.word)
+        and not is_in(skipped, name.end) {
       if nested_values.element(text, name.end) is some(value) { scan.add_nested(value) }
     }
 
-    if value_start(text, name, scan.line) is some(start) {
+    if value_start(text, name, scan.line) is some(start) and not is_in(skipped, start) {
       if is_sensitive(text, name, start)
           or is_sensitive_pair(text, previous, name)
           or is_spaced_key(text, previous, name) {
@@ -40,6 +48,10 @@ pub fn find(text: [u8]) -> List<Span> {
   }
 
   scan.found
+}
+
+fn is_in(extents: [Extent], at: Size) -> Bool {
+  extents.get(extents.partition_point(extent => extent.end <= at)) is some(next) and next.start <= at
 }
 
 fn Scan.read_value(edit self, text: [u8], name: Name, start: Size) {
@@ -79,8 +91,11 @@ fn nested_value(text: [u8], name: Name, start: Size, line: Line) -> Extent? {
 
 fn next_name(text: [u8], from: Size) -> Name? {
   start = from + try text[from..].find_in(name_bytes)
-  end = text.skip(start, name_bytes)
-  Name { word: text[start..end].utf8() else panic("a name is ASCII"), start, end }
+  word_end = text.skip(start, name_bytes)
+  word = text[start..word_end].utf8() else panic("a name is ASCII")
+
+  // An escaped quote, as in `"\"pin\"": 1`, doesn't part a name from its value.
+  Name { word, start, end: text.skip(word_end, masks) }
 }
 
 // `start` is where the value begins.
