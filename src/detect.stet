@@ -4,7 +4,7 @@ import ./scan/emails
 import ./scan/networks
 import ./scan/json_settings
 import ./scan/json_strings
-import ./scan/unescaped { Unescaped }
+import ./scan/unescaped { Escape, Unescaped }
 import ./spans { Span }
 
 const color_parameters = ascii_set("0123456789;")
@@ -20,6 +20,16 @@ pub fn find(text: Str) -> List<Span> {
   found.append(emails.find(plain))
   found.append(networks.find(plain))
   found.map(span => unescaped.as_written(span))
+}
+
+// Runs a search for known strings on the text as it reads. It's also run on the text as it's
+// written, since the same bytes may have been found as a secret where they weren't JSON's.
+pub fn search(text: Str, find_known: fn(Str, [Escape]) -> List<Span>) -> List<Span> {
+  unescaped = unescape(text)
+  if unescaped.escapes.is_empty() { return find_known(text, []) }
+
+  find_known(unescaped.text, []).map(span => unescaped.as_written(span))
+    + find_known(text, unescaped.escapes)
 }
 
 // Returns the secrets that are to be hidden wherever else they are in the ticket, as when a log

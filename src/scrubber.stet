@@ -57,8 +57,11 @@ pub fn Scrubber.file(edit self, file: Private<List<u8>>) -> List<u8> {
 }
 
 fn Scrubber.scrub(edit self, text: Str) -> List<u8> {
-  scrubbed =
-    @stand_ins.scrub(text, detect.find(text) + @secrets.find(text, :secret) + @terms.find(text))
+  known = detect.search(
+    text,
+    (it, escapes) => @secrets.find(it, :secret, escapes) + @terms.find(it, escapes),
+  )
+  scrubbed = @stand_ins.scrub(text, detect.find(text) + known)
   @unsaved.append(scrubbed.added)
   scrubbed.bytes
 }

@@ -1,3 +1,7 @@
+import json
+import ./scan/json_strings
+import ./spans { Span }
+
 // Returns a Scrubber for a new ticket that has this file, with two terms listed.
 fn ticket_with(file: Str) -> Scrubber {
   Scrubber {
@@ -52,6 +56,17 @@ table Frame   | before: Str                              | after: Str {
   listed      | `["a\\", "`                              | `", "b"]`
 }
 
+// Returns whether a file's own syntax could repeat a secret where `lines` don't, as the closing
+// quote may for `hunter22"`, or an escape for `ab\ncd`. Those bytes are rightly hidden too.
+fn is_repeated_by_syntax(secret: Str, lines: Str, style: u16, frame: Frame) -> Bool {
+  framed = frame.before + lines + frame.after
+  escaped = spelled(secret, style)
+  unescaped = json.try_decode<Text>("\"{secret}\"")
+  max(framed.count(secret), (lines + "\n").count(secret)) > lines.count(secret)
+    or (escaped != secret and framed.contains(escaped))
+    or (unescaped is some(it) and it != secret and lines.contains(it))
+}
+
 test "any lines get the same copy in a JSON string as in a plain file, however they're spelled" (
   mix: List<Fragment>,
   style: u16,
@@ -60,6 +75,15 @@ test "any lines get the same copy in a JSON string as in a plain file, however t
   fragments = syntax.split('~').list()
   lines = "\n" + mix.map(at => fragments[at]).join("")
   plain = lines + "\n"
+
+  // Lines that have escaped JSON of their own aren't plain, and only one level of escapes is read.
+  if not json_strings.find_escaped(plain.replace("\u{1b}[32m", " ")).is_empty() { return }
+
+  secrets = detect.secrets_to_follow(plain)
+  if secrets.any(secret => is_repeated_by_syntax(secret.utf8_lossy(), lines, style, frame)) {
+    return
+  }
+
   log = frame.before + spelled(lines, style) + frame.after
 
   var plain_ticket = ticket_with(plain)
@@ -81,8 +105,32 @@ test "a sensitive name's string is hidden whole, however the two are spelled" (
   value: Text,
   style: u16,
 ) {
-  record = "\{\"{spelled("db/token", style)}\":\"@\",\"port\":80}"
-  log = record.replace("@", spelled("x{value}", style))
-  var ticket = ticket_with(log)
-  expect ticket.copy_of(log) == record.replace("@", "[SECRET-1]")
+  (name, inside) = ("\{\"{spelled("db/token", style)}\":\"", spelled("x{value}", style))
+  log = name + inside + `","port":80}`
+  whole = Span { start: name.size, end: name.size + inside.size, kind: :secret }
+  expect detect.find(log).has(whole)
+
+  // What follows may be hidden too, if the value has a setting of its own, as `pw='` does.
+  var ticket = ticket_with("")
+  expect ticket.copy_of(log).starts_with(name + "[SECRET-1]")
+}
+
+test "a secret is followed into JSON and out of it, and each spelling has its own stand-in" {
+  config = `password=ab\ncdef` + "\n" + `{"token":"R\u0026D team"}`
+  var ticket = ticket_with(config)
+  expect ticket.copy_of(config) == "password=[SECRET-1]\n" + `{"token":"[SECRET-2]"}`
+  expect ticket.copy_of(`["ab\ncdef","ab\\ncdef","R\u0026D team"] R&D team R\u0026D team`)
+    == `["[SECRET-1]","[SECRET-3]","[SECRET-2]"] [SECRET-4] [SECRET-2]`
+}
+
+test "part of an escape is never taken for part of a term or a secret" {
+  var ticket = ticket_with(`pin=003e12 token=hunter\`)
+  expect ticket.copy_of(`["a\nina","\u003e12","hunter\n","a\\nina"] a\nina`)
+    == `["a\nina","\u003e12","hunter\n","a\\[TERM-1]"] a\[TERM-1]`
+}
+
+test "a match that would cut an escape changes nothing about one that it overlaps" {
+  var ticket = ticket_with(`pw=ina\tbc pw=ina\tbc\u00 pw=ab\tcd\nef pw=-ab\tcd\`)
+  expect ticket.copy_of(`["\nina\tbc\u00e9","-ab\tcd\nef"]`)
+    == `["\n[SECRET-1]\u00e9","-[SECRET-2]"]`
 }

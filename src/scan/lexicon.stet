@@ -1,5 +1,6 @@
 // Finds every place where any of a list of strings occurs, in time that barely grows with the list.
 import ../spans { Kind, Span }
+import ./unescaped { Escape }
 
 data Needle {
   bytes: List<u8>,
@@ -41,8 +42,9 @@ fn Lexicon.longest_prefix(self, nearest: Size, text: [u8]) -> Size? {
   at
 }
 
-// Returns spans that cover every occurrence, with those that overlap joined.
-pub fn Lexicon.find(self, text: [u8], kind: Kind) -> List<Span> {
+// Returns spans that cover every occurrence, with those that overlap joined. One that would
+// cut any of `escapes` in two isn't an occurrence.
+pub fn Lexicon.find(self, text: [u8], kind: Kind, escapes: [Escape] = []) -> List<Span> {
   var found = List<Span>()
   if @needles.is_empty() { return found }
 
@@ -52,8 +54,20 @@ pub fn Lexicon.find(self, text: [u8], kind: Kind) -> List<Span> {
     not_after = @needles[run.first..run.end].partition_point(needle => not rest.less(needle.bytes))
     if not_after == 0 { continue }
     longest = @longest_prefix(run.first + not_after - 1, rest) else continue
-    spans.extend(edit found, Span { start, end: start + @needles[longest].bytes.size, kind })
+    end = @uncut_end(longest, start, escapes) else continue
+    spans.extend(edit found, Span { start, end, kind })
   }
 
   found
+}
+
+// Returns the end of the longest needle at `start` that cuts no escape, given the longest of all.
+fn Lexicon.uncut_end(self, longest: Size, start: Size, escapes: [Escape]) -> Size? {
+  if unescaped.is_inside(escapes, start) { return none }
+  var at = longest
+  while unescaped.is_inside(escapes, start + @needles[at].bytes.size) {
+    at = try @needles[at].shorter
+  }
+
+  start + @needles[at].bytes.size
 }

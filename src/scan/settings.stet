@@ -51,7 +51,8 @@ pub fn find_outside(text: [u8], skipped: [Extent]) -> List<Span> {
 }
 
 fn is_in(extents: [Extent], at: Size) -> Bool {
-  extents.get(extents.partition_point(extent => extent.end <= at)) is some(next) and next.start <= at
+  extents.get(extents.partition_point(extent => extent.end <= at)) is some(next)
+    and next.start <= at
 }
 
 fn Scan.read_value(edit self, text: [u8], name: Name, start: Size) {

@@ -2,6 +2,7 @@
 import unicode
 import ../spans { Span }
 import ./lexicon { Lexicon }
+import ./unescaped { Escape }
 
 pub type Terms { lexicon: Lexicon }
 
@@ -15,7 +16,9 @@ pub fn Terms.new(terms: [Text]) -> Terms {
   Terms { lexicon: Lexicon(forms) }
 }
 
-pub fn Terms.find(self, text: Str) -> List<Span> { @lexicon.find(fold(text), :term) }
+pub fn Terms.find(self, text: Str, escapes: [Escape] = []) -> List<Span> {
+  @lexicon.find(fold(text), :term, escapes)
+}
 
 // Folds the case of each letter whose folded form is as long, so that offsets stay the same.
 fn fold(text: Str) -> List<u8> {

@@ -55,10 +55,8 @@ fn Unescaped.written_place(self, at: Size) -> Size {
   last.end + (at - last.char_end)
 }
 
-// Returns whether a span of the written text begins or ends inside an escape.
-pub fn Unescaped.cuts_escape(self, span: Span) -> Bool {
-  [span.start, span.end].any(at => {
-    before = @escapes.partition_point(escape => escape.start < at)
-    @escapes[..before].last() is some(last) and at < last.end
-  })
+// Returns whether a cut at this place in the written text would leave half an escape on each side.
+pub fn is_inside(escapes: [Escape], at: Size) -> Bool {
+  before = escapes.partition_point(escape => escape.start < at)
+  escapes[..before].last() is some(last) and at < last.end
 }
