@@ -1,6 +1,7 @@
 import json
 import ./scan/json_strings
 import ./spans { Span }
+import ./state { Attachment }
 
 // Returns a Scrubber for a new ticket that has this file, with two terms listed.
 fn ticket_with(file: Str) -> Scrubber {
@@ -133,4 +134,31 @@ test "a match that would cut an escape changes nothing about one that it overlap
   var ticket = ticket_with(`pw=ina\tbc pw=ina\tbc\u00 pw=ab\tcd\nef pw=-ab\tcd\`)
   expect ticket.copy_of(`["\nina\tbc\u00e9","-ab\tcd\nef"]`)
     == `["\n[SECRET-1]\u00e9","-[SECRET-2]"]`
+}
+
+// Files that were stored before escapes were read
+
+// Stores a file in the ticket "t" as the first release did, with the secrets that it found.
+fn store_old_file(edit state: State, id: Str, file: Str, found: [Str]) {
+  key: (Text, Text) = ("t", id)
+  name = Private<Text>("eve", "a.log")
+  attachment = Attachment { name, size: file.size, is_text: true, attached_at: Moment.epoch() }
+  state.attachments.put(key, attachment)
+  state.originals.put(key, Private(confidential, copy file.bytes))
+  state.secrets.put(key, Private(confidential, found.map(secret => copy secret.bytes)))
+}
+
+test "an old JSON log's secrets are hidden throughout its ticket, and old stand-ins stay" {
+  log = `{"log":"DB_PASSWORD=hunter22\n","more":"config:\ntoken=Zq81kfw2"}`
+  var state = State {}
+  store_old_file(edit state, "a", log, [`hunter22\n`])
+  store_old_file(edit state, "b", "pin=123456", ["123456"])
+  given = [`hunter22\n`, "123456"].map(value => Entry { value: copy value.bytes, kind: :secret })
+  state.stand_ins.put(("t", 0), Private<List<Entry>>(confidential, given))
+
+  var ticket = Scrubber.load(state, "t")
+  expect ticket.copy_of(`hunter22 Zq81kfw2 123456`) == "[SECRET-3] [SECRET-4] [SECRET-2]"
+  expect ticket.copy_of(log)
+    == `{"log":"DB_PASSWORD=[SECRET-3]\n","more":"config:\ntoken=[SECRET-4]"}`
+  expect ticket.copy_of(`password=hunter22\n`) == "password=[SECRET-1]"
 }
