@@ -1,7 +1,7 @@
 import json
 import ./scan/json_strings
 import ./spans { Span }
-import ./state { Attachment }
+import ./state { Attachment, Term }
 
 // Returns a Scrubber for a new ticket that has this file, with two terms listed.
 fn ticket_with(file: Str) -> Scrubber {
@@ -161,4 +161,20 @@ test "an old JSON log's secrets are hidden throughout its ticket, and old stand-
   expect ticket.copy_of(log)
     == `{"log":"DB_PASSWORD=[SECRET-3]\n","more":"config:\ntoken=[SECRET-4]"}`
   expect ticket.copy_of(`password=hunter22\n`) == "password=[SECRET-1]"
+}
+
+test "an old JSON log gets the copy that a new one gets, whatever secrets were saved for it" (
+  mix: List<Fragment>,
+  style: u16,
+  frame: Frame,
+) {
+  fragments = syntax.split('~').list()
+  lines = "\n" + mix.map(at => fragments[at]).join("")
+  log = frame.before + spelled(lines, style) + frame.after
+  var state = State {}
+  store_old_file(edit state, "a", log, ["two words"])
+  for term in ["Müller", "nina"] { state.terms.put(term, Private<Term>(confidential, term)) }
+
+  var old_ticket = Scrubber.load(state, "t"), new_ticket = ticket_with(log)
+  for file in [log, lines] { expect old_ticket.copy_of(file) == new_ticket.copy_of(file) }
 }
