@@ -59,6 +59,7 @@ fn attach(
       size: body.bytes.size,
       is_text,
       attached_at: tx.now,
+      escapes_were_read: true,
     }
 
     state.attachments.insert((id, file_id), file)

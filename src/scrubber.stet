@@ -6,7 +6,7 @@ import ./readable
 import ./scan/lexicon { Lexicon }
 import ./scan/terms { Terms }
 import ./stand_ins { Entry, StandIns }
-import ./state { confidential, State }
+import ./state { Attachment, confidential, FileKey, State }
 
 pub type Scrubber {
   terms: Terms,
@@ -30,15 +30,32 @@ pub fn Scrubber.load(state: State, ticket: Str) -> Scrubber {
   }
 
   var secrets = List<List<u8>>()
-  for row in state.secrets.all().under(ticket) {
-    stored = row.value()
-    secrets.extend(stored.read(reader) else panic("secrets are confidential"))
+  for row in state.attachments.all().under(ticket) {
+    secrets.append(secrets_of(state, row.key(), row.value()))
   }
 
   listed = state.terms.all()
     .values()
     .map(term => Text(term.read(reader) else panic("terms are confidential")))
   Scrubber { terms: Terms(listed), secrets: Lexicon(secrets), stand_ins: known, saved_batches }
+}
+
+// The secrets that were saved without reading a file's escapes may be wrong, unless it has none.
+fn secrets_of(state: State, key: FileKey, file: Attachment) -> List<List<u8>> {
+  reader = private_rows.read_as(confidential)
+  if not file.escapes_were_read {
+    name =
+      file.name.read(private_rows.read_as(file.name.owner)) else panic("its owner may read a row")
+    row = state.originals.get(key) else panic("an attachment has its original")
+    original = row.read(reader) else panic("originals are confidential")
+    if name.has('\\') or original.has('\\') {
+      in_name = detect.secrets_to_follow(name)
+      return in_name + detect.secrets_to_follow(readable.as_text(original) else return in_name)
+    }
+  }
+
+  saved = state.secrets.get(key) else panic("an attachment has its secrets")
+  copy (saved.read(reader) else panic("secrets are confidential"))
 }
 
 pub fn Scrubber.name(edit self, name: Private<Text>) -> Text {

@@ -24,7 +24,14 @@ pub TicketIndexes is store.Indexes<Text, Ticket> {
 }
 
 // A name can hold an address too, so it's private to the employee who chose it.
-pub data Attachment { name: Private<Text>, size: Size, is_text: Bool, attached_at: Moment }
+pub data Attachment {
+  name: Private<Text>,
+  size: Size,
+  is_text: Bool,
+  attached_at: Moment,
+  // Whether JSON's escapes were read as its secrets were found. The first release didn't.
+  escapes_were_read: Bool = false,
+}
 
 // A ticket's id and an attachment's.
 pub type FileKey = (Text, Text)
