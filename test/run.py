@@ -119,15 +119,35 @@ def check_most_values():
     call(employee, "DELETE", ticket, status=204)
 
 
+def check_json_logs():
+    """The largest container's log, and the JSON string that has the most secrets."""
+    ticket = open_ticket()
+    line = rb'{"log":"to \u003c%s\u003e\ntoken=%s\n","stream":"stdout"}' + b"\n"
+    count = LARGEST // len(line % (b"ann@example.com", b"12345678"))
+    log = b"".join(line % (b"ann@example.com", b"%08x" % n) for n in range(count))
+    copy = b"".join(line % (b"[EMAIL-2]", b"[SECRET-%d]" % (n + 3)) for n in range(count))
+    assert call(agent, "GET", attach(ticket, log)) == copy
+    call(employee, "DELETE", ticket, status=204)
+
+    ticket, count = open_ticket(), (LARGEST - 2) // 12
+    file = attach(ticket, b'"' + b"".join(rb"\npw=%05x\/" % n for n in range(count)) + b'"')
+    assert call(agent, "GET", file).endswith(rb'\npw=[SECRET-%d]"' % (count + 1))
+    call(employee, "DELETE", ticket, status=204)
+
+
 def check_repetitive_files():
     """Each of these would outlast the server's time limit if a scanner took quadratic time."""
     units = [
         b"a", b"a@", b"1.", b"a:", b"\\", b" ", b"pwd=", b'pwd="', b"pwd=[[", b"pwd:\n ", b"<pwd>",
         b"<pwd><![CDATA[", b"a://b:", b"Bearer ", b"-----BEGIN ", b"\x1b[", b"pwd=aaaaaa\n" + b"a" * 999,
+        b'"', b'"\\n",', b'"\\x",', b'"\\npwd=[\\"",', b'"\\npwd:\\n",', b'"pwd":"\\n",',
     ]
-    for unit in units:
+    in_string = [rb"\n", rb"\\", rb"\ud83d", rb"\npwd=\"", rb"\npwd:\n ", rb"\npw=a\/aaaa\/"]
+    files = [unit * (LARGEST // len(unit)) for unit in units]
+    files += [b'"' + unit * ((LARGEST - 1) // len(unit)) for unit in in_string]
+    for file in files:
         ticket = open_ticket()
-        call(agent, "GET", attach(ticket, unit * (LARGEST // len(unit))))
+        call(agent, "GET", attach(ticket, file))
         call(employee, "DELETE", ticket, status=204)
 
 
@@ -137,6 +157,7 @@ try:
     agent, employee = hire("abe", "agent"), hire("eve", "employee")
     check_full_ticket()
     check_most_values()
+    check_json_logs()
     check_repetitive_files()
 
     server.terminate()
