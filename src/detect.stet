@@ -8,6 +8,7 @@ import ./scan/unescaped { Escape, Unescaped }
 import ./spans { Span }
 
 const color_parameters = ascii_set("0123456789;")
+const angle_brackets = ascii_set("<>")
 
 // The spans may overlap. Of two that are the same, the earlier one gives the stand-in its label.
 pub fn find(text: Str) -> List<Span> {
@@ -16,7 +17,7 @@ pub fn find(text: Str) -> List<Span> {
   var found = find_secrets(plain, unescaped)
 
   // Otherwise `ann:hunter2@db.example` would have an email address that takes in its host.
-  for password in credentials.find_in_urls(plain) { plain[password.end] = ' ' }
+  for password in find_in_urls(plain, unescaped) { plain[password.end] = ' ' }
   found.append(emails.find(plain))
   found.append(networks.find(plain))
   found.map(span => unescaped.as_written(span))
@@ -58,9 +59,14 @@ fn unescape(text: Str) -> Unescaped {
 
 fn find_secrets(plain: [u8], unescaped: Unescaped) -> List<Span> {
   json_settings.find(plain, unescaped)
-    + credentials.find_in_urls(plain)
+    + find_in_urls(plain, unescaped)
     + credentials.find_bearer_tokens(plain)
     + credentials.find_private_keys(plain)
+}
+
+// An escaped < or > may be around a URL, or in its password.
+fn find_in_urls(plain: [u8], unescaped: Unescaped) -> List<Span> {
+  credentials.find_in_urls(unescaped.mask(plain, angle_brackets))
 }
 
 // Puts spaces over a terminal's color codes, which would part a name from its value, or be taken

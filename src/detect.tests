@@ -71,6 +71,14 @@ test "an escape doesn't end a value that began outside its string" {
   ])
 }
 
+test "a URL's password is hidden with an escaped angle bracket in it, and not with one after it" {
+  expect_marks([
+    `{"body":"{\"db\":\"db://app:«a\u003cb\u003e»@db\"}"}`,
+    `{"a":"\u003cdb://app:«pw»@db\u003e,«ann@example.com»"}`,
+    `["\u003chttp://a:[REDACTED]@example.com»","\u003chttp://a\u003e,mailto:«ann@example.com»"]`,
+  ])
+}
+
 test "an escaped backslash starts no escape" {
   expect_marks([`{"a":"CORP\\«nina@example.com» token=«C:\\new\\u0020b\\»"}`])
 }

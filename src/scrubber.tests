@@ -68,6 +68,11 @@ fn is_repeated_by_syntax(secret: Str, lines: Str, style: u16, frame: Frame) -> B
     or (unescaped is some(it) and it != secret and lines.contains(it))
 }
 
+fn has_bracket_in_url(word: Str) -> Bool {
+  before_sign = (word.cut_text("://").1 else return false).cut_last('@')
+  before_sign.1 is not none and (before_sign.0.has('<') or before_sign.0.has('>'))
+}
+
 test "any lines get the same copy in a JSON string as in a plain file, however they're spelled" (
   mix: List<Fragment>,
   style: u16,
@@ -79,6 +84,9 @@ test "any lines get the same copy in a JSON string as in a plain file, however t
 
   // Lines that have escaped JSON of their own aren't plain, and only one level of escapes is read.
   if not json_strings.find_escaped(plain.replace("\u{1b}[32m", " ")).is_empty() { return }
+
+  // A URL's password may have an escaped angle bracket in it, though not a plain one.
+  if spelled("<>", style) != "<>" and lines.words().any(has_bracket_in_url) { return }
 
   secrets = detect.secrets_to_follow(plain)
   if secrets.any(secret => is_repeated_by_syntax(secret.utf8_lossy(), lines, style, frame)) {

@@ -3,7 +3,7 @@
 // what's in it. So the two are scanned apart, each with its bytes left in their places.
 import ../spans { Span }
 import ./settings
-import ./unescaped { Unescaped }
+import ./unescaped { masked, Unescaped }
 
 const syntax = ascii_set("\"'`\\\t\r\n")
 
@@ -11,18 +11,9 @@ const syntax = ascii_set("\"'`\\\t\r\n")
 pub fn find(plain: [u8], unescaped: Unescaped) -> List<Span> {
   if unescaped.strings.is_empty() { return settings.find(plain) }
 
-  settings.find_outside(around_strings(plain, unescaped), unescaped.strings)
+  // A string's other characters stay, since it may be a setting's name, or begin with `Bearer`.
+  settings.find_outside(unescaped.mask(plain, syntax), unescaped.strings)
     + settings.find(inside_strings(plain, unescaped))
-}
-
-// A string's other characters stay, since it may be a setting's name, or begin with `Bearer`.
-fn around_strings(plain: [u8], unescaped: Unescaped) -> List<u8> {
-  var around = copy plain
-  for escape in unescaped.escapes {
-    if syntax.has(plain[escape.char_end - 1]) { around[escape.char_end - 1] = settings.masked }
-  }
-
-  around
 }
 
 // The strings are read as the lines of one text, since a container's log has a string for each
@@ -31,7 +22,7 @@ fn around_strings(plain: [u8], unescaped: Unescaped) -> List<u8> {
 fn inside_strings(plain: [u8], unescaped: Unescaped) -> List<u8> {
   var inside = List.filled(plain.size, u8('\n'))
   for string in unescaped.strings {
-    inside[string.start - 1] = settings.masked
+    inside[string.start - 1] = masked
     for at in string.start..string.end { inside[at] = plain[at] }
   }
 

@@ -3,9 +3,7 @@ import ../spans { Span }
 import ./nested_values
 import ./setting_names
 import ./setting_values { blanks, Extent, Line, name_bytes, Reach, spaces }
-
-// Put over a byte, this keeps it from being read as a quote, a blank or a line break.
-pub const masked: u8 = 0
+import ./unescaped { masked }
 
 const masks = ascii_set_where(c => c == masked)
 const after_name = ascii_set("\\\"']")

@@ -4,6 +4,9 @@ import ../spans { Span }
 import ./json_strings
 import ./setting_values { Extent }
 
+// Put over a byte, this keeps a scanner from reading it as syntax.
+pub const masked: u8 = 0
+
 // Where an escape was written, and where its character ends in the unescaped text.
 pub data Escape { start: Size, end: Size, char_end: Size }
 
@@ -42,6 +45,16 @@ fn Unescaped.add_string(edit self, written: Str, string: Extent) {
 
   @text.add(written[at..string.end])
   @strings.push(Extent { start, end: @text.size })
+}
+
+// Masks each of `syntax` that was written as an escape. `plain` has its bytes where `text` does.
+pub fn Unescaped.mask(self, plain: [u8], syntax: AsciiSet) -> List<u8> {
+  var out = copy plain
+  for escape in @escapes {
+    if syntax.has(plain[escape.char_end - 1]) { out[escape.char_end - 1] = masked }
+  }
+
+  out
 }
 
 // Returns where a span of `text` was written. It has the whole escape of each of its characters.
