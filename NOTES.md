@@ -1,9 +1,7 @@
 # Notes
 
 ## Open questions
-- **Are two spellings of an address equal values?** Values are compared byte for byte, so `Ann@example.com` and `ann@example.com` get different stand-ins. Folding them together could give one stand-in to two different passwords, and would hide a misspelling that an agent is looking for.
-- **Is a host name a network address?** Only IPv4, IPv6 and MAC addresses are found. The officer can list a host name as a term.
-- **May employees get their own files back?** No. The spec gives originals to the officer and copies to agents, and names nobody else.
+- **Does a setting at the very start of a JSON string begin its line?** Not today, since that would take all of `{"msg":"token=abc was refused"}` for the secret. But a container's log has a string for each line, so `{"log":"DB_PASSWORD=two words\n"}` shows `words`, which a plain log hides.
 
 ## Rules that must always hold
 1. Only a privacy officer gets an original, and an employee never sees another's ticket.
@@ -13,10 +11,18 @@
 5. A file that can't be read as text never reaches an agent.
 6. Once a term is listed, every later copy hides it, however old the file is.
 7. A file that was accepted is kept, byte for byte, until its ticket is deleted.
+8. A value inside a JSON string is hidden whole, whatever escapes are in it or beside it.
+9. The same bytes get the same stand-in in a JSON log and in a plain file of the same ticket.
+10. No escape is cut in two, and one that's outside a value is left unchanged.
 
 ## Other rules
+- Values are compared byte for byte as they're written, so `Ann@example.com` and `ann@example.com` get different stand-ins.
+- A host name is hidden only if it's a listed term.
+- Employees don't get their files back.
 - Detections that overlap become one value, with a stand-in of its own. So a term or a secret that's added later can take in a value that an earlier copy showed separately.
-- A secret of 6 to 2,048 bytes is hidden wherever else it occurs in its ticket, even in an earlier file or inside a word. A shorter or longer one is hidden only where it's set.
+- A secret of 6 to 2,048 bytes is hidden wherever else it occurs in its ticket, even in an earlier file or inside a word. A shorter or longer one is hidden only where it's set. In a JSON string, an escape counts as the bytes of its character.
+- A value that begins in a JSON string with escapes ends with that string, unless it's a private key or opens a quote, a bracket or an XML element that isn't closed there. Then it goes on in the later strings, as it would in a plain log's later lines, and the JSON between them is hidden with it.
+- A URL's password may have a `<` or a `>` only where that's written as a JSON escape.
 - In doubt, more is hidden: a version such as `1.2.3.4` counts as an address, and `expired` in `token: expired` as a secret.
 - A setting that begins its line has the rest of the line as its value, up to ` # ` or another `name=`. In the middle of a line, a value without quotes is one word.
 - An email address needs a dot in its domain, so `root@localhost` isn't one.

@@ -50,7 +50,7 @@ The last command prints:
 
 The lists of tickets, terms and people come in pages: pass a reply's `next` as `from`, and up to 200 as `limit`. An upload can be retried safely under an `Idempotency-Key` header.
 
-A file may have 8 MiB, a ticket 100 files and 32 MiB, and an employee 10,000 tickets and 1 GiB. There may be 10,000 terms. A copy of an 8 MiB log takes about a second. A full ticket of nothing but different secrets takes about 5 seconds for each copy, and up to 1 GB of memory.
+A file may have 8 MiB, a ticket 100 files and 32 MiB, and an employee 10,000 tickets and 1 GiB. There may be 10,000 terms. A copy of an 8 MiB log takes about a second. A full ticket of nothing but different secrets takes about 5 seconds for each copy, and up to 1.2 GB of memory.
 
 ## What's found
 
@@ -60,6 +60,17 @@ A file may have 8 MiB, a ticket 100 files and 32 MiB, and an employee 10,000 tic
 - **The officer's terms,** in any case, and inside longer words.
 
 The scanners go by a value's shape or the name in front of it. They miss a password in a sentence or in `mysql -pPASSWORD`, and a value that's encoded, as in base64. The officer can list those as terms.
+
+### JSON logs
+
+Inside a JSON string, each escape counts as the character that it stands for, so `\n` ends a line and `M\u00fcller` is the term `Müller`. The copy is still made from the file's own bytes: an escape in a value is hidden with it, and one beside it stays as it was. Values are compared as they're written, so two spellings of one get two stand-ins.
+
+**A JSON string begins at a double quote that's first on its line or follows `{`, `[`, `,` or `":`, and runs to its closing quote or the end of the line.** Blanks and color codes before the quote don't count. If it has a backslash that begins no escape, it isn't one, unless that's an escape that the end of the line has cut short. So a line may have a timestamp before its JSON, or lack its end. The rule's limits:
+- Escapes in other quotes aren't read, as in `msg="a\ntoken=x"`, `msg: "…"` or a string that follows a timestamp by itself. Nor are those of a string that has lost its opening quote.
+- A quoted field of CSV looks like JSON, so in `1,"CORP\nina"` the `\n` is a line break, and the term `nina` isn't found.
+- One level of escapes is read. JSON within a JSON string is scanned as plain text is, so its `"password":"…"` is hidden, but its own `\n` is a backslash and a letter.
+
+**Files that were stored before escapes were read** get the same copies as new ones, and their secrets are hidden throughout their tickets. One that has a backslash is scanned again at each of its ticket's copies and listings, which adds up to half a second for each 8 MiB. A stand-in that was given out keeps its value, so where that had wrongly taken in an escape, as in `hunter22\n`, later copies have another for `hunter22`. Once a new file has been attached, the earlier release won't start on the data.
 
 ## What's proved, and what's tested
 
@@ -72,4 +83,4 @@ Proved, for any text and any detections:
 
 Checked at every change to the data: an original or a saved stand-in is never altered, and is removed only with its ticket. Only a ticket's owner attaches to it, only an officer changes the terms, and the quotas hold.
 
-Only tested: what the scanners find, including that a new term is hidden in older files; each route's roles; that an agent can't learn a value's length; that files and stand-ins survive crashes, failing disks and simultaneous requests; and the largest files, on the built server (test/run.py).
+Only tested: what the scanners find, including that a new term is hidden in older files; that JSON's escapes are read rightly and never cut in two, by comparing drawn lines in JSON with the same lines in a plain file; each route's roles; that an agent can't learn a value's length; that files and stand-ins survive crashes, failing disks and simultaneous requests; and the largest files, on the built server (test/run.py).
