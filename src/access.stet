@@ -53,6 +53,13 @@ pub fn permit(caller: http.SignedIn<Text>, action: Action) -> Viewer {
   viewer
 }
 
+// The same inside a change, for the person that `State.rules` will see as its author.
+pub fn permit_change(tx: Tx, action: Action) -> Viewer {
+  viewer = Viewer { id: tx.user_id, role: role_of(tx.role) }
+  viewer.permit(action)
+  viewer
+}
+
 fn Viewer.permit(self, action: Action) {
   if not @may(action) {
     fail error.forbidden("your role doesn't allow that", code: "not_allowed")

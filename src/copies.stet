@@ -41,7 +41,7 @@ pub fn scrubbed<T: Copy + Owned>(
 fn try_save(caller: SignedIn<Text>, ticket: Str, number: Size, batch: List<Entry>) -> Bool {
   database.change(caller, (state, _) => {
     if not state.tickets.has(ticket) { fail error.not_found() }
-    if state.stand_ins.has((ticket, number)) { return false }
+    if state.stand_ins.count_under(ticket) != number { return false }
     state.stand_ins.insert((ticket, number), Private(confidential, copy batch))
     true
   })

@@ -44,7 +44,7 @@ fn attach(
   new: NewFile,
   body: http.Body,
 ) -> Response {
-  employee = access.permit(caller, :attach)
+  _ = access.permit(caller, :attach)
   (is_text, secrets) = request.compute(() => {
     in_name = detect.secrets_to_follow(new.name)
     text = readable.as_text(body.bytes) else return (false, in_name)
@@ -52,7 +52,7 @@ fn attach(
   })
 
   database.write(request, caller, (state, tx) => {
-    _ = access.ticket(state, employee, id)
+    _ = access.ticket(state, access.permit_change(tx, :attach), id)
     file_id = tx.new_id()
     file = Attachment {
       name: Private(tx.user_id, copy new.name),

@@ -83,7 +83,9 @@ pub State is saved_state.Stored {
       some(ticket) => now is none and (ticket.owner == tx.user_id or access.is_officer(tx))
     })
 
-    tx.guard_rule("a ticket stays its opener's, until they or an officer delete it", by_owner)
+    kept_by_owner =
+      tx.keeps_rule("a ticket stays its opener's, until they or an officer delete it", by_owner)
+    proved require kept_by_owner
 
     nothing_left = tickets.all_changes(before.tickets, (id, _, now) => {
       counts = [
@@ -95,7 +97,8 @@ pub State is saved_state.Stored {
       now is not none or counts.sum() == 0
     })
 
-    tx.guard_rule("nothing is kept of a deleted ticket", nothing_left)
+    kept_nothing_left = tx.keeps_rule("nothing is kept of a deleted ticket", nothing_left)
+    proved require kept_nothing_left
 
     attached_whole = attachments.all_changes(before.attachments, (key, earlier, now) => {
       file = now else return not tickets.has(key.0)
@@ -103,28 +106,38 @@ pub State is saved_state.Stored {
       earlier is none and is_owners and originals.has(key) and secrets.has(key)
     })
 
-    tx.guard_rule("only a ticket's owner attaches a file, and it then stays", attached_whole)
+    kept_attached_whole =
+      tx.keeps_rule("only a ticket's owner attaches a file, and it then stays", attached_whole)
+    proved require kept_attached_whole
 
     originals_fixed = originals.all_changes(
       before.originals,
       (key, earlier, now) => after.is_kept(key.0, earlier, now),
     )
-    tx.guard_rule("an original is confidential, and stays as it is", originals_fixed)
+    kept_originals_fixed =
+      tx.keeps_rule("an original is confidential, and stays as it is", originals_fixed)
+    proved require kept_originals_fixed
 
     secrets_fixed =
       secrets.all_changes(before.secrets, (key, earlier, now) => after.is_kept(key.0, earlier, now))
-    tx.guard_rule("a file's secrets are confidential, and stay as they are", secrets_fixed)
+    kept_secrets_fixed =
+      tx.keeps_rule("a file's secrets are confidential, and stay as they are", secrets_fixed)
+    proved require kept_secrets_fixed
 
     only_added = stand_ins.all_changes(before.stand_ins, ((ticket, number), earlier, now) => {
       is_next = number == before.stand_ins.count_under(ticket)
       after.is_kept(ticket, earlier, now) and (now is none or is_next)
     })
 
-    tx.guard_rule("stand-ins are confidential, and only added at the end", only_added)
+    kept_only_added =
+      tx.keeps_rule("stand-ins are confidential, and only added at the end", only_added)
+    proved require kept_only_added
 
     by_officer = terms.all_changes(before.terms, (_, _, _) => access.is_officer(tx))
       and terms.all_new_values(before.terms, term => term.owner, owner => owner == confidential)
-    tx.guard_rule("terms are confidential, and only an officer changes them", by_officer)
+    kept_by_officer =
+      tx.keeps_rule("terms are confidential, and only an officer changes them", by_officer)
+    proved require kept_by_officer
 
     guard_quotas(before, after, edit tx)
   }

@@ -38,9 +38,36 @@ test "a ticket stays its opener's, and is deleted whole by them or an officer" {
   expect not is_allowed("eve", state => state.tickets.remove("t"))
 }
 
+test "no table keeps a row of a deleted ticket" {
+  left = each(0..4)
+  expect not is_allowed("eve", state => {
+    state.tickets.remove("t")
+    if left != 0 { state.attachments.remove(("t", "f")) }
+    if left != 1 { state.originals.remove(("t", "f")) }
+    if left != 2 { state.secrets.remove(("t", "f")) }
+    if left != 3 { state.stand_ins.remove(("t", 0)) }
+  })
+}
+
+test "a new file comes with its original and its secrets, and all but its name is confidential" {
+  key: FileKey = ("t", "g")
+  fault = each(0..5)
+  expect not is_allowed("eve", state => {
+    attach(edit state, key, 1)
+    match fault {
+      0 => state.originals.remove(key)
+      1 => state.secrets.remove(key)
+      2 => state.originals.put(key, Private("eve", List<u8>()))
+      3 => state.secrets.put(key, Private("eve", List<List<u8>>()))
+      else => _ = state.attachments.update(key, file => file.name = Private<Text>("ed", "app.log"))
+    }
+  })
+}
+
 test "only the owner attaches a file, and nobody changes it" {
   expect is_allowed("eve", state => attach(edit state, ("t", "g"), 1))
   expect not is_allowed("olga", state => attach(edit state, ("t", "g"), 1))
+  expect not is_allowed("eve", state => attach(edit state, ("t", "f"), 2))
   expect not is_allowed("eve", state => state.attachments.remove(("t", "f")))
   expect not is_allowed("eve", state => state.originals.remove(("t", "f")))
   expect not is_allowed("eve", state => state.secrets.remove(("t", "f")))
@@ -58,6 +85,10 @@ test "stand-ins are only added at the end" {
   expect is_allowed("abe", state => state.stand_ins.put(("t", 1), batch("b")))
   expect not is_allowed("abe", state => state.stand_ins.put(("t", each(0, 2)), batch("b")))
   expect not is_allowed("abe", state => state.stand_ins.put(("u", 0), batch("b")))
+  expect not is_allowed(
+    "abe",
+    state => state.stand_ins.put(("t", 1), Private("abe", List<Entry>())),
+  )
   expect not is_allowed("olga", state => state.stand_ins.remove(("t", 0)))
 }
 
@@ -69,6 +100,7 @@ fn add_terms(edit state: State, count: Int) {
 
 test "only an officer adds terms, up to 10,000" {
   expect not is_allowed("eve", state => add_terms(edit state, 1))
+  expect not is_allowed("olga", state => state.terms.put("a", Private<Term>("olga", "falcon")))
   expect is_allowed("olga", state => add_terms(edit state, 10_000))
   expect not is_allowed("olga", state => add_terms(edit state, 10_001))
 }

@@ -39,12 +39,13 @@ data NewTerm is Json { term: Text }
 
 // Adding a term that's already listed changes nothing, and gets 200.
 fn add(caller: SignedIn<Text>, request: Request, new: NewTerm) -> Response {
-  officer = access.permit(caller, :manage_terms)
+  _ = access.permit(caller, :manage_terms)
 
   // A space that was pasted with a term would stop it being found at the end of a line.
   term = error.check_field("term", Term.of(unicode.trim(new.term)), "must have 2 to 500 bytes")
-  stored = Private<Term>(confidential, term)
   database.write(request, caller, (state, tx) => {
+    officer = access.permit_change(tx, :manage_terms)
+    stored = Private<Term>(confidential, term)
     for row in state.terms.all() {
       if row.value() == stored { return http.json_of(200, view(officer, row.key(), stored)) }
     }
@@ -57,7 +58,8 @@ fn add(caller: SignedIn<Text>, request: Request, new: NewTerm) -> Response {
 
 fn remove(caller: SignedIn<Text>, request: Request, id: Str) -> Response {
   _ = access.permit(caller, :manage_terms)
-  database.write(request, caller, (state, _) => {
+  database.write(request, caller, (state, tx) => {
+    _ = access.permit_change(tx, :manage_terms)
     if not state.terms.has(id) { fail error.not_found() }
     state.terms.remove(id)
     http.empty(204)

@@ -53,9 +53,9 @@ fn show(caller: SignedIn<Text>, request: Request, id: Str) -> TicketView {
 
 // Files aren't deleted one at a time, since their values would live on among the stand-ins.
 fn delete(caller: SignedIn<Text>, request: Request, id: Str) -> Response {
-  viewer = access.permit(caller, :delete_ticket)
-  database.write(request, caller, (state, _) => {
-    _ = access.ticket(state, viewer, id)
+  _ = access.permit(caller, :delete_ticket)
+  database.write(request, caller, (state, tx) => {
+    _ = access.ticket(state, access.permit_change(tx, :delete_ticket), id)
     state.remove_ticket(id)
     http.empty(204)
   })
