@@ -2,8 +2,9 @@
 // out of date. Only its stand-ins are saved, which makes the first request for a value a write.
 import error
 import server/http { Request, SignedIn }
-import server/private_rows { Private }
+import server/saved_state
 import ./access { File }
+import ./batches
 import ./scrubber { Scrubber }
 import ./stand_ins { Entry }
 import ./state { confidential, database, State }
@@ -23,26 +24,30 @@ pub fn scrubbed<T: Copy + Owned>(
   ticket: Str,
   make: fn(State, edit Scrubber) -> T fails error.Error,
 ) -> T {
+  // Nothing is returned until the batch that was made along with it has been saved.
+  claim if succeeds {
+    last saved_state.Database<State>.read<(T, Size, List<Entry>)>(_, _, _) returned (
+      made,
+      count,
+      batch,
+    )
+      and identical(result, made)
+      and (batch.is_empty() or last save(_, ticket, count, batch) returned true)
+  }
+
   viewer = access.permit(caller, :read_copy)
   loop {
-    (made, number, batch) = database.read(request, state => {
+    (made, count, batch) = database.read(request, state => {
       _ = access.ticket(state, viewer, ticket)
       var ticket_scrubber = Scrubber.load(state, ticket)
       value = make(state, edit ticket_scrubber)
       (value, ticket_scrubber.saved_batches, ticket_scrubber.unsaved)
     })
 
-    if batch.is_empty() or try_save(caller, ticket, number, batch) { return made }
+    if batch.is_empty() or save(caller, ticket, count, batch) { return made }
   }
 }
 
-// Returns false if another request has saved a batch meanwhile. That one has taken the same
-// numbers, so the work has to be done again.
-fn try_save(caller: SignedIn<Text>, ticket: Str, number: Size, batch: List<Entry>) -> Bool {
-  database.change(caller, (state, _) => {
-    if not state.tickets.has(ticket) { fail error.not_found() }
-    if state.stand_ins.count_under(ticket) != number { return false }
-    state.stand_ins.insert((ticket, number), Private(confidential, copy batch))
-    true
-  })
+fn save(caller: SignedIn<Text>, ticket: Str, count: Size, batch: List<Entry>) -> Bool {
+  database.change(caller, (state, _) => batches.try_save(edit state, ticket, count, batch))
 }

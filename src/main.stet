@@ -13,6 +13,7 @@ import server/private_rows
 import server/saved_state
 import server/saved_state_disk
 import ./access
+import ./batches
 import ./files
 import ./people
 import ./scrubber
@@ -23,6 +24,7 @@ import ./tickets
 // There's no other way to look inside a file, or at its name.
 claim never uses private_rows.read_as except [
   access.reveal_row,
+  batches.load,
   scrubber.Scrubber.load,
   scrubber.Scrubber.name,
   scrubber.Scrubber.file,

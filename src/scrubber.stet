@@ -1,6 +1,7 @@
 // Turns a ticket's private rows into what an agent may see. It reads the State, and saves nothing.
 import error
 import server/private_rows { Private }
+import ./batches { Loaded }
 import ./detect
 import ./readable
 import ./scan/lexicon { Lexicon }
@@ -16,19 +17,20 @@ pub type Scrubber {
   pub readonly saved_batches: Size,
   pub readonly unsaved: List<Entry> = [],
 }
-
-pub fn Scrubber.load(state: State, ticket: Str) -> Scrubber {
-  reader = private_rows.read_as(confidential)
-  var known = StandIns(), saved_batches = 0
-  for row in state.stand_ins.all().under(ticket) {
-    batch = row.value()
-    for entry in batch.read(reader) else panic("stand-ins are confidential") {
-      _ = known.add(entry.value, entry.kind)
-    }
-
-    saved_batches += 1
+  // Every new stand-in is among those to be saved, and the older ones stay.
+  claim every method {
+    (old @unsaved).is_prefix_of(@unsaved)
+      and @stand_ins.entries == old @stand_ins.entries + @unsaved[old @unsaved.size..]
+      and @saved_batches == old @saved_batches
   }
 
+pub fn Scrubber.load(state: State, ticket: Str) -> Scrubber {
+  claim result.saved_batches == state.stand_ins.count_in(:under(ticket))
+  claim result.stand_ins.entries == batches.saved_entries(state, ticket, result.saved_batches)
+  claim result.unsaved.is_empty()
+
+  reader = private_rows.read_as(confidential)
+  Loaded { stand_ins, batch_count } = batches.load(state, ticket)
   var secrets = List<List<u8>>()
   for row in state.attachments.all().under(ticket) {
     secrets.append(secrets_of(state, row.key(), row.value()))
@@ -37,7 +39,12 @@ pub fn Scrubber.load(state: State, ticket: Str) -> Scrubber {
   listed = state.terms.all()
     .values()
     .map(term => Text(term.read(reader) else panic("terms are confidential")))
-  Scrubber { terms: Terms(listed), secrets: Lexicon(secrets), stand_ins: known, saved_batches }
+  Scrubber {
+    terms: Terms(listed),
+    secrets: Lexicon(secrets),
+    stand_ins,
+    saved_batches: batch_count,
+  }
 }
 
 // The secrets that were saved without reading a file's escapes may be wrong, unless it has none.

@@ -6,37 +6,48 @@ pub data StandIn { kind: Kind, number: Size }
 
 pub fn StandIn.text(self) -> Text { "[{@kind.label}-{@number}]" }
 
-pub type StandIns { pub readonly by_value: Map<List<u8>, StandIn> = Map() }
-  claim every _, stand_in in @by_value { stand_in.number <= @by_value.size }
-  // Different values have different numbers.
-  claim every value, stand_in in @by_value {
-    every other, others_stand_in in @by_value {
-      value == other or stand_in.number != others_stand_in.number
-    }
-  }
+// What's saved of a stand-in. Its number is its place among its ticket's entries.
+pub data Entry { value: List<u8>, kind: Kind }
 
-pub fn StandIns.new() -> StandIns { StandIns {} }
+pub type StandIns {
+  pub readonly by_value: Map<List<u8>, StandIn> = Map(),
+  // The entries that have been added, in order. They alone decide each value's stand-in.
+  pub readonly entries: ProofOnly<List<Entry>> = proof_only([]),
+}
+  claim @by_value.size == @entries.size
+  claim every at, entry in @entries {
+    @by_value.get(entry.value) is some(stand_in)
+      and stand_in.kind == entry.kind
+      and stand_in.number == at + 1
+  }
+  claim every value, stand_in in @by_value { @entries.get(stand_in.number - 1)?.value == value }
+
+pub fn StandIns.new() -> StandIns {
+  claim result.entries.is_empty()
+
+  StandIns {}
+}
 
 // Gives `value` a stand-in, unless it has one. Returns whether it was new.
 pub fn StandIns.add(edit self, value: [u8], kind: Kind) -> Bool {
   claim @by_value.has(value) and result == not (old @by_value).has(value)
+  claim @entries == if result { old @entries + [Entry { value, kind }] } else { old @entries }
 
   // A stand-in never changes, even if its value is later found as another kind.
   claim every known, stand_in in old @by_value { @by_value.get(known) == stand_in }
 
   if @by_value.has(value) { return false }
   @by_value.put(copy value, StandIn { kind, number: @by_value.size + 1 })
+  @entries = proof_only(@entries + [Entry { value, kind }])
   true
 }
-
-// What's saved of a stand-in. Adding the entries again, in order, gives the same numbers.
-pub data Entry { value: List<u8>, kind: Kind }
 
 // Gives a stand-in to each value in `text`, and returns those that are new.
 pub fn StandIns.add_found(edit self, text: [u8], found: [Span]) -> List<Entry> {
   require found.all(span => span.end <= text.size)
   claim every span in found { @by_value.has(text[span.start..span.end]) }
   claim every known, stand_in in old @by_value { @by_value.get(known) == stand_in }
+  claim @entries == old @entries + result
 
   var added = List<Entry>()
   for span in found {
@@ -45,6 +56,23 @@ pub fn StandIns.add_found(edit self, text: [u8], found: [Span]) -> List<Entry> {
   }
 
   added
+}
+
+// Adds entries that were saved.
+pub fn StandIns.restore(edit self, saved: [Entry]) {
+  claim @entries == old @entries + saved
+
+  for entry in saved {
+    if not @add(entry.value, entry.kind) { panic("a value is saved only once") }
+  }
+}
+
+// A table that's loaded from another's entries, and any that were saved after them, gives each of
+// the other's values the same stand-in.
+pub proof fn reloading_keeps_stand_ins(earlier: StandIns, later: StandIns) {
+  require earlier.entries.is_prefix_of(later.entries)
+
+  claim every value, stand_in in earlier.by_value { later.by_value.get(value) == stand_in }
 }
 
 pub proof fn stand_ins_match_values(stand_ins: StandIns, a: List<u8>, b: List<u8>) {
@@ -97,6 +125,7 @@ pub fn StandIns.scrub(edit self, text: [u8], found: [Span]) -> Scrubbed {
   claim result.bytes
     == copy_through(text, spans.merge(found), self) + text[end_of(spans.merge(found))..]
   claim every known, stand_in in old @by_value { @by_value.get(known) == stand_in }
+  claim @entries == old @entries + result.added
 
   merged = spans.merge(found)
   added = @add_found(text, merged)
