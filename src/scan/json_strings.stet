@@ -65,9 +65,37 @@ fn is_partial_escape(text: [u8]) -> Bool {
   text.size == 1 or (text.starts_with(`\u`) and text.skip(2, hex_digits) == text.size)
 }
 
+// Whether `written` is one escape, which stands for this code point, as RFC 8259 has it.
+pub spec fn spells(written: [u8], code: Int) -> Bool {
+  if written.size == 2 {
+    written[0] == '\\' and any at in 0..8 {
+      written[1] == `"\/bfnrt`[at] and code == "\"\\/\u{8}\u{c}\n\r\t"[at]
+    }
+  } else if written.size == 12 {
+    unit_of(written[..6]) is some(high)
+      and unit_of(written[6..]) is some(low)
+      and 0xd800 <= high < 0xdc00 <= low < 0xe000
+      and code == (high - 0xd7c0) * 1024 + low - 0xdc00
+  } else {
+    unit_of(written) is some(unit) and code == if 0xd800 <= unit < 0xe000 { 0xfffd } else { unit }
+  }
+}
+
+spec fn unit_of(written: [u8]) -> Int? {
+  if written.size != 6 or written[0] != '\\' or written[1] != 'u' { return none }
+  written[2..].parse_digits(16)
+}
+
 // Returns the character that the escape at the start of `text` stands for, and the escape's size.
 // A surrogate pair is one escape, and half of one stands for U+FFFD.
 pub fn escape(text: [u8]) -> (Char, Size)? {
+  claim if result is some((char, size)) { size <= text.size and spells(text[..size], Int(char)) }
+  claim every size in 0..=text.size {
+    every code: Int {
+      if spells(text[..size], code) { result is some((_, taken)) and size <= taken }
+    }
+  }
+
   if code_unit(text) is some(unit) {
     if unit is 0xd800..=0xdbff and code_unit(text[6..]) is some(low) and low is 0xdc00..=0xdfff {
       return (try Char.of(u32(0x10000 + (unit - 0xd800) * 0x400 + (low - 0xdc00))), 12)
