@@ -16,6 +16,16 @@ pub spec fn covers(spans: [Span], at: Int) -> Bool {
   any span in spans { span.start <= at < span.end }
 }
 
+// Whether a single span has all the bytes from `start` to `end`.
+pub spec fn holds(spans: [Span], start: Int, end: Int) -> Bool {
+  any span in spans { span.start <= start and end <= span.end }
+}
+
+// Whether a cut at this place would leave part of a span on each side.
+pub spec fn crosses(spans: [Span], at: Int) -> Bool {
+  any span in spans { span.start < at < span.end }
+}
+
 pub spec fn are_apart(spans: [Span]) -> Bool {
   every i in 1..spans.size { spans[i - 1].end <= spans[i].start }
 }
@@ -25,6 +35,7 @@ pub spec fn are_apart(spans: [Span]) -> Bool {
 pub fn merge(found: [Span]) -> List<Span> {
   claim are_apart(result)
   claim every at: Int { covers(result, at) == covers(found, at) }
+  claim every at: Int { crosses(result, at) == crosses(found, at) }
 
   in_order = found.sorted_by(each => (each.start, -each.end))
   join_overlaps(in_order)
@@ -34,6 +45,7 @@ fn join_overlaps(in_order: [Span]) -> List<Span> {
   proved require every i in 1..in_order.size { in_order[i - 1].start <= in_order[i].start }
   claim are_apart(result)
   claim every at: Int { covers(result, at) == covers(in_order, at) }
+  claim every at: Int { crosses(result, at) == crosses(in_order, at) }
 
   var merged = List<Span>()
   for done, span in in_order {

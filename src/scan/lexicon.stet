@@ -1,4 +1,6 @@
 // Finds every place where any of a list of strings occurs, in time that barely grows with the list.
+part proofs/lexicon
+
 import ../spans { Kind, Span }
 import ./unescaped { Escape }
 
@@ -11,63 +13,198 @@ data Needle {
 data Run { first: Size, end: Size }
 
 pub type Lexicon {
-  needles: List<Needle> = [],  // in order
+  needles: List<Needle>,
   // The needles that begin with each `opening_size` bytes. Most places in a text match none.
-  by_opening: Map<List<u8>, Run> = Map(),
+  by_opening: Map<List<u8>, Run>,
   opening_size: Size,
+}
+  claim are_in_order(@needles) and are_linked(@needles)
+  claim every needle in @needles { needle.bytes.size >= @opening_size > 0 }
+  claim are_indexed(@needles, @by_opening, @opening_size)
+
+pub spec fn Lexicon.has(self, string: [u8]) -> Bool {
+  any needle in @needles { needle.bytes == string }
 }
 
 pub fn Lexicon.new(take strings: List<List<u8>>) -> Lexicon {
   require strings.all(string => not string.is_empty())
+  claim every string: List<u8> { result.has(string) == (old strings).has(string) }
 
   strings.sort()
   strings.dedup()
-  var lexicon = Lexicon { opening_size: strings.map(string => string.size).min() else 0 }
-  for at, bytes in take strings {
-    opening = bytes[..lexicon.opening_size]
-    lexicon.by_opening.get_or_insert(opening, Run { first: at, end: at }).end = at + 1
-    shorter = if at > 0 { lexicon.longest_prefix(at - 1, bytes) } else { none }
-    lexicon.needles.push(Needle { bytes, shorter })
+  prove every string in old strings { strings.has(string) }
+  opening_size = strings.map(string => string.size).min() else 0
+  needles = link(strings)
+  prove every string in old strings {
+    any needle in needles { needle.bytes == string }
   }
 
-  lexicon
+  Lexicon { by_opening: index(needles, opening_size), needles, opening_size }
 }
 
-// Returns the longest needle that `text` begins with, given the last needle that doesn't sort after
-// `text`. Any needle that `text` begins with is also how that one begins.
-fn Lexicon.longest_prefix(self, nearest: Size, text: [u8]) -> Size? {
-  shared = @needles[nearest].bytes.common_prefix(text).size
+fn link(take sorted: List<List<u8>>) -> List<Needle> {
+  proved require every j in 0..sorted.size {
+    every i in 0..j { sorted[i].less(sorted[j]) }
+  }
+
+  claim result.size == old sorted.size
+  claim every at, needle in result { needle.bytes == (old sorted)[at] }
+  claim are_in_order(result) and are_linked(result)
+
+  var needles = List<Needle>()
+  for at, bytes in take sorted {
+    invariant needles.size == at
+    invariant every i, needle in needles { needle.bytes == (old sorted)[i] }
+    invariant are_in_order(needles)
+    invariant are_linked(needles)
+
+    shorter = if at > 0 { longest_prefix(needles, at - 1, bytes) } else { none }
+    needles.push(Needle { bytes, shorter })
+  }
+
+  needles
+}
+
+fn index(needles: [Needle], opening_size: Size) -> Map<List<u8>, Run> {
+  proved require every needle in needles { needle.bytes.size >= opening_size }
+  claim are_indexed(needles, result, opening_size)
+
+  var by_opening = Map<List<u8>, Run>()
+  for at, needle in needles {
+    invariant are_indexed(needles[..at], by_opening, opening_size)
+
+    by_opening.get_or_insert(needle.bytes[..opening_size], Run { first: at, end: at }).end = at + 1
+  }
+
+  by_opening
+}
+
+// Returns the longest needle up to `nearest` that `text` begins with. If `nearest` doesn't sort
+// after `text`, each such needle is also how that one begins.
+fn longest_prefix(needles: [Needle], nearest: Size, text: [u8]) -> Size? {
+  proved require are_in_order(needles) and are_linked(needles)
+  proved require nearest < needles.size and not text.less(needles[nearest].bytes)
+  claim is_longest_prefix(needles, result, text, nearest + 1)
+
+  prove every i in 0..=nearest {
+    if needles[i].bytes.is_prefix_of(text) { needles[i].bytes.is_prefix_of(needles[nearest].bytes) }
+  } by {
+    prefix_of_all_between(needles[i].bytes, needles[nearest].bytes, text)
+  }
+
+  shared = needles[nearest].bytes.common_prefix(text).size
   var at = nearest
-  while @needles[at].bytes.size > shared { at = try @needles[at].shorter }
+  while needles[at].bytes.size > shared {
+    invariant at <= nearest and needles[at].bytes.is_prefix_of(needles[nearest].bytes)
+    invariant every i in at + 1..nearest + 1 { not needles[i].bytes.is_prefix_of(text) }
+
+    prove every i in 0..at {
+      if needles[i].bytes.is_prefix_of(text) { needles[i].bytes.is_prefix_of(needles[at].bytes) }
+    }
+
+    at = try needles[at].shorter
+  }
+
   at
 }
 
-// Returns spans that cover every occurrence, with those that overlap joined. One that would
-// cut any of `escapes` in two isn't an occurrence.
+// Whether one of the strings is from `start` to `end`, and cuts none of `escapes` in two.
+pub spec fn Lexicon.occurs(self, text: [u8], escapes: [Escape], start: Int, end: Int) -> Bool {
+  0 <= start < end <= text.size
+    and @has(text[start..end])
+    and not unescaped.cuts(escapes, start)
+    and not unescaped.cuts(escapes, end)
+}
+
+pub spec fn Lexicon.is_in_occurrence(self, text: [u8], escapes: [Escape], at: Int) -> Bool {
+  any start: Size {
+    any end: Size { start <= at < end and @occurs(text, escapes, start, end) }
+  }
+}
+
+// Returns spans that cover every occurrence and nothing else, with those that overlap joined.
 pub fn Lexicon.find(self, text: [u8], kind: Kind, escapes: [Escape] = []) -> List<Span> {
+  proved require unescaped.are_in_order(escapes)
+  claim every start: Size {
+    every end: Size {
+      if @occurs(text, escapes, start, end) { spans.holds(result, start, end) }
+    }
+  }
+
+  claim every at: Int {
+    if spans.covers(result, at) { @is_in_occurrence(text, escapes, at) }
+  }
+
+  claim every span in result {
+    not unescaped.cuts(escapes, span.start) and not unescaped.cuts(escapes, span.end)
+  }
+
   var found = List<Span>()
   if @needles.is_empty() { return found }
 
   for start in 0..text.size - @opening_size + 1 {
-    rest = text[start..]
-    run = @by_opening.get(rest[..@opening_size]) else continue
-    not_after = @needles[run.first..run.end].partition_point(needle => not rest.less(needle.bytes))
-    if not_after == 0 { continue }
-    longest = @longest_prefix(run.first + not_after - 1, rest) else continue
-    end = @uncut_end(longest, start, escapes) else continue
+    invariant every span in found { span.start < start }
+    invariant every span in found {
+      not unescaped.cuts(escapes, span.start) and not unescaped.cuts(escapes, span.end)
+    }
+
+    invariant every at: Int {
+      if spans.covers(found, at) { @is_in_occurrence(text, escapes, at) }
+    }
+
+    invariant every earlier in 0..start {
+      every end: Size {
+        if @occurs(text, escapes, earlier, end) { spans.holds(found, earlier, end) }
+      }
+    }
+
+    end = @longest_at(text, escapes, start) else continue
     spans.extend(edit found, Span { start, end, kind })
   }
 
   found
 }
 
-// Returns the end of the longest needle at `start` that cuts no escape, given the longest of all.
-fn Lexicon.uncut_end(self, longest: Size, start: Size, escapes: [Escape]) -> Size? {
+// Returns the end of the longest occurrence at `start`.
+inline fn Lexicon.longest_at(self, text: [u8], escapes: [Escape], start: Size) -> Size? {
+  proved require unescaped.are_in_order(escapes) and start + @opening_size <= text.size
+  claim if result is some(end) { @occurs(text, escapes, start, end) }
+  claim every end: Size {
+    if @occurs(text, escapes, start, end) { result is some(it) and end <= it }
+  }
+
+  rest = text[start..]
+  var at = try @longest_beginning(rest)
   if unescaped.is_inside(escapes, start) { return none }
-  var at = longest
   while unescaped.is_inside(escapes, start + @needles[at].bytes.size) {
+    invariant at < @needles.size and @needles[at].bytes.is_prefix_of(rest)
+    invariant every i in at + 1..@needles.size {
+      if @needles[i].bytes.is_prefix_of(rest) {
+        unescaped.cuts(escapes, start + @needles[i].bytes.size)
+      }
+    }
+
+    proof earlier_prefixes_are_shorter(@needles, at, rest)
     at = try @needles[at].shorter
   }
 
+  proof earlier_prefixes_are_shorter(@needles, at, rest)
   start + @needles[at].bytes.size
+}
+
+// Returns the longest needle that `text` begins with.
+inline fn Lexicon.longest_beginning(self, text: [u8]) -> Size? {
+  proved require @opening_size <= text.size
+  claim is_longest_prefix(@needles, result, text, @needles.size)
+
+  run = try @by_opening.get(text[..@opening_size])
+  not_after = @needles[run.first..run.end].partition_point(needle => not text.less(needle.bytes))
+  prove every i in 0..@needles.size {
+    if @needles[i].bytes.is_prefix_of(text) { run.first <= i < run.first + not_after }
+  } by {
+    prefix_sorts_first(@needles[i].bytes, text)
+  }
+
+  if not_after == 0 { return none }
+  longest_prefix(@needles, run.first + not_after - 1, text)
 }

@@ -17,6 +17,8 @@ pub fn Terms.new(terms: [Text]) -> Terms {
 }
 
 pub fn Terms.find(self, text: Str, escapes: [Escape] = []) -> List<Span> {
+  proved require unescaped.are_in_order(escapes)
+
   @lexicon.find(fold(text), :term, escapes)
 }
 
