@@ -1,4 +1,6 @@
 // Finds the officer's terms, in any case, and inside longer words too.
+part proofs/terms
+
 import unicode
 import ../spans { Span }
 import ./lexicon { Lexicon }
@@ -6,31 +8,92 @@ import ./unescaped { Escape }
 
 pub type Terms { lexicon: Lexicon }
 
+// Whether `word` is one of the terms, in some case.
+pub spec fn Terms.has(self, word: [u8]) -> Bool { @lexicon.has(folded(word)) }
+
 // An accent may be written as part of its letter or after it, so both forms are looked for.
 pub fn Terms.new(terms: [Text]) -> Terms {
+  claim every term in terms { result.has(term.bytes) }
+
   var forms = List<List<u8>>()
-  for term in terms {
-    for form in [copy term, unicode.nfc(term), unicode.nfd(term)] { forms.push(fold(form)) }
+  for done, term in terms {
+    invariant every earlier in terms[..done] { forms.has(folded(earlier.bytes)) }
+
+    forms.push(fold(term))
+    forms.push(fold(unicode.nfc(term)))
+    forms.push(fold(unicode.nfd(term)))
   }
 
   Terms { lexicon: Lexicon(forms) }
 }
 
+// Whether a term is from `start` to `end`, and cuts none of `escapes` in two.
+pub spec fn Terms.occurs(self, text: [u8], escapes: [Escape], start: Int, end: Int) -> Bool {
+  0 <= start < end <= text.size
+    and text.is_boundary(start)
+    and text.is_boundary(end)
+    and @has(text[start..end])
+    and not unescaped.cuts(escapes, start)
+    and not unescaped.cuts(escapes, end)
+}
+
 pub fn Terms.find(self, text: Str, escapes: [Escape] = []) -> List<Span> {
   proved require unescaped.are_in_order(escapes)
+  claim every start: Size {
+    every end: Size {
+      if @occurs(text.bytes, escapes, start, end) { spans.holds(result, start, end) }
+    }
+  }
+
+  claim every span in result {
+    not unescaped.cuts(escapes, span.start) and not unescaped.cuts(escapes, span.end)
+  }
+
+  prove every start: Size {
+    every end: Size {
+      if @occurs(text.bytes, escapes, start, end) {
+        @lexicon.occurs(folded(text.bytes), escapes, start, end)
+      }
+    }
+  } by {
+    part_is_folded_in_place(text.bytes, start, end)
+  }
 
   @lexicon.find(fold(text), :term, escapes)
 }
 
-// Folds the case of each letter whose folded form is as long, so that offsets stay the same.
 fn fold(text: Str) -> List<u8> {
-  if text.is_ascii() { return text.bytes.lower_ascii() }
+  claim result == folded(text.bytes)
 
-  var folded = ""
-  for char in text.chars {
-    small = unicode.fold_char(char)
-    folded.push_char(if small.utf8_size() == char.utf8_size() { small } else { char })
+  if text.is_ascii() {
+    proof ascii_is_lowered(text.bytes)
+    return text.bytes.lower_ascii()
   }
 
-  folded.into_bytes()
+  var out = ""
+  for char in text.chars {
+    invariant out.bytes + folded(_rest.bytes) == folded(text.bytes)
+
+    out.push_char(fold_letter(char))
+  }
+
+  out.into_bytes()
+}
+
+// Folds the case of a letter whose folded form is as long, so that offsets stay the same.
+fn fold_letter(char: Char) -> Char {
+  claim result.utf8_size() == char.utf8_size()
+  claim if Int(char) < 128 { result == char.lower_ascii() }
+
+  if Int(char) < 128 { return char.lower_ascii() }
+  small = unicode.fold_char(char)
+  if small.utf8_size() == char.utf8_size() { small } else { char }
+}
+
+spec fn folded(text: [u8]) -> [u8] { utf8_chars(text).flat_map(code => folded_code(code)) }
+
+spec fn folded_code(code: Int) -> [u8] {
+  if not (0 <= code < 0x11_0000) { return [] }
+  char = Char.of(u32(code)) else return []
+  utf8_of(Int(fold_letter(char)))
 }
