@@ -59,7 +59,7 @@ A file may have 8 MiB, a ticket 100 files and 32 MiB, and an employee 10,000 tic
 - **The values of sensitive settings,** such as `password`, `DB_PASS`, `apiKey`, `Authorization` and `Cookie` (src/scan/setting_names.stet has the words), in INI, .env, YAML, JSON, XML, headers, URLs, flags and logs' lines. So are a URL's password, a bearer token and a private key.
 - **The officer's terms,** in any case, and inside longer words.
 
-The scanners go by a value's shape or the name in front of it. They miss a password in a sentence or in `mysql -pPASSWORD`, and a value that's encoded, as in base64. The officer can list those as terms.
+The scanners go by a value's shape or the name in front of it. They miss a password in a sentence or in `mysql -pPASSWORD`, and a value that's encoded, as in base64. The officer can list those as terms. A term is found in capitals and in small letters, but not with a letter that neither has: `Yılmaz` finds `YILMAZ`, and `YILMAZ` doesn't find `Yılmaz`.
 
 ### JSON logs
 

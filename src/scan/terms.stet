@@ -11,7 +11,6 @@ pub type Terms { lexicon: Lexicon }
 // Whether `word` is one of the terms, in some case.
 pub spec fn Terms.has(self, word: [u8]) -> Bool { @lexicon.has(folded(word)) }
 
-// An accent may be written as part of its letter or after it, so both forms are looked for.
 pub fn Terms.new(terms: [Text]) -> Terms {
   claim every term in terms { result.has(term.bytes) }
 
@@ -20,11 +19,23 @@ pub fn Terms.new(terms: [Text]) -> Terms {
     invariant every earlier in terms[..done] { forms.has(folded(earlier.bytes)) }
 
     forms.push(fold(term))
-    forms.push(fold(unicode.nfc(term)))
-    forms.push(fold(unicode.nfd(term)))
+    forms.append(other_forms(term))
   }
 
   Terms { lexicon: Lexicon(forms) }
+}
+
+// An accent may be written as part of its letter or after it. And some letters change their size
+// with their case, as in `Yılmaz` and `YILMAZ`, so folding doesn't bring those together.
+fn other_forms(term: Str) -> List<List<u8>> {
+  var forms = List<List<u8>>()
+  if term.is_ascii() { return forms }
+
+  for cased in [Text(term), unicode.upper(term), unicode.lower_simple(term)] {
+    for form in [unicode.nfc(cased), unicode.nfd(cased), cased] { forms.push_unique(fold(form)) }
+  }
+
+  forms
 }
 
 // Whether a term is from `start` to `end`, and cuts none of `escapes` in two.

@@ -22,3 +22,19 @@ test "no term is left in any text" (before: Text, term: Text, after: Text) {
   found = Terms([copy term]).find(before + term + after)
   expect found.any(span => span.start <= before.size and before.size + term.size <= span.end)
 }
+
+test "a term is found in capitals that take more or fewer bytes" {
+  expect mark(["Yılmaz", "Strauß", "İpek"], "YILMAZ STRAUSS ipek") == "«YILMAZ» «STRAUSS» «ipek»"
+}
+
+test "a term with any letter in it is found in capitals, and in small letters" {
+  for code in u32(0)..0x2_0000 {
+    letter = Char.of(code) else continue
+    if not unicode.is_upper(letter) and not unicode.is_lower(letter) { continue }
+    term = "x{letter}x"
+    terms = Terms([copy term])
+    for word in [unicode.upper(term), unicode.lower(term), unicode.lower_simple(term)] {
+      expect marked(word, terms.find(word)) == "«{word}»"
+    }
+  }
+}
