@@ -4,7 +4,11 @@ import ./scan/emails
 import ./scan/networks
 import ./scan/json_settings
 import ./scan/json_strings
-import ./scan/unescaped { Escape, Unescaped }
+import ./scan/lexicon { Lexicon }
+import ./scan/terms { Terms }
+import ./scan/unescaped {
+  are_in_order, are_whole, Escape, reading, Unescaped, wider_spans_hold_more,
+}
 import ./spans { Span }
 
 const color_parameters = ascii_set("0123456789;")
@@ -12,7 +16,20 @@ const angle_brackets = ascii_set("<>")
 
 // The spans may overlap. Of two that are the same, the earlier one gives the stand-in its label.
 pub fn find(text: Str) -> List<Span> {
+  claim are_whole(result, text.bytes, unescape(text).escapes)
+  claim result == unescape(text).all_as_written(scan(unescape(text)))
+
   unescaped = unescape(text)
+  unescaped.all_as_written(scan(unescaped))
+}
+
+// Returns places in the unescaped text.
+fn scan(unescaped: Unescaped) -> List<Span> {
+  claim last find_secrets(_, _) returned secrets
+    and last emails.find(_) returned addresses
+    and last networks.find(_) returned hosts
+    and result == secrets + addresses + hosts
+
   var plain = without_colors(unescaped.text)
   var found = find_secrets(plain, unescaped)
 
@@ -20,17 +37,80 @@ pub fn find(text: Str) -> List<Span> {
   for password in find_in_urls(plain, unescaped) { plain[password.end] = ' ' }
   found.append(emails.find(plain))
   found.append(networks.find(plain))
-  found.map(span => unescaped.as_written(span))
+  found
 }
 
-// Runs a search for known strings on the text as it reads. It's also run on the text as it's
-// written, since the same bytes may have been found as a secret where they weren't JSON's.
-pub fn search(text: Str, find_known: fn(Str, [Escape]) -> List<Span>) -> List<Span> {
-  unescaped = unescape(text)
-  if unescaped.escapes.is_empty() { return find_known(text, []) }
+// The strings that are hidden wherever they occur in a ticket.
+pub data Known { secrets: Lexicon, terms: Terms }
 
-  find_known(unescaped.text, []).map(span => unescaped.as_written(span))
-    + find_known(text, unescaped.escapes)
+pub spec fn Known.occurs(self, text: [u8], escapes: [Escape], start: Int, end: Int) -> Bool {
+  @secrets.occurs(text, escapes, start, end) or @terms.occurs(text, escapes, start, end)
+}
+
+// Whether each known string is inside one of `found`, wherever it occurs in the text as it reads or
+// as it's written.
+pub spec fn Known.is_within(self, found: [Span], unescaped: Unescaped) -> Bool {
+  every start: Size {
+    every end: Size {
+      (if @occurs(unescaped.text.bytes, [], start, end) { unescaped.holds(found, start, end) })
+        and (if @occurs(unescaped.written, unescaped.escapes, start, end) {
+          spans.holds(found, start, end)
+        })
+    }
+  }
+}
+
+// Returns all that a copy hides: what the scanners find, and the known strings.
+pub fn find_hidden(text: Str, known: Known) -> List<Span> {
+  claim spans.are_apart(result) and are_whole(result, text.bytes, unescape(text).escapes)
+  claim every span in find(text) { spans.holds(result, span.start, span.end) }
+  claim known.is_within(result, unescape(text))
+
+  // Nothing else is hidden.
+  claim every at: Int {
+    if spans.covers(result, at) {
+      spans.covers(find(text), at) or spans.covers(known.search(text), at)
+    }
+  }
+
+  hidden = spans.merge(find(text) + known.search(text))
+  spec repeated = known.search(text)
+  prove every span in repeated { spans.holds(hidden, span.start, span.end) }
+  proof wider_spans_hold_more(unescape(text), repeated, hidden)
+  hidden
+}
+
+// Searches the text as it reads. It's also searched as it's written, since the same bytes may have
+// been found as a secret where they weren't JSON's.
+fn Known.search(self, text: Str) -> List<Span> {
+  claim @is_within(result, unescape(text)) and are_whole(result, text.bytes, unescape(text).escapes)
+
+  unescaped = unescape(text)
+  if unescaped.escapes.is_empty() {
+    prove unescaped.text.bytes == text.bytes
+    found = @find(text, [])
+    prove every span in found {
+      reading(text.bytes, [], span.start).size == span.start
+        and reading(text.bytes, [], span.end).size == span.end
+    }
+
+    return found
+  }
+
+  unescaped.all_as_written(@find(unescaped.text, [])) + @find(text, unescaped.escapes)
+}
+
+fn Known.find(self, text: Str, escapes: [Escape]) -> List<Span> {
+  proved require are_in_order(escapes)
+  claim every start: Size {
+    every end: Size {
+      if @occurs(text.bytes, escapes, start, end) { spans.holds(result, start, end) }
+    }
+  }
+
+  claim are_whole(result, text.bytes, escapes)
+
+  @secrets.find(text, :secret, escapes) + @terms.find(text, escapes)
 }
 
 // Returns the secrets that are to be hidden wherever else they are in the ticket, as when a log
@@ -54,6 +134,8 @@ pub fn secrets_to_follow(text: Str) -> List<List<u8>> {
 }
 
 fn unescape(text: Str) -> Unescaped {
+  claim result.written == text.bytes
+
   Unescaped(text, json_strings.find_escaped(without_colors(text)))
 }
 

@@ -2,7 +2,7 @@
 import error
 import server/private_rows { Private }
 import ./batches { Loaded }
-import ./detect
+import ./detect { Known }
 import ./readable
 import ./scan/lexicon { Lexicon }
 import ./scan/terms { Terms }
@@ -10,8 +10,7 @@ import ./stand_ins { Entry, StandIns }
 import ./state { Attachment, confidential, FileKey, State }
 
 pub type Scrubber {
-  terms: Terms,
-  secrets: Lexicon,
+  known: Known,
   stand_ins: StandIns,
   // How many batches of stand-ins the ticket had, and the stand-ins that have been made since.
   pub readonly saved_batches: Size,
@@ -23,6 +22,7 @@ pub type Scrubber {
       and @stand_ins.entries == old @stand_ins.entries + @unsaved[old @unsaved.size..]
       and @saved_batches == old @saved_batches
   }
+  claim every method { identical(@known, old @known) }
 
 pub fn Scrubber.load(state: State, ticket: Str) -> Scrubber {
   claim result.saved_batches == state.stand_ins.count_in(:under(ticket))
@@ -40,8 +40,7 @@ pub fn Scrubber.load(state: State, ticket: Str) -> Scrubber {
     .values()
     .map(term => Text(term.read(reader) else panic("terms are confidential")))
   Scrubber {
-    terms: Terms(listed),
-    secrets: Lexicon(secrets),
+    known: Known { secrets: Lexicon(secrets), terms: Terms(listed) },
     stand_ins,
     saved_batches: batch_count,
   }
@@ -65,7 +64,14 @@ fn secrets_of(state: State, key: FileKey, file: Attachment) -> List<List<u8>> {
   copy (saved.read(reader) else panic("secrets are confidential"))
 }
 
+// Whether `bytes` are `text` with a stand-in in place of all that's to be hidden.
+pub spec fn Scrubber.is_copy(self, bytes: [u8], text: Str) -> Bool {
+  @stand_ins.is_copy(bytes, text.bytes, detect.find_hidden(text, @known))
+}
+
 pub fn Scrubber.name(edit self, name: Private<Text>) -> Text {
+  claim name.read(private_rows.read_as(name.owner)) is some(text) and @is_copy(result.bytes, text)
+
   original = name.read(private_rows.read_as(name.owner)) else panic("its owner may read a row")
   @scrub(original).into_text() else panic("a value is made of whole characters")
 }
@@ -73,6 +79,12 @@ pub fn Scrubber.name(edit self, name: Private<Text>) -> Text {
 pub fn Scrubber.file(edit self, file: Private<List<u8>>) -> List<u8> {
   // Nothing is returned of a file that isn't text.
   claim if succeeds { readable.as_text returned some(_) }
+  claim file.read(private_rows.read_as(file.owner)) is some(bytes)
+    and if readable.as_text(bytes) is some(text) {
+      succeeds and @is_copy(result, text)
+    } else {
+      fails
+    }
 
   original = file.read(private_rows.read_as(file.owner)) else panic("its owner may read a row")
   text = readable.as_text(original)
@@ -81,11 +93,9 @@ pub fn Scrubber.file(edit self, file: Private<List<u8>>) -> List<u8> {
 }
 
 fn Scrubber.scrub(edit self, text: Str) -> List<u8> {
-  known = detect.search(
-    text,
-    (it, escapes) => @secrets.find(it, :secret, escapes) + @terms.find(it, escapes),
-  )
-  scrubbed = @stand_ins.scrub(text, detect.find(text) + known)
+  claim @is_copy(result, text)
+
+  scrubbed = @stand_ins.scrub(text, detect.find_hidden(text, @known))
   @unsaved.append(scrubbed.added)
   scrubbed.bytes
 }

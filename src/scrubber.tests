@@ -6,8 +6,10 @@ import ./state { Attachment, Term }
 // Returns a Scrubber for a new ticket that has this file, with two terms listed.
 fn ticket_with(file: Str) -> Scrubber {
   Scrubber {
-    terms: Terms(["Müller", "nina"]),
-    secrets: Lexicon(detect.secrets_to_follow(file)),
+    known: Known {
+      secrets: Lexicon(detect.secrets_to_follow(file)),
+      terms: Terms(["Müller", "nina"]),
+    },
     stand_ins: StandIns(),
     saved_batches: 0,
   }

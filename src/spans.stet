@@ -26,6 +26,10 @@ pub spec fn crosses(spans: [Span], at: Int) -> Bool {
   any span in spans { span.start < at < span.end }
 }
 
+pub spec fn has_edges_from(spans: [Span], span: Span) -> Bool {
+  (any first in spans { first.start == span.start }) and any last in spans { last.end == span.end }
+}
+
 pub spec fn are_apart(spans: [Span]) -> Bool {
   every i in 1..spans.size { spans[i - 1].end <= spans[i].start }
 }
@@ -36,6 +40,8 @@ pub fn merge(found: [Span]) -> List<Span> {
   claim are_apart(result)
   claim every at: Int { covers(result, at) == covers(found, at) }
   claim every at: Int { crosses(result, at) == crosses(found, at) }
+  claim every span in found { holds(result, span.start, span.end) }
+  claim every span in result { has_edges_from(found, span) }
 
   in_order = found.sorted_by(each => (each.start, -each.end))
   join_overlaps(in_order)
@@ -46,6 +52,8 @@ fn join_overlaps(in_order: [Span]) -> List<Span> {
   claim are_apart(result)
   claim every at: Int { covers(result, at) == covers(in_order, at) }
   claim every at: Int { crosses(result, at) == crosses(in_order, at) }
+  claim every span in in_order { holds(result, span.start, span.end) }
+  claim every span in result { has_edges_from(in_order, span) }
 
   var merged = List<Span>()
   for done, span in in_order {

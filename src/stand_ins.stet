@@ -94,14 +94,22 @@ spec fn copy_through(text: [u8], found: [Span], stand_ins: StandIns) -> [u8] {
   copy_through(text, earlier, stand_ins) + between + stand_in.text().bytes
 }
 
-// Returns `text` with a stand-in in place of each span.
+// Whether `bytes` are `text` with a stand-in in place of each span, and all else as it was.
+pub spec fn StandIns.is_copy(self, bytes: [u8], text: [u8], found: [Span]) -> Bool {
+  are_apart(found)
+    and (every span in found {
+      span.end <= text.size and @by_value.has(text[span.start..span.end])
+    })
+    and bytes == copy_through(text, found, self) + text[end_of(found)..]
+}
+
 pub fn StandIns.replace(self, text: [u8], found: [Span]) -> List<u8> {
   proved require are_apart(found)
   proved require every span in found {
     span.end <= text.size and @by_value.has(text[span.start..span.end])
   }
 
-  claim result == copy_through(text, found, self) + text[end_of(found)..]
+  claim @is_copy(result, text, found)
 
   var out = List<u8>(), copied = 0
   for done, span in found {
@@ -119,15 +127,13 @@ pub fn StandIns.replace(self, text: [u8], found: [Span]) -> List<u8> {
 
 pub data Scrubbed { bytes: List<u8>, added: List<Entry> }
 
-// Returns the copy of `text` that hides all of `found`, which may overlap and be in any order.
+// Returns the copy of `text` that hides all of `found`, which `spans.merge` has put in order.
 pub fn StandIns.scrub(edit self, text: [u8], found: [Span]) -> Scrubbed {
-  claim every span in spans.merge(found) { @by_value.has(text[span.start..span.end]) }
-  claim result.bytes
-    == copy_through(text, spans.merge(found), self) + text[end_of(spans.merge(found))..]
+  proved require are_apart(found)
+  claim @is_copy(result.bytes, text, found)
   claim every known, stand_in in old @by_value { @by_value.get(known) == stand_in }
   claim @entries == old @entries + result.added
 
-  merged = spans.merge(found)
-  added = @add_found(text, merged)
-  Scrubbed { bytes: @replace(text, merged), added }
+  added = @add_found(text, found)
+  Scrubbed { bytes: @replace(text, found), added }
 }

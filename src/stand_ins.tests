@@ -2,7 +2,7 @@ fn span(start: Size, end: Size, kind: Kind = :term) -> Span { Span { start, end,
 
 test "a value keeps its stand-in across texts, whatever kind it's found as" {
   var stand_ins = StandIns()
-  first = stand_ins.scrub("ab cd ab", [span(6, 8), span(0, 2, :ip), span(3, 5)])
+  first = stand_ins.scrub("ab cd ab", spans.merge([span(6, 8), span(0, 2, :ip), span(3, 5)]))
   expect first.bytes == "[IP-1] [TERM-2] [IP-1]".bytes
   second = stand_ins.scrub("<cd>AB", [span(1, 3, :secret), span(4, 6, :secret)])
   expect second.bytes == "<[TERM-2]>[SECRET-3]".bytes
@@ -11,7 +11,8 @@ test "a value keeps its stand-in across texts, whatever kind it's found as" {
 
 test "overlapping values get one stand-in that covers them both" {
   var stand_ins = StandIns()
-  expect stand_ins.scrub("-abcde-", [span(1, 4), span(3, 6)]).bytes == "-[TERM-1]-".bytes
+  expect stand_ins.scrub("-abcde-", spans.merge([span(1, 4), span(3, 6)])).bytes
+    == "-[TERM-1]-".bytes
 }
 
 type Letter = u8 where 'a' <= it <= 'c'

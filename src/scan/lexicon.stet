@@ -135,18 +135,14 @@ pub fn Lexicon.find(self, text: [u8], kind: Kind, escapes: [Escape] = []) -> Lis
     if spans.covers(result, at) { @is_in_occurrence(text, escapes, at) }
   }
 
-  claim every span in result {
-    not unescaped.cuts(escapes, span.start) and not unescaped.cuts(escapes, span.end)
-  }
+  claim unescaped.are_whole(result, text, escapes)
 
   var found = List<Span>()
   if @needles.is_empty() { return found }
 
   for start in 0..text.size - @opening_size + 1 {
     invariant every span in found { span.start < start }
-    invariant every span in found {
-      not unescaped.cuts(escapes, span.start) and not unescaped.cuts(escapes, span.end)
-    }
+    invariant unescaped.are_whole(found, text, escapes)
 
     invariant every at: Int {
       if spans.covers(found, at) { @is_in_occurrence(text, escapes, at) }

@@ -56,9 +56,7 @@ pub fn Terms.find(self, text: Str, escapes: [Escape] = []) -> List<Span> {
     }
   }
 
-  claim every span in result {
-    not unescaped.cuts(escapes, span.start) and not unescaped.cuts(escapes, span.end)
-  }
+  claim unescaped.are_whole(result, text.bytes, escapes)
 
   prove every start: Size {
     every end: Size {
@@ -70,6 +68,7 @@ pub fn Terms.find(self, text: Str, escapes: [Escape] = []) -> List<Span> {
     part_is_folded_in_place(text.bytes, start, end)
   }
 
+  proof folding_keeps_size(text.bytes)
   @lexicon.find(fold(text), :term, escapes)
 }
 

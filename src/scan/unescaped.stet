@@ -161,6 +161,32 @@ pub fn Unescaped.as_written(self, span: Span) -> Span {
   Span { ..span, start: @written_place(span.start), end: @written_place(span.end) }
 }
 
+// Whether one of these spans of what was written has all that reads as `text[start..end]`.
+pub spec fn Unescaped.holds(self, written: [Span], start: Int, end: Int) -> Bool {
+  any span in written {
+    reading(@written, @escapes, span.start).size <= start
+      and end <= reading(@written, @escapes, span.end).size
+  }
+}
+
+// Traces each of some spans of `text` back to where it was written.
+pub fn Unescaped.all_as_written(self, found: [Span]) -> List<Span> {
+  claim result.size == found.size
+  claim every at, span in found {
+    @is_same_place(result[at].start, span.start) and @is_same_place(result[at].end, span.end)
+  }
+
+  claim every start: Size {
+    every end: Size {
+      if spans.holds(found, start, end) { @holds(result, start, end) }
+    }
+  }
+
+  claim are_whole(result, @written, @escapes)
+
+  found.map(span => @as_written(span))
+}
+
 fn Unescaped.written_place(self, at: Size) -> Size {
   require at <= @text.size and @text.is_boundary(at)
   claim @is_same_place(result, at)
@@ -180,6 +206,13 @@ pub spec fn are_in_order(escapes: [Escape]) -> Bool {
 // Whether a cut at this place in the written text would leave half an escape on each side.
 pub spec fn cuts(escapes: [Escape], at: Int) -> Bool {
   any escape in escapes { escape.start < at < escape.end }
+}
+
+// Whether each span is inside the written text, and cuts no escape in two.
+pub spec fn are_whole(found: [Span], written: [u8], escapes: [Escape]) -> Bool {
+  every span in found {
+    span.end <= written.size and not cuts(escapes, span.start) and not cuts(escapes, span.end)
+  }
 }
 
 pub fn is_inside(escapes: [Escape], at: Size) -> Bool {

@@ -43,3 +43,37 @@ proof fn later_are_ignored(written: [u8], escapes: [Escape], count: Int, place: 
   require 0 <= count <= escapes.size, every at in count..escapes.size { place < escapes[at].end }
   claim reading(written, escapes, place) == reading(written, escapes[..count], place)
 }
+
+pub proof fn wider_spans_hold_more(it: Unescaped, narrow: [Span], wide: [Span]) {
+  require are_whole(narrow, it.written, it.escapes), are_whole(wide, it.written, it.escapes)
+  require every span in narrow { spans.holds(wide, span.start, span.end) }
+  claim every start: Size {
+    every end: Size {
+      if it.holds(narrow, start, end) { it.holds(wide, start, end) }
+    }
+  }
+
+  prove every inner in narrow {
+    every outer in wide {
+      if outer.start <= inner.start and inner.end <= outer.end {
+        reading(it.written, it.escapes, outer.start).size
+            <= reading(it.written, it.escapes, inner.start).size
+          and reading(it.written, it.escapes, inner.end).size
+            <= reading(it.written, it.escapes, outer.end).size
+      }
+    }
+  } by {
+    reading_grows(it.written, it.escapes, outer.start, inner.start)
+    reading_grows(it.written, it.escapes, inner.end, outer.end)
+  }
+}
+
+proof fn reading_grows(written: [u8], escapes: [Escape], from: Int, to: Int) {
+  require are_in_order(escapes), 0 <= from <= to <= written.size
+  require not cuts(escapes, from), not cuts(escapes, to)
+  claim reading(written, escapes, from).size <= reading(written, escapes, to).size
+
+  if escapes.last() is some(last) and from < last.end {
+    reading_grows(written, escapes[..escapes.size - 1], from, min(to, last.start))
+  }
+}
