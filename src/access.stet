@@ -79,6 +79,10 @@ pub fn Viewer.may(self, action: Action) -> Bool { may(@role, action) }
 // Another employee's ticket gets 404, as if it didn't exist.
 pub fn ticket(state: State, viewer: Viewer, id: Str) -> Ticket {
   claim if succeeds and viewer.role is :employee { result.owner == viewer.id }
+  claim succeeds
+    == (state.tickets.row(id) is some(row)
+      and (row.owner == viewer.id or viewer.role is not :employee))
+  claim if succeeds { state.tickets.row(id) == result }
 
   found = error.found(state.tickets.get(id))
   if found.owner != viewer.id and not viewer.may(:see_any_ticket) { fail error.not_found() }
@@ -102,7 +106,11 @@ pub fn reveal_row<T: Copy>(viewer: Viewer, row: Private<T>) -> T? {
 pub data File { name: Text, bytes: List<u8> }
 
 pub fn original(state: State, viewer: Viewer, key: FileKey) -> File {
-  claim if succeeds { viewer.role is :officer }
+  claim succeeds == (viewer.role is :officer and state.attachments.row(key) is not none)
+  claim if succeeds {
+    state.originals.row(key) is some(row)
+      and row.read(private_rows.read_as(row.owner)) == result.bytes
+  }
 
   viewer.permit(:read_original)
   attachment = error.found(state.attachments.get(key))

@@ -2,20 +2,42 @@
 // out of date. Only its stand-ins are saved, which makes the first request for a value a write.
 import error
 import server/http { Request, SignedIn }
-import server/saved_state
+import server/saved_state { Database }
 import ./access { File }
 import ./batches
 import ./scrubber { Scrubber }
 import ./stand_ins { Entry }
-import ./state { confidential, database, State }
+import ./state { database, FileKey, State }
 
 pub fn file(request: Request, caller: SignedIn<Text>, ticket: Str, id: Str) -> File {
-  scrubbed(request, caller, ticket, (state, scrubber) => {
-    attachment = error.found(state.attachments.get((ticket, id)))
-    original = state.originals.get((ticket, id)) else panic("an attachment has its original")
-    File { name: scrubber.name(attachment.name), bytes: scrubber.file(original) }
-  })
+  scrubbed(
+    request,
+    caller,
+    ticket,
+    (state, scrubber) => scrub_file(state, edit scrubber, (ticket, id)),
+  )
 }
+
+fn scrub_file(state: State, edit scrubber: Scrubber, key: FileKey) -> File {
+  claim if succeeds {
+    last Scrubber.file(_, row) returned bytes
+      and state.originals.row(key) == row
+      and bytes == result.bytes
+  }
+
+  claim if succeeds {
+    last Scrubber.name(_, row) returned name
+      and state.attachments.row(key)?.name == row
+      and name == result.name
+  }
+
+  attachment = error.found(state.attachments.get(key))
+  original = state.originals.get(key) else panic("an attachment has its original")
+  File { name: scrubber.name(attachment.name), bytes: scrubber.file(original) }
+}
+
+// What was made after loading `count` batches of stand-ins, and the new batch that it needs.
+data Draft<T> { made: T, count: Size, batch: List<Entry> }
 
 // Runs `make` with the ticket's Scrubber, and returns its result once the new stand-ins are saved.
 pub fn scrubbed<T: Copy + Owned>(
@@ -26,25 +48,23 @@ pub fn scrubbed<T: Copy + Owned>(
 ) -> T {
   // Nothing is returned until the batch that was made along with it has been saved.
   claim if succeeds {
-    last saved_state.Database<State>.read<(T, Size, List<Entry>)>(_, _, _) returned (
-      made,
-      count,
-      batch,
-    )
-      and identical(result, made)
-      and (batch.is_empty() or last save(_, ticket, count, batch) returned true)
+    last Database<State>.read<Draft<T>>(_, _, _) returned draft
+      and identical(result, draft.made)
+      and (draft.batch.is_empty() or last save(_, ticket, draft.count, draft.batch) returned true)
   }
 
   viewer = access.permit(caller, :read_copy)
   loop {
-    (made, count, batch) = database.read(request, state => {
+    draft = database.read(request, state => {
       _ = access.ticket(state, viewer, ticket)
       var ticket_scrubber = Scrubber.load(state, ticket)
-      value = make(state, edit ticket_scrubber)
-      (value, ticket_scrubber.saved_batches, ticket_scrubber.unsaved)
+      made = make(state, edit ticket_scrubber)
+      Draft { made, count: ticket_scrubber.saved_batches, batch: ticket_scrubber.unsaved }
     })
 
-    if batch.is_empty() or save(caller, ticket, count, batch) { return made }
+    if draft.batch.is_empty() or save(caller, ticket, draft.count, draft.batch) {
+      return draft.made
+    }
   }
 }
 

@@ -28,26 +28,67 @@ pub fn Scrubber.load(state: State, ticket: Str) -> Scrubber {
   claim result.saved_batches == state.stand_ins.count_in(:under(ticket))
   claim result.stand_ins.entries == batches.saved_entries(state, ticket, result.saved_batches)
   claim result.unsaved.is_empty()
+  claim has_listed(result.known.terms, state) and has_saved(result.known.secrets, state, ticket)
+
+  Loaded { stand_ins, batch_count } = batches.load(state, ticket)
+  known = Known { secrets: load_secrets(state, ticket), terms: load_terms(state) }
+  Scrubber { known, stand_ins, saved_batches: batch_count }
+}
+
+// Whether these have every term that's listed.
+spec fn has_listed(terms: Terms, state: State) -> Bool {
+  every id: Text {
+    if state.terms.row(id) is some(row) {
+      row.read(private_rows.read_as(confidential)) is some(term) and terms.has(term.bytes)
+    }
+  }
+}
+
+fn load_terms(state: State) -> Terms {
+  claim has_listed(result, state)
 
   reader = private_rows.read_as(confidential)
-  Loaded { stand_ins, batch_count } = batches.load(state, ticket)
+  rows = state.terms.all().values()
+  Terms(rows.map(term => Text(term.read(reader) else panic("terms are confidential"))))
+}
+
+// Whether these have the secrets that were saved with each of the ticket's files, apart from files
+// of the first release.
+spec fn has_saved(secrets: Lexicon, state: State, ticket: Str) -> Bool {
+  every id: Text {
+    if state.attachments.row((ticket, id))?.escapes_were_read == true {
+      saved_secrets(state, (ticket, id)).all(secret => secrets.has(secret))
+    }
+  }
+}
+
+spec fn saved_secrets(state: State, key: FileKey) -> [List<u8>] {
+  row = state.secrets.row(key) else return []
+  row.read(private_rows.read_as(confidential)) else []
+}
+
+fn load_secrets(state: State, ticket: Str) -> Lexicon {
+  claim has_saved(result, state, ticket)
+
+  files = state.attachments.all().under(ticket).to_list()
   var secrets = List<List<u8>>()
-  for row in state.attachments.all().under(ticket) {
-    secrets.append(secrets_of(state, row.key(), row.value()))
+  for done, (key, file) in files {
+    invariant every earlier in files[..done] {
+      if earlier.1.escapes_were_read {
+        saved_secrets(state, earlier.0).all(secret => secrets.has(secret))
+      }
+    }
+
+    secrets.append(secrets_of(state, key, file))
   }
 
-  listed = state.terms.all()
-    .values()
-    .map(term => Text(term.read(reader) else panic("terms are confidential")))
-  Scrubber {
-    known: Known { secrets: Lexicon(secrets), terms: Terms(listed) },
-    stand_ins,
-    saved_batches: batch_count,
-  }
+  Lexicon(secrets)
 }
 
 // The secrets that were saved without reading a file's escapes may be wrong, unless it has none.
 fn secrets_of(state: State, key: FileKey, file: Attachment) -> List<List<u8>> {
+  claim if file.escapes_were_read { result == saved_secrets(state, key) }
+
   reader = private_rows.read_as(confidential)
   if not file.escapes_were_read {
     name =
