@@ -1,7 +1,7 @@
 # Notes
 
 ## Open questions
-- **Does a setting at the very start of a JSON string begin its line?** Not today, since that would take all of `{"msg":"token=abc was refused"}` for the secret. But a container's log has a string for each line, so `{"log":"DB_PASSWORD=two words\n"}` shows `words`, which a plain log hides.
+- **Does a setting at the very start of a JSON string begin its line?** Today it does if the string ends with a line break, as each of a container's does, since rules 8 and 9 were false of those logs otherwise. In any other string it doesn't, since that would take all of `{"msg":"token=abc was refused"}` for the secret. So a collector that strips the line break, as in `{"log":"DB_PASSWORD=two words"}`, still shows `words`.
 
 ## Rules that must always hold
 1. Only a privacy officer gets an original, and an employee never sees another's ticket.
@@ -21,7 +21,8 @@
 - Employees don't get their files back.
 - Detections that overlap become one value, with a stand-in of its own. So a term or a secret that's added later can take in a value that an earlier copy showed separately.
 - A secret of 6 to 2,048 bytes is hidden wherever else it occurs in its ticket, even in an earlier file or inside a word. A shorter or longer one is hidden only where it's set. In a JSON string, an escape counts as the bytes of its character.
-- A value that begins in a JSON string with escapes ends with that string, unless it's a private key or opens a quote, a bracket or an XML element that isn't closed there. Then it goes on in the later strings, as it would in a plain log's later lines, and the JSON between them is hidden with it.
+- A value that begins in a JSON string with escapes ends with that string, unless it's a private key or opens a quote, a bracket or an XML element that isn't closed there. Then it goes on in the later strings, as it would in a plain log's later lines, and the JSON between them is hidden with it. So does a YAML block, or a line that ends in a backslash, while each next string with escapes ends with a line break.
+- Where a setting begins a JSON string that ends with a line break, its value's first word counts as a secret too, since the string may not be a whole line.
 - A URL's password may have a `<` or a `>` only where that's written as a JSON escape.
 - In doubt, more is hidden: a version such as `1.2.3.4` counts as an address, and `expired` in `token: expired` as a secret.
 - A setting that begins its line has the rest of the line as its value, up to ` # ` or another `name=`. In the middle of a line, a value without quotes is one word.

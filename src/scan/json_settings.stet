@@ -1,7 +1,8 @@
 // Finds settings in a text whose JSON strings have been unescaped. A quote or a line break in a
 // string means nothing to what's around the string, and the string's own quotes mean nothing to
-// what's in it. So the two are scanned apart, each with its bytes left in their places.
+// what's in it. So the two are scanned apart.
 import ../spans { Span }
+import ./setting_values { Extent }
 import ./settings
 import ./unescaped { masked, Unescaped }
 
@@ -13,18 +14,40 @@ pub fn find(plain: [u8], unescaped: Unescaped) -> List<Span> {
 
   // A string's other characters stay, since it may be a setting's name, or begin with `Bearer`.
   settings.find_outside(unescaped.mask(plain, syntax), unescaped.strings)
-    + settings.find(inside_strings(plain, unescaped))
+    + find_inside(plain, unescaped.strings, string => plain[string.end - 1] == '\n')
+}
+
+// Finds the settings in the strings as if none began a line, where `token=abc was refused` has the
+// value `abc`.
+pub fn find_mid_line(plain: [u8], unescaped: Unescaped) -> List<Span> {
+  find_inside(plain, unescaped.strings, _ => false)
 }
 
 // The strings are read as the lines of one text, since a container's log has a string for each
-// line, and a value in quotes or brackets may go on in the next. Each opening quote is masked, so
-// that a string begins in the middle of a line, as one with no escapes does.
-fn inside_strings(plain: [u8], unescaped: Unescaped) -> List<u8> {
-  var inside = List.filled(plain.size, u8('\n'))
-  for string in unescaped.strings {
-    inside[string.start - 1] = masked
-    for at in string.start..string.end { inside[at] = plain[at] }
+// line, and a value may go on in the next. One that isn't whole lines is put in the middle of a
+// line of its own, where a string with no escapes is.
+fn find_inside(plain: [u8], strings: [Extent], is_whole_lines: fn(Extent) -> Bool) -> List<Span> {
+  var joined = List<u8>(), places = List<Extent>()
+  for string in strings {
+    is_part_of_line = not is_whole_lines(string)
+    if is_part_of_line { joined.push(masked) }
+    start = joined.size
+    joined.extend(plain[string.start..string.end])
+    places.push(Extent { start, end: joined.size })
+    if is_part_of_line { joined.push('\n') }
   }
 
-  inside
+  settings.find(joined).filter_map(span => trace_back(span, strings, places))
+}
+
+// `places` are where the strings are in the joined text. A value doesn't begin or end with what was
+// put between them.
+fn trace_back(span: Span, strings: [Extent], places: [Extent]) -> Span? {
+  first = places.partition_point(place => place.end <= span.start)
+  last = places.partition_point(place => place.start < span.end) - 1
+  if first > last { return none }
+  Extent {
+    start: strings[first].start + max(span.start - places[first].start, 0),
+    end: strings[last].end - max(places[last].end - span.end, 0),
+  }.span()
 }
