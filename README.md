@@ -63,14 +63,14 @@ The scanners go by a value's shape or the name in front of it. They miss a passw
 
 ### JSON logs
 
-Inside a JSON string, each escape counts as the character that it stands for, so `\n` ends a line and `M\u00fcller` is the term `Müller`. The copy is still made from the file's own bytes: an escape in a value is hidden with it, and one beside it stays as it was. Values are compared as they're written, so two spellings of one get two stand-ins.
+Inside a JSON string, each escape counts as the character that it stands for, so `\n` ends a line and `M\u00fcller` is the term `Müller`. The copy is still made from the file's own bytes: an escape in a value is hidden with it, and one beside it stays as it was. Values are compared as they're written, so two spellings of one get two stand-ins. A string that ends with `\n` is taken for whole lines, so a container's log, which has one for each line, is read as the plain log would be.
 
 **A JSON string begins at a double quote that's first on its line or follows `{`, `[`, `,` or `":`, and runs to its closing quote or the end of the line.** Blanks and color codes before the quote don't count. If it has a backslash that begins no escape, it isn't one, unless that's an escape that the end of the line has cut short. So a line may have a timestamp before its JSON, or lack its end. The rule's limits:
 - Escapes in other quotes aren't read, as in `msg="a\ntoken=x"`, `msg: "…"` or a string that follows a timestamp by itself. Nor are those of a string that has lost its opening quote.
 - A quoted field of CSV looks like JSON, so in `1,"CORP\nina"` the `\n` is a line break, and the term `nina` isn't found.
 - One level of escapes is read. JSON within a JSON string is scanned as plain text is, so its `"password":"…"` is hidden, but its own `\n` is a backslash and a letter.
 
-**Files that were stored before escapes were read** get the same copies as new ones, and their secrets are hidden throughout their tickets. One that has a backslash is scanned again at each of its ticket's copies and listings, which adds up to half a second for each 8 MiB. A stand-in that was given out keeps its value, so where that had wrongly taken in an escape, as in `hunter22\n`, later copies have another for `hunter22`. Once a new file has been attached, the earlier release won't start on the data.
+**Files that an earlier release stored,** before escapes or a container's lines were read, get the same copies as new ones, and their secrets are hidden throughout their tickets. One that has a backslash is scanned again at each of its ticket's copies and listings, which adds up to half a second for each 8 MiB. A stand-in that was given out keeps its value, so where that had wrongly taken in an escape, as in `hunter22\n`, later copies have another for `hunter22`. Once a new file has been attached, an earlier release won't start on the data.
 
 ## What's proved, and what's tested
 

@@ -60,6 +60,7 @@ fn attach(
       is_text,
       attached_at: tx.now,
       escapes_were_read: true,
+      lines_were_read: true,
     }
 
     state.attachments.insert((id, file_id), file)

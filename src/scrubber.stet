@@ -53,10 +53,10 @@ fn load_terms(state: State) -> Terms {
 }
 
 // Whether these have the secrets that were saved with each of the ticket's files, apart from files
-// of the first release.
+// of earlier releases.
 spec fn has_saved(secrets: Lexicon, state: State, ticket: Str) -> Bool {
   every id: Text {
-    if state.attachments.row((ticket, id))?.escapes_were_read == true {
+    if state.attachments.row((ticket, id)) is some(file) and file.has_current_secrets() {
       saved_secrets(state, (ticket, id)).all(secret => secrets.has(secret))
     }
   }
@@ -74,7 +74,7 @@ fn load_secrets(state: State, ticket: Str) -> Lexicon {
   var secrets = List<List<u8>>()
   for done, (key, file) in files {
     invariant every earlier in files[..done] {
-      if earlier.1.escapes_were_read {
+      if earlier.1.has_current_secrets() {
         saved_secrets(state, earlier.0).all(secret => secrets.has(secret))
       }
     }
@@ -85,12 +85,12 @@ fn load_secrets(state: State, ticket: Str) -> Lexicon {
   Lexicon(secrets)
 }
 
-// The secrets that were saved without reading a file's escapes may be wrong, unless it has none.
+// The secrets that an earlier release saved for a file may be wrong, unless it has no escapes.
 fn secrets_of(state: State, key: FileKey, file: Attachment) -> List<List<u8>> {
-  claim if file.escapes_were_read { result == saved_secrets(state, key) }
+  claim if file.has_current_secrets() { result == saved_secrets(state, key) }
 
   reader = private_rows.read_as(confidential)
-  if not file.escapes_were_read {
+  if not file.has_current_secrets() {
     name =
       file.name.read(private_rows.read_as(file.name.owner)) else panic("its owner may read a row")
     row = state.originals.get(key) else panic("an attachment has its original")

@@ -266,3 +266,20 @@ test "an old JSON log gets the copy that a new one gets, whatever secrets were s
   var old_ticket = Scrubber.load(state, "t"), new_ticket = ticket_with(log)
   for file in [log, lines] { expect old_ticket.copy_of(file) == new_ticket.copy_of(file) }
 }
+
+test "a container's log that was stored before its lines were read has its secrets followed" {
+  var state = State {}
+  store_old_file(edit state, "a", `{"log":"requirepass hunter22\n"}`, [])
+  _ = state.attachments.update(("t", "a"), file => file.escapes_were_read = true)
+  var ticket = Scrubber.load(state, "t")
+  expect ticket.copy_of("tried hunter22") == "tried [SECRET-1]"
+}
+
+test "an old file's name has its secrets followed, even if the file isn't text" {
+  var state = State {}
+  store_old_file(edit state, "a", each("text", "\u{0}"), [])
+  name = Private<Text>("eve", `["a\ntoken=hunter22"]`)
+  _ = state.attachments.update(("t", "a"), file => file.name = name)
+  var ticket = Scrubber.load(state, "t")
+  expect ticket.copy_of("tried hunter22") == "tried [SECRET-1]"
+}
