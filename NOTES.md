@@ -26,6 +26,7 @@
 - A URL's password may have a `<` or a `>` only where that's written as a JSON escape.
 - In doubt, more is hidden: a version such as `1.2.3.4` counts as an address, and `expired` in `token: expired` as a secret.
 - A setting that begins its line has the rest of the line as its value, up to ` # ` or another `name=`. In the middle of a line, a value without quotes is one word.
+- Where bytes can be read in two ways, a value's first or last character may be taken for syntax, and show, as in `token=>abc` and `token=abc, next`. A value that begins with a quote ends at the next one, and a backslash escapes a quote in any syntax. A URL's password with a plain `/`, `?` or `#` may be missed, as in `db://app:123/abc@db`, or cut short.
 - An email address needs a dot in its domain, so `root@localhost` isn't one.
 - Text means UTF-8, so UTF-16 and Latin-1 files are withheld. A withheld file is still listed, with its name scrubbed.
 - Stand-ins are numbered in the order that they're first needed, and each keeps its first label. Text in a file that merely looks like a stand-in is left as it is.

@@ -70,7 +70,7 @@ Inside a JSON string, each escape counts as the character that it stands for, so
 - A quoted field of CSV looks like JSON, so in `1,"CORP\nina"` the `\n` is a line break, and the term `nina` isn't found.
 - One level of escapes is read. JSON within a JSON string is scanned as plain text is, so its `"password":"…"` is hidden, but its own `\n` is a backslash and a letter.
 
-**Files that an earlier release stored,** before escapes or a container's lines were read, get the same copies as new ones, and their secrets are hidden throughout their tickets. One that has a backslash is scanned again at each of its ticket's copies and listings, which adds up to half a second for each 8 MiB. A stand-in that was given out keeps its value, so where that had wrongly taken in an escape, as in `hunter22\n`, later copies have another for `hunter22`. Once a new file has been attached, an earlier release won't start on the data.
+**Files that an earlier release stored,** before escapes or a container's lines were read, get the same copies as new ones, and their secrets are hidden throughout their tickets. One that has a backslash or `=;` is scanned again at each of its ticket's copies and listings, which adds up to half a second for each 8 MiB. A stand-in that was given out keeps its value, so where that had wrongly taken in an escape, as in `hunter22\n`, later copies have another for `hunter22`. Once a new file has been attached, an earlier release won't start on the data.
 
 ## What's proved, and what's tested
 

@@ -267,12 +267,12 @@ test "an old JSON log gets the copy that a new one gets, whatever secrets were s
   for file in [log, lines] { expect old_ticket.copy_of(file) == new_ticket.copy_of(file) }
 }
 
-test "a container's log that was stored before its lines were read has its secrets followed" {
+test "a secret that the second release missed is followed, though its file was stored then" {
   var state = State {}
-  store_old_file(edit state, "a", `{"log":"requirepass hunter22\n"}`, [])
+  store_old_file(edit state, "a", each(`{"log":"requirepass hunter2=\n"}`, "a;pwd= hunter2=;b"), [])
   _ = state.attachments.update(("t", "a"), file => file.escapes_were_read = true)
   var ticket = Scrubber.load(state, "t")
-  expect ticket.copy_of("tried hunter22") == "tried [SECRET-1]"
+  expect ticket.copy_of("tried hunter2=") == "tried [SECRET-1]"
 }
 
 test "an old file's name has its secrets followed, even if the file isn't text" {

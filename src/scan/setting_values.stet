@@ -159,7 +159,7 @@ pub fn begins_pair(text: [u8], at: Size) -> Bool {
   end > at
     and text.get(end) == '='
     and text.get(end + 1) is some(next)
-    and next != '='
+    and next is not '=' | ';'
     and not spaces.has(next)
 }
 

@@ -28,6 +28,7 @@ test "in a query or a connection string, a value ends at its delimiter" {
   expect_finds(find, [
     `"GET /a?token=«a;b»&page=2&key=«xyz» HTTP/1.1" key=colour`,
     `<add connectionString="Server=db;Password=«a b&c»;User Id=ann" />`,
+    "Server=db;Password= «YWJjZGU=»;User Id=ann",
   ])
 }
 
