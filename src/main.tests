@@ -357,6 +357,124 @@ test "a sensitive name's string is hidden whole, and a backslash outside JSON is
   })
 }
 
+// A model of the copies
+
+// A word of a file or of its name. `value` is what a copy may hide of it, after the `setting`.
+table Word | setting: Str | value: Str        | label: Str {
+  filler   | ""           | "ok"              | ""
+  host     | ""           | "10.0.0.1"        | "IP"
+  address  | ""           | "ann@example.com" | "EMAIL"
+  secret   | "pw="        | "hunter22"        | "SECRET"
+  repeat   | ""           | "hunter22"        | "SECRET"
+  term     | ""           | "falcon"          | "TERM"
+  capitals | ""           | "FALCON"          | "TERM"
+}
+
+type Format = plain | container | binary
+type Words = List<Word> where it.size <= 4
+type TicketNumber = Int where 0 <= it < 2
+data Upload { ticket: TicketNumber, name: Word, words: Words, format: Format }
+type Step = attach(Upload) | download(u8) | list(TicketNumber) | toggle_term | restart
+type Steps = List<Step> where it.size <= 14
+
+data Model {
+  files: List<(Upload, Text)> = [],  // with their paths
+  term_id: Text? = none,
+  numbered: List<(Int, Text)> = [],  // tickets' values, in the order that they were first hidden
+}
+
+fn Word.written(self) -> Text { @setting + @value }
+
+// No word begins its line, so each is a value by itself.
+fn Format.write(self, words: [Text]) -> Text {
+  line = "at {words.join(" ")}"
+  match self {
+    :plain => "{line}\n"
+    :container => json.object().put("log", "{line}\n").finish()
+    :binary => "{line}\u{0}"
+  }
+}
+
+fn Upload.sets_secret(self) -> Bool {
+  @name is :secret or (@format is not :binary and @words.has(:secret))
+}
+
+fn Model.show(edit self, ticket: Int, word: Word) -> Text {
+  is_hidden = match word {
+    :filler => false
+    :host | :address | :secret => true
+    :repeat => @files.any(((file, _)) => file.ticket == ticket and file.sets_secret())
+    :term | :capitals => @term_id is not none
+  }
+
+  if not is_hidden { return word.written() }
+  @numbered.push_unique((ticket, word.value))
+  values = @numbered.filter(it => it.0 == ticket)
+  number = values.find_where(it => it.1 == word.value) else panic("it has just been added")
+  "{word.setting}[{word.label}-{number + 1}]"
+}
+
+fn Model.download(edit self, agent: TestClient, at: Size) {
+  (file, path) = copy @files[at]
+  reply = agent.get(path)
+  if file.format is :binary {
+    expect reply.status() == 403
+    return
+  }
+
+  expect reply.header("content-disposition").contains(@show(file.ticket, file.name))
+  expect reply.body == file.format.write(file.words.map(word => @show(file.ticket, word)))
+}
+
+// The proofs don't reach the routes, so this checks that they join the proved parts rightly.
+test "agents get what a plain model gives, through new files, terms and restarts" (steps: Steps)
+    with scenarios {
+  set_time_limit(5m)
+  with_desk(desk => {
+    desks = [copy desk, Desk { ..desk, ticket: open_ticket(desk.employee) }]
+    var model = Model {}
+    for step in steps {
+      match step {
+        :attach(file) => {
+          text = file.format.write(file.words.map(word => word.written()))
+          model.files.push((file, desks[file.ticket].attach(text, file.name.written())))
+        }
+        :download(pick) => if not model.files.is_empty() {
+          model.download(desk.agent, Int(pick) % model.files.size)
+        }
+        :list(ticket) => {
+          reply = desk.agent.get("{desks[ticket].ticket}/attachments")
+          for at, (file, _) in model.files.filter(it => it.0.ticket == ticket) {
+            expect reply.text_at("attachments.{at}.name") == model.show(ticket, file.name)
+          }
+        }
+        :toggle_term => if model.term_id.take() is some(id) {
+          expect desk.officer.delete("/terms/{id}").status() == 204
+        } else {
+          model.term_id = add_term(desk.officer, "Falcon").text_at("id")
+        }
+        :restart => {
+          kill()
+          start([])
+        }
+      }
+    }
+
+    for at in 0..model.files.size { model.download(desk.agent, at) }
+    for (file, path) in model.files {
+      expect desk.officer.get("{path}/original").body
+        == file.format.write(file.words.map(word => word.written()))
+    }
+  })
+}
+
+test "a secret in a file's name is followed, even if the file is withheld" with scenarios {
+  with_desk(desk => {
+    _ = desk.attach(each("text", "\u{0}"), "pw=hunter22")
+    expect desk.copy_of(desk.attach("tried hunter22")) == "tried [SECRET-1]"
+  })
+}
+
 // Deleting
 
 test "a ticket is deleted with its files by its owner or an officer, and no other is"
@@ -463,5 +581,20 @@ test "an agent can't tell anything about a value, not even its length" with scen
     )
     _ = agent.get("{ticket}/attachments")
     _ = agent.get("{ticket}/attachments/{reply.text_at("id")}")
+  })
+}
+
+test "an agent can't tell anything about what's in a withheld file" with scenarios {
+  two_worlds.run(with_server, worlds => {
+    officer = log_in("olga")
+    (agent, employee) = (hire(officer, "abe", "agent"), hire(officer, "eve", "employee"))
+    desk = Desk { ticket: open_ticket(employee), officer, agent, employee }
+    _ = desk.attach("tried hunter22")
+    _ = worlds.secretly_either(
+      owner: desk.officer,
+      outsiders: [desk.agent, anonymous()],
+      () => try_attach(desk.employee, desk.ticket, "a", "password=hunter22\n\u{0}"),
+      () => try_attach(desk.employee, desk.ticket, "a", [0xff]),
+    )
   })
 }
