@@ -9,6 +9,20 @@ test "a URL's password doesn't make an email address of its host" {
   expect mark("db://ann@example.com:pw@10.0.0.1") == "db://«ann@example.com»:«pw»@«10.0.0.1»"
 }
 
+test "every scanner is run, and each kind of secret is followed" {
+  lines = [
+    "pw=«setting»",
+    "db://ann:«in-url»@db",
+    "sent Bearer «0123456789abcdef»",
+    "-----BEGIN PRIVATE KEY-----\n«AAAABBBB»\n-----END PRIVATE KEY-----",
+    "«ann@example.com» «10.0.0.1» «fe80::1» «00:1a:2b:3c:4d:5e»",
+  ]
+  expect_marks([lines.join("\n")])
+  text = lines.join("\n").replace("«", "").replace("»", "")
+  expect secrets_to_follow(text).map(it => it.utf8_lossy())
+    == ["setting", "in-url", "0123456789abcdef", "AAAABBBB"]
+}
+
 test "color codes don't hide a value, and are left as they are" {
   (green, off) = ("\u{1b}[1;32m", "\u{1b}[0m")
   expect mark("at {green}token{off}={green}abc{off} {green}ann@example.com{off} {green}fe80::1")
