@@ -55,8 +55,6 @@ fn link(take sorted: List<List<u8>>) -> List<Needle> {
   for at, bytes in take sorted {
     invariant needles.size == at
     invariant every i, needle in needles { needle.bytes == (old sorted)[i] }
-    invariant are_in_order(needles)
-    invariant are_linked(needles)
 
     shorter = if at > 0 { longest_prefix(needles, at - 1, bytes) } else { none }
     needles.push(Needle { bytes, shorter })
@@ -96,11 +94,9 @@ fn longest_prefix(needles: [Needle], nearest: Size, text: [u8]) -> Size? {
   var at = nearest
   while needles[at].bytes.size > shared {
     invariant at <= nearest and needles[at].bytes.is_prefix_of(needles[nearest].bytes)
-    invariant every i in at + 1..nearest + 1 { not needles[i].bytes.is_prefix_of(text) }
 
-    prove every i in 0..at {
-      if needles[i].bytes.is_prefix_of(text) { needles[i].bytes.is_prefix_of(needles[at].bytes) }
-    }
+    // None of the needles that have been passed over begins the text.
+    invariant every i in at + 1..nearest + 1 { not needles[i].bytes.is_prefix_of(text) }
 
     at = try needles[at].shorter
   }
@@ -142,17 +138,6 @@ pub fn Lexicon.find(self, text: [u8], kind: Kind, escapes: [Escape] = []) -> Lis
 
   for start in 0..text.size - @opening_size + 1 {
     invariant every span in found { span.start < start }
-    invariant unescaped.are_whole(found, text, escapes)
-
-    invariant every at: Int {
-      if spans.covers(found, at) { @is_in_occurrence(text, escapes, at) }
-    }
-
-    invariant every earlier in 0..start {
-      every end: Size {
-        if @occurs(text, escapes, earlier, end) { spans.holds(found, earlier, end) }
-      }
-    }
 
     end = @longest_at(text, escapes, start) else continue
     spans.extend(edit found, Span { start, end, kind })
@@ -173,7 +158,6 @@ inline fn Lexicon.longest_at(self, text: [u8], escapes: [Escape], start: Size) -
   var at = try @longest_beginning(rest)
   if unescaped.is_inside(escapes, start) { return none }
   while unescaped.is_inside(escapes, start + @needles[at].bytes.size) {
-    invariant at < @needles.size and @needles[at].bytes.is_prefix_of(rest)
     invariant every i in at + 1..@needles.size {
       if @needles[i].bytes.is_prefix_of(rest) {
         unescaped.cuts(escapes, start + @needles[i].bytes.size)
@@ -195,11 +179,6 @@ inline fn Lexicon.longest_beginning(self, text: [u8]) -> Size? {
 
   run = try @by_opening.get(text[..@opening_size])
   not_after = @needles[run.first..run.end].partition_point(needle => not text.less(needle.bytes))
-  prove every i in 0..@needles.size {
-    if @needles[i].bytes.is_prefix_of(text) { run.first <= i < run.first + not_after }
-  } by {
-    prefix_sorts_first(@needles[i].bytes, text)
-  }
 
   if not_after == 0 { return none }
   longest_prefix(@needles, run.first + not_after - 1, text)

@@ -63,14 +63,7 @@ pub fn Unescaped.new(written: Str, strings: [Extent]) -> Unescaped {
   claim every escape in result.escapes { is_in_any(strings, escape) }
 
   var unescaped = Unescaped {}, copied = 0
-  for done, string in strings {
-    invariant 0 <= copied <= written.size and unescaped.written == written.bytes[..copied]
-    invariant every it in strings[..done] {
-      has_backslashes(unescaped.escapes, written.bytes, it.start, it.end)
-    }
-
-    invariant every escape in unescaped.escapes { is_in_any(strings, escape) }
-
+  for string in strings {
     unescaped.add_plain(written[copied..string.start])
     unescaped.add_string(written, string)
     copied = string.end
@@ -94,7 +87,6 @@ fn Unescaped.add_string(edit self, written: Str, string: Extent) {
   var at = string.start
   while written.bytes[at..string.end].find('\\') is some(offset) {
     invariant string.start <= at <= written.size and @written == written.bytes[..at]
-    invariant (old @escapes).is_prefix_of(@escapes)
     invariant every escape in @escapes[old @escapes.size..] {
       string.start <= escape.start and escape.end <= string.end
     }

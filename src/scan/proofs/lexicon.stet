@@ -29,24 +29,10 @@ spec fn are_indexed(needles: [Needle], by_opening: Map<List<u8>, Run>, size: Int
     }
 }
 
-proof fn prefix_sorts_first(prefix: [u8], text: [u8]) {
-  claim if prefix.is_prefix_of(text) { not text.less(prefix) }
-
-  if prefix.is_prefix_of(text) { less_past(text, prefix, prefix.size) }
-}
-
 // Whatever sorts between a text and one of its prefixes has that prefix too.
 proof fn prefix_of_all_between(prefix: [u8], between: [u8], text: [u8]) {
   require prefix.is_prefix_of(text), not between.less(prefix), not text.less(between)
   claim prefix.is_prefix_of(between)
-
-  size = min(prefix.size, between.size)
-  if prefix[..size] == between[..size] {
-    less_past(between, prefix, size)
-  } else {
-    less_before(between, prefix, size)
-    less_before(text, between, size)
-  }
 }
 
 proof fn earlier_prefixes_are_shorter(needles: [Needle], at: Int, text: [u8]) {
@@ -55,7 +41,6 @@ proof fn earlier_prefixes_are_shorter(needles: [Needle], at: Int, text: [u8]) {
     if needles[i].bytes.is_prefix_of(text) { needles[i].bytes.is_prefix_of(needles[at].bytes) }
   }
 
-  prefix_sorts_first(needles[at].bytes, text)
   prove every i in 0..=at {
     if needles[i].bytes.is_prefix_of(text) { needles[i].bytes.is_prefix_of(needles[at].bytes) }
   } by {

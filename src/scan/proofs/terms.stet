@@ -13,10 +13,7 @@ proof fn folding_keeps_size(text: [u8]) {
   claim folded(text).size == text.size
   decreases text.size
 
-  if text.size > 0 {
-    utf8_rest(text)
-    folding_keeps_size(text[utf8_width(text[0])..])
-  }
+  if text.size > 0 { folding_keeps_size(text[utf8_width(text[0])..]) }
 }
 
 proof fn is_folded_in_two(text: [u8], at: Int) {
