@@ -74,13 +74,28 @@ Inside a JSON string, each escape counts as the character that it stands for, so
 
 ## What's proved, and what's tested
 
-Proved, for any text and any detections:
-- Joining detections that overlap covers exactly the bytes that they covered.
-- A copy is the text with a stand-in in place of each joined detection, and every other byte unchanged and in order.
-- In a ticket's table of stand-ins, two values have the same stand-in exactly when they're equal, and scrubbing never changes one that's there. Saving that table and loading it again is only tested.
-- A file counts as text exactly when it's UTF-8 with no bytes below a space but those of a terminal's output, and the scrubber returns a file's copy only after that check has passed.
-- The function that fetches an original succeeds only for an officer, and the one that finds a ticket never gives an employee another's. The compiler checks that only src/access.stet and src/scrubber.stet can look inside a stored file or name. That each route calls the right one is only tested.
+The numbers are those of the rules in NOTES.md. The proofs are about calls that return, and take the store's word for what it saves.
 
-Checked at every change to the data: an original or a saved stand-in is never altered, and is removed only with its ticket. Only a ticket's owner attaches to it, only an officer changes the terms, and the quotas hold.
+### Proved
 
-Only tested: what the scanners find, including that a new term is hidden in older files; that JSON's escapes are read rightly and never cut in two, by comparing drawn lines in JSON with the same lines in a plain file; each route's roles; that an agent can't learn a value's length; that files and stand-ins survive crashes, failing disks and simultaneous requests; and the largest files, on the built server (test/run.py).
+- **A copy hides what was found, and keeps the rest (2, 3).** What the scrubber returns for a file or a name is that text, with a stand-in in place of each value that the scanners or the search for terms and secrets reported, and every other byte unchanged and in order. Values are joined just where they overlap. *What the scanners report is only tested.*
+- **Every occurrence of a term or a followed secret is hidden (6),** both in the text as it's written and as it reads once its escapes are undone, unless it would cut an escape. A request's scrubber has every term that's listed, in any case of its ASCII letters, and every secret that was saved with the ticket's files. *Other letters' cases, accents, which secrets are saved, and those of earlier releases' files are only tested. So is that the search for terms finds nothing else.*
+- **Stand-ins match values, and last (4, 9).** In a ticket's table, two values have the same stand-in exactly when their bytes are equal, and scrubbing never changes one. Each new one goes in a batch, which is saved only if no other was saved since the table was loaded. Loading the batches gives the same stand-ins, and a copy isn't returned until the save of its batch has reported success. *That src/copies.stet passes the scrubber's batch on to the store is only tested. So is that a value is found with the same bytes in each syntax.*
+- **Escapes are read rightly, and never cut (8, 10).** In the strings that were taken for JSON, each backslash is read as part of an escape, with the character that RFC 8259 gives it, or U+FFFD for half a surrogate pair. Nothing outside them is. A value that's traced back to the file has the characters that were found, and nothing that's hidden begins or ends inside an escape. *Which strings are JSON, and where a value in one ends, are only tested.*
+- **Only text is scrubbed (5).** A file counts as text exactly when it's UTF-8 with no bytes below a space but those of a terminal's output. The scrubber refuses every other file, and no text.
+- **No route can break a rule about the stored rows (4, 7).** An original, its secrets and a saved stand-in are never altered, and are removed just when their ticket is. Only a ticket's owner attaches to it, only they or an officer delete it, and only an officer changes the terms. *That an upload stores the bytes that were sent is only tested.*
+- **Who gets what (1).** The function that fetches an original succeeds exactly for an officer and a file that exists, and returns the stored bytes. The one that finds a ticket never gives an employee another's. The compiler checks that only src/access.stet, src/batches.stet and src/scrubber.stet can look inside a private row. *That each route calls the right function, and sends what it returns, is only tested.*
+
+### Checked as it runs
+
+- The quotas, at every change to the data. The proved rules about rows are checked then too.
+- That a scanner's value is made of whole characters, that a ticket's batches have no gap, and that no value was saved twice. If one of these were false, the request would get 500.
+
+### Only tested
+
+- The scanners: by examples, and by drawn addresses and secrets in each syntax, which have to be found with exactly their own bytes.
+- JSON logs: drawn lines are compared with a plain file, both in one string and with a string for each line.
+- The routes: each one's roles, and drawn uploads, downloads, terms and restarts against a plain model.
+- That an agent can't learn a value's length, or anything that's in a withheld file.
+- That files and stand-ins survive crashes, failing disks and simultaneous requests.
+- The largest files, on the built server (test/run.py).
