@@ -422,14 +422,13 @@ fn Model.download(edit self, agent: TestClient, at: Size) {
     return
   }
 
-  expect reply.header("content-disposition").contains(@show(file.ticket, file.name))
+  sent_name = reply.header("content-disposition").cut_text("filename*=UTF-8''").1
+  expect sent_name?.percent_decode() == @show(file.ticket, file.name)
   expect reply.body == file.format.write(file.words.map(word => @show(file.ticket, word)))
 }
 
 // The proofs don't reach the routes, so this checks that they join the proved parts rightly.
-test "agents get what a plain model gives, through new files, terms and restarts" (steps: Steps)
-    with scenarios {
-  set_time_limit(5m)
+fn compare_with_model(steps: [Step]) {
   with_desk(desk => {
     desks = [copy desk, Desk { ..desk, ticket: open_ticket(desk.employee) }]
     var model = Model {}
@@ -466,6 +465,30 @@ test "agents get what a plain model gives, through new files, terms and restarts
         == file.format.write(file.words.map(word => word.written()))
     }
   })
+}
+
+test "agents get what a plain model gives, through any files, terms and restarts" (steps: Steps)
+    with scenarios {
+  set_time_limit(5m)
+  compare_with_model(steps)
+}
+
+// A quick run draws only a few short lists, so this one has every kind of step and word.
+test "agents get what a plain model gives, through one step of each kind" with scenarios {
+  repeats: Words = [:host, :repeat, :term, :capitals]
+  format = each(Format.all)
+  compare_with_model([
+    :attach(Upload { ticket: 0, name: :address, words: repeats, format: :container }),
+    :attach(Upload { ticket: 1, name: :term, words: repeats, format: :plain }),
+    :download(0),
+    :attach(Upload { ticket: 0, name: :filler, words: [:secret, :address], format }),
+    :toggle_term,
+    :list(1),
+    :restart,
+    :download(0),
+    :download(1),
+    :toggle_term,
+  ])
 }
 
 test "a secret in a file's name is followed, even if the file is withheld" with scenarios {
