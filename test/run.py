@@ -1,68 +1,13 @@
 #!/usr/bin/env python3
 # Runs the built server on a real socket and disk, with the largest files and a full ticket. It's
-# started in an empty folder, with the program's path in PROGRAM and a free port in PORT.
-import http.client
-import json
-import os
+# started in an empty folder.
 import random
 import re
-import socket
-import subprocess
-import time
 from concurrent.futures import ThreadPoolExecutor
 
-PORT = int(os.environ["PORT"])
-LARGEST = 8 << 20
+from desk import LARGEST, attach, call, hire, log_in, open_ticket, start
+
 STAND_IN = re.compile(rb"\[(?:EMAIL|IP|MAC|SECRET|TERM)-\d+\]")
-
-
-def start():
-    settings = {"OFFICER_NAME": "olga", "OFFICER_PASSWORD": "olga password"}
-    with open("server.log", "ab") as log:
-        server = subprocess.Popen(
-            [os.environ["PROGRAM"]], env={**os.environ, **settings}, stdout=log, stderr=log
-        )
-    while server.poll() is None:
-        try:
-            socket.create_connection(("127.0.0.1", PORT)).close()
-            return server
-        except ConnectionRefusedError:
-            time.sleep(0.05)
-    raise AssertionError("the server didn't start")
-
-
-def call(token, method, path, body=None, status=200):
-    """Returns the body of the response, which has to have this status."""
-    headers = {"Authorization": f"Bearer {token}"} if token else {}
-    if isinstance(body, dict):
-        body, headers["Content-Type"] = json.dumps(body), "application/json"
-    connection = http.client.HTTPConnection("127.0.0.1", PORT, timeout=150)
-    connection.request(method, path, body, headers)
-    response = connection.getresponse()
-    received = response.read()
-    connection.close()
-    assert response.status == status, (method, path, response.status, received[:200])
-    return received
-
-
-def log_in(name):
-    login = {"name": name, "password": f"{name} password"}
-    return json.loads(call(None, "POST", "/login", login))["token"]
-
-
-def hire(name, role):
-    person = {"name": name, "password": f"{name} password", "role": role}
-    call(officer, "POST", "/people", person, 201)
-    return log_in(name)
-
-
-def open_ticket():
-    return "/tickets/" + json.loads(call(employee, "POST", "/tickets", status=201))["id"]
-
-
-def attach(ticket, file):
-    reply = call(employee, "POST", f"{ticket}/attachments?name=falcon.log", file, 201)
-    return f"{ticket}/attachments/{json.loads(reply)['id']}"
 
 
 def make_log(seed):
@@ -87,9 +32,9 @@ def make_log(seed):
 
 def check_full_ticket():
     global server
-    ticket = open_ticket()
+    ticket = open_ticket(employee)
     logs = [make_log(seed) for seed in range(4)]
-    files = [attach(ticket, log) for log, _, _ in logs]
+    files = [attach(employee, ticket, log) for log, _, _ in logs]
     call(employee, "POST", f"{ticket}/attachments?name=a", b"a", 409)
     call(officer, "POST", "/terms", {"term": "Falcon"}, 201)
     with ThreadPoolExecutor(4) as pool:
@@ -112,25 +57,27 @@ def check_full_ticket():
 
 def check_most_values():
     """A ticket of nothing but different secrets is what takes the most memory."""
-    ticket, count = open_ticket(), LARGEST // 10
+    ticket, count = open_ticket(employee), LARGEST // 10
     for first in range(0, 4 * count, count):
-        file = attach(ticket, b"".join(b"pw=%06x\n" % n for n in range(first, first + count)))
+        secrets = b"".join(b"pw=%06x\n" % n for n in range(first, first + count))
+        file = attach(employee, ticket, secrets)
         assert call(agent, "GET", file).endswith(b"\npw=[SECRET-%d]\n" % (first + count + 1))
     call(employee, "DELETE", ticket, status=204)
 
 
 def check_json_logs():
     """The largest container's log, and the JSON string that has the most secrets."""
-    ticket = open_ticket()
+    ticket = open_ticket(employee)
     line = rb'{"log":"to \u003c%s\u003e\ntoken=%s\n","stream":"stdout"}' + b"\n"
     count = LARGEST // len(line % (b"ann@example.com", b"12345678"))
     log = b"".join(line % (b"ann@example.com", b"%08x" % n) for n in range(count))
     copy = b"".join(line % (b"[EMAIL-2]", b"[SECRET-%d]" % (n + 3)) for n in range(count))
-    assert call(agent, "GET", attach(ticket, log)) == copy
+    assert call(agent, "GET", attach(employee, ticket, log)) == copy
     call(employee, "DELETE", ticket, status=204)
 
-    ticket, count = open_ticket(), (LARGEST - 2) // 12
-    file = attach(ticket, b'"' + b"".join(rb"\npw=%05x\/" % n for n in range(count)) + b'"')
+    ticket, count = open_ticket(employee), (LARGEST - 2) // 12
+    string = b'"' + b"".join(rb"\npw=%05x\/" % n for n in range(count)) + b'"'
+    file = attach(employee, ticket, string)
     assert call(agent, "GET", file).endswith(rb'\npw=[SECRET-%d]"' % (count + 1))
     call(employee, "DELETE", ticket, status=204)
 
@@ -147,15 +94,15 @@ def check_repetitive_files():
     files = [unit * (LARGEST // len(unit)) for unit in units]
     files += [b'"' + unit * ((LARGEST - 1) // len(unit)) for unit in in_string]
     for file in files:
-        ticket = open_ticket()
-        call(agent, "GET", attach(ticket, file))
+        ticket = open_ticket(employee)
+        call(agent, "GET", attach(employee, ticket, file))
         call(employee, "DELETE", ticket, status=204)
 
 
 server = start()
 try:
     officer = log_in("olga")
-    agent, employee = hire("abe", "agent"), hire("eve", "employee")
+    agent, employee = hire(officer, "abe", "agent"), hire(officer, "eve", "employee")
     check_full_ticket()
     check_most_values()
     check_json_logs()

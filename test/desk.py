@@ -1,0 +1,60 @@
+# Starts the built server in the current folder, and calls it. The program's path is in PROGRAM,
+# and a free port in PORT.
+import http.client
+import json
+import os
+import socket
+import subprocess
+import time
+
+PORT = int(os.environ["PORT"])
+LARGEST = 8 << 20
+
+
+def start(**settings):
+    settings.update(OFFICER_NAME="olga", OFFICER_PASSWORD="olga password")
+    with open("server.log", "ab") as log:
+        server = subprocess.Popen(
+            [os.environ["PROGRAM"]], env={**os.environ, **settings}, stdout=log, stderr=log
+        )
+    while server.poll() is None:
+        try:
+            socket.create_connection(("127.0.0.1", PORT)).close()
+            return server
+        except ConnectionRefusedError:
+            time.sleep(0.05)
+    raise AssertionError("the server didn't start")
+
+
+def call(token, method, path, body=None, status=200):
+    """Returns the body of the response, which has to have this status."""
+    headers = {"Authorization": f"Bearer {token}"} if token else {}
+    if isinstance(body, dict):
+        body, headers["Content-Type"] = json.dumps(body), "application/json"
+    connection = http.client.HTTPConnection("127.0.0.1", PORT, timeout=150)
+    connection.request(method, path, body, headers)
+    response = connection.getresponse()
+    received = response.read()
+    connection.close()
+    assert response.status == status, (method, path, response.status, received[:200])
+    return received
+
+
+def log_in(name):
+    login = {"name": name, "password": f"{name} password"}
+    return json.loads(call(None, "POST", "/login", login))["token"]
+
+
+def hire(officer, name, role):
+    person = {"name": name, "password": f"{name} password", "role": role}
+    call(officer, "POST", "/people", person, 201)
+    return log_in(name)
+
+
+def open_ticket(employee):
+    return "/tickets/" + json.loads(call(employee, "POST", "/tickets", status=201))["id"]
+
+
+def attach(employee, ticket, file):
+    reply = call(employee, "POST", f"{ticket}/attachments?name=falcon.log", file, 201)
+    return f"{ticket}/attachments/{json.loads(reply)['id']}"
