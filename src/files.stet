@@ -9,6 +9,7 @@ import ./copies
 import ./detect
 import ./readable
 import ./state { Attachment, confidential, database, max_file_size, State }
+import ./tickets
 
 pub fn add_routes(edit router: http.Router<Text>) {
   router.with(http.Options { max_body: max_file_size }, group => {
@@ -17,9 +18,8 @@ pub fn add_routes(edit router: http.Router<Text>) {
 
   router.read("GET /tickets/:id/attachments/:file/original", download_original)
 
-  // These are writes because they may save new stand-ins. Most take little time or memory, but the
-  // limits have to fit a full ticket with a different value in every few bytes.
-  router.with(http.Options { memory: 2 << 30, time_limit: 120s }, group => {
+  // These are writes because they may save new stand-ins.
+  router.with(tickets.whole_ticket, group => {
     group.write("GET /tickets/:id/attachments", list)
     group.write("GET /tickets/:id/attachments/:file", download_copy)
   })

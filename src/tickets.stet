@@ -6,11 +6,15 @@ import ./access
 import ./paging { Wanted }
 import ./state { database, Ticket }
 
+// For the routes that read or remove all of a ticket's rows. Most requests take little time or
+// memory, but the limits have to fit a full ticket with a different value in every few bytes.
+pub const whole_ticket = http.Options { memory: 2 << 30, time_limit: 120s }
+
 pub fn add_routes(edit router: http.Router<Text>) {
   router.write("POST /tickets", open)
   router.read("GET /tickets", list)
   router.read("GET /tickets/:id", show)
-  router.write("DELETE /tickets/:id", delete)
+  router.with(whole_ticket, group => group.write("DELETE /tickets/:id", delete))
 }
 
 data TicketView is Json { id: Text, owner: Text, opened_at: Moment }
