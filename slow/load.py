@@ -4,8 +4,10 @@
 #
 #     stet build && PROGRAM=$PWD/tmp/main PORT=8090 slow/load.py
 import os
+import re
 import sys
 import tempfile
+from concurrent.futures import ThreadPoolExecutor
 from pathlib import Path
 
 sys.path.insert(0, str(Path(__file__).resolve().parent.parent / "test"))
@@ -33,7 +35,33 @@ def heaviest_ticket():
     call(employee, "DELETE", ticket, status=204)
 
 
-for check in [heaviest_ticket]:
+def download_at_once(files):
+    with ThreadPoolExecutor(len(files)) as pool:
+        return list(pool.map(lambda file: call(agent, "GET", file), files))
+
+
+def one_ticket_at_once():
+    """An agent saves all 100 files of a ticket, each with addresses and tokens of its own."""
+    ticket, line = open_ticket(employee), b"09:00 10.%d.%d.%d GET /orders?token=%032x took 12 ms\n"
+    logs = [
+        b"".join(line % (number, n >> 8, n & 255, number << 16 | n) for n in range(3400))
+        for number in range(100)
+    ]
+    copies = download_at_once([attach(employee, ticket, log) for log in logs])
+    assert len(set(re.findall(rb"\[IP-\d+\]", b"".join(copies)))) == 100 * 3400
+
+
+def many_tickets_at_once():
+    """Each of these copies fits in the server's memory, but they don't all fit together."""
+    files, first, second = [], different_secrets(0), different_secrets(1)
+    for _ in range(16):
+        ticket = open_ticket(employee)
+        files.append(attach(employee, ticket, first))
+        attach(employee, ticket, second)
+    assert len(set(download_at_once(files))) == 1
+
+
+for check in [heaviest_ticket, one_ticket_at_once, many_tickets_at_once]:
     if sys.argv[1:] and check.__name__ not in sys.argv[1:]:
         continue
     with tempfile.TemporaryDirectory() as folder:
