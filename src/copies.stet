@@ -53,6 +53,9 @@ pub fn scrubbed<T: Copy + Owned>(
       and (draft.batch.is_empty() or last save(_, ticket, draft.count, draft.batch) returned true)
   }
 
+  // However many requests there are, none does its work twice.
+  claim save.calls.size <= 1
+
   viewer = access.permit(caller, :read_copy)
   loop {
     draft = database.read(request, state => {
