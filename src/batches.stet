@@ -35,7 +35,7 @@ pub fn load(state: State, ticket: Str) -> Loaded {
 }
 
 // Saves a batch that was made after loading `count` of them. Returns false if another request has
-// saved one meanwhile. That one has taken the same numbers, so the work has to be done again.
+// saved one meanwhile. That one has taken the same numbers, so this batch can't be used.
 pub fn try_save(edit state: State, ticket: Str, count: Size, batch: [Entry]) -> Bool {
   claim fails == (old state.tickets.row(ticket) is none)
   claim if succeeds {

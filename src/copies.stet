@@ -3,11 +3,14 @@
 import error
 import server/http { Request, SignedIn }
 import server/saved_state { Database }
+import server/slots
 import ./access { File }
 import ./batches
 import ./scrubber { Scrubber }
 import ./stand_ins { Entry }
-import ./state { database, FileKey, State }
+import ./state { database, FileKey, max_ticket_size, State }
+
+const max_wait = 100s
 
 pub fn file(request: Request, caller: SignedIn<Text>, ticket: Str, id: Str) -> File {
   scrubbed(
@@ -57,7 +60,12 @@ pub fn scrubbed<T: Copy + Owned>(
   claim save.calls.size <= 1
 
   viewer = access.permit(caller, :read_copy)
-  loop {
+  size = database.read(request, state => {
+    _ = access.ticket(state, viewer, ticket)
+    state.attachments.sum_by(it => it.ticket, ticket)
+  })
+
+  in_turn(ticket, Size(size), () => {
     draft = database.read(request, state => {
       _ = access.ticket(state, viewer, ticket)
       var ticket_scrubber = Scrubber.load(state, ticket)
@@ -65,11 +73,25 @@ pub fn scrubbed<T: Copy + Owned>(
       Draft { made, count: ticket_scrubber.saved_batches, batch: ticket_scrubber.unsaved }
     })
 
-    if draft.batch.is_empty() or save(caller, ticket, draft.count, draft.batch) {
-      return draft.made
+    // The batch of an earlier request that timed out can still have been saved meanwhile.
+    if not draft.batch.is_empty() and not save(caller, ticket, draft.count, draft.batch) {
+      fail busy()
     }
-  }
+
+    draft.made
+  })
 }
+
+// A ticket's requests take turns, since each needs the stand-ins of the one before. And a copy
+// takes memory in proportion to its whole ticket, so only two full tickets are worked on at once.
+inline fn in_turn<T>(ticket: Str, size: Size, work: fn() -> T fails error.Error) -> T {
+  slots.run_when_free("ticket {ticket}", () => 1, max_wait, () => {
+    slots.run_when_free_by_size("copies", size, 2 * max_ticket_size, max_wait, work)
+      else fail busy()
+  }) else fail busy()
+}
+
+fn busy() -> error.Error { error.new(503, code: "busy") }
 
 fn save(caller: SignedIn<Text>, ticket: Str, count: Size, batch: List<Entry>) -> Bool {
   database.change(caller, (state, _) => batches.try_save(edit state, ticket, count, batch))
