@@ -1,4 +1,5 @@
 // Runs all the scanners over a text. Each escape in a JSON string counts as its character.
+import ./readable
 import ./scan/credentials
 import ./scan/emails
 import ./scan/networks
@@ -10,6 +11,10 @@ import ./scan/unescaped {
   are_in_order, are_whole, Escape, reading, Unescaped, wider_spans_hold_more,
 }
 import ./spans { Span }
+
+// Raise this whenever a change finds other secrets in some file. Those that were saved with older
+// files are then found afresh.
+pub const version = 1
 
 const color_parameters = ascii_set("0123456789;")
 const angle_brackets = ascii_set("<>")
@@ -111,6 +116,12 @@ fn Known.find(self, text: Str, escapes: [Escape]) -> List<Span> {
   claim are_whole(result, text.bytes, escapes)
 
   @secrets.find(text, :secret, escapes) + @terms.find(text, escapes)
+}
+
+// A file that isn't text has only its name's.
+pub fn secrets_of_file(name: Str, file: [u8]) -> List<List<u8>> {
+  in_name = secrets_to_follow(name)
+  in_name + secrets_to_follow(readable.as_text(file) else return in_name)
 }
 
 // Returns the secrets that are to be hidden wherever else they are in the ticket, as when a log

@@ -46,9 +46,7 @@ fn attach(
 ) -> Response {
   _ = access.permit(caller, :attach)
   (is_text, secrets) = request.compute(() => {
-    in_name = detect.secrets_to_follow(new.name)
-    text = readable.as_text(body.bytes) else return (false, in_name)
-    (true, in_name + detect.secrets_to_follow(text))
+    (readable.as_text(body.bytes) is not none, detect.secrets_of_file(new.name, body.bytes))
   })
 
   database.write(request, caller, (state, tx) => {
@@ -59,8 +57,7 @@ fn attach(
       size: body.bytes.size,
       is_text,
       attached_at: tx.now,
-      escapes_were_read: true,
-      lines_were_read: true,
+      scanned_by: detect.version,
     }
 
     state.attachments.insert((id, file_id), file)

@@ -224,7 +224,7 @@ test "a match that would cut an escape changes nothing about one that it overlap
     == `["\n[SECRET-1]\u00e9","-[SECRET-2]"]`
 }
 
-// Files that were stored before escapes were read
+// Files that earlier releases stored
 
 // Stores a file in the ticket "t" as the first release did, with the secrets that it found.
 fn store_old_file(edit state: State, id: Str, file: Str, found: [Str]) {
@@ -267,10 +267,12 @@ test "an old JSON log gets the copy that a new one gets, whatever secrets were s
   for file in [log, lines] { expect old_ticket.copy_of(file) == new_ticket.copy_of(file) }
 }
 
-test "a secret that the second release missed is followed, though its file was stored then" {
+test "a secret that other scanners missed is followed, though its file was stored then" {
+  file = each(`{"log":"requirepass hunter2=\n"}`, "a;pwd= hunter2=;b", "pwd=hunter2=")
   var state = State {}
-  store_old_file(edit state, "a", each(`{"log":"requirepass hunter2=\n"}`, "a;pwd= hunter2=;b"), [])
-  _ = state.attachments.update(("t", "a"), file => file.escapes_were_read = true)
+  store_old_file(edit state, "a", file, [])
+  version = each(0, detect.version - 1, detect.version + 1)
+  _ = state.attachments.update(("t", "a"), it => it.scanned_by = version)
   var ticket = Scrubber.load(state, "t")
   expect ticket.copy_of("tried hunter2=") == "tried [SECRET-1]"
 }

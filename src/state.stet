@@ -3,6 +3,7 @@ import server/private_rows { Private }
 import server/saved_state { Tx }
 import server/store { InMemory, OnDisk, Table }
 import ./access
+import ./detect
 import ./stand_ins { Entry }
 
 pub const max_file_size = 8 << 20
@@ -29,14 +30,14 @@ pub data Attachment {
   size: Size,
   is_text: Bool,
   attached_at: Moment,
-  // Whether JSON's escapes were read as its secrets were found. The first release didn't.
-  escapes_were_read: Bool = false,
-  // Whether a container's log was read as lines, too. The first two releases didn't.
-  lines_were_read: Bool = false,
+  // The `detect.version` that found the secrets which were saved with it, or 0 if it's older.
+  scanned_by: Int = 0,
 }
 
+pub Attachment is store.Row { removed = ["escapes_were_read", "lines_were_read"] }
+
 // Whether the secrets that were saved with this file are the ones that would be found today.
-pub fn Attachment.has_current_secrets(self) -> Bool { @escapes_were_read and @lines_were_read }
+pub fn Attachment.has_current_secrets(self) -> Bool { @scanned_by == detect.version }
 
 // A ticket's id and an attachment's.
 pub type FileKey = (Text, Text)
