@@ -61,7 +61,24 @@ def many_tickets_at_once():
     assert len(set(download_at_once(files))) == 1
 
 
-for check in [heaviest_ticket, one_ticket_at_once, many_tickets_at_once]:
+def stored_size():
+    """Leaves out the room that the store keeps in reserve."""
+    files = [it for it in Path("data").rglob("*") if it.is_file() and "room" not in it.parts]
+    return sum(it.stat().st_size for it in files)
+
+
+def overlapping_secrets():
+    """However its values overlap, a file takes disk in proportion to what its quota counts."""
+    quotes = [b"\\" * depth + mark for depth in range(8) for mark in [b'"', b"'", b"`"]]
+    for kinds in [1, 2, 3, 6, 12, 24]:
+        file = b"".join(b"pw=%s%050x " % (quotes[n % kinds], n) for n in range(36_000))
+        ticket, before = open_ticket(employee), stored_size()
+        attach(employee, ticket, file + b"\npin=hunter22")
+        assert stored_size() - before < 8 * len(file), (kinds, stored_size() - before, len(file))
+        assert b"hunter22" not in call(agent, "GET", attach(employee, ticket, b"tried hunter22"))
+
+
+for check in [heaviest_ticket, one_ticket_at_once, many_tickets_at_once, overlapping_secrets]:
     if sys.argv[1:] and check.__name__ not in sys.argv[1:]:
         continue
     with tempfile.TemporaryDirectory() as folder:
