@@ -46,7 +46,7 @@ fn attach(
 ) -> Response {
   _ = access.permit(caller, :attach)
   (is_text, secrets) = request.compute(() => {
-    (readable.as_text(body.bytes) is not none, detect.secrets_of_file(new.name, body.bytes))
+    (readable.as_text(body.bytes) is not none, secrets_to_save(new.name, body.bytes))
   })
 
   database.write(request, caller, (state, tx) => {
@@ -57,14 +57,21 @@ fn attach(
       size: body.bytes.size,
       is_text,
       attached_at: tx.now,
-      scanned_by: detect.version,
+      scanned_by: if secrets is none { 0 } else { detect.version },
     }
 
     state.attachments.insert((id, file_id), file)
     state.originals.insert((id, file_id), Private(confidential, copy body.bytes))
-    state.secrets.insert((id, file_id), Private(confidential, copy secrets))
+    state.secrets.insert((id, file_id), Private(confidential, copy secrets else []))
     Created(view(file_id, new.name, file)).respond()
   })
+}
+
+// Secrets that overlap can add up to many times their file, and the quotas count only the file. So
+// those aren't saved, and are found again for each copy.
+fn secrets_to_save(name: Str, file: [u8]) -> List<List<u8>>? {
+  secrets = detect.secrets_of_file(name, file)
+  if secrets.sum(secret => secret.size) <= 2 * (name.size + file.size) { secrets } else { none }
 }
 
 fn download_original(caller: SignedIn<Text>, request: Request, id: Str, file: Str) -> Response {

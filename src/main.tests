@@ -498,6 +498,13 @@ test "a secret in a file's name is followed, even if the file is withheld" with 
   })
 }
 
+test "secrets that overlap too much to be saved are still followed" with scenarios {
+  with_desk(desk => {
+    _ = desk.attach(`pw="pw='pw=\"pw=\'§\'\"'" pin=[REDACTED]`.replace("§", "x".repeat(200)))
+    expect desk.copy_of(desk.attach("tried [REDACTED]")) == "tried [SECRET-1]"
+  })
+}
+
 // Deleting
 
 test "a ticket is deleted with its files by its owner or an officer, and no other is"

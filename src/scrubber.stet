@@ -52,8 +52,8 @@ fn load_terms(state: State) -> Terms {
   Terms(rows.map(term => Text(term.read(reader) else panic("terms are confidential"))))
 }
 
-// Whether these have the secrets that were saved with each of the ticket's files, apart from files
-// of earlier releases.
+// Whether these have the secrets that were saved with each of the ticket's files, apart from those
+// that have to be scanned again.
 spec fn has_saved(secrets: Lexicon, state: State, ticket: Str) -> Bool {
   every id: Text {
     if state.attachments.row((ticket, id)) is some(file) and file.has_current_secrets() {

@@ -30,7 +30,8 @@ pub data Attachment {
   size: Size,
   is_text: Bool,
   attached_at: Moment,
-  // The `detect.version` that found the secrets which were saved with it, or 0 if it's older.
+  // The `detect.version` that found the secrets which were saved with it, or 0 if they can't be
+  // relied on.
   scanned_by: Int = 0,
 }
 
