@@ -193,6 +193,20 @@ test "a secret from one file is hidden throughout its ticket, and in no other" w
   })
 }
 
+test "a secret is followed, though it was hidden along with what's around it" with scenarios {
+  config = each(
+    "password=[REDACTED]&user=ann",
+    "Pwd=[REDACTED];Server=db",
+    "token=[REDACTED] was refused",
+    "Cookie: sessionid=[REDACTED]; theme=dark",
+    `{'password': ['[REDACTED]']}`,
+  )
+  with_desk(desk => {
+    _ = desk.attach(config)
+    expect desk.copy_of(desk.attach("tried [REDACTED]")) == "tried [SECRET-1]"
+  })
+}
+
 test "a stand-in says nothing about another ticket" with scenarios {
   with_desk(desk => {
     other = Desk { ..desk, ticket: open_ticket(desk.employee) }
