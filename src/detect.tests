@@ -129,13 +129,15 @@ test "a secret's length is that of its characters, and it's followed in both spe
 
 // One value in each syntax
 
+fn in_container(lines: Str) -> Text {
+  lines.split_inclusive('\n').map(line => json.object().put("log", line).finish()).join("\n")
+}
+
 // Puts `value` at the § of `shape`, and expects just that to be found, both in a plain file and in
 // a container's log.
 fn expect_extent(shape: Str, value: Str) {
   expected = shape.replace("§", "«{value}»") + "\n"
-  expect_marks([expected])
-  records = expected.split_inclusive('\n').map(line => json.object().put("log", line).finish())
-  expect_marks([records.join("\n")])
+  expect_marks([expected, in_container(expected)])
 }
 
 // One shape on each side of a ~.
@@ -265,6 +267,34 @@ test "a setting's value has the same extent in each syntax, whatever is inside i
   for setting in Setting.all {
     if not setting.ends_early(value) {
       expect_extent(setting.shape, setting.spell(value) else continue)
+    }
+  }
+}
+
+// In these, more than the value at the § is hidden.
+const crowded_shapes: List<Text> = [
+  "password=§&user=ann",
+  "09:00 body: password=§&user=ann",
+  "Pwd=§;User Id=ann",
+  "token=§ was refused",
+  "token: §, which was refused",
+  "Cookie: sessionid=§; theme=dark",
+  "Cookie: theme=dark; sessionid=§",
+  "secret=https://example.com/?token=§&n=2",
+  `{"api_keys": ["first", "§"]}`,
+  `{"Authorization":["Basic §"]}`,
+  "passwords = [\n  '§',\n]",
+]
+
+type TokenByte = Int where 0 <= it < 7
+
+test "a secret is followed by its own bytes, whatever it's set in" (inside: List<TokenByte>) {
+  secret = "xxx{inside.first_items(99).map(at => "{Char("aZ7-_+/"[at])}").join("")}xxx"
+  for shape in Setting.all.map(it => Text(it.shape)) + crowded_shapes {
+    if shape.contains("db://") and secret.has('/') { continue }  // A URL reserves it.
+    plain = shape.replace("§", secret) + "\n"
+    for file in [in_container(plain), plain] {
+      expect (file, secrets_to_follow(file).has(secret.bytes)) == (file, true)
     }
   }
 }
