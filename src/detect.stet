@@ -131,9 +131,7 @@ pub fn secrets_to_follow(text: Str) -> List<List<u8>> {
   unescaped = unescape(text)
   plain = without_colors(unescaped.text)
   var secrets = Set<List<u8>>()
-
-  // Whether a string begins a line is a guess, so what the other guess finds is followed too.
-  for span in find_secrets(plain, unescaped) + json_settings.find_mid_line(plain, unescaped) {
+  for span in find_secrets(plain, unescaped) {
     if not (6 <= span.end - span.start <= 2048) { continue }
     secrets.add(copy unescaped.text.bytes[span.start..span.end])
 

@@ -3,6 +3,7 @@
 import ./setting_values { blanks, Extent, line_end, name_bytes, spaces }
 
 const block_marks = ascii_set("|>+-0123456789")
+const between_items = ascii_set(" \t\r\n,")
 const angle_brackets = ascii_set("<>")
 
 // Returns the lines below that are indented more than `column`, if the line that `at` is on has no
@@ -61,6 +62,20 @@ pub fn bracketed(text: [u8], at: Size) -> Extent {
   }
 
   Extent { start: at + 1, end: text.size }.trimmed(text)
+}
+
+// Returns what's in each of the strings that a list begins with. `list` is inside its brackets.
+pub fn strings_of_list(text: [u8], list: Extent) -> List<Extent> {
+  inside = text[..list.end]
+  var strings = List<Extent>(), at = list.start
+  while setting_values.quote_at(inside, at) is some(quote) {
+    string = setting_values.quoted(inside, at, quote)
+    strings.push(string)
+    if not inside[string.end..].starts_with(quote) { break }
+    at = inside.skip(string.end + quote.size, between_items)
+  }
+
+  strings
 }
 
 // Returns whether the word at `start` names an element, as in `<password>` or `<wsse:Password>`.

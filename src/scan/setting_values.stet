@@ -8,6 +8,7 @@ pub const name_bytes =
   ascii_set_where(c => c is 'a'..='z' | 'A'..='Z' | '0'..='9' | '_' | '-' | '.')
 
 const margin = ascii_set(" \t-#;/")
+const field_delimiters = ascii_set("&;")
 const keywords: List<Text> = ["export ", "set ", "env "]
 const byte_order_mark = "\u{feff}"
 pub const spaces = ascii_set(" \t\r\n")
@@ -131,6 +132,25 @@ pub fn bare(text: [u8], start: Size, reach: Reach, line: Line) -> Extent {
   var value = text[start..end].trim_end()
   if reach is :word | :field(_) { value = without_closers(value, line) }
   Extent { start, end: start + value.size }
+}
+
+// Returns where a value without quotes may really end: at its first word, as in `token=abc was
+// refused`, or its first field, as in `password=abc&user=ann`.
+pub fn shorter_readings(text: [u8], value: Extent, reach: Reach, line: Line) -> List<Extent> {
+  var readings = List<Extent>()
+  if reach is :line | :field(_) { return readings }
+
+  bytes = text[value.start..value.end]
+  if bytes.find_in(spaces) is some(size) {
+    word = without_closers(bytes[..size], line)
+    readings.push(Extent { ..value, end: value.start + word.size })
+  }
+
+  if bytes.find_in(field_delimiters) is some(size) {
+    readings.push(Extent { ..value, end: value.start + size })
+  }
+
+  readings
 }
 
 fn ends_value(text: [u8], at: Size, reach: Reach, line: Line) -> Bool {

@@ -18,7 +18,12 @@ data Name { word: Str, start: Size, end: Size }
 // A name inside a value has its own value found too, since that may reach further, or be repeated
 // elsewhere. But to read the same bytes again for each such name would take quadratic time, so a
 // scan keeps how far it has read each kind of value.
-type Scan { line: Line, found: List<Span> = [], bare_to: Size = 0, nested_to: Size = 0 }
+type Scan {
+  line: Line,
+  found: List<Span> = [],
+  bare_to: Map<Reach, Size> = Map(),
+  nested_to: Size = 0,
+}
 
 pub fn find(text: [u8]) -> List<Span> { find_outside(text, []) }
 
@@ -61,10 +66,23 @@ fn Scan.read_value(edit self, text: [u8], name: Name, start: Size) {
     }
   } else if start >= @nested_to and nested_value(text, name, start, @line) is some(value) {
     @add_nested(value)
-  } else if start >= @bare_to {
-    value = setting_values.bare(text, start, reach(text, name, @line), @line)
-    @add(text, name, value)
-    @bare_to = value.end
+    if text[start] == '[' {
+      for item in nested_values.strings_of_list(text, value) { @add(text, name, item) }
+    }
+  } else {
+    @read_bare(text, name, start, reach(text, name, @line))
+  }
+}
+
+fn Scan.read_bare(edit self, text: [u8], name: Name, start: Size, reach: Reach) {
+  if start < (@bare_to.get(reach) else 0) { return }
+  value = setting_values.bare(text, start, reach, @line)
+  @bare_to[reach] = value.end
+  @add(text, name, value)
+
+  // These change nothing that's hidden here, but they're followed through the ticket.
+  for shorter in setting_values.shorter_readings(text, value, reach, @line) {
+    @add(text, name, shorter)
   }
 }
 
