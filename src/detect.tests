@@ -206,7 +206,8 @@ test "an email address has the same extent in each syntax" (
 }
 
 // How a syntax writes the characters that it reserves. Without quotes, it can't.
-type Quoting = bare | backslashed | doubled | entities
+// `in_string` is for a value that shares its quotes with its name.
+type Quoting = bare | backslashed | in_string | doubled | entities
 
 table Setting | shape: Str                                   | quoting: Quoting | reserved: Str {
   env         | "A=1\nDB_PASSWORD=§\nB=2"                    | :bare            | ""
@@ -221,6 +222,11 @@ table Setting | shape: Str                                   | quoting: Quoting 
   call        | "Login(user=ann, password=§, tries=2)"       | :bare            | " "
   query       | "GET /a?n=1&token=§&page=2 HTTP/1.1"         | :bare            | " &"
   connection  | "Server=db;Password=§;User Id=ann"           | :bare            | ";"
+  spaced      | "Server=db; Password=§; User Id=ann"         | :bare            | ";"
+  shell       | `docker run -e 'DB_PASSWORD=§' app`          | :bare            | "'"
+  env_list    | `{"Env":["A=1","DB_PASSWORD=§","B=2"]}`      | :in_string       | `"`
+  collector   | `{"log":"  password: §","n":1}`              | :in_string       | `"`
+  systemd     | `Environment="DB_PASSWORD=§" "B=2"`          | :in_string       | `"`
   url         | "at db://app:§@db:5432/app now"              | :bare            | ` "<>/?#`
   cdata       | `<secret><![CDATA[§]]></secret>`             | :bare            | ""
   json        | `{"user":"ann","password":"§","port":80}`    | :backslashed     | `"`
@@ -237,7 +243,7 @@ fn Setting.spell(self, value: Str) -> Text? {
   for char in value.chars {
     is_reserved = @reserved.contains("{char}")
     out.add(match @quoting {
-      :backslashed if is_reserved or char == '\\' => "\\{char}"
+      :backslashed | :in_string if is_reserved or char == '\\' => "\\{char}"
       :doubled if is_reserved => "{char}{char}"
       :entities if is_reserved => "&#{Int(char)};"
       :bare if is_reserved => return none
@@ -260,7 +266,7 @@ fn text_of(characters: [Character]) -> Text {
 // Returns whether a value has something that ends it, by the rules in NOTES.md or the syntax's own.
 fn Setting.ends_early(self, value: Str) -> Bool {
   match self {
-    :env | :ini | :yaml | :yaml_pair =>
+    :env | :ini | :yaml | :yaml_pair | :shell | :env_list | :collector | :systemd =>
       value.contains(" # ") or value.split(' ').list()[1..].any(is_pair)
     :cdata => value.contains("]]>")
     :sql => value.contains(`\'`)
