@@ -1,5 +1,6 @@
 // Finds where the value of a setting begins and ends. In doubt, it takes more and not less.
 import ../spans { Span }
+import ./unescaped { masked }
 
 pub const blanks = ascii_set(" \t")
 pub const line_breaks = ascii_set("\r\n")
@@ -32,9 +33,13 @@ pub type Line {
   // Only indentation, and perhaps a dash, a comment's mark or a keyword, came before this place.
   pub readonly margin_end: Size = 0,
   pub readonly open_quote: u8? = none,
+  // The same place in the last string that was opened.
+  pub readonly string_margin_end: Size? = none,
+  pub readonly equals_signs: Size = 0,
   open_brackets: Size = 0,
 }
 
+// A line that begins with a masked byte is the inside of a JSON string.
 pub fn Line.new(text: [u8], start: Size) -> Line {
   after_mark = if text[start..].starts_with(byte_order_mark) {
     start + byte_order_mark.size
@@ -42,13 +47,16 @@ pub fn Line.new(text: [u8], start: Size) -> Line {
     start
   }
 
-  var margin_end = text.skip(after_mark, margin)
-  if keywords.first_where(word => text[margin_end..].starts_with_no_case_ascii(word))
-      is some(keyword) {
-    margin_end = text.skip(margin_end + keyword.size, blanks)
-  }
+  var line = Line { start, read_to: start, margin_end: skip_margin(text, after_mark) }
+  if text.get(start) == masked { line.string_margin_end = skip_margin(text, start + 1) }
+  line
+}
 
-  Line { start, read_to: start, margin_end }
+fn skip_margin(text: [u8], start: Size) -> Size {
+  end = text.skip(start, margin)
+  keyword =
+    keywords.first_where(word => text[end..].starts_with_no_case_ascii(word)) else return end
+  text.skip(end + keyword.size, blanks)
 }
 
 // Moves on to `place`, which may be on a later line.
@@ -68,8 +76,10 @@ pub fn Line.advance(edit self, text: [u8], place: Size) {
           @open_quote = none
         } else if @open_quote is none and not (byte == '\'' and previous.is_letter()) {
           @open_quote = byte
+          @string_margin_end = skip_margin(text, at + 1)
         }
       }
+      '=' => @equals_signs += 1
       '(' | '[' | '{' => @open_brackets += 1
       ')' | ']' | '}' if @open_brackets > 0 => @open_brackets -= 1
       else => {}
@@ -117,8 +127,9 @@ pub fn quoted(text: [u8], at: Size, quote: [u8]) -> Extent {
 // - `word`: to the next space, as in the middle of a log's line.
 // - `field`: to the next of the delimiter that came before its name, as in a URL's query.
 // - `phrase`: to the end of its line, or to a comment or another `name=`, as in a settings file.
+// - `string`: the same, or to this quote, which closes the string that the setting begins.
 // - `line`: to the end of its line, as in an HTTP header.
-pub type Reach = word | field(u8) | phrase | line
+pub type Reach = word | field(u8) | phrase | string(u8) | line
 
 // Returns the value without quotes at `start`. `line` has been read up to the setting's name.
 pub fn bare(text: [u8], start: Size, reach: Reach, line: Line) -> Extent {
@@ -130,7 +141,8 @@ pub fn bare(text: [u8], start: Size, reach: Reach, line: Line) -> Extent {
   }
 
   var value = text[start..end].trim_end()
-  if reach is :word | :field(_) { value = without_closers(value, line) }
+  is_in_list = reach is :string(_) and text.get(end) is some(' ' | '\t')
+  if reach is :word | :field(_) or is_in_list { value = without_closers(value, line) }
   Extent { start, end: start + value.size }
 }
 
@@ -163,9 +175,14 @@ fn ends_value(text: [u8], at: Size, reach: Reach, line: Line) -> Bool {
     :word => blanks.has(byte)
     // A connection string's fields may have spaces in them.
     :field(delimiter) => byte == delimiter or (delimiter != ';' and blanks.has(byte))
-    :phrase => blanks.has(byte) and (text[at + 1..].starts_with("# ") or begins_pair(text, at + 1))
+    :phrase => ends_phrase(text, at, line)
+    :string(quote) => ends_phrase(text, at, line) or (byte == quote and is_closing_quote(text, at))
     :line => false
   }
+}
+
+fn ends_phrase(text: [u8], at: Size, line: Line) -> Bool {
+  blanks.has(text[at]) and (text[at + 1..].starts_with("# ") or begins_pair(text, at + 1, line))
 }
 
 pub fn is_closing_quote(text: [u8], at: Size) -> Bool {
@@ -174,12 +191,13 @@ pub fn is_closing_quote(text: [u8], at: Size) -> Bool {
 }
 
 // The `=` that pads base64 doesn't make a pair.
-pub fn begins_pair(text: [u8], at: Size) -> Bool {
+pub fn begins_pair(text: [u8], at: Size, line: Line) -> Bool {
   end = text.skip(at, name_bytes)
   end > at
     and text.get(end) == '='
     and text.get(end + 1) is some(next)
     and next is not '=' | ';'
+    and next != line.open_quote
     and not spaces.has(next)
 }
 
