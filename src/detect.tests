@@ -341,6 +341,15 @@ test "a value's first or last character may be taken for syntax, but the rest is
   }
 }
 
+test "a value goes on past a quote that a shell spells out, or that a log doesn't escape" {
+  expect_marks([
+    `export PASSWORD='«it'\''s mine»' PORT=80`,
+    `run --password '«it'"'"' s»' --all`,
+    `login password='«it's mine»' user='ann'`,
+    `password="«ab"cd ef»", user="ann"`,
+  ])
+}
+
 test "where the bytes can be read in two ways, these are the readings" {
   expect_marks([
     "token=>«abc»",
@@ -349,8 +358,9 @@ test "where the bytes can be read in two ways, these are the readings" {
     "f(token=«abc») next",
     "token=«a» # b",
     "token=«a» b=c",
-    `token="«a»"b`,
-    `PASSWORD '«a\'»'b'`,
+    `token="«a"b»`,
+    `token="«a»" b"`,
+    `PASSWORD '«a\''b»'`,
     "db://app:123/abc@db",
     "db://app:«a»@b/c@db",
   ])
