@@ -350,6 +350,17 @@ test "a value goes on past a quote that a shell spells out, or that a log doesn'
   ])
 }
 
+test "a quote in a value doesn't end it, however it's spelled" (
+  before: List<Character>,
+  after: List<Character>,
+) {
+  (first, second) = ("x{text_of(before)}x", "x{text_of(after)}x")
+  if "{first}{second}".has('\'') { return }  // Each spelling below supplies the quote.
+  for quote in [`'\''`, `'"'"'`, "'", "''", `\'`, `\''`] {
+    expect_extent("run --password '§' --all", first + quote + second)
+  }
+}
+
 test "where the bytes can be read in two ways, these are the readings" {
   expect_marks([
     "token=>«abc»",
