@@ -11,6 +11,7 @@ pub const name_bytes =
 const margin = ascii_set(" \t-#;/")
 const field_delimiters = ascii_set("&;")
 const keywords: List<Text> = ["export ", "set ", "env "]
+const shell_quotes: List<Text> = [`'\''`, `'"'"'`]
 const byte_order_mark = "\u{feff}"
 pub const spaces = ascii_set(" \t\r\n")
 
@@ -123,13 +124,20 @@ pub fn quoted(text: [u8], at: Size, quote: [u8]) -> Extent {
   Extent { start, end: line_end(text, start) }
 }
 
+// Returns whether the quote at `at`, which seemed to close a value, is more likely a part of it.
+pub fn is_inner_quote(text: [u8], at: Size) -> Bool {
+  shell_quotes.any(it => text[at..].starts_with(it))
+    or (text.get(at + 1) is some(next) and (next.is_letter() or next.is_digit()))
+}
+
 // How far a value without quotes reaches.
 // - `word`: to the next space, as in the middle of a log's line.
 // - `field`: to the next of the delimiter that came before its name, as in a URL's query.
 // - `phrase`: to the end of its line, or to a comment or another `name=`, as in a settings file.
 // - `string`: the same, or to this quote, which closes the string that the setting begins.
 // - `line`: to the end of its line, as in an HTTP header.
-pub type Reach = word | field(u8) | phrase | string(u8) | line
+// - `quote`: the same, or to this quote. It's for the rest of a value that has one inside it.
+pub type Reach = word | field(u8) | phrase | string(u8) | line | quote(u8)
 
 // Returns the value without quotes at `start`. `line` has been read up to the setting's name.
 pub fn bare(text: [u8], start: Size, reach: Reach, line: Line) -> Extent {
@@ -150,7 +158,7 @@ pub fn bare(text: [u8], start: Size, reach: Reach, line: Line) -> Extent {
 // refused`, or its first field, as in `password=abc&user=ann`.
 pub fn shorter_readings(text: [u8], value: Extent, reach: Reach, line: Line) -> List<Extent> {
   var readings = List<Extent>()
-  if reach is :line | :field(_) { return readings }
+  if reach is not :word | :phrase | :string(_) { return readings }
 
   bytes = text[value.start..value.end]
   if bytes.find_in(spaces) is some(size) {
@@ -178,6 +186,9 @@ fn ends_value(text: [u8], at: Size, reach: Reach, line: Line) -> Bool {
     :phrase => ends_phrase(text, at, line)
     :string(quote) => ends_phrase(text, at, line) or (byte == quote and is_closing_quote(text, at))
     :line => false
+    :quote(quote) => byte == quote
+      and is_closing_quote(text, at)
+      and not shell_quotes.any(it => text[..at + 1].ends_with(it))
   }
 }
 

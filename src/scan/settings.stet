@@ -61,9 +61,7 @@ fn is_in(extents: [Extent], at: Size) -> Bool {
 fn Scan.read_value(edit self, text: [u8], name: Name, start: Size) {
   @line.advance(text, start)
   if setting_values.quote_at(text, start) is some(quote) {
-    if not ends_prompt(text, name, start, @line) {
-      @add(text, name, setting_values.quoted(text, start, quote))
-    }
+    if not ends_prompt(text, name, start, @line) { @read_quoted(text, name, start, quote) }
   } else if start >= @nested_to and nested_value(text, name, start, @line) is some(value) {
     @add_nested(value)
     if text[start] == '[' {
@@ -75,10 +73,27 @@ fn Scan.read_value(edit self, text: [u8], name: Name, start: Size) {
   }
 }
 
-fn Scan.read_bare(edit self, text: [u8], name: Name, start: Size, reach: Reach) {
-  if start < (@bare_to.get(reach) else 0) { return }
+fn Scan.read_quoted(edit self, text: [u8], name: Name, start: Size, quote: [u8]) {
+  value = setting_values.quoted(text, start, quote)
+  @add(text, name, value)
+  if quote is [mark]
+      and text.get(value.end) == mark
+      and setting_values.is_inner_quote(text, value.end)
+      and @next_bare(text, value.end, :quote(mark)) is some(rest) {
+    @add(text, name, Extent { ..value, end: rest.end })
+  }
+}
+
+// Returns none if `start` is inside the last value of this reach, which has all of this one.
+fn Scan.next_bare(edit self, text: [u8], start: Size, reach: Reach) -> Extent? {
+  if start < (@bare_to.get(reach) else 0) { return none }
   value = setting_values.bare(text, start, reach, @line)
   @bare_to[reach] = value.end
+  value
+}
+
+fn Scan.read_bare(edit self, text: [u8], name: Name, start: Size, reach: Reach) {
+  value = @next_bare(text, start, reach) else return
   @add(text, name, value)
 
   // These change nothing that's hidden here, but they're followed through the ticket.
