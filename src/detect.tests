@@ -372,7 +372,10 @@ test "where the bytes can be read in two ways, these are the readings" {
     `token="«a"b»`,
     `token="«a»" b"`,
     `PASSWORD '«a\''b»'`,
-    "db://app:123/abc@db",
-    "db://app:«a»@b/c@db",
+    "db://app:«123/abc»@db",
+    "db://app:«a@b/c»@db",
+    "https://app:123/abc@db",
+    "db://host:5432/app?user=«ann@example.com»",
+    "ftp://host:«21/home/ann@example.com»",
   ])
 }
