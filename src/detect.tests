@@ -228,7 +228,7 @@ table Setting | shape: Str                                   | quoting: Quoting 
   env_list    | `{"Env":["A=1","DB_PASSWORD=§","B=2"]}`      | :in_string       | `"`
   collector   | `{"log":"  password: §","n":1}`              | :in_string       | `"`
   systemd     | `Environment="DB_PASSWORD=§" "B=2"`          | :in_string       | `"`
-  url         | "at db://app:§@db:5432/app now"              | :bare            | ` "<>/?#`
+  url         | "at db://app:§@db:5432/app now"              | :bare            | ` "<>`
   cdata       | `<secret><![CDATA[§]]></secret>`             | :bare            | ""
   json        | `{"user":"ann","password":"§","port":80}`    | :backslashed     | `"`
   toml        | "password = \"§\" # old\nport = 80"          | :backslashed     | `"`
@@ -269,6 +269,7 @@ fn Setting.ends_early(self, value: Str) -> Bool {
   match self {
     :env | :ini | :yaml | :yaml_pair | :shell | :env_list | :collector | :systemd =>
       value.contains(" # ") or value.split(' ').list()[1..].any(is_pair)
+    :url => value.contains("://") or value.split('?').list()[1..].any(is_pair)
     :cdata => value.contains("]]>")
     :sql => value.contains(`\'`)
     else => false
@@ -314,10 +315,18 @@ type TokenByte = Int where 0 <= it < 7
 test "a secret is followed by its own bytes, whatever it's set in" (inside: List<TokenByte>) {
   secret = "xxx{inside.first_items(99).map(at => "{Char("aZ7-_+/"[at])}").join("")}xxx"
   for shape in Setting.all.map(it => Text(it.shape)) + crowded_shapes {
-    if shape.contains("db://") and secret.has('/') { continue }  // A URL reserves it.
     plain = shape.replace("§", secret) + "\n"
     for file in [in_container(plain), plain] {
       expect (file, secrets_to_follow(file).has(secret.bytes)) == (file, true)
+    }
+  }
+}
+
+test "a URL's password may begin as a port or end as a host does" (inside: List<Character>) {
+  for (before, after) in [("80", "x"), ("80/", "x"), ("80,", "x"), ("x@x", "/x"), ("x@x", "#x")] {
+    value = before + text_of(inside) + after
+    if not Setting.url.ends_early(value) {
+      expect_extent(Setting.url.shape, Setting.url.spell(value) else continue)
     }
   }
 }
