@@ -6,33 +6,58 @@ import ./unescaped { masked }
 const ends_url = ascii_set(" \t\r\n\"<>")
 const ends_user = ascii_set(" \t\r\n\"<>/?#:[")
 const ends_host = ascii_set("/?#")
+const web_schemes: List<Text> = ["http", "https", "ws", "wss"]
 const digits = ascii_set("0123456789")
 
 const token_bytes = ascii_set_where(
   c => c is 'a'..='z' | 'A'..='Z' | '0'..='9' | '-' | '.' | '_' | '~' | '+' | '/' | '='
 )
 
-// Finds the password of `postgres://ann:password@db`. Each span ends at the @. A masked byte
-// ends a URL, unless that would leave out a password that has it.
+// Finds the password of `postgres://ann:password@db`. Each span ends at the @.
 pub fn find_in_urls(text: [u8]) -> List<Span> {
+  find_after_schemes(text, (_, url) => password_in(url))
+}
+
+// Finds what may be a password, though it could be a port and a path, as in `db://ann:80/x@db`.
+// The web's URLs are left out, since they seldom have a password, and often an @ in their path.
+pub fn find_doubtful_in_urls(text: [u8]) -> List<Span> {
+  find_after_schemes(text, (before, url) => {
+    is_web = web_schemes.any(scheme => before.ends_with_no_case_ascii(scheme))
+    if is_web { none } else { longest_password_in(url) }
+  })
+}
+
+// `read` gets what's before each `://`, and the URL after it. A masked byte ends a URL, unless that
+// would leave out a password that has it.
+fn find_after_schemes(text: [u8], read: fn([u8], [u8]) -> Span?) -> List<Span> {
   var found = List<Span>()
   marks = text.find_all_bytes("://")
   for index, mark in marks {
     from = mark + 3
     rest = text[from..marks.get(index + 1) else text.size]
     url = rest[..rest.find_in_or_end(ends_url)]
-    password = password_in(url.cut(masked).0) else password_in(url) else continue
+    password = read(text[..mark], url.cut(masked).0) else read(text[..mark], url) else continue
     found.push(Span { start: from + password.start, end: from + password.end, kind: :secret })
   }
 
   found
 }
 
+fn password_start(url: [u8]) -> Size? {
+  colon = try url.find_in(ends_user)
+  if url[colon] != ':' or url[..colon].has(masked) { none } else { colon + 1 }
+}
+
+// Runs to the last @ before the query.
+fn longest_password_in(url: [u8]) -> Span? {
+  start = try password_start(url)
+  query = url.find_all_bytes("?").first_where(at => setting_values.begins_pair(url, at + 1))
+  Extent { start, end: try url[..query else url.size].find_last('@') }.span()
+}
+
 // `url` begins after the `://`.
 fn password_in(url: [u8]) -> Span? {
-  colon = try url.find_in(ends_user)
-  if url[colon] != ':' or url[..colon].has(masked) { return none }
-  start = colon + 1
+  start = try password_start(url)
   port_end = url.skip(start, digits)
   if port_end > start and url.get(port_end) is some('/' | '?' | '#' | ',' | unescaped.masked) {
     return none

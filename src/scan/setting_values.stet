@@ -193,7 +193,8 @@ fn ends_value(text: [u8], at: Size, reach: Reach, line: Line) -> Bool {
 }
 
 fn ends_phrase(text: [u8], at: Size, line: Line) -> Bool {
-  blanks.has(text[at]) and (text[at + 1..].starts_with("# ") or begins_pair(text, at + 1, line))
+  blanks.has(text[at])
+    and (text[at + 1..].starts_with("# ") or begins_pair(text, at + 1, line.open_quote))
 }
 
 pub fn is_closing_quote(text: [u8], at: Size) -> Bool {
@@ -202,13 +203,13 @@ pub fn is_closing_quote(text: [u8], at: Size) -> Bool {
 }
 
 // The `=` that pads base64 doesn't make a pair.
-pub fn begins_pair(text: [u8], at: Size, line: Line) -> Bool {
+pub fn begins_pair(text: [u8], at: Size, open_quote: u8? = none) -> Bool {
   end = text.skip(at, name_bytes)
   end > at
     and text.get(end) == '='
     and text.get(end + 1) is some(next)
     and next is not '=' | ';'
-    and next != line.open_quote
+    and next != open_quote
     and not spaces.has(next)
 }
 

@@ -163,7 +163,9 @@ fn value_start(text: [u8], name: Name, line: Line) -> Size? {
   at = text.skip(text.skip(name.end, after_name), blanks)
   rest = text[at..]
   if rest.starts_with("::") { return none }
-  if rest.starts_with("= ") and at == name.end and setting_values.begins_pair(text, at + 2, line) {
+  if rest.starts_with("= ")
+      and at == name.end
+      and setting_values.begins_pair(text, at + 2, line.open_quote) {
     return none
   }
 
