@@ -59,6 +59,18 @@ test "a value may be a block, a list or an object" {
   ])
 }
 
+test "a block is found whatever comes after its name, or between its lines" {
+  expect_finds(find, [
+    "password: | # the old one\n  «hunter2»\nport: 80",
+    "secrets: «&shared»\n  «db: hunter2»\nport: 80",
+    "secrets:\n  «a: b\n# the old one\n  db: hunter2»\n# next\nport: 80",
+    "\"password\": |\n  «hunter2»\nport: 80",
+    "\u{feff}password: |\n  «hunter2»\nport: 80",
+    "api_keys: «[a,»\n  «b]»\nport: 80",
+    "BadCredentialsException: «refused»\n\tat Login.check",
+  ])
+}
+
 test "a value may be in XML, or beside its name" {
   expect_finds(find, [
     "<user>ann</user><password> «a b» </password><secret><![CDATA[«<c>»]]></secret>",
