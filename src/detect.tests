@@ -4,6 +4,11 @@ import ./scan/helpers { marked }
 
 fn mark(text: Str) -> Text { marked(text, find(text)) }
 
+// Returns what a copy would show of a text that `mark` returned.
+fn outside_marks(text: Str) -> Text {
+  text.split_text("»").map(part => part.cut_text("«").0).join(" ")
+}
+
 test "a URL's password doesn't make an email address of its host" {
   expect mark("db://ann:pw@db.example.com") == "db://ann:«pw»@db.example.com"
   expect mark("db://ann@example.com:pw@10.0.0.1") == "db://«ann@example.com»:«pw»@«10.0.0.1»"
@@ -327,6 +332,38 @@ test "a URL's password may begin as a port or end as a host does" (inside: List<
     value = before + text_of(inside) + after
     if not Setting.url.ends_early(value) {
       expect_extent(Setting.url.shape, Setting.url.spell(value) else continue)
+    }
+  }
+}
+
+// The ways to write each part of a block, with a ~ between them.
+const block_starts = "~\u{feff}~db:\n  ~- ~db:\n  - "
+const block_names = `secrets~"secrets"~'secrets'`
+const block_heads = "~ |~ >-~ |2+ # old~ # old~ &shared~ !vault~ !!binary |~ &shared !vault | # old"
+const block_gaps = "~\n~# old\n"
+
+test "a YAML block's lines are hidden and the next setting isn't, however it's written" {
+  start = each(block_starts.split('~').list())
+  (above, margin) = start.trim_prefix("\u{feff}").cut('\n')
+  indent = " ".repeat((margin else above).size)
+  for name in block_names.split('~') {
+    for head in block_heads.split('~') {
+      for gap in block_gaps.split('~') {
+        for item in ["  ", "  db: ", "- ", "-\n{indent}  "] {
+          lines = "{gap}{indent}{item}hunter2\n".repeat(2)
+          block = "{start}{name}:{head}\n{lines}{indent}port: 80\n"
+          for file in [
+            block.replace("\n", "\r\n"),
+            block.replace("\n", "\r"),
+            in_container(block),
+            block,
+          ] {
+            shown = outside_marks(mark(file))
+            expect (file, shown.contains("hunter2"), shown.contains("port: 80"))
+              == (file, false, true)
+          }
+        }
+      }
     }
   }
 }
