@@ -89,7 +89,7 @@ def check_repetitive_files():
         b"<pwd><![CDATA[", b"a://b:", b"Bearer ", b"-----BEGIN ", b"\x1b[", b"pwd=aaaaaa\n" + b"a" * 999,
         b'"', b'"\\n",', b'"\\x",', b'"\\npwd=[\\"",', b'"\\npwd:\\n",', b'"pwd":"\\n",',
         b'"pwd:\\n",', b'" pwd:\\n",', b'"pwd a\\n",', b'"pwd=\\\\\\n",', b'pwd="a"b ', b"'pwd=a ",
-        b"; pwd=a ", b'"pwd":["a",',
+        b"; pwd=a ", b'"pwd":["a",', b"#pwd:\n", b"pwd:#\n#\n", b"pwd:&\n ",
     ]
     in_string = [rb"\n", rb"\\", rb"\ud83d", rb"\npwd=\"", rb"\npwd:\n ", rb"\npw=a\/aaaa\/"]
     files = [unit * (LARGEST // len(unit)) for unit in units]

@@ -48,7 +48,7 @@ pub fn Line.new(text: [u8], start: Size) -> Line {
     start
   }
 
-  var line = Line { start, read_to: start, margin_end: skip_margin(text, after_mark) }
+  var line = Line { start: after_mark, read_to: start, margin_end: skip_margin(text, after_mark) }
   if text.get(start) == masked { line.string_margin_end = skip_margin(text, start + 1) }
   line
 }

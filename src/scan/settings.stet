@@ -23,6 +23,7 @@ type Scan {
   found: List<Span> = [],
   bare_to: Map<Reach, Size> = Map(),
   nested_to: Size = 0,
+  block_to: Size = 0,
 }
 
 pub fn find(text: [u8]) -> List<Span> { find_outside(text, []) }
@@ -60,16 +61,23 @@ fn is_in(extents: [Extent], at: Size) -> Bool {
 
 fn Scan.read_value(edit self, text: [u8], name: Name, start: Size) {
   @line.advance(text, start)
+  may_have_block = start >= @block_to and begins_line(text, name, @line)
   if setting_values.quote_at(text, start) is some(quote) {
     if not ends_prompt(text, name, start, @line) { @read_quoted(text, name, start, quote) }
-  } else if start >= @nested_to and nested_value(text, name, start, @line) is some(value) {
+  } else if start >= @nested_to and has_brackets(text, name, start) {
+    value = nested_values.bracketed(text, start)
     @add_nested(value)
     if text[start] == '[' {
       for item in nested_values.strings_of_list(text, value) { @add(text, name, item) }
     }
+  } else if may_have_block and nested_values.block(text, start, @line) is some(block) {
+    @add_block(block)
   } else {
     @read_bare(text, name, start, reach(text, name, start, @line))
     if is_spaced_field(text, name, @line) { @read_bare(text, name, start, :field(';')) }
+    if may_have_block and nested_values.block_after_value(text, start, @line) is some(block) {
+      @add_block(block)
+    }
   }
 }
 
@@ -112,14 +120,18 @@ fn Scan.add_nested(edit self, value: Extent) {
   @nested_to = value.end
 }
 
-fn nested_value(text: [u8], name: Name, start: Size, line: Line) -> Extent? {
-  is_json = is_quoted(text, name) and text.get(start) is some('[' | '{')
-  if is_json or nested_values.opens_brackets(text, start) {
-    return nested_values.bracketed(text, start)
-  }
+fn Scan.add_block(edit self, block: Extent) {
+  if block.span() is some(span) { @found.push(span) }
+  @block_to = block.end
+}
 
-  if name.start != line.margin_end { return none }
-  nested_values.block(text, start, name.start - line.start)
+fn has_brackets(text: [u8], name: Name, start: Size) -> Bool {
+  is_json = is_quoted(text, name) and text.get(start) is some('[' | '{')
+  is_json or nested_values.opens_brackets(text, start)
+}
+
+fn begins_line(text: [u8], name: Name, line: Line) -> Bool {
+  name.start == line.margin_end or (name.start == line.margin_end + 1 and is_quoted(text, name))
 }
 
 fn next_name(text: [u8], from: Size) -> Name? {
