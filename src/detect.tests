@@ -241,6 +241,13 @@ table Setting | shape: Str                                   | quoting: Quoting 
   php         | `define('DB_PASSWORD', '§');`                | :backslashed     | "'"
   sql         | `ALTER USER app WITH PASSWORD '§' LOGIN;`    | :doubled         | "'"
   element     | `<user>ann</user><password>§</password>`     | :entities        | "<&"
+  entry       | `<entry key="password">§</entry>`            | :entities        | "<&"
+  property    | `<name>password</name><value>§</value>`      | :entities        | "<&"
+  plist       | "<key>Password</key>\n<string>§</string>"    | :entities        | "<&"
+  wrapped     | `<a name='Password'><value>§</value></a>`    | :entities        | "<&"
+  indexed     | "api_keys[0]=§\nport=80"                     | :bare            | " "
+  makefile    | "PASSWORD ?= §\nPORT = 80"                   | :bare            | " "
+  commented   | "rootpw § # old"                             | :bare            | " "
   attribute   | `<add key="Password" value="§"/>`            | :entities        | `<&"`
 }
 
