@@ -90,6 +90,7 @@ def check_repetitive_files():
         b'"', b'"\\n",', b'"\\x",', b'"\\npwd=[\\"",', b'"\\npwd:\\n",', b'"pwd":"\\n",',
         b'"pwd:\\n",', b'" pwd:\\n",', b'"pwd a\\n",', b'"pwd=\\\\\\n",', b'pwd="a"b ', b"'pwd=a ",
         b"; pwd=a ", b'"pwd":["a",', b"#pwd:\n", b"pwd:#\n#\n", b"pwd:&\n ",
+        b'<a key="pwd"', b'a key="pwd', b"pwd</key><value>", b"<pwd><value><![CDATA[", b"a pwd=[a ",
     ]
     in_string = [rb"\n", rb"\\", rb"\ud83d", rb"\npwd=\"", rb"\npwd:\n ", rb"\npw=a\/aaaa\/"]
     files = [unit * (LARGEST // len(unit)) for unit in units]

@@ -4,6 +4,9 @@ import ./setting_values { blanks, Extent, Line, line_breaks, line_end, name_byte
 
 const block_marks = ascii_set("|>+-0123456789")
 const between_items = ascii_set(" \t\r\n,")
+const name_closers: List<Text> = ["</name>", "</key>"]
+const value_openers: List<Text> = ["<value", "<string"]
+const tag_bytes = ascii_set_where(c => c == ':' or name_bytes.has(c))
 const angle_brackets = ascii_set("<>")
 
 // Returns the lines below that are indented more than the name that begins `line`, if that has no
@@ -99,6 +102,16 @@ pub fn strings_of_list(text: [u8], list: Extent) -> List<Extent> {
   strings
 }
 
+// Returns whether the word at `start` is the first `name` or `key` attribute of an element, as in
+// `<entry key="password">`.
+pub fn is_attribute(text: [u8], start: Size) -> Bool {
+  if text.get(start - 1) is not some('"' | '\'') { return false }
+  before = text[..start - 1]
+  attribute =
+    [" name=", " key="].first_where(it => before.ends_with_no_case_ascii(it)) else return false
+  before[..before.size - attribute.size].trim_end().trim_end_chars(tag_bytes).ends_with("<")
+}
+
 // Returns whether the word at `start` names an element, as in `<password>` or `<wsse:Password>`.
 pub fn is_tag(text: [u8], start: Size) -> Bool {
   var at = start
@@ -110,14 +123,36 @@ pub fn is_tag(text: [u8], start: Size) -> Bool {
   text.get(at - 1) == '<'
 }
 
-// Returns the text of the element whose name ends at `at`, unless it holds other elements.
+// Returns the text of the element whose opening tag `at` is in, or of a `<value>` that it begins
+// with. One that holds other elements has none.
 pub fn element(text: [u8], at: Size) -> Extent? {
-  tag_end = at + try text[at..].find_in(angle_brackets)
-  if text[tag_end] != '>' { return none }
-  end = tag_end + try text[tag_end..].find('<')
-  if text[end..].starts_with("</") { return Extent { start: tag_end + 1, end }.trimmed(text) }
+  start = try content_start(text, at)
+  wrapped_value(text, start) else content(text, start)
+}
+
+// Returns the value in `<name>password</name><value>x</value>`, where `at` is the end of
+// `password`.
+pub fn next_element(text: [u8], at: Size) -> Extent? {
+  closer = try name_closers.first_where(tag => text[at..].starts_with_no_case_ascii(tag))
+  wrapped_value(text, at + closer.size)
+}
+
+fn wrapped_value(text: [u8], from: Size) -> Extent? {
+  at = text.skip(from, spaces)
+  if not value_openers.any(tag => text[at..].starts_with_no_case_ascii(tag)) { return none }
+  content(text, try content_start(text, at + 1))
+}
+
+fn content_start(text: [u8], in_tag: Size) -> Size? {
+  tag_end = in_tag + try text[in_tag..].find_in(angle_brackets)
+  if text[tag_end] == '>' and text.get(tag_end - 1) != '/' { tag_end + 1 } else { none }
+}
+
+fn content(text: [u8], start: Size) -> Extent? {
+  end = start + try text[start..].find('<')
+  if text[end..].starts_with("</") { return Extent { start, end }.trimmed(text) }
   if not text[end..].starts_with("<![CDATA[") { return none }
 
-  start = end + "<![CDATA[".size
-  Extent { start, end: start + text[start..].cut_bytes("]]>").0.size }
+  data_start = end + "<![CDATA[".size
+  Extent { start: data_start, end: data_start + text[data_start..].cut_bytes("]]>").0.size }
 }

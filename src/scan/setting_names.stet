@@ -4,13 +4,13 @@
 const telling_parts: List<Text> = [
   "password", "passwd", "passphrase", "passcode", "secret", "credential", "apikey", "accesskey",
   "privatekey", "authtoken", "accesstoken", "apitoken", "csrftoken", "sessionid", "sessid",
-  "requirepass", "masterauth",
+  "requirepass", "masterauth", "refreshtoken", "sessiontoken", "keydata",
 ]
 
 // These count only as whole words, so that `bypass` and `tokenizer` don't.
 const telling_words: Set<Text> = Set.of([
   "pass", "pwd", "pw", "psk", "pin", "token", "jwt", "salt", "signature", "sig", "creds", "otp",
-  "authorization", "cookie",
+  "authorization", "cookie", "cookies", "rootpw", "bindpw", "dbpass",
 ])
 
 // A name that ends in one of these describes a secret and doesn't hold it.

@@ -136,8 +136,8 @@ pub fn is_inner_quote(text: [u8], at: Size) -> Bool {
 // - `phrase`: to the end of its line, or to a comment or another `name=`, as in a settings file.
 // - `string`: the same, or to this quote, which closes the string that the setting begins.
 // - `line`: to the end of its line, as in an HTTP header.
-// - `quote`: the same, or to this quote. It's for the rest of a value that has one inside it.
-pub type Reach = word | field(u8) | phrase | string(u8) | line | quote(u8)
+// - `closer`: the same, or to this bracket or quote, where it looks like the value's last.
+pub type Reach = word | field(u8) | phrase | string(u8) | line | closer(u8)
 
 // Returns the value without quotes at `start`. `line` has been read up to the setting's name.
 pub fn bare(text: [u8], start: Size, reach: Reach, line: Line) -> Extent {
@@ -186,7 +186,7 @@ fn ends_value(text: [u8], at: Size, reach: Reach, line: Line) -> Bool {
     :phrase => ends_phrase(text, at, line)
     :string(quote) => ends_phrase(text, at, line) or (byte == quote and is_closing_quote(text, at))
     :line => false
-    :quote(quote) => byte == quote
+    :closer(closer) => byte == closer
       and is_closing_quote(text, at)
       and not shell_quotes.any(it => text[..at + 1].ends_with(it))
   }

@@ -95,6 +95,7 @@ test "in XML, a setting's name may be an attribute or an element of its own" {
 test "a name may have an index, and a value a prefix, brackets or a comment" {
   expect_finds(find, [
     "api_keys[0]=«a b»\nGET /a?token[]=«abc»&n=1",
+    "09:00 passwd[80]: started",
     "PASSWORD ?= «a b»\nrequirepass «abc» # the old one",
     "at password=«b'a b»' api_keys=«[a, b»] user=ann",
   ])
