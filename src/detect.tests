@@ -34,6 +34,18 @@ test "color codes don't hide a value, and are left as they are" {
     == "at {green}token{off}={green}«abc»{off} {green}«ann@example.com»{off} {green}«fe80::1»"
 }
 
+test "nor does any other code that a terminal obeys" {
+  sequences = ["(B", ")0", "[38:5:1m", "[?25h"].map(it => Text(it)) + (
+    List.filled_by(26, i => "[2{Char(u8(i) + 'A')}")
+      + List.filled_by(26, i => "[{Char(u8(i) + 'a')}")
+  )
+  for sequence in sequences {
+    expected =
+      "at §token§=§«abc»§ §«ann@example.com»§ §«fe80::1»§\n".replace("§", "\u{1b}{sequence}")
+    expect_marks([expected, in_container(expected)])
+  }
+}
+
 const syntax =
   "password~Cookie~value~--token~=~:~\"~'~\\~ ~\n~\r~[~]~\{~<~>~</~<![CDATA[~|~- ~://~@"
     + "~%40~%~a.b~é~10.0.0.1~::~1~.~Bearer ~Basic ~-----BEGIN PRIVATE KEY-----~\u{1b}[0m~\u{feff}"
