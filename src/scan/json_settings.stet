@@ -8,7 +8,7 @@ import ./unescaped { masked, Unescaped }
 
 const syntax = ascii_set("\"'`\\\t\r\n")
 
-// `plain` is the unescaped text, with spaces over its color codes.
+// `plain` is the unescaped text, with spaces over a terminal's codes.
 pub fn find(plain: [u8], unescaped: Unescaped) -> List<Span> {
   if unescaped.strings.is_empty() { return settings.find(plain) }
 
