@@ -38,3 +38,8 @@ test "a term with any letter in it is found in capitals, and in small letters" {
     }
   }
 }
+
+test "a term is found in a case that has letters which it hasn't" {
+  expect mark(["YILMAZ", "STRAUSS", "Şahin", "Ali"], "Yılmaz, Strauß, ŞAHİN, ALİ. Straße")
+    == "«Yılmaz», «Strauß», «ŞAHİN», «ALİ». Straße"
+}
