@@ -27,14 +27,18 @@ test "a term is found in capitals that take more or fewer bytes" {
   expect mark(["Yılmaz", "Strauß", "İpek"], "YILMAZ STRAUSS ipek") == "«YILMAZ» «STRAUSS» «ipek»"
 }
 
-test "a term with any letter in it is found in capitals, and in small letters" {
+test "a term with any letter in it is found in each case, whichever it was listed in" {
   for code in u32(0)..0x2_0000 {
     letter = Char.of(code) else continue
     if not unicode.is_upper(letter) and not unicode.is_lower(letter) { continue }
-    term = "x{letter}x"
-    terms = Terms([copy term])
-    for word in [unicode.upper(term), unicode.lower(term), unicode.lower_simple(term)] {
-      expect marked(word, terms.find(word)) == "«{word}»"
+    word = "x{letter}x"
+    cases = [unicode.upper(word), unicode.lower(word), unicode.lower_simple(word), word]
+    for term in cases {
+      terms = Terms([copy term])
+      for other in cases {
+        text = "ß {other} İ"
+        expect marked(text, terms.find(text)) == "ß «{other}» İ"
+      }
     }
   }
 }
