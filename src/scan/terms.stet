@@ -4,6 +4,7 @@ part proofs/terms
 import unicode
 import ../spans { Span }
 import ./lexicon { Lexicon }
+import ./respelled
 import ./unescaped { Escape }
 
 pub type Terms { lexicon: Lexicon }
@@ -32,7 +33,10 @@ fn other_forms(term: Str) -> List<List<u8>> {
   if term.is_ascii() { return forms }
 
   for cased in [Text(term), unicode.upper(term), unicode.lower_simple(term)] {
-    for form in [unicode.nfc(cased), unicode.nfd(cased), cased] { forms.push_unique(fold(form)) }
+    for form in [unicode.nfc(cased), unicode.nfd(cased), cased] {
+      forms.push_unique(fold(form))
+      if respelled.respell(form) is some(other) { forms.push_unique(fold(other)) }
+    }
   }
 
   forms
@@ -69,7 +73,17 @@ pub fn Terms.find(self, text: Str, escapes: [Escape] = []) -> List<Span> {
   }
 
   proof folding_keeps_size(text.bytes)
-  @lexicon.find(fold(text), :term, escapes)
+  found = @lexicon.find(fold(text), :term, escapes)
+
+  // A text that has escapes is also searched as it reads, where it has none.
+  if escapes.is_empty() { found + @find_respelled(text) } else { found }
+}
+
+fn Terms.find_respelled(self, text: Str) -> List<Span> {
+  claim every span in result { span.end <= text.size }
+
+  other = respelled.respell(text) else return []
+  respelled.trace_back(text, @lexicon.find(fold(other), :term))
 }
 
 fn fold(text: Str) -> List<u8> {

@@ -47,3 +47,23 @@ test "a term is found in a case that has letters which it hasn't" {
   expect mark(["YILMAZ", "STRAUSS", "Şahin", "Ali"], "Yılmaz, Strauß, ŞAHİN, ALİ. Straße")
     == "«Yılmaz», «Strauß», «ŞAHİN», «ALİ». Straße"
 }
+
+table Letter | text: Str  | plain: Str {
+  a          | "a"        | "a"
+  sharp      | "ß"        | "ss"
+  s          | "S"        | "s"
+  dotless    | "ı"        | "i"
+  dotted     | "İ"        | "i"
+  two_parts  | "i\u{307}" | "i"
+  kelvin     | "\u{212a}" | "k"
+  chinese    | "田"       | "田"
+}
+
+test "a term is found at its own bytes, whatever letters are in it or before it" (
+  before: List<Letter>,
+  word: List<Letter>,
+) {
+  (others, written) = (before.map(it => it.text).join(""), word.map(it => it.text).join(""))
+  term = "<{word.map(it => it.plain).join("")}>"
+  expect mark([term], "{others}<{written}><{written}>ß") == "{others}«<{written}>»«<{written}>»ß"
+}
