@@ -113,6 +113,7 @@ test "a setting that begins a quoted string has the rest of it" {
     `{"command":"docker run -e 'DB_PASSWORD=«two words»' app"}`,
     `["--password=«two words»","--password «abc» --verbose"]`,
     `["TOKEN= «YWJjZGU=»","TOKEN=«Zm9v YmE=»"]`,
+    `{"log":"pw=«\u0000}a»","env":"A=1\u0000PW=«two words»"}`,
     `"GET /" token=«abc» was refused`,
   ])
 }

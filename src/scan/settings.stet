@@ -256,13 +256,13 @@ fn reach(text: [u8], name: Name, start: Size, line: Line) -> Reach {
   if name.start == line.margin_end { return :phrase }
   if is_quoted(text, name) { return :field(',') }
 
+  // A JSON string with escapes is read as a line of its own, which begins with a masked byte.
   has_sign = not text[name.end..start].trim().is_empty()
-  if has_sign and name.start == line.string_margin_end {
-    return :string(line.open_quote else masked)
-  }
+  if has_sign and name.start == line.string_margin_end { return :string(line.open_quote else '\n') }
 
   match text.get(name.start - 1) {
-    some(quote) if has_sign and quote is '"' | '\'' | unescaped.masked => :string(quote)
+    some(quote) if has_sign and quote is '"' | '\'' => :string(quote)
+    some(unescaped.masked) if has_sign => :string('\n')
     some('?' | '&') => :field('&')
     some(';') => :field(';')
     else => :word
