@@ -20,6 +20,16 @@ def different_secrets(number):
     return b"".join(b"pw=%06x\n" % n for n in range(number * count, (number + 1) * count))
 
 
+def most_values():
+    """A ticket of nothing but different secrets is what takes the most memory."""
+    call(officer, "POST", "/terms", {"term": "Falcon"}, 201)  # so the name takes the first stand-in
+    ticket, count = open_ticket(employee), LARGEST // 10
+    for first in range(0, 4 * count, count):
+        file = attach(employee, ticket, different_secrets(first // count))
+        assert call(agent, "GET", file).endswith(b"\npw=[SECRET-%d]\n" % (first + count + 1))
+    call(employee, "DELETE", ticket, status=204)
+
+
 def heaviest_ticket():
     """Each route serves a full ticket, after terms have given its values more stand-ins."""
     ticket = open_ticket(employee)
@@ -78,7 +88,23 @@ def overlapping_secrets():
         assert b"hunter22" not in call(agent, "GET", attach(employee, ticket, b"tried hunter22"))
 
 
-for check in [heaviest_ticket, one_ticket_at_once, many_tickets_at_once, overlapping_secrets]:
+def repetitive_files():
+    """More files that would outlast the time limit if a scanner took quadratic time."""
+    units = [
+        b'pwd="a"b ', b"'pwd=a ", b"; pwd=a ", b'"pwd":["a",', b"a pwd=[a ", b"#pwd:\n",
+        b"pwd:#\n#\n", b"pwd:&\n ", b'<a key="pwd"', b'a key="pwd', b"pwd</key><value>",
+        b"<pwd><value><![CDATA[", b"a://b:?", "ß".encode(),
+    ]
+    for unit in units:
+        ticket = open_ticket(employee)
+        call(agent, "GET", attach(employee, ticket, unit * (LARGEST // len(unit))))
+
+
+checks = [
+    most_values, heaviest_ticket, one_ticket_at_once, many_tickets_at_once, overlapping_secrets,
+    repetitive_files,
+]
+for check in checks:
     if sys.argv[1:] and check.__name__ not in sys.argv[1:]:
         continue
     with tempfile.TemporaryDirectory() as folder:
