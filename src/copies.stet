@@ -94,5 +94,11 @@ inline fn in_turn<T>(ticket: Str, size: Size, work: fn() -> T fails error.Error)
 fn busy() -> error.Error { error.new(503, code: "busy") }
 
 fn save(caller: SignedIn<Text>, ticket: Str, count: Size, batch: List<Entry>) -> Bool {
+  claim before batches.try_save(_, its_ticket, its_count, its_batch) {
+    its_ticket == ticket and its_count == count and its_batch == batch
+  }
+
+  claim if succeeds and result { batches.try_save returned true }
+
   database.change(caller, (state, _) => batches.try_save(edit state, ticket, count, batch))
 }
