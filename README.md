@@ -50,27 +50,27 @@ The last command prints:
 
 The lists of tickets, terms and people come in pages: pass a reply's `next` as `from`, and up to 200 as `limit`. An upload can be retried safely under an `Idempotency-Key` header.
 
-A file may have 8 MiB, a ticket 100 files and 32 MiB, and an employee 10,000 tickets and 1 GiB. There may be 10,000 terms. A copy of an 8 MiB log takes about a second. A full ticket of nothing but different secrets takes about 5 seconds for each copy, and up to 1.2 GB of memory.
+A file may have 8 MiB, a ticket 100 files and 32 MiB, and an employee 10,000 tickets and 1 GiB. There may be 10,000 terms. A copy of an 8 MiB log takes about a second. A full ticket of nothing but different secrets takes about 5 seconds for each copy, and up to 1.2 GB of memory. A ticket's copies are made one at a time, and tickets of 64 MiB in all are worked on at once, so give the server 3 GB. A request that waits too long for its turn gets 503.
 
 ## What's found
 
 - **Email addresses,** in any script, and with `%40` for the @.
 - **IPv4, IPv6 and MAC addresses.**
-- **The values of sensitive settings,** such as `password`, `DB_PASS`, `apiKey`, `Authorization` and `Cookie` (src/scan/setting_names.stet has the words), in INI, .env, YAML, JSON, XML, headers, URLs, flags and logs' lines. So are a URL's password, a bearer token and a private key.
+- **The values of sensitive settings,** such as `password`, `DB_PASS`, `apiKey`, `Authorization` and `Cookie` (src/scan/setting_names.stet has the words), in INI, .env, YAML, JSON, XML, connection strings, headers, URLs, flags and logs' lines. So are a URL's password, a bearer token and a private key.
 - **The officer's terms,** in any case, and inside longer words.
 
-The scanners go by a value's shape or the name in front of it. They miss a password in a sentence or in `mysql -pPASSWORD`, and a value that's encoded, as in base64. The officer can list those as terms. A term is found in capitals and in small letters, but not with a letter that neither has: `Yılmaz` finds `YILMAZ`, and `YILMAZ` doesn't find `Yılmaz`.
+The scanners go by a value's shape or the name in front of it. They miss a password in a sentence or in `mysql -pPASSWORD`, and a value that's encoded, as in base64. The officer can list those as terms. A term's case may change its letters, so `YILMAZ` finds `Yılmaz`, and `STRAUSS` finds `Strauß`. NOTES.md lists what else can show.
 
 ### JSON logs
 
-Inside a JSON string, each escape counts as the character that it stands for, so `\n` ends a line and `M\u00fcller` is the term `Müller`. The copy is still made from the file's own bytes: an escape in a value is hidden with it, and one beside it stays as it was. Values are compared as they're written, so two spellings of one get two stand-ins. A string that ends with `\n` is taken for whole lines, so a container's log, which has one for each line, is read as the plain log would be.
+Inside a JSON string, each escape counts as the character that it stands for, so `\n` ends a line and `M\u00fcller` is the term `Müller`. The copy is still made from the file's own bytes: an escape in a value is hidden with it, and one beside it stays as it was. Values are compared as they're written, so two spellings of one get two stand-ins. A string that ends with `\n` is taken for whole lines, so a container's log, which has one for each line, is read as the plain log would be. In any other string, a setting at its start has the rest of the string as its value.
 
-**A JSON string begins at a double quote that's first on its line or follows `{`, `[`, `,` or `":`, and runs to its closing quote or the end of the line.** Blanks and color codes before the quote don't count. If it has a backslash that begins no escape, it isn't one, unless that's an escape that the end of the line has cut short. So a line may have a timestamp before its JSON, or lack its end. The rule's limits:
+**A JSON string begins at a double quote that's first on its line or follows `{`, `[`, `,` or `":`, and runs to its closing quote or the end of the line.** Blanks and a terminal's codes before the quote don't count. If it has a backslash that begins no escape, it isn't one, unless that's an escape that the end of the line has cut short. So a line may have a timestamp before its JSON, or lack its end. The rule's limits:
 - Escapes in other quotes aren't read, as in `msg="a\ntoken=x"`, `msg: "…"` or a string that follows a timestamp by itself. Nor are those of a string that has lost its opening quote.
 - A quoted field of CSV looks like JSON, so in `1,"CORP\nina"` the `\n` is a line break, and the term `nina` isn't found.
 - One level of escapes is read. JSON within a JSON string is scanned as plain text is, so its `"password":"…"` is hidden, but its own `\n` is a backslash and a letter.
 
-**Files that an earlier release stored,** before escapes or a container's lines were read, get the same copies as new ones, and their secrets are hidden throughout their tickets. One that has a backslash or `=;` is scanned again at each of its ticket's copies and listings, which adds up to half a second for each 8 MiB. A stand-in that was given out keeps its value, so where that had wrongly taken in an escape, as in `hunter22\n`, later copies have another for `hunter22`. Once a new file has been attached, an earlier release won't start on the data.
+**Files that an earlier release stored** get the same copies as new ones, and their secrets are hidden throughout their tickets. Each is scanned again at each of its ticket's copies and listings, which adds up to half a second for each 8 MiB. A stand-in that was given out keeps its value, so where that had too much or too little, as in `hunter22\n`, later copies have another for `hunter22`. Once a new file has been attached, an earlier release won't start on the data.
 
 ## What's proved, and what's tested
 
@@ -79,8 +79,8 @@ The numbers are those of the rules in NOTES.md. The proofs are about calls that 
 ### Proved
 
 - **A copy hides what was found, and keeps the rest (2, 3).** What the scrubber returns for a file or a name is that text, with a stand-in in place of each value that the scanners or the search for terms and secrets reported, and every other byte unchanged and in order. Values are joined just where they overlap. *What the scanners report is only tested.*
-- **Every occurrence of a term or a followed secret is hidden (6),** both in the text as it's written and as it reads once its escapes are undone, unless it would cut an escape. A request's scrubber has every term that's listed, in any case of its ASCII letters, and every secret that was saved with the ticket's files. *Other letters' cases, accents, which secrets are saved, and those of earlier releases' files are only tested. So is that the search for terms finds nothing else.*
-- **Stand-ins match values, and last (4, 9).** In a ticket's table, two values have the same stand-in exactly when their bytes are equal, and scrubbing never changes one. Each new one goes in a batch, which is saved only if no other was saved since the table was loaded. Loading the batches gives the same stand-ins, and a copy isn't returned until the save of its batch has reported success. *That src/copies.stet passes the scrubber's batch on to the store is only tested. So is that a value is found with the same bytes in each syntax.*
+- **Every occurrence of a term or a followed secret is hidden (6),** both in the text as it's written and as it reads once its escapes are undone, unless it would cut an escape. A request's scrubber has every term that's listed, in any case of its ASCII letters, and every secret that was saved with the ticket's files. *Other letters' cases, accents, which secrets are saved, and those of files that are scanned again are only tested. So is that the search for terms finds nothing else.*
+- **Stand-ins match values, and last (4, 9).** In a ticket's table, two values have the same stand-in exactly when their bytes are equal, and scrubbing never changes one. Each new one goes in a batch, which is saved only if no other was saved since the table was loaded. Loading the batches gives the same stand-ins, and a copy isn't returned until the store has taken the batch that it was sent. A request sends at most one. *That this is the scrubber's batch is only tested. So is that a value is found with the same bytes in each syntax.*
 - **Escapes are read rightly, and never cut (8, 10).** In the strings that were taken for JSON, each backslash is read as part of an escape, with the character that RFC 8259 gives it, or U+FFFD for half a surrogate pair. Nothing outside them is. A value that's traced back to the file has the characters that were found, and nothing that's hidden begins or ends inside an escape. *Which strings are JSON, and where a value in one ends, are only tested.*
 - **Only text is scrubbed (5).** A file counts as text exactly when it's UTF-8 with no bytes below a space but those of a terminal's output. The scrubber refuses every other file, and no text.
 - **No route can break a rule about the stored rows (4, 7).** An original, its secrets and a saved stand-in are never altered, and are removed just when their ticket is. Only a ticket's owner attaches to it, only they or an officer delete it, and only an officer changes the terms. *That an upload stores the bytes that were sent is only tested.*
@@ -93,9 +93,10 @@ The numbers are those of the rules in NOTES.md. The proofs are about calls that 
 
 ### Only tested
 
-- The scanners: by examples, and by drawn addresses and secrets in each syntax, which have to be found with exactly their own bytes.
+- The scanners: by examples, and by drawn addresses and secrets in each syntax, which have to be found and followed with exactly their own bytes. YAML blocks, terminal codes and letters' cases are tried in their combinations.
 - JSON logs: drawn lines are compared with a plain file, both in one string and with a string for each line.
 - The routes: each one's roles, and drawn uploads, downloads, terms and restarts against a plain model.
 - That an agent can't learn a value's length, or anything that's in a withheld file.
 - That files and stand-ins survive crashes, failing disks and simultaneous requests.
 - The largest files, on the built server (test/run.py).
+- The heaviest tickets, many downloads at once, and how much disk a file takes (slow/load.py, which the gate doesn't run).
