@@ -207,6 +207,24 @@ test "a secret is followed, though it was hidden along with what's around it" wi
   })
 }
 
+test "the password in a MySQL address is hidden, and followed" with scenarios {
+  lines = [
+    "DSN=app:[REDACTED]@tcp(db:3306)/shop",
+    `{"dsn":"root:[REDACTED]@unix(/tmp/my.sock)/shop"}`,
+    "mysql://app:[REDACTED]@tcp(db)/shop",
+    "app@tcp(db:3306)/shop refused [REDACTED]",
+  ]
+  expected = [
+    "DSN=app:[SECRET-1]@tcp(db:3306)/shop",
+    `{"dsn":"root:[SECRET-2]@unix(/tmp/my.sock)/shop"}`,
+    "mysql://app:[SECRET-1]@tcp(db)/shop",
+    "app@tcp(db:3306)/shop refused [SECRET-1]",
+  ]
+  with_desk(desk => {
+    expect desk.copies_of([lines.join("\n")]) == [expected.join("\n")]
+  })
+}
+
 test "a stand-in says nothing about another ticket" with scenarios {
   with_desk(desk => {
     other = Desk { ..desk, ticket: open_ticket(desk.employee) }
