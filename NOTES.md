@@ -27,13 +27,13 @@
 - Detections that overlap become one value, with a stand-in of its own. So a term or a secret that's added later can take in a value that an earlier copy showed separately.
 - A secret of 6 to 2,048 bytes is hidden wherever else it occurs in its ticket, even in an earlier file or inside a word. A shorter or longer one is hidden only where it's set. In a JSON string, an escape counts as the bytes of its character.
 - A value that begins in a JSON string with escapes ends with that string, unless it's a private key or opens a quote, a bracket or an XML element that isn't closed there. Then it goes on in the later strings, as it would in a plain log's later lines, and the JSON between them is hidden with it. So does a YAML block, or a line that ends in a backslash, while each next string with escapes ends with a line break.
-- Some parts of a value count as secrets too: the first word of one that has the rest of its line or string, what's before the first `&` or `;` of one without quotes, each string that a list begins with, and the value of a setting inside it. The other parts of a block or an object aren't followed.
+- Some parts of a value count as secrets too: the first word of one that has the rest of its line or string, what's before the first `&` or `;` of one without quotes, each string that a list begins with, what's after the last colon of a MySQL password, and the value of a setting inside it. The other parts of a block or an object aren't followed.
 - A URL's password may have a `<` or a `>` only where that's written as a JSON escape.
 - In doubt, more is hidden: a version such as `1.2.3.4` counts as an address, and `expired` in `token: expired` as a secret.
 - A setting that begins its line has the rest of the line as its value, up to ` # ` or another `name=`. One that begins a quoted string has the rest of that in the same way. In the middle of a line, a value without quotes is one word, unless it's in brackets or a connection string.
 - Where bytes can be read in two ways, a value's first or last character may be taken for syntax, and show, as in `token=>abc` and `token=abc, next`. A value that begins with a quote ends at the next one, unless a letter or a digit follows that, or a shell spelled it as `'\''`. A backslash escapes a quote in any syntax.
 - A URL's password runs to the last `@` before the query, even if that takes in a port and a path. But in an `http` or `ws` URL, one with a plain `/`, `?` or `#` may be missed, as in `https://app:123/abc@host`, or cut short.
-- These show in whole or in part: a password in an address with no `://`, as in `app:x@tcp(db)`; an XML value that comes before its name, or whose element is cut short; and in YAML, a block that's commented out or colored, and the rest of a value without quotes that wraps or follows a quoted name.
+- These show in whole or in part: a password in an address with no `://`, `@tcp(` or `@unix(`, as in `app:x@db`; an XML value that comes before its name, or whose element is cut short; and in YAML, a block that's commented out or colored, and the rest of a value without quotes that wraps or follows a quoted name.
 - An email address needs a dot in its domain, so `root@localhost` isn't one. It takes in any letters that touch it, as Chinese text does. Its name has only letters, digits and `._%+-'`, so `r&d@example.com` shows `r&`.
 - A term's spaces and punctuation have to match as they were listed, so `Ann Lee` doesn't find `Ann%20Lee`.
 - Text means UTF-8, so UTF-16 and Latin-1 files are withheld. A withheld file is still listed, with its name scrubbed.

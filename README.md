@@ -57,6 +57,7 @@ A file may have 8 MiB, a ticket 100 files and 32 MiB, and an employee 10,000 tic
 - **Email addresses,** in any script, and with `%40` for the @.
 - **IPv4, IPv6 and MAC addresses.**
 - **The values of sensitive settings,** such as `password`, `DB_PASS`, `apiKey`, `Authorization` and `Cookie` (src/scan/setting_names.stet has the words), in INI, .env, YAML, JSON, XML, connection strings, headers, URLs, flags and logs' lines. So are a URL's password, a bearer token and a private key.
+- **The password in a MySQL address,** from the user's colon to `@tcp(` or `@unix(`. The address begins after the last space, or at the quote that opens its JSON string, and the user's colon is its first that doesn't begin `://`. So `DSN:app:x@tcp(db)` loses its user too, and a password shows in whole or in part if it has a space, begins with `//`, or has a `"` after `{`, `[`, `,` or `":`.
 - **The officer's terms,** in any case, and inside longer words.
 
 The scanners go by a value's shape or the name in front of it. They miss a password in a sentence or in `mysql -pPASSWORD`, and a value that's encoded, as in base64. The officer can list those as terms. A term's case may change its letters, so `YILMAZ` finds `Yılmaz`, and `STRAUSS` finds `Strauß`. NOTES.md lists what else can show.

@@ -155,6 +155,7 @@ fn find_secrets(plain: [u8], unescaped: Unescaped) -> List<Span> {
   json_settings.find(plain, unescaped)
     + find_in_urls(plain, unescaped)
     + credentials.find_doubtful_in_urls(unescaped.mask(plain, angle_brackets))
+    + credentials.find_in_mysql_addresses(plain)
     + credentials.find_bearer_tokens(plain)
     + credentials.find_private_keys(plain)
 }

@@ -248,7 +248,7 @@ table Setting | shape: Str                                    | quoting: Quoting
   systemd     | `Environment="DB_PASSWORD=§" "B=2"`           | :in_string       | `"`
   url         | "at db://app:§@db:5432/app now"               | :bare            | ` "<>`
   mysql       | "DSN=app:§@tcp(db:3306)/shop"                 | :bare            | " "
-  socket      | `{"at":"09:00","dsn":"app:§@unix(/a.sock)/"}` | :in_string       | `"`
+  socket      | `{"at":"09:00","dsn":"app:§@unix(/a.sock)/"}` | :bare            | ` "\`
   cdata       | `<secret><![CDATA[§]]></secret>`              | :bare            | ""
   json        | `{"user":"ann","password":"§","port":80}`     | :backslashed     | `"`
   toml        | "password = \"§\" # old\nport = 80"           | :backslashed     | `"`
@@ -297,7 +297,7 @@ fn Setting.ends_early(self, value: Str) -> Bool {
     :env | :ini | :yaml | :yaml_pair | :shell | :env_list | :collector | :systemd =>
       value.contains(" # ") or value.split(' ').list()[1..].any(is_pair)
     :url => value.contains("://") or value.split('?').list()[1..].any(is_pair)
-    :mysql | :socket => [" ", `{"`, `["`, `,"`, `":"`].any(it => value.contains(it))
+    :mysql => [`{"`, `["`, `,"`, `":"`].any(it => value.contains(it))
     :cdata => value.contains("]]>")
     :sql => value.contains(`\'`)
     else => false

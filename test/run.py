@@ -78,7 +78,7 @@ def check_repetitive_files():
         b"a", b"a@", b"1.", b"a:", b"\\", b" ", b"pwd=", b'pwd="', b"pwd=[[", b"pwd:\n ", b"<pwd>",
         b"<pwd><![CDATA[", b"a://b:", b"Bearer ", b"-----BEGIN ", b"\x1b[", b"pwd=aaaaaa\n" + b"a" * 999,
         b'"', b'"\\n",', b'"\\x",', b'"\\npwd=[\\"",', b'"\\npwd:\\n",', b'"pwd":"\\n",',
-        b'"pwd:\\n",', b'" pwd:\\n",', b'"pwd a\\n",', b'"pwd=\\\\\\n",',
+        b'"pwd:\\n",', b'" pwd:\\n",', b'"pwd a\\n",', b'"pwd=\\\\\\n",', b"a:b@tcp(",
     ]
     in_string = [rb"\n", rb"\\", rb"\ud83d", rb"\npwd=\"", rb"\npwd:\n ", rb"\npw=a\/aaaa\/"]
     files = [unit * (LARGEST // len(unit)) for unit in units]

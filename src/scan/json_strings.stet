@@ -28,7 +28,7 @@ pub fn find_escaped(text: [u8]) -> List<Extent> {
 
 // Other quotes, as in `cd "C:\temp"`, `dir="C:\temp"` or `user: "CORP\tom"`, may be around
 // anything.
-fn opens_string(before: [u8]) -> Bool {
+pub fn opens_string(before: [u8]) -> Bool {
   rest = before.trim_end_chars(setting_values.blanks)
   match rest.last() {
     none | some('\r' | '\n' | '{' | '[' | ',') => true
