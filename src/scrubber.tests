@@ -277,6 +277,19 @@ test "a secret that other scanners missed is followed, though its file was store
   expect ticket.copy_of("tried hunter2=") == "tried [SECRET-1]"
 }
 
+test "a MySQL password is followed from a file that was stored before those were found" {
+  files = ["DSN=app:[REDACTED]@tcp(db:3306)/shop", "tried [REDACTED]"]
+  var state = State {}
+  for at, file in files {
+    store_old_file(edit state, "{at}", file, [])
+    _ = state.attachments.update(("t", "{at}"), it => it.scanned_by = 1)
+  }
+
+  var ticket = Scrubber.load(state, "t")
+  expect files.map(file => ticket.copy_of(file))
+    == ["DSN=app:[SECRET-1]@tcp(db:3306)/shop", "tried [SECRET-1]"]
+}
+
 test "an old file's name has its secrets followed, even if the file isn't text" {
   var state = State {}
   store_old_file(edit state, "a", each("text", "\u{0}"), [])
