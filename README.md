@@ -96,6 +96,7 @@ The numbers are those of the rules in NOTES.md. The proofs are about calls that 
 
 - The scanners: by examples, and by drawn addresses and secrets in each syntax, which have to be found and followed with exactly their own bytes. YAML blocks, terminal codes and letters' cases are tried in their combinations.
 - JSON logs: drawn lines are compared with a plain file, both in one string and with a string for each line.
+- That stored files are scanned again after an edit to the scanners (11): a test fails until `detect.version` is the hash of their code.
 - The routes: each one's roles, and drawn uploads, downloads, terms and restarts against a plain model.
 - That an agent can't learn a value's length, or anything that's in a withheld file.
 - That files and stand-ins survive crashes, failing disks and simultaneous requests.

@@ -12,9 +12,9 @@ import ./scan/unescaped {
 }
 import ./spans { Span }
 
-// Raise this whenever a change finds other secrets in some file. Those that were saved with older
-// files are then found afresh.
-pub const version = 1
+// The hash of the code that finds secrets. When that's edited, a test fails and gives the new hash.
+// The secrets that were saved under any other version are then found afresh.
+pub const version = 2286626355
 
 const code_parameters = ascii_set("0123456789;:?")
 const angle_brackets = ascii_set("<>")
