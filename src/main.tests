@@ -389,6 +389,15 @@ test "a sensitive name's string is hidden whole, and a backslash outside JSON is
   })
 }
 
+test "a term is hidden in a quoted field of CSV, with the escape that it seems to cut"
+    with scenarios {
+  with_desk(desk => {
+    for term in ["robert", "falcon"] { expect add_term(desk.officer, term).status() == 201 }
+    expect desk.copies_of([`1,"CORP\robert","C:\temp\falcon"`, `{"user":"CORP\\robert"}`])
+      == [`1,"CORP[TERM-1]","C:\temp[TERM-2]"`, `{"user":"CORP\\[TERM-3]"}`]
+  })
+}
+
 // A model of the copies
 
 // A word of a file or of its name. `value` is what a copy may hide of it, after the `setting`.
