@@ -58,9 +58,7 @@ pub spec fn Known.is_within(self, found: [Span], unescaped: Unescaped) -> Bool {
   every start: Size {
     every end: Size {
       (if @occurs(unescaped.text.bytes, [], start, end) { unescaped.holds(found, start, end) })
-        and (if @occurs(unescaped.written, unescaped.escapes, start, end) {
-          spans.holds(found, start, end)
-        })
+        and (if @occurs(unescaped.written, [], start, end) { spans.holds(found, start, end) })
     }
   }
 }

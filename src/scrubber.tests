@@ -1,5 +1,7 @@
 import json
+import unicode
 import ./scan/json_strings
+import ./scan/unescaped { Unescaped }
 import ./spans { Span }
 import ./state { Attachment, Term }
 
@@ -222,6 +224,36 @@ test "a match that would cut an escape changes nothing about one that it overlap
   var ticket = ticket_with(`pw=ina\tbc pw=ina\tbc\u00 pw=ab\tcd\nef pw=-ab\tcd\`)
   expect ticket.copy_of(`["\nina\tbc\u00e9","-ab\tcd\nef"]`)
     == `["\n[SECRET-1]\u00e9","-[SECRET-2]"]`
+}
+
+const pieces = `a~ß~田~\n~\t~\\~\"~\u00e9~\ud83d\ude00~"~,"`
+
+type Piece = Int where 0 <= it < 11
+
+test "any part of a file is hidden once it's known, and so is the rest of each escape that it cuts" (
+  mix: List<Piece>,
+  from: u8,
+  size: u8,
+) {
+  file = `1,"` + mix.first_items(12).map(at => pieces.split('~').list()[at]).join("") + `"`
+  chars = file.char_list()[Int(from) % file.char_count()..]
+  part = chars.first_items(2 + Int(size) % 8).map(char => "{char}").join("")
+  known = if each(true, false) {
+    Known { secrets: Lexicon([]), terms: Terms([unicode.upper(part)]) }
+  } else {
+    Known { secrets: Lexicon([copy part.bytes]), terms: Terms([]) }
+  }
+
+  hidden = detect.find_hidden(file, known)
+  for at in file.find_all_bytes(part) {
+    expect hidden.any(span => span.start <= at and at + part.size <= span.end)
+  }
+
+  for escape in Unescaped(file, json_strings.find_escaped(file)).escapes {
+    expect every at in escape.start..escape.end {
+      is_hidden(hidden, at) == is_hidden(hidden, escape.start)
+    }
+  }
 }
 
 // Files that earlier releases stored
