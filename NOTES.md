@@ -14,7 +14,7 @@
 3. Every byte outside the detected values is in the copy, unchanged and in order.
 4. Within a ticket, equal values have the same stand-in and different values have different ones, and a value's stand-in never changes.
 5. A file that can't be read as text never reaches an agent.
-6. Once a term is listed, every later copy hides it, however old the file is.
+6. Once a term is listed, every later copy hides it, as the file is written and as it reads, however old the file is.
 7. A file that was accepted is kept, byte for byte, until its ticket is deleted.
 8. A value inside a JSON string is hidden whole, whatever escapes are in it or beside it.
 9. The same bytes get the same stand-in in a JSON log and in a plain file of the same ticket.
@@ -27,6 +27,7 @@
 - Employees don't get their files back.
 - Detections that overlap become one value, with a stand-in of its own. So a term or a secret that's added later can take in a value that an earlier copy showed separately.
 - A secret of 6 to 2,048 bytes is hidden wherever else it occurs in its ticket, even in an earlier file or inside a word. A shorter or longer one is hidden only where it's set. In a JSON string, an escape counts as the bytes of its character.
+- Where a term or a followed secret would cut an escape, the whole escape is part of the value, so `"CORP\robert"` has another stand-in than `robert`.
 - A value that begins in a JSON string with escapes ends with that string, unless it's a private key or opens a quote, a bracket or an XML element that isn't closed there. Then it goes on in the later strings, as it would in a plain log's later lines, and the JSON between them is hidden with it. So does a YAML block, or a line that ends in a backslash, while each next string with escapes ends with a line break.
 - Some parts of a value count as secrets too: the first word of one that has the rest of its line or string, what's before the first `&` or `;` of one without quotes, each string that a list begins with, what's after the last colon of a MySQL password, and the value of a setting inside it. The other parts of a block or an object aren't followed.
 - A URL's password may have a `<` or a `>` only where that's written as a JSON escape.

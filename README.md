@@ -68,7 +68,7 @@ Inside a JSON string, each escape counts as the character that it stands for, so
 
 **A JSON string begins at a double quote that's first on its line or follows `{`, `[`, `,` or `":`, and runs to its closing quote or the end of the line.** Blanks and a terminal's codes before the quote don't count. If it has a backslash that begins no escape, it isn't one, unless that's an escape that the end of the line has cut short. So a line may have a timestamp before its JSON, or lack its end. The rule's limits:
 - Escapes in other quotes aren't read, as in `msg="a\ntoken=x"`, `msg: "…"` or a string that follows a timestamp by itself. Nor are those of a string that has lost its opening quote.
-- A quoted field of CSV looks like JSON, so in `1,"CORP\nina"` the `\n` is a line break, and the term `nina` isn't found.
+- A quoted field of CSV looks like JSON, so in `1,"CORP\nina"` the `\n` is a line break to the scanners. The term `nina` is still hidden there, and the backslash with it.
 - One level of escapes is read. JSON within a JSON string is scanned as plain text is, so its `"password":"…"` is hidden, but its own `\n` is a backslash and a letter.
 
 **Files that an earlier release stored** get the same copies as new ones, and their secrets are hidden throughout their tickets. Each is scanned again at each of its ticket's copies and listings, which adds up to half a second for each 8 MiB. A stand-in that was given out keeps its value, so where that had too much or too little, as in `hunter22\n`, later copies have another for `hunter22`. Once a new file has been attached, an earlier release won't start on the data.
@@ -80,7 +80,7 @@ The numbers are those of the rules in NOTES.md. The proofs are about calls that 
 ### Proved
 
 - **A copy hides what was found, and keeps the rest (2, 3).** What the scrubber returns for a file or a name is that text, with a stand-in in place of each value that the scanners or the search for terms and secrets reported, and every other byte unchanged and in order. Values are joined just where they overlap. *What the scanners report is only tested.*
-- **Every occurrence of a term or a followed secret is hidden (6),** both in the text as it's written and as it reads once its escapes are undone, unless it would cut an escape. A request's scrubber has every term that's listed, in any case of its ASCII letters, and every secret that was saved with the ticket's files. *Other letters' cases, accents, which secrets are saved, and those of files that are scanned again are only tested. So is that the search for terms finds nothing else.*
+- **Every occurrence of a term or a followed secret is hidden (6),** both in the text as it's written and as it reads once its escapes are undone, and along with the whole of any escape that it cuts. A request's scrubber has every term that's listed, in any case of its ASCII letters, and every secret that was saved with the ticket's files. *Other letters' cases, accents, which secrets are saved, and those of files that are scanned again are only tested. So is that the search for terms finds nothing else.*
 - **Stand-ins match values, and last (4, 9).** In a ticket's table, two values have the same stand-in exactly when their bytes are equal, and scrubbing never changes one. Each new one goes in a batch, which is saved only if no other was saved since the table was loaded. Loading the batches gives the same stand-ins, and a copy isn't returned until the store has taken the batch that it was sent. A request sends at most one. *That this is the scrubber's batch is only tested. So is that a value is found with the same bytes in each syntax.*
 - **Escapes are read rightly, and never cut (8, 10).** In the strings that were taken for JSON, each backslash is read as part of an escape, with the character that RFC 8259 gives it, or U+FFFD for half a surrogate pair. Nothing outside them is. A value that's traced back to the file has the characters that were found, and nothing that's hidden begins or ends inside an escape. *Which strings are JSON, and where a value in one ends, are only tested.*
 - **Only text is scrubbed (5).** A file counts as text exactly when it's UTF-8 with no bytes below a space but those of a terminal's output. The scrubber refuses every other file, and no text.

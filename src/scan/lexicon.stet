@@ -2,7 +2,6 @@
 part proofs/lexicon
 
 import ../spans { Kind, Span }
-import ./unescaped { Escape }
 
 data Needle {
   bytes: List<u8>,
@@ -104,34 +103,30 @@ fn longest_prefix(needles: [Needle], nearest: Size, text: [u8]) -> Size? {
   at
 }
 
-// Whether one of the strings is from `start` to `end`, and cuts none of `escapes` in two.
-pub spec fn Lexicon.occurs(self, text: [u8], escapes: [Escape], start: Int, end: Int) -> Bool {
-  0 <= start < end <= text.size
-    and @has(text[start..end])
-    and not unescaped.cuts(escapes, start)
-    and not unescaped.cuts(escapes, end)
+// Whether one of the strings is from `start` to `end`.
+pub spec fn Lexicon.occurs(self, text: [u8], start: Int, end: Int) -> Bool {
+  0 <= start < end <= text.size and @has(text[start..end])
 }
 
-pub spec fn Lexicon.is_in_occurrence(self, text: [u8], escapes: [Escape], at: Int) -> Bool {
+pub spec fn Lexicon.is_in_occurrence(self, text: [u8], at: Int) -> Bool {
   any start: Size {
-    any end: Size { start <= at < end and @occurs(text, escapes, start, end) }
+    any end: Size { start <= at < end and @occurs(text, start, end) }
   }
 }
 
 // Returns spans that cover every occurrence and nothing else, with those that overlap joined.
-pub fn Lexicon.find(self, text: [u8], kind: Kind, escapes: [Escape] = []) -> List<Span> {
-  proved require unescaped.are_in_order(escapes)
+pub fn Lexicon.find(self, text: [u8], kind: Kind) -> List<Span> {
   claim every start: Size {
     every end: Size {
-      if @occurs(text, escapes, start, end) { spans.holds(result, start, end) }
+      if @occurs(text, start, end) { spans.holds(result, start, end) }
     }
   }
 
   claim every at: Int {
-    if spans.covers(result, at) { @is_in_occurrence(text, escapes, at) }
+    if spans.covers(result, at) { @is_in_occurrence(text, at) }
   }
 
-  claim unescaped.are_whole(result, text, escapes)
+  claim every span in result { span.end <= text.size }
 
   var found = List<Span>()
   if @needles.is_empty() { return found }
@@ -139,7 +134,7 @@ pub fn Lexicon.find(self, text: [u8], kind: Kind, escapes: [Escape] = []) -> Lis
   for start in 0..text.size - @opening_size + 1 {
     invariant every span in found { span.start < start }
 
-    end = @longest_at(text, escapes, start) else continue
+    end = @longest_at(text, start) else continue
     spans.extend(edit found, Span { start, end, kind })
   }
 
@@ -147,27 +142,15 @@ pub fn Lexicon.find(self, text: [u8], kind: Kind, escapes: [Escape] = []) -> Lis
 }
 
 // Returns the end of the longest occurrence at `start`.
-inline fn Lexicon.longest_at(self, text: [u8], escapes: [Escape], start: Size) -> Size? {
-  proved require unescaped.are_in_order(escapes) and start + @opening_size <= text.size
-  claim if result is some(end) { @occurs(text, escapes, start, end) }
+inline fn Lexicon.longest_at(self, text: [u8], start: Size) -> Size? {
+  proved require start + @opening_size <= text.size
+  claim if result is some(end) { @occurs(text, start, end) }
   claim every end: Size {
-    if @occurs(text, escapes, start, end) { result is some(it) and end <= it }
+    if @occurs(text, start, end) { result is some(it) and end <= it }
   }
 
   rest = text[start..]
-  var at = try @longest_beginning(rest)
-  if unescaped.is_inside(escapes, start) { return none }
-  while unescaped.is_inside(escapes, start + @needles[at].bytes.size) {
-    invariant every i in at + 1..@needles.size {
-      if @needles[i].bytes.is_prefix_of(rest) {
-        unescaped.cuts(escapes, start + @needles[i].bytes.size)
-      }
-    }
-
-    proof earlier_prefixes_are_shorter(@needles, at, rest)
-    at = try @needles[at].shorter
-  }
-
+  at = try @longest_beginning(rest)
   proof earlier_prefixes_are_shorter(@needles, at, rest)
   start + @needles[at].bytes.size
 }

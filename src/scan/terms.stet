@@ -5,7 +5,6 @@ import unicode
 import ../spans { Span }
 import ./lexicon { Lexicon }
 import ./respelled
-import ./unescaped { Escape }
 
 pub type Terms { lexicon: Lexicon }
 
@@ -42,41 +41,33 @@ fn other_forms(term: Str) -> List<List<u8>> {
   forms
 }
 
-// Whether a term is from `start` to `end`, and cuts none of `escapes` in two.
-pub spec fn Terms.occurs(self, text: [u8], escapes: [Escape], start: Int, end: Int) -> Bool {
+// Whether a term is from `start` to `end`.
+pub spec fn Terms.occurs(self, text: [u8], start: Int, end: Int) -> Bool {
   0 <= start < end <= text.size
     and text.is_boundary(start)
     and text.is_boundary(end)
     and @has(text[start..end])
-    and not unescaped.cuts(escapes, start)
-    and not unescaped.cuts(escapes, end)
 }
 
-pub fn Terms.find(self, text: Str, escapes: [Escape] = []) -> List<Span> {
-  proved require unescaped.are_in_order(escapes)
+pub fn Terms.find(self, text: Str) -> List<Span> {
   claim every start: Size {
     every end: Size {
-      if @occurs(text.bytes, escapes, start, end) { spans.holds(result, start, end) }
+      if @occurs(text.bytes, start, end) { spans.holds(result, start, end) }
     }
   }
 
-  claim unescaped.are_whole(result, text.bytes, escapes)
+  claim every span in result { span.end <= text.size }
 
   prove every start: Size {
     every end: Size {
-      if @occurs(text.bytes, escapes, start, end) {
-        @lexicon.occurs(folded(text.bytes), escapes, start, end)
-      }
+      if @occurs(text.bytes, start, end) { @lexicon.occurs(folded(text.bytes), start, end) }
     }
   } by {
     part_is_folded_in_place(text.bytes, start, end)
   }
 
   proof folding_keeps_size(text.bytes)
-  found = @lexicon.find(fold(text), :term, escapes)
-
-  // A text that has escapes is also searched as it reads, where it has none.
-  if escapes.is_empty() { found + @find_respelled(text) } else { found }
+  @lexicon.find(fold(text), :term) + @find_respelled(text)
 }
 
 fn Terms.find_respelled(self, text: Str) -> List<Span> {

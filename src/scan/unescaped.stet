@@ -207,9 +207,36 @@ pub spec fn are_whole(found: [Span], written: [u8], escapes: [Escape]) -> Bool {
   }
 }
 
-pub fn is_inside(escapes: [Escape], at: Size) -> Bool {
-  claim if are_in_order(escapes) { result == cuts(escapes, at) }
+// Widens each span of what was written, so that it has the whole of any escape that it cuts.
+pub fn Unescaped.all_widened(self, found: [Span]) -> List<Span> {
+  proved require every span in found { span.end <= @written.size }
+  claim are_whole(result, @written, @escapes)
+  claim every span in found { spans.holds(result, span.start, span.end) }
 
-  before = escapes.partition_point(escape => escape.start < at)
-  escapes[..before].last() is some(last) and at < last.end
+  found.map(span => @widened(span))
+}
+
+fn Unescaped.widened(self, span: Span) -> Span {
+  proved require span.end <= @written.size
+  claim result.start <= span.start and span.end <= result.end <= @written.size
+  claim not cuts(@escapes, result.start) and not cuts(@escapes, result.end)
+
+  // It takes in nothing else.
+  claim every at in result.start + 1..=span.start { cuts(@escapes, at) }
+  claim every at in span.end..result.end { cuts(@escapes, at) }
+
+  Span {
+    ..span,
+    start: @escape_around(span.start)?.start else span.start,
+    end: @escape_around(span.end)?.end else span.end,
+  }
+}
+
+fn Unescaped.escape_around(self, at: Size) -> Escape? {
+  claim (result is not none) == cuts(@escapes, at)
+  claim if result is some(escape) { @escapes.has(escape) and escape.start < at < escape.end }
+
+  before = @escapes.partition_point(escape => escape.start < at)
+  last = try @escapes[..before].last()
+  if at < last.end { last } else { none }
 }

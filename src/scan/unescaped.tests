@@ -26,6 +26,6 @@ test "any part of a string that the library wrote is read back, and traced to it
   span = unescaped.as_written(Span { start, end: start + part.size, kind: :term })
   expect span.start == 1 + inside_quotes(before).size
   expect span.end - span.start == inside_quotes(part).size
-  expect not is_inside(unescaped.escapes, span.start) and not is_inside(unescaped.escapes, span.end)
-  expect is_inside(unescaped.escapes, span.end - 1)
+  expect unescaped.widened(span) == span
+  expect unescaped.widened(Span { ..span, end: span.end - 1 }) == span
 }
