@@ -398,6 +398,36 @@ test "a term is hidden in a quoted field of CSV, with the escape that it seems t
   })
 }
 
+// Color codes
+
+// Puts in the codes that grep writes around a match.
+fn highlighted(text: Str) -> Text {
+  text.replace("‹", "\u{1b}[01;31m\u{1b}[K").replace("›", "\u{1b}[m\u{1b}[K")
+}
+
+test "a value is hidden though it or its name is partly highlighted" with scenarios {
+  (file, expected) = each(
+    ("DB_‹PASS›WORD=hunter22", "DB_‹PASS›WORD=[SECRET-1]"),
+    ("ann@‹example›.com at ‹10.20›.30.40 on Fal‹con›", "[EMAIL-1] at ‹[IP-2] on [TERM-3]›"),
+    (`{"log":"to ann@\u001b[31mexample\u001b[0m.com\n"}`, `{"log":"to [EMAIL-1]\n"}`),
+    (`{"password":"‹hunter22›"} hunter22`, `{"password":"‹[SECRET-1]›"} [SECRET-1]`),
+    ("Authorization: ‹Bearer› hunter22", "Authorization: ‹Bearer› [SECRET-1]"),
+  )
+  with_desk(desk => {
+    expect add_term(desk.officer, "falcon").status() == 201
+    expect desk.copies_of([highlighted(file)]) == [highlighted(expected)]
+  })
+}
+
+test "a highlighted secret is followed, with any highlighting or none" with scenarios {
+  with_desk(desk => {
+    expect desk.copies_of([
+      highlighted("token=‹Zq81›kfw2"),
+      highlighted("saw Zq81kfw2 and Zq‹81›kfw2"),
+    ]) == [highlighted("token=‹[SECRET-1]"), "saw [SECRET-2] and [SECRET-3]"]
+  })
+}
+
 // A model of the copies
 
 // A word of a file or of its name. `value` is what a copy may hide of it, after the `setting`.
