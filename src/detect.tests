@@ -3,7 +3,9 @@ import fnv
 import json
 import ./scan/helpers { marked }
 
-fn mark(text: Str) -> Text { marked(text, find(text)) }
+fn mark(text: Str) -> Text {
+  marked(text, find_hidden(text, Known { secrets: Lexicon([]), terms: Terms([]) }))
+}
 
 // Returns what a copy would show of a text that `mark` returned.
 fn outside_marks(text: Str) -> Text {
@@ -321,6 +323,14 @@ test "a setting's value has the same extent in each syntax, whatever is inside i
     if not setting.ends_early(value) {
       expect_extent(setting.shape, setting.spell(value) else continue)
     }
+  }
+}
+
+test "a color code inside a value is hidden with it, and one before or after it stays" {
+  value = "§«hun§ter§22»§".replace("§", each("\u{1b}[m", "\u{1b}[01;31m\u{1b}[K"))
+  for setting in Setting.all {
+    expected = setting.shape.replace("§", value) + "\n"
+    expect_marks([expected, in_container(expected)])
   }
 }
 
