@@ -1,11 +1,6 @@
 # Notes
 
 ## Open questions
-- **Should a setting that begins a quoted string have all of it?** Today it does, since `"DB_PASSWORD=two words"` would otherwise show `words`. The price is that all three words of `{"msg":"token=abc was refused"}` are hidden, as they are in a plain log.
-- **Should a string with no line break count as a whole line in other ways too?** Today it doesn't, so a collector that strips line breaks shows `{"log":"requirepass hunter2"}` and a YAML block's later lines. The alternative hides `changed` in `{"msg":"password changed"}`, and then throughout its ticket.
-- **Should escapes be read outside JSON strings?** Today they aren't, so logfmt's `msg="a\ntoken=x"` shows `x`. The alternative misreads `dir="C:\temp"`.
-- **Should a terminal's code inside a value be skipped?** Today it's read as a space, so an address, a secret or a term that `grep --color` has partly highlighted can show. Skipping it would hide the code along with the value.
-- **Should a withheld file's secrets be followed?** Today they aren't, so a password that's set in a UTF-16 settings file shows where a log merely repeats it. The alternative tells an agent something about the withheld file.
 - **Should a file that's built to be slow be refused?** Today it isn't. Thousands of secrets that each begin with the one before can make a copy take 45 s or more, and two full tickets like that hold up other copies meanwhile.
 
 ## Rules that must always hold
@@ -20,6 +15,7 @@
 9. The same bytes get the same stand-in in a JSON log and in a plain file of the same ticket.
 10. No escape is cut in two, and one that's outside a value is left unchanged.
 11. A followed secret is hidden throughout its ticket, however old the file that sets it.
+12. Adding color codes to a log never shows a value that the same log hides without them.
 
 ## Other rules
 - Values are compared byte for byte as they're written, so `Ann@example.com` and `ann@example.com` get different stand-ins.
@@ -31,11 +27,12 @@
 - A value that begins in a JSON string with escapes ends with that string, unless it's a private key or opens a quote, a bracket or an XML element that isn't closed there. Then it goes on in the later strings, as it would in a plain log's later lines, and the JSON between them is hidden with it. So does a YAML block, or a line that ends in a backslash, while each next string with escapes ends with a line break.
 - Some parts of a value count as secrets too: the first word of one that has the rest of its line or string, what's before the first `&` or `;` of one without quotes, each string that a list begins with, what's after the last colon of a MySQL password, and the value of a setting inside it. The other parts of a block or an object aren't followed.
 - A URL's password may have a `<` or a `>` only where that's written as a JSON escape.
+- A secret that's set with a color code in it is followed both with and without it. One that has 6 bytes only with the codes just inside its quotes is followed, and hidden, along with those.
 - In doubt, more is hidden: a version such as `1.2.3.4` counts as an address, and `expired` in `token: expired` as a secret.
 - A setting that begins its line has the rest of the line as its value, up to ` # ` or another `name=`. One that begins a quoted string has the rest of that in the same way. In the middle of a line, a value without quotes is one word, unless it's in brackets or a connection string.
 - Where bytes can be read in two ways, a value's first or last character may be taken for syntax, and show, as in `token=>abc` and `token=abc, next`. A value that begins with a quote ends at the next one, unless a letter or a digit follows that, or a shell spelled it as `'\''`. A backslash escapes a quote in any syntax.
 - A URL's password runs to the last `@` before the query, even if that takes in a port and a path. But in an `http` or `ws` URL, one with a plain `/`, `?` or `#` may be missed, as in `https://app:123/abc@host`, or cut short.
-- These show in whole or in part: a password in an address with no `://`, `@tcp(` or `@unix(`, as in `app:x@db`; an XML value that comes before its name, or whose element is cut short; and in YAML, a block that's commented out or colored, and the rest of a value without quotes that wraps or follows a quoted name.
+- These show in whole or in part: a password in an address with no `://`, `@tcp(` or `@unix(`, as in `app:x@db`; an XML value that comes before its name, or whose element is cut short; and in YAML, a block that's commented out, and the rest of a value without quotes that wraps or follows a quoted name.
 - An email address needs a dot in its domain, so `root@localhost` isn't one. It takes in any letters that touch it, as Chinese text does. Its name has only letters, digits and `._%+-'`, so `r&d@example.com` shows `r&`.
 - A term's spaces and punctuation have to match as they were listed, so `Ann Lee` doesn't find `Ann%20Lee`.
 - Text means UTF-8, so UTF-16 and Latin-1 files are withheld. A withheld file is still listed, with its name scrubbed.

@@ -62,12 +62,20 @@ A file may have 8 MiB, a ticket 100 files and 32 MiB, and an employee 10,000 tic
 
 The scanners go by a value's shape or the name in front of it. They miss a password in a sentence or in `mysql -pPASSWORD`, and a value that's encoded, as in base64. The officer can list those as terms. A term's case may change its letters, so `YILMAZ` finds `Yılmaz`, and `STRAUSS` finds `Strauß`. NOTES.md lists what else can show.
 
+A withheld file's secrets aren't followed, apart from those in its name. So a password that's set in a UTF-16 settings file shows where a log merely repeats it.
+
+### Color codes
+
+Whatever would be found with the color codes (`ESC[…m` and `ESC[K`) taken out is found with them in, as in the output of `grep --color=always`, and in JSON strings too. A code inside a value is hidden with it, and one before or after it stays. Values are compared as they're written, so a highlighted one may have its own stand-in.
+
+A file is also read with each code as spaces, since a code may be all that parts two words. That can hide more: with `PASS` highlighted at the start of a line, all of `WORD=hunter22` is taken for its value. A value is missed if it needs one code read as a space and another taken out. A terminal's other codes are only read as spaces, so a value with one inside it can show.
+
 ### JSON logs
 
-Inside a JSON string, each escape counts as the character that it stands for, so `\n` ends a line and `M\u00fcller` is the term `Müller`. The copy is still made from the file's own bytes: an escape in a value is hidden with it, and one beside it stays as it was. Values are compared as they're written, so two spellings of one get two stand-ins. A string that ends with `\n` is taken for whole lines, so a container's log, which has one for each line, is read as the plain log would be. In any other string, a setting at its start has the rest of the string as its value.
+Inside a JSON string, each escape counts as the character that it stands for, so `\n` ends a line and `M\u00fcller` is the term `Müller`. The copy is still made from the file's own bytes: an escape in a value is hidden with it, and one beside it stays as it was. Values are compared as they're written, so two spellings of one get two stand-ins. A string that ends with `\n` is taken for whole lines, so a container's log, which has one for each line, is read as the plain log would be. In any other string, a setting at its start has the rest of the string as its value, so all three words of `{"msg":"token=abc was refused"}` are hidden. Such a string isn't otherwise a whole line, so a collector that strips line breaks shows `{"log":"requirepass hunter2"}`, and a YAML block's later lines.
 
 **A JSON string begins at a double quote that's first on its line or follows `{`, `[`, `,` or `":`, and runs to its closing quote or the end of the line.** Blanks and a terminal's codes before the quote don't count. If it has a backslash that begins no escape, it isn't one, unless that's an escape that the end of the line has cut short. So a line may have a timestamp before its JSON, or lack its end. The rule's limits:
-- Escapes in other quotes aren't read, as in `msg="a\ntoken=x"`, `msg: "…"` or a string that follows a timestamp by itself. Nor are those of a string that has lost its opening quote.
+- Escapes outside JSON strings aren't read, so `msg="a\ntoken=x"` shows `x`. That goes for `msg: "…"` too, and for a string that follows a timestamp by itself or has lost its opening quote.
 - A quoted field of CSV looks like JSON, so in `1,"CORP\nina"` the `\n` is a line break to the scanners. The term `nina` is still hidden there, and the backslash with it.
 - One level of escapes is read. JSON within a JSON string is scanned as plain text is, so its `"password":"…"` is hidden, but its own `\n` is a backslash and a letter.
 
@@ -81,6 +89,7 @@ The numbers are those of the rules in NOTES.md. The proofs are about calls that 
 
 - **A copy hides what was found, and keeps the rest (2, 3).** What the scrubber returns for a file or a name is that text, with a stand-in in place of each value that the scanners or the search for terms and secrets reported, and every other byte unchanged and in order. Values are joined just where they overlap. *What the scanners report is only tested.*
 - **Every occurrence of a term or a followed secret is hidden (6),** both in the text as it's written and as it reads once its escapes are undone, and along with the whole of any escape that it cuts. A request's scrubber has every term that's listed, in any case of its ASCII letters, and every secret that was saved with the ticket's files. *Other letters' cases, accents, which secrets are saved, and those of files that are scanned again are only tested. So is that the search for terms finds nothing else.*
+- **What's hidden without the color codes is hidden with them (12),** given the same terms and followed secrets, from the value's first byte in the file to its last. *Which bytes are taken out as codes, and that a colored file's secrets are followed, are only tested.*
 - **Stand-ins match values, and last (4, 9).** In a ticket's table, two values have the same stand-in exactly when their bytes are equal, and scrubbing never changes one. Each new one goes in a batch, which is saved only if no other was saved since the table was loaded. Loading the batches gives the same stand-ins, and a copy isn't returned until the store has taken the batch that it was sent. A request sends at most one. *That this is the scrubber's batch is only tested. So is that a value is found with the same bytes in each syntax.*
 - **Escapes are read rightly, and never cut (8, 10).** In the strings that were taken for JSON, each backslash is read as part of an escape, with the character that RFC 8259 gives it, or U+FFFD for half a surrogate pair. Nothing outside them is. A value that's traced back to the file has the characters that were found, and nothing that's hidden begins or ends inside an escape. *Which strings are JSON, and where a value in one ends, are only tested.*
 - **Only text is scrubbed (5).** A file counts as text exactly when it's UTF-8 with no bytes below a space but those of a terminal's output. The scrubber refuses every other file, and no text.
@@ -95,6 +104,7 @@ The numbers are those of the rules in NOTES.md. The proofs are about calls that 
 ### Only tested
 
 - The scanners: by examples, and by drawn addresses and secrets in each syntax, which have to be found and followed with exactly their own bytes. YAML blocks, terminal codes and letters' cases are tried in their combinations.
+- Color codes: drawn codes are put anywhere in drawn lines, plain or JSON, which are compared with the lines without them.
 - JSON logs: drawn lines are compared with a plain file, both in one string and with a string for each line.
 - That stored files are scanned again after an edit to the scanners (11): a test fails until `detect.version` is the hash of their code.
 - The routes: each one's roles, and drawn uploads, downloads, terms and restarts against a plain model.

@@ -93,7 +93,8 @@ def repetitive_files():
     units = [
         b'pwd="a"b ', b"'pwd=a ", b"; pwd=a ", b'"pwd":["a",', b"a pwd=[a ", b"#pwd:\n",
         b"pwd:#\n#\n", b"pwd:&\n ", b'<a key="pwd"', b'a key="pwd', b"pwd</key><value>",
-        b"<pwd><value><![CDATA[", b"a://b:?", "ß".encode(),
+        b"<pwd><value><![CDATA[", b"a://b:?", "ß".encode(), b"\x1b[m", b"1\x1b[Km", b'pw="\x1b[m',
+        b'"\\u001b[m",',
     ]
     for unit in units:
         ticket = open_ticket(employee)

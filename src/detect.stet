@@ -1,20 +1,24 @@
 // Runs all the scanners over a text. Each escape in a JSON string counts as its character.
+// A text with color codes is read twice: with each code as spaces, and with the codes taken out.
 import ./readable
+import ./scan/colors { code_parameters, Uncolored }
 import ./scan/credentials
 import ./scan/emails
 import ./scan/networks
 import ./scan/json_settings
 import ./scan/json_strings
 import ./scan/lexicon { Lexicon }
+import ./scan/setting_values { Extent }
 import ./scan/terms { Terms }
 import ./scan/unescaped { are_whole, reading, Unescaped, wider_spans_hold_more }
 import ./spans { Span }
 
 // The hash of the code that finds secrets. When that's edited, a test fails and gives the new hash.
 // The secrets that were saved under any other version are then found afresh.
-pub const version = 2184309986
+pub const version = 1918011587
 
-const code_parameters = ascii_set("0123456789;:?")
+const shortest_followed = 6
+const longest_followed = 2048
 const angle_brackets = ascii_set("<>")
 
 // The spans may overlap. Of two that are the same, the earlier one gives the stand-in its label.
@@ -28,13 +32,13 @@ pub fn find(text: Str) -> List<Span> {
 
 // Returns places in the unescaped text.
 fn scan(unescaped: Unescaped) -> List<Span> {
-  claim last find_secrets(_, _) returned secrets
+  claim last find_trimmed_secrets(_, _) returned secrets
     and last emails.find(_) returned addresses
     and last networks.find(_) returned hosts
     and result == secrets + addresses + hosts
 
   var plain = without_codes(unescaped.text)
-  var found = find_secrets(plain, unescaped)
+  var found = find_trimmed_secrets(plain, unescaped)
 
   // Otherwise `ann:hunter2@db.example` would have an email address that takes in its host.
   for password in find_in_urls(plain, unescaped) { plain[password.end] = ' ' }
@@ -61,8 +65,58 @@ pub spec fn Known.is_within(self, found: [Span], unescaped: Unescaped) -> Bool {
   }
 }
 
-// Returns all that a copy hides: what the scanners find, and the known strings.
+// Returns all that a copy hides.
 pub fn find_hidden(text: Str, known: Known) -> List<Span> {
+  claim spans.are_apart(result) and are_whole(result, text.bytes, unescape(text).escapes)
+  claim every span in find(text) { spans.holds(result, span.start, span.end) }
+  claim known.is_within(result, unescape(text))
+
+  // Whatever would be hidden with the color codes taken out is hidden with them in.
+  claim if uncolor(text) is some(uncolored) {
+    holds_all(result, uncolored, find_as_is(uncolored.text, known))
+  }
+
+  // Nothing else is hidden.
+  claim every at: Int {
+    if spans.covers(result, at) and not spans.covers(find_as_is(text, known), at) {
+      uncolor(text) is some(uncolored)
+        and spans.covers(
+          unescape(text).all_widened(find_uncolored(uncolored, known, find_as_is(text, known))),
+          at,
+        )
+    }
+  }
+
+  as_is = find_as_is(text, known)
+  uncolored = uncolor(text) else return as_is
+  found = find_uncolored(uncolored, known, as_is)
+  hidden = spans.merge(unescape(text).all_widened(found) + as_is)
+  proof wider_spans_hold_more(unescape(text), find_as_is(text, known), hidden)
+  hidden
+}
+
+// Whether each of `found`, which are in the uncolored text, is inside one of `written`, from where
+// its first byte was written to where its last was.
+spec fn holds_all(written: [Span], uncolored: Uncolored, found: [Span]) -> Bool {
+  every span in found {
+    span.end <= uncolored.places.size
+      and spans.holds(written, uncolored.places[span.start], uncolored.places[span.end - 1] + 1)
+  }
+}
+
+// Returns places in what was written. A code may be inside an escape, which only shows once it's
+// taken out, so this also has the rest of any such escape that `as_is` cuts.
+fn find_uncolored(uncolored: Uncolored, known: Known, as_is: [Span]) -> List<Span> {
+  claim holds_all(result, uncolored, find_as_is(uncolored.text, known))
+  claim every span in result { span.end <= uncolored.written.size }
+
+  found = find_as_is(uncolored.text, known)
+  whole = unescape(uncolored.text).all_widened(as_is.filter_map(span => uncolored.left_of(span)))
+  (found + whole).map(span => uncolored.as_written(span))
+}
+
+// Returns what the scanners find, and the known strings, with no codes taken out.
+fn find_as_is(text: Str, known: Known) -> List<Span> {
   claim spans.are_apart(result) and are_whole(result, text.bytes, unescape(text).escapes)
   claim every span in find(text) { spans.holds(result, span.start, span.end) }
   claim known.is_within(result, unescape(text))
@@ -123,27 +177,63 @@ pub fn secrets_of_file(name: Str, file: [u8]) -> List<List<u8>> {
 // repeats a password from a settings file. To hide a shorter one, such as `1` or `true`, everywhere
 // would wreck the logs and give it away. A longer one could make the search slow.
 pub fn secrets_to_follow(text: Str) -> List<List<u8>> {
-  unescaped = unescape(text)
-  plain = without_codes(unescaped.text)
   var secrets = Set<List<u8>>()
-  for span in find_secrets(plain, unescaped) {
-    if not (6 <= span.end - span.start <= 2048) { continue }
-    secrets.add(copy unescaped.text.bytes[span.start..span.end])
+  add_secrets(edit secrets, text)
+  if uncolor(text) is some(uncolored) { add_secrets(edit secrets, uncolored.text) }
+  secrets.keys()
+}
+
+fn add_secrets(edit secrets: Set<List<u8>>, text: Str) {
+  unescaped = unescape(text)
+  (plain, codes) = (without_codes(unescaped.text), colors.find(unescaped.text))
+  for found in find_secrets(plain, unescaped) {
+    trimmed = colors.trim(found, plain, codes) else continue
+
+    // The codes beside a short secret set it apart from the same word elsewhere.
+    span = if trimmed.end - trimmed.start < shortest_followed { found } else { trimmed }
+    secret = unescaped.text[span.start..span.end]
+    if secret.has(0x1b) {
+      follow(edit secrets, Uncolored(secret).without(colors.find(secret)).text)
+    }
+
+    follow(edit secrets, secret)
 
     // Its escaped spelling may be repeated too, where that isn't taken for JSON.
     written = unescaped.as_written(span)
-    if span.end - span.start < written.end - written.start <= 2048 {
-      secrets.add(copy text.bytes[written.start..written.end])
+    if shortest_followed <= secret.size < written.end - written.start {
+      follow(edit secrets, text[written.start..written.end])
     }
   }
+}
 
-  secrets.keys()
+fn follow(edit secrets: Set<List<u8>>, secret: Str) {
+  if shortest_followed <= secret.size <= longest_followed { secrets.add(copy secret.bytes) }
+}
+
+// Takes out the color codes, and then those that are spelled with escapes. Returns none if there
+// aren't any.
+fn uncolor(text: Str) -> Uncolored? {
+  claim if result is some(uncolored) { uncolored.written == text.bytes }
+
+  if not text.has(0x1b) and not text.contains(`\u001`) { return none }
+  bare = Uncolored(text).without(colors.find(text))
+  unescaped = unescape(bare.text)
+  uncolored = bare.without(colors.find(unescaped.text).map(code => {
+    Extent { start: unescaped.written_place(code.start), end: unescaped.written_place(code.end) }
+  }))
+
+  if uncolored.text.size < text.size { uncolored } else { none }
 }
 
 fn unescape(text: Str) -> Unescaped {
   claim result.written == text.bytes
 
   Unescaped(text, json_strings.find_escaped(without_codes(text)))
+}
+
+fn find_trimmed_secrets(plain: [u8], unescaped: Unescaped) -> List<Span> {
+  codes = colors.find(unescaped.text)
+  find_secrets(plain, unescaped).filter_map(span => colors.trim(span, plain, codes))
 }
 
 fn find_secrets(plain: [u8], unescaped: Unescaped) -> List<Span> {

@@ -168,7 +168,8 @@ fn is_hidden(found: [Span], at: Int) -> Bool { found.any(span => span.start <= a
 // Equal bytes are proved to get one stand-in, so this compares what the scanners find.
 fn expect_same_in_container(plain: Str, style: u16, frame: LineFrame) {
   log = container_log(plain, style, frame)
-  (in_plain, in_log) = (spans.merge(detect.find(plain)), spans.merge(detect.find(log.text)))
+  nothing = Known { secrets: Lexicon([]), terms: Terms([]) }
+  (in_plain, in_log) = (detect.find_hidden(plain, nothing), detect.find_hidden(log.text, nothing))
   for at, byte in plain.bytes {
     if byte.is_space() { continue }
     expect (at, is_hidden(in_log, log.places[at].start)) == (at, is_hidden(in_plain, at))

@@ -27,6 +27,12 @@ pub fn Extent.span(self) -> Span? {
   if @start < @end { Span { start: @start, end: @end, kind: :secret } } else { none }
 }
 
+// `extents` are in order.
+pub fn is_in(extents: [Extent], at: Size) -> Bool {
+  extents.get(extents.partition_point(extent => extent.end <= at)) is some(next)
+    and next.start <= at
+}
+
 // What's open on a line at the place that has been read up to.
 pub type Line {
   pub readonly start: Size = 0,

@@ -2,7 +2,7 @@
 import ../spans { Span }
 import ./nested_values
 import ./setting_names
-import ./setting_values { blanks, Extent, Line, name_bytes, Reach, spaces }
+import ./setting_values { blanks, Extent, is_in, Line, name_bytes, Reach, spaces }
 import ./unescaped { masked }
 
 const masks = ascii_set_where(c => c == masked)
@@ -64,11 +64,6 @@ fn may_name_element(text: [u8], name: Name) -> Bool {
 
 fn element_value(text: [u8], name: Name) -> Extent? {
   nested_values.element(text, name.end) else nested_values.next_element(text, name.end)
-}
-
-fn is_in(extents: [Extent], at: Size) -> Bool {
-  extents.get(extents.partition_point(extent => extent.end <= at)) is some(next)
-    and next.start <= at
 }
 
 fn Scan.read_value(edit self, text: [u8], name: Name, start: Size) {

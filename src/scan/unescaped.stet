@@ -179,7 +179,7 @@ pub fn Unescaped.all_as_written(self, found: [Span]) -> List<Span> {
   found.map(span => @as_written(span))
 }
 
-fn Unescaped.written_place(self, at: Size) -> Size {
+pub fn Unescaped.written_place(self, at: Size) -> Size {
   require at <= @text.size and @text.is_boundary(at)
   claim @is_same_place(result, at)
 
