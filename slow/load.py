@@ -11,7 +11,7 @@ from concurrent.futures import ThreadPoolExecutor
 from pathlib import Path
 
 sys.path.insert(0, str(Path(__file__).resolve().parent.parent / "test"))
-from desk import LARGEST, attach, call, hire, log_in, open_ticket, start
+from desk import LARGEST, attach, call, hire, log_in, open_ticket, overlapping, start
 
 
 def different_secrets(number):
@@ -79,9 +79,8 @@ def stored_size():
 
 def overlapping_secrets():
     """However its values overlap, a file takes disk in proportion to what its quota counts."""
-    quotes = [b"\\" * depth + mark for depth in range(8) for mark in [b'"', b"'", b"`"]]
     for kinds in [1, 2, 3, 6, 12, 24]:
-        file = b"".join(b"pw=%s%050x " % (quotes[n % kinds], n) for n in range(36_000))
+        file = overlapping(kinds, 36_000)
         ticket, before = open_ticket(employee), stored_size()
         attach(employee, ticket, file + b"\npin=hunter22")
         assert stored_size() - before < 8 * len(file), (kinds, stored_size() - before, len(file))

@@ -58,3 +58,9 @@ def open_ticket(employee):
 def attach(employee, ticket, file):
     reply = call(employee, "POST", f"{ticket}/attachments?name=falcon.log", file, 201)
     return f"{ticket}/attachments/{json.loads(reply)['id']}"
+
+
+def overlapping(kinds, count):
+    """Returns settings with up to 24 kinds of quote. Each runs on to the next quote of its kind."""
+    quotes = [b"\\" * depth + mark for depth in range(8) for mark in [b'"', b"'", b"`"]]
+    return b"".join(b"pw=%s%050x " % (quotes[n % kinds], n) for n in range(count))
