@@ -4,9 +4,11 @@
 #
 #     stet build && PROGRAM=$PWD/tmp/main PORT=8090 slow/load.py
 import os
+import random
 import re
 import sys
 import tempfile
+import time
 from concurrent.futures import ThreadPoolExecutor
 from pathlib import Path
 
@@ -87,6 +89,36 @@ def overlapping_secrets():
         assert b"hunter22" not in call(agent, "GET", attach(employee, ticket, b"tried hunter22"))
 
 
+def settings(secrets):
+    return b"".join(b"pw=%s\n" % secret for secret in secrets)
+
+
+def seconds_for_copy(files):
+    """Times the copy of the last file of a new ticket."""
+    ticket = open_ticket(employee)
+    last = [attach(employee, ticket, file) for file in files][-1]
+    started = time.monotonic()
+    call(agent, "GET", last)
+    return time.monotonic() - started
+
+
+def similar_secrets():
+    """Whatever its secrets share with each other or a file, a ticket is about as fast as any."""
+    heaviest = seconds_for_copy([different_secrets(number) for number in range(4)])
+    a, block = b"a", random.Random(1).randbytes(2040).hex().encode()
+    families = {
+        "nested": [settings(a * size for size in range(6, 2049))],
+        "nested, with one after": [settings(a * size for size in range(6, 2049)), b"pw=aaaaaab"],
+        "branching": [settings(a * size + b"b" for size in range(6, 2048))],
+        "long": [settings(a * 2040 + b"%d%04x" % (k, n) for n in range(4000)) for k in range(3)],
+        "sliding": [settings((block * 2)[n : n + 2048 - k] for n in range(4080)) for k in range(3)],
+    }
+    for name, files in families.items():
+        for unit in [block] if name == "sliding" else [a, a * 50 + b"b", a * 1500 + b"b"]:
+            seconds = seconds_for_copy(files + [(unit * (LARGEST // len(unit) + 1))[:LARGEST]])
+            assert seconds < 2 * heaviest, (name, len(unit), seconds, heaviest)
+
+
 def repetitive_files():
     """More files that would outlast the time limit if a scanner took quadratic time."""
     units = [
@@ -102,7 +134,7 @@ def repetitive_files():
 
 checks = [
     most_values, heaviest_ticket, one_ticket_at_once, many_tickets_at_once, overlapping_secrets,
-    repetitive_files,
+    similar_secrets, repetitive_files,
 ]
 for check in checks:
     if sys.argv[1:] and check.__name__ not in sys.argv[1:]:
