@@ -1,4 +1,5 @@
-// Finds every place where any of a list of strings occurs, in time that barely grows with the list.
+// Finds every place where any of a list of strings occurs, in time that barely grows with the list,
+// however alike its strings are.
 part proofs/lexicon
 
 import ../spans { Kind, Span }
@@ -7,17 +8,30 @@ data Needle {
   bytes: List<u8>,
   // The longest other needle that this one begins with.
   shorter: Size?,
+  // A needle that's further down that chain, or else this one, and how many links away it is.
+  shortcut: u32,
+  links: u32,
 }
 
 data Run { first: Size, end: Size }
 
+fn Run.middle(self) -> Size { (@first + @end) / 2 }
+
+// A binary search looks at a needle when just those from `first` up to `end` are left. This has how
+// many bytes it begins with in common with the needle on each side of those.
+data Pivot { first: u32 = 0, end: u32 = 0, with_before: u32 = 0, with_after: u32 = 0 }
+
+// An opening is hashed at every place in a text, so it mustn't be long.
+const max_opening_size = 16
+
 pub type Lexicon {
   needles: List<Needle>,
+  pivots: List<Pivot>,
   // The needles that begin with each `opening_size` bytes. Most places in a text match none.
   by_opening: Map<List<u8>, Run>,
   opening_size: Size,
 }
-  claim are_in_order(@needles) and are_linked(@needles)
+  claim are_in_order(@needles) and are_linked(@needles) and are_measured(@needles, @pivots)
   claim every needle in @needles { needle.bytes.size >= @opening_size > 0 }
   claim are_indexed(@needles, @by_opening, @opening_size)
 
@@ -32,13 +46,14 @@ pub fn Lexicon.new(take strings: List<List<u8>>) -> Lexicon {
   strings.sort()
   strings.dedup()
   prove every string in old strings { strings.has(string) }
-  opening_size = strings.map(string => string.size).min() else 0
+  opening_size = min(strings.map(string => string.size).min() else 0, max_opening_size)
   needles = link(strings)
   prove every string in old strings {
     any needle in needles { needle.bytes == string }
   }
 
-  Lexicon { by_opening: index(needles, opening_size), needles, opening_size }
+  by_opening = index(needles, opening_size)
+  Lexicon { pivots: measure(needles, by_opening), needles, by_opening, opening_size }
 }
 
 fn link(take sorted: List<List<u8>>) -> List<Needle> {
@@ -55,11 +70,66 @@ fn link(take sorted: List<List<u8>>) -> List<Needle> {
     invariant needles.size == at
     invariant every i, needle in needles { needle.bytes == (old sorted)[i] }
 
-    shorter = if at > 0 { longest_prefix(needles, at - 1, bytes) } else { none }
-    needles.push(Needle { bytes, shorter })
+    shorter = if at > 0 { longest_prefix(needles, at - 1, bytes, 0) } else { none }
+    (shortcut, links) = if shorter is some(next) {
+      shortcut_past(needles, next)
+    } else {
+      (u32(at), 0)
+    }
+
+    needles.push(Needle { bytes, shorter, shortcut, links })
   }
 
   needles
+}
+
+// Returns the shortcut and its links for a needle whose chain begins with `next`. Two in a row that
+// are as long are joined, so that any needle of a chain is reached in a logarithm of its length.
+fn shortcut_past(needles: [Needle], next: Size) -> (u32, u32) {
+  proved require are_linked(needles) and next < needles.size
+  claim result.0 <= next and needles[result.0].bytes.is_prefix_of(needles[next].bytes)
+
+  (first, second) = (needles[next], needles[needles[next].shortcut])
+  if first.links == second.links { (second.shortcut, 2 * first.links + 1) } else { (u32(next), 1) }
+}
+
+fn measure(needles: [Needle], by_opening: Map<List<u8>, Run>) -> List<Pivot> {
+  proved require every _, run in by_opening { run.first <= run.end <= needles.size }
+  claim are_measured(needles, result)
+
+  var pivots = List.filled(needles.size, Pivot {})
+  for _, run in by_opening {
+    invariant are_measured(needles, pivots)
+
+    measure_run(needles, run, edit pivots)
+  }
+
+  pivots
+}
+
+// allow(may-not-terminate): each call has half of its caller's run.
+fn measure_run(needles: [Needle], run: Run, edit pivots: List<Pivot>) {
+  proved require run.first <= run.end <= needles.size and are_measured(needles, pivots)
+  claim are_measured(needles, pivots)
+
+  if run.first == run.end { return }
+  middle = run.middle()
+  pivots[middle] = Pivot {
+    first: u32(run.first),
+    end: u32(run.end),
+    with_before: shared_with(needles, run.first - 1, needles[middle].bytes),
+    with_after: shared_with(needles, run.end, needles[middle].bytes),
+  }
+
+  measure_run(needles, Run { ..run, end: middle }, edit pivots)
+  measure_run(needles, Run { ..run, first: middle + 1 }, edit pivots)
+}
+
+fn shared_with(needles: [Needle], at: Int, bytes: [u8]) -> u32 {
+  claim shares(needles, at, bytes, result)
+
+  needle = needles.get(at) else return 0
+  u32(needle.bytes.common_prefix(bytes).size)
 }
 
 fn index(needles: [Needle], opening_size: Size) -> Map<List<u8>, Run> {
@@ -77,10 +147,11 @@ fn index(needles: [Needle], opening_size: Size) -> Map<List<u8>, Run> {
 }
 
 // Returns the longest needle up to `nearest` that `text` begins with. If `nearest` doesn't sort
-// after `text`, each such needle is also how that one begins.
-fn longest_prefix(needles: [Needle], nearest: Size, text: [u8]) -> Size? {
+// after `text`, each such needle is also how that one begins. The two share at least `known` bytes.
+fn longest_prefix(needles: [Needle], nearest: Size, text: [u8], known: Size) -> Size? {
   proved require are_in_order(needles) and are_linked(needles)
   proved require nearest < needles.size and not text.less(needles[nearest].bytes)
+  proved require shares(needles, nearest, text, known)
   claim is_longest_prefix(needles, result, text, nearest + 1)
 
   prove every i in 0..=nearest {
@@ -89,7 +160,7 @@ fn longest_prefix(needles: [Needle], nearest: Size, text: [u8]) -> Size? {
     prefix_of_all_between(needles[i].bytes, needles[nearest].bytes, text)
   }
 
-  shared = needles[nearest].bytes.common_prefix(text).size
+  shared = shared_size(needles[nearest].bytes, text, known)
   var at = nearest
   while needles[at].bytes.size > shared {
     invariant at <= nearest and needles[at].bytes.is_prefix_of(needles[nearest].bytes)
@@ -97,7 +168,9 @@ fn longest_prefix(needles: [Needle], nearest: Size, text: [u8]) -> Size? {
     // None of the needles that have been passed over begins the text.
     invariant every i in at + 1..nearest + 1 { not needles[i].bytes.is_prefix_of(text) }
 
-    at = try needles[at].shorter
+    shortcut = Size(needles[at].shortcut)
+    is_safe = shortcut < at and needles[shortcut].bytes.size > shared
+    at = if is_safe { shortcut } else { try needles[at].shorter }
   }
 
   at
@@ -161,8 +234,51 @@ inline fn Lexicon.longest_beginning(self, text: [u8]) -> Size? {
   claim is_longest_prefix(@needles, result, text, @needles.size)
 
   run = try @by_opening.get(text[..@opening_size])
-  not_after = @needles[run.first..run.end].partition_point(needle => not text.less(needle.bytes))
+  (after, shared) = @first_after(run, text)
+  if after == run.first { return none }
+  longest_prefix(@needles, after - 1, text, shared)
+}
 
-  if not_after == 0 { return none }
-  longest_prefix(@needles, run.first + not_after - 1, text)
+// Returns where the needles of `run` that sort after `text` begin, and how many bytes the one
+// before shares with it. What two strings each share with
+// a third they share with each other, so no byte of the text is matched twice.
+inline fn Lexicon.first_after(self, run: Run, text: [u8]) -> (Size, Size) {
+  proved require run.first <= run.end <= @needles.size
+  claim run.first <= result.0 <= run.end and shares(@needles, result.0 - 1, text, result.1)
+  claim result.0 == run.first or not text.less(@needles[result.0 - 1].bytes)
+  claim result.0 == run.end or text.less(@needles[result.0].bytes)
+
+  var left = run, with_before = 0, with_after = 0
+  while left.first < left.end {
+    invariant run.first <= left.first <= left.end <= run.end
+    invariant left.first == run.first or not text.less(@needles[left.first - 1].bytes)
+    invariant left.end == run.end or text.less(@needles[left.end].bytes)
+    invariant shares(@needles, left.first - 1, text, with_before)
+    invariant shares(@needles, left.end, text, with_after)
+
+    middle = left.middle()
+    (needle, pivot) = (@needles[middle].bytes[..], @pivots[middle])
+    if pivot.first != left.first or pivot.end != left.end { panic("pivots follow the search") }
+
+    known = max(min(with_before, Int(pivot.with_before)), min(with_after, Int(pivot.with_after)))
+    shared = shared_size(needle, text, known)
+    proof less_past(text, needle, shared)
+    if shared < needle.size and (shared == text.size or text[shared] < needle[shared]) {
+      left.end = middle
+      with_after = shared
+    } else {
+      left.first = middle + 1
+      with_before = shared
+    }
+  }
+
+  (left.first, with_before)
+}
+
+// Returns how many bytes the two begin with in common, which is at least `known`.
+inline fn shared_size(a: [u8], b: [u8], known: Int) -> Size {
+  proved require agree(a, b, known)
+  claim agree(a, b, result) and (result == min(a.size, b.size) or a[result] != b[result])
+
+  known + a[known..].common_prefix(b[known..]).size
 }

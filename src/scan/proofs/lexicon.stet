@@ -17,7 +17,27 @@ spec fn is_longest_prefix(needles: [Needle], found: Size?, text: [u8], count: In
 }
 
 spec fn are_linked(needles: [Needle]) -> Bool {
-  every at, needle in needles { is_longest_prefix(needles, needle.shorter, needle.bytes, at) }
+  every at, needle in needles {
+    is_longest_prefix(needles, needle.shorter, needle.bytes, at)
+      and needle.shortcut <= at
+      and needles[needle.shortcut].bytes.is_prefix_of(needle.bytes)
+  }
+}
+
+// Whether these have the same first `size` bytes.
+spec fn agree(a: [u8], b: [u8], size: Int) -> Bool {
+  0 <= size <= min(a.size, b.size) and every i in 0..size { a[i] == b[i] }
+}
+
+spec fn shares(needles: [Needle], at: Int, text: [u8], size: Int) -> Bool {
+  size == 0 or (needles.get(at) is some(needle) and agree(needle.bytes, text, size))
+}
+
+spec fn are_measured(needles: [Needle], pivots: [Pivot]) -> Bool {
+  pivots.size == needles.size and every at, pivot in pivots {
+    shares(needles, pivot.first - 1, needles[at].bytes, pivot.with_before)
+      and shares(needles, pivot.end, needles[at].bytes, pivot.with_after)
+  }
 }
 
 spec fn are_indexed(needles: [Needle], by_opening: Map<List<u8>, Run>, size: Int) -> Bool {
