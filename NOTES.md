@@ -1,7 +1,7 @@
 # Notes
 
 ## Open questions
-- **Should a file that's built to be slow be refused?** Today it isn't. Thousands of secrets that each begin with the one before can make a copy take 45 s or more, and two full tickets like that hold up other copies meanwhile.
+- **Is a color code just inside a value's quotes part of the value?** Today it isn't, so it stays in the copy, and `"hunter22"` has one stand-in whether or not all of it is highlighted. Earlier releases hid such a code with the value, so those codes now show, and the value may get another stand-in than in an earlier copy.
 
 ## Rules that must always hold
 1. Only a privacy officer gets an original, and an employee never sees another's ticket.

@@ -52,6 +52,8 @@ The lists of tickets, terms and people come in pages: pass a reply's `next` as `
 
 A file may have 8 MiB, a ticket 100 files and 32 MiB, and an employee 10,000 tickets and 1 GiB. There may be 10,000 terms. A copy of an 8 MiB log takes about a second. A full ticket of nothing but different secrets takes about 5 seconds for each copy, and up to 1.2 GB of memory. A ticket's copies are made one at a time, and tickets of 64 MiB in all are worked on at once, so give the server 3 GB. A request that waits too long for its turn gets 503.
 
+**A file whose secrets overlap too much is refused with 422,** and isn't stored. Count each different secret that it gives to be followed as its length plus 32 bytes. These may add up to 10 times the file's size, plus 1 MiB. An ordinary log's come to less than its size.
+
 ## What's found
 
 - **Email addresses,** in any script, and with `%40` for the @.
@@ -99,7 +101,7 @@ The numbers are those of the rules in NOTES.md. The proofs are about calls that 
 ### Checked as it runs
 
 - The quotas, at every change to the data. The proved rules about rows are checked then too.
-- That a scanner's value is made of whole characters, that a ticket's batches have no gap, and that no value was saved twice. If one of these were false, the request would get 500.
+- That a scanner's value is made of whole characters, that a ticket's batches have no gap, that no value was saved twice, and that the search for secrets takes the path that it was prepared for. If one of these were false, the request would get 500.
 
 ### Only tested
 
@@ -110,5 +112,5 @@ The numbers are those of the rules in NOTES.md. The proofs are about calls that 
 - The routes: each one's roles, and drawn uploads, downloads, terms and restarts against a plain model.
 - That an agent can't learn a value's length, or anything that's in a withheld file.
 - That files and stand-ins survive crashes, failing disks and simultaneous requests.
-- The largest files, on the built server (test/run.py).
-- The heaviest tickets, many downloads at once, and how much disk a file takes (slow/load.py, which the gate doesn't run).
+- The largest files, and the refusal of overlapping secrets, on the built server (test/run.py).
+- The heaviest tickets, secrets that resemble or overlap each other, many downloads at once, and how much disk a file takes (slow/load.py, which the gate doesn't run).

@@ -81,12 +81,24 @@ def stored_size():
 
 def overlapping_secrets():
     """However its values overlap, a file takes disk in proportion to what its quota counts."""
-    for kinds in [1, 2, 3, 6, 12, 24]:
+    for kinds in [1, 2, 3, 6, 9]:
         file = overlapping(kinds, 36_000)
         ticket, before = open_ticket(employee), stored_size()
         attach(employee, ticket, file + b"\npin=hunter22")
         assert stored_size() - before < 8 * len(file), (kinds, stored_size() - before, len(file))
         assert b"hunter22" not in call(agent, "GET", attach(employee, ticket, b"tried hunter22"))
+
+
+def most_overlap():
+    """A full ticket of the most overlap that's allowed is served, and more is refused."""
+    heaviest = seconds_for_copy([different_secrets(number) for number in range(4)])
+    allowed = overlapping(9, LARGEST // 50)[:LARGEST]
+    files = [allowed.replace(b"000000", b"%06d" % number) for number in range(4)]
+    assert seconds_for_copy(files) < 2 * heaviest
+
+    short = b"".join(b'"pw=%05x\\/\x1b[m&b c\\n"\n' % n for n in range(LARGEST // 22))
+    for file in [overlapping(12, 36_000), overlapping(24, 36_000), short]:
+        call(employee, "POST", f"{open_ticket(employee)}/attachments?name=a", file, 422)
 
 
 def settings(secrets):
@@ -134,7 +146,7 @@ def repetitive_files():
 
 checks = [
     most_values, heaviest_ticket, one_ticket_at_once, many_tickets_at_once, overlapping_secrets,
-    similar_secrets, repetitive_files,
+    most_overlap, similar_secrets, repetitive_files,
 ]
 for check in checks:
     if sys.argv[1:] and check.__name__ not in sys.argv[1:]:

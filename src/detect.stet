@@ -15,10 +15,16 @@ import ./spans { Span }
 
 // The hash of the code that finds secrets. When that's edited, a test fails and gives the new hash.
 // The secrets that were saved under any other version are then found afresh.
-pub const version = 1918011587
+pub const version = 3400269219
 
+// To hide a shorter secret, such as `1` or `true`, everywhere would wreck the logs and give it
+// away. A longer one could make the search slow.
 const shortest_followed = 6
 const longest_followed = 2048
+
+// The room that a followed secret is counted to take, besides its own bytes.
+const overhead = 32
+
 const angle_brackets = ascii_set("<>")
 
 // The spans may overlap. Of two that are the same, the earlier one gives the stand-in its label.
@@ -167,23 +173,26 @@ fn Known.find(self, text: Str) -> List<Span> {
   @secrets.find(text, :secret) + @terms.find(text)
 }
 
+pub data TooManySecrets {}
+
 // A file that isn't text has only its name's.
-pub fn secrets_of_file(name: Str, file: [u8]) -> List<List<u8>> {
+pub fn secrets_of_file(name: Str, file: [u8], room: Int? = none) -> List<List<u8>> {
   in_name = secrets_to_follow(name)
-  in_name + secrets_to_follow(readable.as_text(file) else return in_name)
+  in_name + secrets_to_follow(readable.as_text(file) else return in_name, room)
 }
 
 // Returns the secrets that are to be hidden wherever else they are in the ticket, as when a log
-// repeats a password from a settings file. To hide a shorter one, such as `1` or `true`, everywhere
-// would wreck the logs and give it away. A longer one could make the search slow.
-pub fn secrets_to_follow(text: Str) -> List<List<u8>> {
-  var secrets = Set<List<u8>>()
-  add_secrets(edit secrets, text)
-  if uncolor(text) is some(uncolored) { add_secrets(edit secrets, uncolored.text) }
-  secrets.keys()
+// repeats a password from a settings file. Fails as soon as they add up to more than `room` bytes.
+pub fn secrets_to_follow(text: Str, room: Int? = none) -> List<List<u8>> {
+  var followed = Followed { room }
+  followed.add_found(text)
+  if uncolor(text) is some(uncolored) { followed.add_found(uncolored.text) }
+  (take followed.secrets).into_list()
 }
 
-fn add_secrets(edit secrets: Set<List<u8>>, text: Str) {
+type Followed { room: Int?, secrets: Set<List<u8>> = Set(), size: Int = 0 }
+
+fn Followed.add_found(edit self, text: Str) {
   unescaped = unescape(text)
   (plain, codes) = (without_codes(unescaped.text), colors.find(unescaped.text))
   for found in find_secrets(plain, unescaped) {
@@ -192,22 +201,22 @@ fn add_secrets(edit secrets: Set<List<u8>>, text: Str) {
     // The codes beside a short secret set it apart from the same word elsewhere.
     span = if trimmed.end - trimmed.start < shortest_followed { found } else { trimmed }
     secret = unescaped.text[span.start..span.end]
-    if secret.has(0x1b) {
-      follow(edit secrets, Uncolored(secret).without(colors.find(secret)).text)
-    }
+    if secret.has(0x1b) { @add(Uncolored(secret).without(colors.find(secret)).text) }
 
-    follow(edit secrets, secret)
+    @add(secret)
 
     // Its escaped spelling may be repeated too, where that isn't taken for JSON.
     written = unescaped.as_written(span)
     if shortest_followed <= secret.size < written.end - written.start {
-      follow(edit secrets, text[written.start..written.end])
+      @add(text[written.start..written.end])
     }
   }
 }
 
-fn follow(edit secrets: Set<List<u8>>, secret: Str) {
-  if shortest_followed <= secret.size <= longest_followed { secrets.add(copy secret.bytes) }
+fn Followed.add(edit self, secret: Str) {
+  if not (shortest_followed <= secret.size <= longest_followed) { return }
+  if @secrets.add(secret.bytes) { @size += secret.size + overhead }
+  if @room is some(room) and @size > room { fail TooManySecrets {} }
 }
 
 // Takes out the color codes, and then those that are spelled with escapes. Returns none if there

@@ -82,6 +82,12 @@ test "secrets of 6 to 2,048 bytes are followed, once each" {
   expect secrets_to_follow(text).map(it => it.utf8_lossy()) == ["123456", longest, "in-url"]
 }
 
+test "each different secret takes its size and 32 bytes of the room that's given" {
+  text = "pin=123456\npin=123456\npin=1234567\npin=1"
+  expect secrets_to_follow(text, room: 77).size == 2
+  expect secrets_to_follow(text, room: 76) fails TooManySecrets {}
+}
+
 // JSON strings
 
 fn expect_marks(examples: [Str]) {

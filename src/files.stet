@@ -1,4 +1,5 @@
 // The routes for a ticket's attachments.
+import error
 import json { Json }
 import logging
 import server/http { Created, Reply, Request, Response, SignedIn }
@@ -12,7 +13,7 @@ import ./state { Attachment, confidential, database, max_file_size, State }
 import ./tickets
 
 pub fn add_routes(edit router: http.Router<Text>) {
-  router.with(http.Options { max_body: max_file_size }, group => {
+  router.with(http.Options { max_body: max_file_size, memory: 1 << 30 }, group => {
     group.write("POST /tickets/:id/attachments", attach)
   })
 
@@ -68,9 +69,16 @@ fn attach(
 }
 
 // Secrets that overlap can add up to many times their file, and the quotas count only the file. So
-// those aren't saved, and are found again for each copy.
+// those aren't saved, and are found again for each copy. If they'd make that slow, it's refused.
 fn secrets_to_save(name: Str, file: [u8]) -> List<List<u8>>? {
-  secrets = detect.secrets_of_file(name, file)
+  secrets = detect.secrets_of_file(name, file, room: 10 * file.size + (1 << 20)) catch _ {
+    fail error.new(
+      422,
+      "the file's secrets add up to more than 10 times its size, plus 1 MiB",
+      code: "too_many_secrets",
+    )
+  }
+
   if secrets.sum(secret => secret.size) <= 2 * (name.size + file.size) { secrets } else { none }
 }
 

@@ -576,6 +576,18 @@ test "secrets that overlap too much to be saved are still followed" with scenari
   })
 }
 
+test "a file whose secrets add up to many times its size is refused, and not stored"
+    with scenarios {
+  quotes = List.filled_by(24, at => `\`.repeat(at / 3) + "{Char("\"'`"[at % 3])}")
+  settings = List.filled_by(3000, n => "pw={quotes[n % 24]}{n.zero_pad(50)} ")
+  with_desk(desk => {
+    reply = try_attach(desk.employee, desk.ticket, "a", settings.join(""))
+    expect reply.status() == 422 and reply.text_at("error") == "too_many_secrets"
+    expect desk.employee.get("{desk.ticket}/attachments").int_at("attachments.size") == 0
+    expect try_attach(desk.employee, desk.ticket, "a", settings[..1000].join("")).status() == 201
+  })
+}
+
 // Deleting
 
 test "a ticket is deleted with its files by its owner or an officer, and no other is"

@@ -94,7 +94,7 @@ fn secrets_of(state: State, key: FileKey, file: Attachment) -> List<List<u8>> {
       file.name.read(private_rows.read_as(file.name.owner)) else panic("its owner may read a row")
     row = state.originals.get(key) else panic("an attachment has its original")
     original = row.read(reader) else panic("originals are confidential")
-    return detect.secrets_of_file(name, original)
+    return detect.secrets_of_file(name, original) catch _ { panic("no limit was given") }
   }
 
   saved = state.secrets.get(key) else panic("an attachment has its secrets")
