@@ -50,9 +50,9 @@ The last command prints:
 
 The lists of tickets, terms and people come in pages: pass a reply's `next` as `from`, and up to 200 as `limit`. An upload can be retried safely under an `Idempotency-Key` header.
 
-A file may have 8 MiB, a ticket 100 files and 32 MiB, and an employee 10,000 tickets and 1 GiB. There may be 10,000 terms. A copy of an 8 MiB log takes about a second. A full ticket of nothing but different secrets takes about 5 seconds for each copy, and up to 1.2 GB of memory. A ticket's copies are made one at a time, and tickets of 64 MiB in all are worked on at once, so give the server 3 GB. A request that waits too long for its turn gets 503.
+A file may have 8 MiB, a ticket 100 files and 32 MiB, and an employee 10,000 tickets and 1 GiB. There may be 10,000 terms. A copy of an 8 MiB log takes about a second, or two if it has color codes. A full ticket of nothing but different secrets takes about 5 seconds for each copy, and up to 1.2 GB of memory. Secrets that resemble each other take about as long. The slowest ticket that we could craft, with color codes and overlaps throughout, takes 15 seconds. A ticket's copies are made one at a time, and tickets of 64 MiB in all are worked on at once, so give the server 3 GB. A request that waits too long for its turn gets 503.
 
-**A file whose secrets overlap too much is refused with 422,** and isn't stored. Count each different secret that it gives to be followed as its length plus 32 bytes. These may add up to 10 times the file's size, plus 1 MiB. An ordinary log's come to less than its size.
+**A file whose secrets overlap too much is refused with 422,** and isn't stored. Count each different secret that it gives to be followed as its length plus 32 bytes. These may add up to 10 times the file's size, plus 1 MiB. An ordinary log's seldom come to twice its size.
 
 ## What's found
 
@@ -81,7 +81,7 @@ Inside a JSON string, each escape counts as the character that it stands for, so
 - A quoted field of CSV looks like JSON, so in `1,"CORP\nina"` the `\n` is a line break to the scanners. The term `nina` is still hidden there, and the backslash with it.
 - One level of escapes is read. JSON within a JSON string is scanned as plain text is, so its `"password":"…"` is hidden, but its own `\n` is a backslash and a letter.
 
-**Files that an earlier release stored** get the same copies as new ones, and their secrets are hidden throughout their tickets. Each is scanned again at each of its ticket's copies and listings, which adds up to half a second for each 8 MiB. A stand-in that was given out keeps its value, so where that had too much or too little, as in `hunter22\n`, later copies have another for `hunter22`. Once a new file has been attached, an earlier release won't start on the data.
+**Files that an earlier release stored** get the same copies as new ones, and their secrets are hidden throughout their tickets. Each is scanned again at each of its ticket's copies and listings, which adds about half a second for each 8 MiB, and up to two if it's full of secrets and color codes. A stand-in that was given out keeps its value, so where that had too much or too little, as in `hunter22\n`, later copies have another for `hunter22`. Once a new file has been attached, a release from before `Attachment.scanned_by` won't start on the data.
 
 ## What's proved, and what's tested
 

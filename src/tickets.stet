@@ -8,7 +8,8 @@ import ./state { database, Ticket }
 
 // For the routes that read or remove all of a ticket's rows. Most requests take little time or
 // memory, but the limits have to fit a full ticket with a different value in every few bytes.
-pub const whole_ticket = http.Options { memory: 2 << 30, time_limit: 120s }
+// A request gets 40 times `cpu` in all.
+pub const whole_ticket = http.Options { memory: 2 << 30, cpu: 1s, time_limit: 120s }
 
 pub fn add_routes(edit router: http.Router<Text>) {
   router.write("POST /tickets", open)
