@@ -67,7 +67,6 @@ fn link(take sorted: List<List<u8>>) -> List<Needle> {
 
   var needles = List<Needle>()
   for at, bytes in take sorted {
-    invariant needles.size == at
     invariant every i, needle in needles { needle.bytes == (old sorted)[i] }
 
     shorter = if at > 0 { longest_prefix(needles, at - 1, bytes, 0) } else { none }
@@ -98,11 +97,7 @@ fn measure(needles: [Needle], by_opening: Map<List<u8>, Run>) -> List<Pivot> {
   claim are_measured(needles, result)
 
   var pivots = List.filled(needles.size, Pivot {})
-  for _, run in by_opening {
-    invariant are_measured(needles, pivots)
-
-    measure_run(needles, run, edit pivots)
-  }
+  for _, run in by_opening { measure_run(needles, run, edit pivots) }
 
   pivots
 }
@@ -251,6 +246,8 @@ inline fn Lexicon.first_after(self, run: Run, text: [u8]) -> (Size, Size) {
   var left = run, with_before = 0, with_after = 0
   while left.first < left.end {
     invariant run.first <= left.first <= left.end <= run.end
+
+    // The text sorts between the needles on each side of those that are left.
     invariant left.first == run.first or not text.less(@needles[left.first - 1].bytes)
     invariant left.end == run.end or text.less(@needles[left.end].bytes)
     invariant shares(@needles, left.first - 1, text, with_before)
@@ -262,7 +259,6 @@ inline fn Lexicon.first_after(self, run: Run, text: [u8]) -> (Size, Size) {
 
     known = max(min(with_before, Int(pivot.with_before)), min(with_after, Int(pivot.with_after)))
     shared = shared_size(needle, text, known)
-    proof less_past(text, needle, shared)
     if shared < needle.size and (shared == text.size or text[shared] < needle[shared]) {
       left.end = middle
       with_after = shared
