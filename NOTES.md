@@ -15,7 +15,7 @@
 9. The same bytes get the same stand-in in a JSON log and in a plain file of the same ticket.
 10. No escape is cut in two, and one that's outside a value is left unchanged.
 11. A followed secret is hidden throughout its ticket, however old the file that sets it.
-12. Adding color codes to a log never shows a value that the same log hides without them.
+12. Adding color codes to a log never shows a value that the same log hides without any.
 
 ## Other rules
 - Values are compared byte for byte as they're written, so `Ann@example.com` and `ann@example.com` get different stand-ins.

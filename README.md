@@ -112,5 +112,5 @@ The numbers are those of the rules in NOTES.md. The proofs are about calls that 
 - The routes: each one's roles, and drawn uploads, downloads, terms and restarts against a plain model.
 - That an agent can't learn a value's length, or anything that's in a withheld file.
 - That files and stand-ins survive crashes, failing disks and simultaneous requests.
-- The largest files, and the refusal of overlapping secrets, on the built server (test/run.py).
+- The largest files, and the refusal of overlapping secrets, on the built server (test/run.py and test/crafted.py).
 - The heaviest tickets, secrets that resemble or overlap each other, many downloads at once, and how much disk a file takes (slow/load.py, which the gate doesn't run).

@@ -3,10 +3,9 @@
 # started in an empty folder.
 import random
 import re
-import time
 from concurrent.futures import ThreadPoolExecutor
 
-from desk import LARGEST, attach, call, hire, log_in, open_ticket, overlapping, start
+from desk import LARGEST, attach, call, hire, log_in, open_ticket, start
 
 STAND_IN = re.compile(rb"\[(?:EMAIL|IP|MAC|SECRET|TERM)-\d+\]")
 
@@ -90,20 +89,6 @@ def check_repetitive_files():
         call(employee, "DELETE", ticket, status=204)
 
 
-def check_crafted_secrets():
-    """Secrets that each begin with the one before are served, and overlapping ones are refused."""
-    ticket = open_ticket(employee)
-    attach(employee, ticket, b"".join(b"pw=%s\n" % (b"a" * size) for size in range(6, 2049)))
-    file, started = attach(employee, ticket, b"a" * LARGEST), time.monotonic()
-    assert call(agent, "GET", file) == b"[SECRET-2]"
-    assert time.monotonic() - started < 8
-
-    ticket = open_ticket(employee)
-    file = overlapping(24, LARGEST // 50)[:LARGEST]
-    assert b"secrets" in call(employee, "POST", f"{ticket}/attachments?name=a", file, 422)
-    assert call(employee, "GET", f"{ticket}/attachments") == b'{"attachments":[]}'
-
-
 server = start()
 try:
     officer = log_in("olga")
@@ -111,7 +96,6 @@ try:
     check_full_ticket()
     check_json_logs()
     check_repetitive_files()
-    check_crafted_secrets()
 
     server.terminate()
     assert server.wait(30) == 0, "the server didn't stop cleanly"
