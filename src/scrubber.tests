@@ -203,6 +203,12 @@ test "any lines have the same values in a container's log as in a plain file" (
   expect_same_in_container(plain, style, frame)
 }
 
+test "a line break stays in a value, though a color code is between it and the quote" {
+  for plain in ["pw='\u{1b}[32m\nhunter22'\n", "pw='hunter22\n\u{1b}[32m'\n"] {
+    expect_same_in_container(plain, 0, :listed)
+  }
+}
+
 test "a sensitive name's string is hidden whole, however the two are spelled" (
   value: Text,
   style: u16,

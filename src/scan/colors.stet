@@ -1,7 +1,7 @@
 // Color codes, which are `ESC[…m` and `ESC[K`, take no room on a screen. So values are also looked
 // for in a text without them, and then traced back to the bytes that were written.
 import ../spans { Span }
-import ./setting_values { Extent }
+import ./setting_values { blanks, Extent, is_in }
 
 pub const code_parameters = ascii_set("0123456789;:?")
 
@@ -40,11 +40,14 @@ fn size_before_code(before: [u8], last: u8) -> Size? {
 }
 
 // `plain` has spaces over `codes`, and a scanner may have taken those for a value's first or last
-// bytes, as inside quotes. This leaves them out, with the spaces beside them.
+// bytes, as inside quotes. This leaves them out, with the blanks beside them.
 pub fn trim(span: Span, plain: [u8], codes: [Extent]) -> Span? {
   var value = Extent { start: span.start, end: span.end }
-  if setting_values.is_in(codes, span.start) { value.start = value.trimmed(plain).start }
-  if setting_values.is_in(codes, span.end - 1) { value.end = value.trimmed(plain).end }
+  if is_in(codes, span.start) { value.start = plain[..span.end].skip(span.start, blanks) }
+  if is_in(codes, span.end - 1) {
+    value.end = span.start + plain[span.start..span.end].trim_end_chars(blanks).size
+  }
+
   value.span()
 }
 
