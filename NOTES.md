@@ -1,24 +1,30 @@
 # Notes
 
 ## Open questions
-- **Is a color code just inside a value's quotes part of the value?** Today it isn't, so it stays in the copy, and `"hunter22"` has one stand-in whether or not all of it is highlighted. Earlier releases hid such a code with the value, so those codes now show, and the value may get another stand-in than in an earlier copy.
+- **Does a value have a term if it only reads as one inside a JSON string?** Today it does, wherever it's written. With `Müller` listed, `M\u00fcller1` can't be released, and goes back behind its stand-in, even in a plain file. Otherwise that file would tell an agent what the same stand-in hides in a JSON log.
+- **What does releasing a value again get, once a term has put it back behind its stand-in?** Today it's 200, since the release still exists. It's still listed too, and a look-up says `"released": true`, though the value doesn't show.
 
 ## Rules that must always hold
 1. Only a privacy officer gets an original, and an employee never sees another's ticket.
-2. No byte of a detected value is in an agent's copy, even where detections overlap.
+2. No byte of a detected value is in an agent's copy, even where detections overlap, but for the two exceptions in rule 13.
 3. Every byte outside the detected values is in the copy, unchanged and in order.
 4. Within a ticket, equal values have the same stand-in and different values have different ones, and a value's stand-in never changes.
 5. A file that can't be read as text never reaches an agent.
-6. Once a term is listed, every later copy hides it, as the file is written and as it reads, however old the file is.
+6. Once a term is listed, every later copy hides it, as the file is written and as it reads, however old the file is. No release and no harmless address ever shows it.
 7. A file that was accepted is kept, byte for byte, until its ticket is deleted.
-8. A value inside a JSON string is hidden whole, whatever escapes are in it or beside it.
+8. A value inside a JSON string is hidden whole, or under rule 13 shown whole, whatever escapes are in it or beside it.
 9. The same bytes get the same stand-in in a JSON log and in a plain file of the same ticket.
 10. No escape is cut in two, and one that's outside a value is left unchanged.
-11. A followed secret is hidden throughout its ticket, however old the file that sets it.
-12. Adding color codes to a log never shows a value that the same log hides without any.
+11. A followed secret is hidden throughout its ticket, however old the file that sets it, but for the exceptions in rule 13.
+12. Adding color codes to a log never shows a value that the same log hides without any, but for the exceptions in rule 13.
+13. A stand-in is only ever replaced by exactly its own value. That value is either released in that ticket, or a harmless address that no secret overlaps there.
+14. Only an officer can look up a value or make one show, and taking that back counts from the very next copy.
+15. A release or a harmless address that was acknowledged is kept until an officer takes it back, or the release's ticket is deleted.
 
 ## Other rules
 - Values are compared byte for byte as they're written, so `Ann@example.com` and `ann@example.com` get different stand-ins.
+- A release or a harmless address is for one spelling, so the same value with an escape or a color code inside it stays hidden.
+- A color code just inside a value's quotes isn't part of the value, and stays in the copy.
 - A host name is hidden only if it's a listed term.
 - Employees don't get their files back.
 - Detections that overlap become one value, with a stand-in of its own. So a term or a secret that's added later can take in a value that an earlier copy showed separately.
@@ -40,6 +46,10 @@
 - No list shows a file's size, since it would give away the length of a hidden value.
 - Agents and officers can't open tickets or attach files, and an account's role never changes. Someone who needs two roles has two accounts.
 - Terms apply to every ticket. One has 2 to 500 bytes, once the spaces around it are dropped. Removing a term shows it in later copies again.
+- A value that shows still takes its number, so it can be looked up and released. A harmless address doesn't count as `released`.
+- A stand-in's name has to be written as it was given out, so `ip-3` and `IP-03` get 404.
+- A release outlasts the officer who made it, and keeps their name.
+- A harmless address is taken as it's sent, so one with a space around it gets 400. One that has a listed term is accepted, and stays hidden.
 - An officer can remove another officer or reset their password, but not their own account. A removed employee's tickets stay.
 - A download may have to save new stand-ins, so it can fail while the disk is full.
 - What's deleted can stay in the store's files for up to a day.
