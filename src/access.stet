@@ -4,6 +4,7 @@ import json { Json }
 import server/http
 import server/private_rows { Private }
 import server/saved_state { Tx }
+import ./stand_ins { StandIn }
 import ./state { FileKey, State, Ticket }
 
 // `rank` is the number that server/members saves for the role.
@@ -27,6 +28,7 @@ pub type Action =
   | read_copy
   | read_names
   | read_original
+  | look_up_value
   | manage_terms
   | manage_people
 
@@ -42,6 +44,7 @@ table may(role: Role, action: Action) -> Bool {
 
 claim not may(:agent, :attach) and not may(:agent, :open_ticket)
 claim every role: Role { may(role, :read_original) == (role is :officer) }
+claim every role: Role { may(role, :look_up_value) == (role is :officer) }
 
 // Who is asking.
 pub check Viewer { pub readonly id: Text, pub readonly role: Role }
@@ -119,4 +122,23 @@ pub fn original(state: State, viewer: Viewer, key: FileKey) -> File {
     name: reveal_row(viewer, attachment.name) else panic("an officer may read any row"),
     bytes: reveal_row(viewer, stored) else panic("an officer may read any row"),
   }
+}
+
+// Returns the value that a ticket has given this stand-in to, as it's written.
+pub fn value_of(state: State, viewer: Viewer, ticket_id: Str, stand_in: StandIn) -> List<u8> {
+  viewer.permit(:look_up_value)
+
+  // The batches are read one at a time, since together they may have millions of entries.
+  var earlier = 0
+  for number in 0..state.stand_ins.count_under(ticket_id) {
+    row = state.stand_ins.get((ticket_id, number)) else panic("batches are numbered from 0")
+    batch = reveal_row(viewer, row) else panic("an officer may read any row")
+    if batch.get(stand_in.number - 1 - earlier) is some(entry) and entry.kind == stand_in.kind {
+      return entry.value
+    }
+
+    earlier += batch.size
+  }
+
+  fail error.not_found()
 }

@@ -16,6 +16,7 @@ import ./access
 import ./batches
 import ./files
 import ./people
+import ./releases
 import ./scrubber
 import ./state { database }
 import ./term_list
@@ -34,6 +35,7 @@ fn add_routes(edit router: http.Router<Text>) {
   people.add_routes(edit router)
   tickets.add_routes(edit router)
   files.add_routes(edit router)
+  releases.add_routes(edit router)
   term_list.add_routes(edit router)
   router.health("/healthz", () => true)
 }

@@ -428,6 +428,64 @@ test "a highlighted secret is followed, with any highlighting or none" with scen
   })
 }
 
+// Looking up and releasing
+
+const session_log =
+  "WARN refresh token: expired\nINFO session expired for ann@example.com on 10.0.0.5"
+
+const session_copy =
+  "WARN refresh token: [SECRET-1]\nINFO session [SECRET-1] for [EMAIL-2] on [IP-3]"
+
+fn Desk.look_up(self, name: Str) -> Reply { @officer.get("{@ticket}/stand-ins/{name}") }
+
+test "only an officer looks up a stand-in, and only one that was given out" with scenarios {
+  with_desk(desk => {
+    file = desk.attach(session_log)
+    expect desk.look_up("IP-3").status() == 404
+    expect desk.copy_of(file) == session_copy
+    expect desk.look_up("IP-3").body == `{"stand_in":"IP-3","value":"10.0.0.5"}`
+    for name in ["EMAIL-3", "IP-4", "IP-0", "IP-03", "10.0.0.5"] {
+      expect desk.look_up(name).status() == 404
+    }
+
+    expect desk.officer.get("/tickets/nothing/stand-ins/IP-3").status() == 404
+    for other in [desk.agent, desk.employee] {
+      for ticket in [desk.ticket[..], "/tickets/nothing"] {
+        for name in ["IP-3", "EMAIL-3", "IP-4", "nothing"] {
+          expect other.get("{ticket}/stand-ins/{name}").status() == 403
+        }
+      }
+    }
+  })
+}
+
+test "a value is looked up as it's written, whichever copy first needed it" with scenarios {
+  with_desk(desk => {
+    files = ["10.0.0.1 10.0.0.2", `{"to":"m\u00fcller@example.com"}`, "pw=\"é\u{1b}[m x\""]
+    expect desk.copies_of(files) == ["[IP-1] [IP-2]", `{"to":"[EMAIL-3]"}`, `pw="[SECRET-4]"`]
+    expect ["IP-1", "IP-2", "EMAIL-3", "SECRET-4"].map(name => desk.look_up(name).text_at("value"))
+      == ["10.0.0.1", "10.0.0.2", `m\u00fcller@example.com`, "é\u{1b}[m x"]
+  })
+}
+
+// Whether one line of the log has all of these.
+fn has_line(lines: [Text], parts: [Str]) -> Bool {
+  lines.any(line => parts.all(part => line.contains(part)))
+}
+
+test "what an officer does with a value is logged, and the value isn't" with scenarios {
+  with_desk(desk => {
+    olga = desk.officer.get("/people").text_at("people.0.id")
+    expect desk.copies_of([session_log]) == [session_copy]
+    since = scenarios.checkpoint()
+    expect desk.look_up("IP-3").status() == 200
+    expect desk.look_up("10.0.0.5").status() == 404
+    ticket = desk.ticket.trim_prefix("/tickets/")
+    expect has_line(since.log_lines(), ["value looked up", olga, ticket, "IP-3"])
+    expect since.places_reached("10.0.0.5") == []
+  })
+}
+
 // A model of the copies
 
 // A word of a file or of its name. `value` is what a copy may hide of it, after the `setting`.
@@ -649,16 +707,20 @@ fn set_up_customer(name: Str) -> Customer {
   file = desk.attach("{name} is at 10.0.0.1", "{name}.log")
   _ = desk.copy_of(file)
   _ = desk.officer.get("{file}/original")
+  _ = desk.look_up("IP-1")
   _ = add_term(desk.officer, "falcon")
   spare = log_in(name)
   Customer {
     people: [desk.employee],
     staff: [desk.officer, desk.agent],
-    staff_only: ["/people/*", "/terms/*", "/tickets/:id/attachments/:file/*"],
+    staff_only: [
+      "/people/*", "/terms/*", "/tickets/:id/attachments/:file/*", "/tickets/:id/stand-ins/*",
+    ],
     refused: [
       (desk.agent, "/people/*"),
       (desk.agent, "/terms/*"),
       (desk.agent, "/tickets/:id/attachments/:file/original"),
+      (desk.agent, "/tickets/:id/stand-ins/*"),
       (desk.agent, "POST DELETE /tickets/*"),
     ],
     leavers: [(spare, spare.new_request("POST", "/logout", ""))],

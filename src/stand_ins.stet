@@ -6,6 +6,21 @@ pub data StandIn { kind: Kind, number: Size }
 
 pub fn StandIn.text(self) -> Text { "[{@kind.label}-{@number}]" }
 
+// What a route calls it.
+pub fn StandIn.name(self) -> Text { "{@kind.label}-{@number}" }
+
+pub fn StandIn.from_name(name: Str) -> StandIn? {
+  claim if result is some(stand_in) { stand_in.name() == name }
+
+  (label, digits) = name.cut('-')
+  stand_in = StandIn {
+    kind: try Kind.all.first_where(kind => kind.label == label),
+    number: try Size.of(try (try digits).to_int()),
+  }
+
+  if stand_in.name() == name { stand_in } else { none }
+}
+
 // What's saved of a stand-in. Its number is its place among its ticket's entries.
 pub data Entry { value: List<u8>, kind: Kind }
 

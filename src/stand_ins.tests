@@ -15,6 +15,14 @@ test "overlapping values get one stand-in that covers them both" {
     == "-[TERM-1]-".bytes
 }
 
+test "a stand-in is found by its name, as that's given out" (stand_in: StandIn) {
+  expect "[{stand_in.name()}]" == stand_in.text()
+  expect StandIn.from_name(stand_in.name()) == stand_in
+}
+
+expect StandIn.from_name(each("", "IP", "IP-", "ip-3", "IP-03", "IP-+3", "IP--3", "[IP-3]")) is none
+expect StandIn.from_name("IP-99999999999999999999") is none
+
 type Letter = u8 where 'a' <= it <= 'c'
 type Piece { is_value: Bool, first: Letter, rest: List<Letter> }
 
