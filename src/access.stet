@@ -29,6 +29,7 @@ pub type Action =
   | read_names
   | read_original
   | look_up_value
+  | show_value
   | manage_terms
   | manage_people
 
@@ -45,6 +46,7 @@ table may(role: Role, action: Action) -> Bool {
 claim not may(:agent, :attach) and not may(:agent, :open_ticket)
 claim every role: Role { may(role, :read_original) == (role is :officer) }
 claim every role: Role { may(role, :look_up_value) == (role is :officer) }
+claim every role: Role { may(role, :show_value) == (role is :officer) }
 
 // Who is asking.
 pub check Viewer { pub readonly id: Text, pub readonly role: Role }

@@ -438,14 +438,21 @@ const session_copy =
 
 fn Desk.look_up(self, name: Str) -> Reply { @officer.get("{@ticket}/stand-ins/{name}") }
 
-test "only an officer looks up a stand-in, and only one that was given out" with scenarios {
+// These two return the status.
+fn Desk.release(self, name: Str) -> Int { @officer.put("{@ticket}/releases/{name}", "").status() }
+
+fn Desk.withdraw(self, name: Str) -> Int { @officer.delete("{@ticket}/releases/{name}").status() }
+
+test "only an officer looks up or releases a stand-in, and only one that was given out"
+    with scenarios {
   with_desk(desk => {
     file = desk.attach(session_log)
     expect desk.look_up("IP-3").status() == 404
     expect desk.copy_of(file) == session_copy
-    expect desk.look_up("IP-3").body == `{"stand_in":"IP-3","value":"10.0.0.5"}`
+    expect desk.look_up("IP-3").body == `{"stand_in":"IP-3","value":"10.0.0.5","released":false}`
     for name in ["EMAIL-3", "IP-4", "IP-0", "IP-03", "10.0.0.5"] {
       expect desk.look_up(name).status() == 404
+      expect desk.release(name) == 404
     }
 
     expect desk.officer.get("/tickets/nothing/stand-ins/IP-3").status() == 404
@@ -453,6 +460,8 @@ test "only an officer looks up a stand-in, and only one that was given out" with
       for ticket in [desk.ticket[..], "/tickets/nothing"] {
         for name in ["IP-3", "EMAIL-3", "IP-4", "nothing"] {
           expect other.get("{ticket}/stand-ins/{name}").status() == 403
+          expect other.put("{ticket}/releases/{name}", "").status() == 403
+          expect other.delete("{ticket}/releases/{name}").status() == 403
         }
       }
     }
@@ -468,6 +477,69 @@ test "a value is looked up as it's written, whichever copy first needed it" with
   })
 }
 
+fn Desk.released(self) -> List<Text> {
+  list = @agent.get("{@ticket}/releases")
+  List.filled_by(list.int_at("releases.size"), at => list.text_at("releases.{at}.stand_in"))
+}
+
+test "releases are listed oldest first, to whoever sees the ticket, until they're withdrawn"
+    with scenarios {
+  with_desk(desk => {
+    expect desk.copies_of([session_log]) == [session_copy]
+    expect ["IP-3", "SECRET-1", "EMAIL-2"].map(name => desk.release(name)) == [201, 201, 201]
+    list = desk.agent.get("{desk.ticket}/releases")
+    at = list.text_at("releases.0.at")
+    expect list.json_at("releases.0")
+      == json.object().put("stand_in", "IP-3").put("by", "olga").put("at", at).finish()
+
+    scenarios.wait(1m)
+    omar = Desk { ..desk, officer: hire(desk.officer, "omar", "officer") }
+    expect omar.release("IP-3") == 200
+    olga = desk.officer.get("/people").text_at("people.0.id")
+    expect omar.officer.delete("/people/{olga}").status() == 204
+    for client in [desk.agent, desk.employee, omar.officer] {
+      expect client.get("{desk.ticket}/releases").body == list.body
+    }
+
+    expect hire(omar.officer, "ed", "employee").get("{desk.ticket}/releases").status() == 404
+    expect desk.released() == ["IP-3", "SECRET-1", "EMAIL-2"]
+    expect omar.look_up("IP-3").json_at("released") == "true"
+
+    expect ["EMAIL-3", "IP-3", "IP-3"].map(name => omar.withdraw(name)) == [404, 204, 404]
+    expect omar.look_up("IP-3").json_at("released") == "false"
+    expect omar.release("IP-3") == 201
+    expect desk.released() == ["SECRET-1", "EMAIL-2", "IP-3"]
+
+    expect desk.employee.delete(desk.ticket).status() == 204
+    expect desk.agent.get("{desk.ticket}/releases").status() == 404
+    expect omar.release("IP-3") == 404
+  })
+}
+
+test "of officers who release a value at once, one gets 201" with scenarios {
+  with_desk(desk => {
+    expect desk.copies_of([session_log]) == [session_copy]
+    statuses = simulate(only: [], () => tasks.map_index(3, _ => desk.release("IP-3")))
+    expect statuses.sorted() == [200, 200, 201]
+    expect desk.released() == ["IP-3"]
+  })
+}
+
+test "a release that races with its ticket's deletion or its officer's removal doesn't break"
+    with scenarios {
+  with_desk(desk => {
+    expect desk.copies_of([session_log]) == [session_copy]
+    omar = hire(desk.officer, "omar", "officer")
+    olga = "/people/{omar.get("/people").text_at("people.0.id")}"
+    (path, refusal) = each((copy desk.ticket, 404), (olga, 401))
+    statuses = simulate(only: [], () => tasks.map_index(2, i => {
+      if i == 0 { desk.release("IP-3") } else { omar.delete(path).status() }
+    }))
+
+    expect statuses == [201, 204] or statuses == [refusal, 204]
+  })
+}
+
 // Whether one line of the log has all of these.
 fn has_line(lines: [Text], parts: [Str]) -> Bool {
   lines.any(line => parts.all(part => line.contains(part)))
@@ -480,9 +552,12 @@ test "what an officer does with a value is logged, and the value isn't" with sce
     since = scenarios.checkpoint()
     expect desk.look_up("IP-3").status() == 200
     expect desk.look_up("10.0.0.5").status() == 404
+    expect desk.release("SECRET-1") == 201 and desk.withdraw("SECRET-1") == 204
     ticket = desk.ticket.trim_prefix("/tickets/")
     expect has_line(since.log_lines(), ["value looked up", olga, ticket, "IP-3"])
-    expect since.places_reached("10.0.0.5") == []
+    expect has_line(since.log_lines(), ["value released", olga, ticket, "SECRET-1"])
+    expect has_line(since.log_lines(), ["release withdrawn", olga, ticket, "SECRET-1"])
+    expect since.places_reached("10.0.0.5") == [] and since.places_reached("expired") == []
   })
 }
 
@@ -708,6 +783,9 @@ fn set_up_customer(name: Str) -> Customer {
   _ = desk.copy_of(file)
   _ = desk.officer.get("{file}/original")
   _ = desk.look_up("IP-1")
+  _ = desk.release("IP-1")
+  _ = desk.withdraw("IP-1")
+  _ = desk.release("IP-1")
   _ = add_term(desk.officer, "falcon")
   spare = log_in(name)
   Customer {
@@ -715,13 +793,14 @@ fn set_up_customer(name: Str) -> Customer {
     staff: [desk.officer, desk.agent],
     staff_only: [
       "/people/*", "/terms/*", "/tickets/:id/attachments/:file/*", "/tickets/:id/stand-ins/*",
+      "/tickets/:id/releases/:name",
     ],
     refused: [
       (desk.agent, "/people/*"),
       (desk.agent, "/terms/*"),
       (desk.agent, "/tickets/:id/attachments/:file/original"),
       (desk.agent, "/tickets/:id/stand-ins/*"),
-      (desk.agent, "POST DELETE /tickets/*"),
+      (desk.agent, "POST PUT DELETE /tickets/*"),
     ],
     leavers: [(spare, spare.new_request("POST", "/logout", ""))],
   }

@@ -4,7 +4,7 @@ import server/saved_state { Tx }
 import server/store { InMemory, OnDisk, Table }
 import ./access
 import ./detect
-import ./stand_ins { Entry }
+import ./stand_ins { Entry, StandIn }
 
 pub const max_file_size = 8 << 20
 pub const max_ticket_size = 32 << 20
@@ -12,6 +12,7 @@ pub const max_size_per_employee = 1 << 30
 pub const max_files_per_ticket = 100
 pub const max_tickets_per_employee = 10_000
 pub const max_terms = 10_000
+pub const max_releases_per_ticket = 1_000
 
 // The owner of the `Private` rows that only an officer may see. No member has this id.
 pub const confidential = "confidential"
@@ -54,6 +55,10 @@ pub AttachmentSizes is store.Indexes<FileKey, Attachment> {
 
 pub type Term = Text where 2 <= it.size <= 500
 
+// `by` is the officer's name, which is kept since their account may be removed. `order` sorts the
+// oldest first, even if the clock was set back.
+pub data Release { stand_in: StandIn, by: Text, at: Moment, order: Text }
+
 pub type State {
   pub tickets: Table<Text, Ticket, InMemory, TicketIndexes> = Table(),
   pub attachments: Table<FileKey, Attachment, OnDisk, AttachmentSizes> = Table(),
@@ -64,6 +69,8 @@ pub type State {
   // Each ticket's stand-ins, in batches that are numbered from 0.
   pub stand_ins: Table<(Text, Int), Private<List<Entry>>, OnDisk> = Table(),
   pub terms: Table<Text, Private<Term>> = Table(),
+  // The values that an officer lets show, by their ticket and their stand-in's number.
+  pub releases: Table<(Text, Int), Release, OnDisk> = Table(),
 }
 
 pub State is store.Tables
@@ -76,6 +83,7 @@ pub fn State.remove_ticket(edit self, id: Str) {
   _ = @originals.remove_range(:under(id))
   _ = @secrets.remove_range(:under(id))
   _ = @stand_ins.remove_range(:under(id))
+  _ = @releases.remove_range(:under(id))
 }
 
 pub State is saved_state.Stored {
@@ -83,7 +91,7 @@ pub State is saved_state.Stored {
 
   fn rules(before: State, after: State, edit tx: Tx) {
     // A new table won't compile until it's listed here.
-    State { tickets, attachments, originals, secrets, stand_ins, terms } = after
+    State { tickets, attachments, originals, secrets, stand_ins, terms, releases } = after
 
     by_owner = tickets.all_changes(before.tickets, (_, earlier, now) => match earlier {
       none => now?.owner == tx.user_id
@@ -100,6 +108,7 @@ pub State is saved_state.Stored {
         originals.count_under(id),
         secrets.count_under(id),
         stand_ins.count_under(id),
+        releases.count_under(id),
       ]
       now is not none or counts.sum() == 0
     })
@@ -146,6 +155,15 @@ pub State is saved_state.Stored {
       tx.keeps_rule("terms are confidential, and only an officer changes them", by_officer)
     proved require kept_by_officer
 
+    released_by_officer = releases.all_changes(before.releases, ((ticket, _), earlier, now) => {
+      if not tickets.has(ticket) { return now is none }
+      access.is_officer(tx) and (earlier is none or now is none)
+    })
+
+    kept_released_by_officer =
+      tx.keeps_rule("only an officer makes or withdraws a release", released_by_officer)
+    proved require kept_released_by_officer
+
     guard_quotas(before, after, edit tx)
   }
 }
@@ -158,7 +176,7 @@ fn State.is_kept<T>(self, ticket: Str, earlier: Private<T>?, now: Private<T>?) -
 
 // A request may break these, and then gets 409 and the message.
 fn guard_quotas(before: State, after: State, edit tx: Tx) {
-  State { tickets, attachments, terms, .. } = after
+  State { tickets, attachments, terms, releases, .. } = after
   tx.guard_rule(
     "terms are limited",
     terms.size() <= max_terms,
@@ -178,6 +196,16 @@ fn guard_quotas(before: State, after: State, edit tx: Tx) {
   })
 
   tx.guard_rule("a ticket's files are limited", ticket_has_room, message: "The ticket is full.")
+
+  few_releases = releases.all_changes(before.releases, ((ticket, _), _, _) => {
+    releases.count_under(ticket) <= max_releases_per_ticket
+  })
+
+  tx.guard_rule(
+    "a ticket's releases are limited",
+    few_releases,
+    message: "The ticket has too many releases.",
+  )
 
   within_quota = attachments.sum_by(it => it.owner, tx.user_id) <= max_size_per_employee
   tx.guard_rule(

@@ -2,12 +2,13 @@
 // would notice if a rule were weakened or removed.
 
 // Returns whether the rules let `user` make this edit, starting from a State in which Eve has the
-// ticket "t", with the file "f" and one batch of stand-ins. Olga is an officer.
+// ticket "t", with the file "f", one batch of stand-ins and one release. Olga is an officer.
 fn is_allowed(user: Str, make_edit: fn(edit State)) -> Bool {
   var before = State {}
   open(edit before, "t", "eve")
   attach(edit before, ("t", "f"), 1)
   before.stand_ins.put(("t", 0), batch("a"))
+  release(edit before, "t", 1)
   var after = copy before
   var tx = saved_state.fake_tx(user, Moment.epoch(), role: if user == "olga" { 2 } else { 0 })
   make_edit(edit after)
@@ -30,6 +31,11 @@ fn batch(value: Str) -> Private<List<Entry>> {
   Private<List<Entry>>(confidential, [Entry { value: copy value.bytes, kind: :term }])
 }
 
+fn release(edit state: State, ticket: Str, number: Size, by: Str = "olga") {
+  stand_in = StandIn { kind: :ip, number }
+  state.releases.put((ticket, number), Release { stand_in, by, at: Moment.epoch(), order: "a" })
+}
+
 test "a ticket stays its opener's, and is deleted whole by them or an officer" {
   expect is_allowed(each("eve", "olga"), state => state.remove_ticket("t"))
   expect not is_allowed("ed", state => state.remove_ticket("t"))
@@ -39,13 +45,14 @@ test "a ticket stays its opener's, and is deleted whole by them or an officer" {
 }
 
 test "no table keeps a row of a deleted ticket" {
-  left = each(0..4)
+  left = each(0..5)
   expect not is_allowed("eve", state => {
     state.tickets.remove("t")
     if left != 0 { state.attachments.remove(("t", "f")) }
     if left != 1 { state.originals.remove(("t", "f")) }
     if left != 2 { state.secrets.remove(("t", "f")) }
     if left != 3 { state.stand_ins.remove(("t", 0)) }
+    if left != 4 { state.releases.remove(("t", 1)) }
   })
 }
 
@@ -103,6 +110,16 @@ test "only an officer adds terms, up to 10,000" {
   expect not is_allowed("olga", state => state.terms.put("a", Private<Term>("olga", "falcon")))
   expect is_allowed("olga", state => add_terms(edit state, 10_000))
   expect not is_allowed("olga", state => add_terms(edit state, 10_001))
+}
+
+test "only an officer makes or withdraws a release, and a ticket has up to 1,000" {
+  user = each("eve", "olga")
+  expect is_allowed(user, state => release(edit state, "t", 2)) == (user == "olga")
+  expect is_allowed(user, state => state.releases.remove(("t", 1))) == (user == "olga")
+  expect not is_allowed(user, state => release(edit state, "t", 1, by: "omar"))
+  expect not is_allowed(user, state => release(edit state, "u", 1))
+  expect is_allowed("olga", state => for n in 2..=1000 { release(edit state, "t", n) })
+  expect not is_allowed("olga", state => for n in 2..=1001 { release(edit state, "t", n) })
 }
 
 fn fill_tickets(edit state: State, count: Int, size: Size) {
