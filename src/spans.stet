@@ -1,16 +1,21 @@
 // The places where scanners found values, and how overlapping ones are joined.
 
-// `label` is what a stand-in calls its value.
-pub table Kind | label: Str {
-  email        | "EMAIL"
-  ip           | "IP"
-  mac          | "MAC"
-  secret       | "SECRET"
-  term         | "TERM"
+// `label` is what a stand-in calls its value. The stricter a kind is, the more it takes to show it.
+pub table Kind | label: Str | strictness: Int {
+  email        | "EMAIL"    | 0
+  ip           | "IP"       | 0
+  mac          | "MAC"      | 0
+  secret       | "SECRET"   | 1
+  term         | "TERM"     | 2
 }
 
-// The bytes from `start` up to, but not including, `end`.
-pub data Span { start: Size, end: Size, kind: Kind } where start < end
+pub fn Kind.is_address(self) -> Bool { self is :email | :ip | :mac }
+
+// The bytes from `start` up to, but not including, `end`. `stricter` is the strictest kind that has
+// been joined to it, if that's stricter than its own.
+pub data Span { start: Size, end: Size, kind: Kind, stricter: Kind? = none } where start < end
+
+pub fn Span.strictest(self) -> Kind { @stricter else @kind }
 
 pub spec fn covers(spans: [Span], at: Int) -> Bool {
   any span in spans { span.start <= at < span.end }
@@ -68,7 +73,9 @@ fn join_overlaps(in_order: [Span]) -> List<Span> {
 // Adds a span that starts no earlier than any of `merged`, joining it to the last if they overlap.
 pub fn extend(edit merged: List<Span>, span: Span) {
   if merged.last() is some(last) and span.start < last.end {
-    merged[merged.size - 1] = Span { ..last, end: max(last.end, span.end) }
+    is_stricter = span.strictest().strictness > last.strictest().strictness
+    stricter = if is_stricter { span.strictest() } else { last.stricter }
+    merged[merged.size - 1] = Span { ..last, end: max(last.end, span.end), stricter }
   } else {
     merged.push(span)
   }
