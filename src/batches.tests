@@ -13,7 +13,8 @@ fn with_tickets(ids: [Str]) -> State {
 // Scrubs a text that's all one value, as a request does, and returns its stand-in.
 fn request(edit state: State, ticket: Str, value: Str) -> Text {
   var loaded = load(state, ticket)
-  scrubbed = loaded.stand_ins.scrub(value, [Span { start: 0, end: value.size, kind: :term }])
+  found = [Span { start: 0, end: value.size, kind: :term }]
+  scrubbed = loaded.stand_ins.scrub(value, found, found)
   if not scrubbed.added.is_empty() {
     expect try_save(edit state, ticket, loaded.batch_count, scrubbed.added)
   }

@@ -516,6 +516,83 @@ test "releases are listed oldest first, to whoever sees the ticket, until they'r
   })
 }
 
+test "a released value shows in its ticket alone, until it's withdrawn" with scenarios {
+  with_desk(desk => {
+    file = desk.attach(session_log)
+    expect desk.copy_of(file) == session_copy
+    expect desk.release("SECRET-1") == 201 and desk.release("SECRET-1") == 200
+    expect desk.copy_of(file) == session_copy.replace("[SECRET-1]", "expired")
+    kill()
+    start([])
+    expect desk.copy_of(file) == session_copy.replace("[SECRET-1]", "expired")
+    other = Desk { ..desk, ticket: open_ticket(desk.employee) }
+    expect other.copies_of([session_log]) == [session_copy]
+    expect desk.withdraw("SECRET-1") == 204
+    expect desk.copy_of(file) == session_copy
+  })
+}
+
+test "a released value shows in later files and their names, but not in a withheld file"
+    with scenarios {
+  with_desk(desk => {
+    expect desk.copies_of([session_log]) == [session_copy]
+    expect desk.release("IP-3") == 201
+    file = desk.attach("[IP-3] is 10.0.0.5, not 10.0.0.50", "to 10.0.0.5.log")
+    expect desk.copy_of(file) == "[IP-3] is 10.0.0.5, not [IP-4]"
+    expect desk.agent.get("{desk.ticket}/attachments").text_at("attachments.1.name")
+      == "to 10.0.0.5.log"
+    expect desk.agent.get(desk.attach("10.0.0.5\u{0}")).text_at("error") == "withheld"
+  })
+}
+
+test "a release shows a shorter value inside its own, and none of a longer one" with scenarios {
+  (name, expected) = each(
+    ("SECRET-2", "Token: [SECRET-1]\nnext request ok"),
+    ("SECRET-1", "Token: request failed\nnext [SECRET-2] ok"),
+  )
+  with_desk(desk => {
+    file = desk.attach("Token: request failed\nnext request ok")
+    expect desk.copy_of(file) == "Token: [SECRET-1]\nnext [SECRET-2] ok"
+    expect desk.release(name) == 201
+    expect desk.copy_of(file) == expected
+  })
+}
+
+test "a term keeps a value from being released, or puts it back behind its stand-in"
+    with scenarios {
+  (log, name, hidden) = each(
+    (`{"to":"m\u00fcller@example.com"}`, "EMAIL-1", `{"to":"[EMAIL-1]"}`),
+    ("to MÜLLER@example.com", "EMAIL-1", "to [EMAIL-1]"),
+    ("to mül\u{1b}[1mler@example.com", "EMAIL-1", "to [EMAIL-1]"),
+    (`{"pw":"Mül\u001b[1mler1"}`, "SECRET-1", `{"pw":"[SECRET-1]"}`),
+    (`pw=M\u00fcller1`, "SECRET-1", "pw=[SECRET-1]"),
+  )
+  with_desk(desk => {
+    file = desk.attach(log)
+    expect desk.copy_of(file) == hidden
+    expect desk.release(name) == 201
+    expect desk.copy_of(file) == log
+    term = add_term(desk.officer, "Müller").text_at("id")
+    expect desk.copy_of(file) == hidden
+    expect desk.release(name) == 200
+    expect desk.officer.delete("/terms/{term}").status() == 204
+    expect desk.copy_of(file) == log
+    expect desk.withdraw(name) == 204
+    expect add_term(desk.officer, "Müller").status() == 201
+    expect desk.release(name) == 409 and desk.released() == []
+  })
+}
+
+test "a term's own stand-in isn't released, and one beside a value doesn't count" with scenarios {
+  with_desk(desk => {
+    for term in ["falcon", `"a`] { expect add_term(desk.officer, term).status() == 201 }
+    file = desk.attach(`falcon10.0.0.1 pw=a\tb`)
+    expect desk.copy_of(file) == "[TERM-1][IP-2] pw=[SECRET-3]"
+    expect ["TERM-1", "IP-2", "SECRET-3"].map(name => desk.release(name)) == [409, 201, 201]
+    expect desk.copy_of(file) == `[TERM-1]10.0.0.1 pw=a\tb`
+  })
+}
+
 test "of officers who release a value at once, one gets 201" with scenarios {
   with_desk(desk => {
     expect desk.copies_of([session_log]) == [session_copy]

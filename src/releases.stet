@@ -4,7 +4,11 @@ import json { Json }
 import logging
 import server/http { Created, Reply, Request, Response, SignedIn }
 import server/verbs { Verbs }
-import ./access
+import ./access { Viewer }
+import ./detect { Known }
+import ./scan/lexicon { Lexicon }
+import ./scan/terms { Terms }
+import ./shown
 import ./stand_ins { StandIn }
 import ./state { database, Release, State }
 import ./tickets
@@ -45,12 +49,21 @@ fn release(caller: SignedIn<Text>, request: Request, id: Str, name: Str) -> Resp
   officer = access.permit(caller, :show_value)
   stand_in = error.found(StandIn.from_name(name))
 
-  // This may take seconds, so it's not in the change. A stand-in lasts as long as its ticket.
-  _ = database.read(request, state => access.value_of(state, officer, id, stand_in))
+  // This may take seconds, so it's not in the change. A stand-in lasts as long as its ticket, and a
+  // term that's listed meanwhile wins in each copy, as any later one does.
+  has_term = database.read(request, state => {
+    value = as_text(access.value_of(state, officer, id, stand_in))
+    shown.has_term(value, listed_terms(state, officer))
+  })
+
   response = database.write(request, caller, (state, tx) => {
     _ = access.ticket(state, access.permit_change(tx, :show_value), id)
     if state.releases.get((id, stand_in.number)) is some(earlier) {
       return http.json_of(200, view(earlier))
+    }
+
+    if has_term {
+      fail error.conflict("the value has a listed term in it", code: "has_term")
     }
 
     by = tx.members.get(tx.user_id)?.name else panic("a change's author has an account")
@@ -61,6 +74,14 @@ fn release(caller: SignedIn<Text>, request: Request, id: Str, name: Str) -> Resp
 
   if response.status == 201 { log("value released", caller, id, stand_in) }
   response
+}
+
+fn listed_terms(state: State, officer: Viewer) -> Known {
+  listed = state.terms.all().values().map(row => {
+    Text(access.reveal_row(officer, row) else panic("an officer may read any row"))
+  })
+
+  Known { secrets: Lexicon([]), terms: Terms(listed) }
 }
 
 fn withdraw(caller: SignedIn<Text>, request: Request, id: Str, name: Str) -> Response {

@@ -6,11 +6,13 @@ import ./detect { Known }
 import ./readable
 import ./scan/lexicon { Lexicon }
 import ./scan/terms { Terms }
+import ./shown { Shown }
 import ./stand_ins { Entry, StandIns }
 import ./state { Attachment, confidential, FileKey, State }
 
 pub type Scrubber {
   known: Known,
+  shown: Shown,
   stand_ins: StandIns,
   // How many batches of stand-ins the ticket had, and the stand-ins that have been made since.
   pub readonly saved_batches: Size,
@@ -22,7 +24,9 @@ pub type Scrubber {
       and @stand_ins.entries == old @stand_ins.entries + @unsaved[old @unsaved.size..]
       and @saved_batches == old @saved_batches
   }
-  claim every method { identical(@known, old @known) }
+  claim every method {
+    identical(@known, old @known) and identical(@shown, old @shown)
+  }
 
 pub fn Scrubber.load(state: State, ticket: Str) -> Scrubber {
   claim result.saved_batches == state.stand_ins.count_in(:under(ticket))
@@ -32,7 +36,18 @@ pub fn Scrubber.load(state: State, ticket: Str) -> Scrubber {
 
   Loaded { stand_ins, batch_count } = batches.load(state, ticket)
   known = Known { secrets: load_secrets(state, ticket), terms: load_terms(state) }
-  Scrubber { known, stand_ins, saved_batches: batch_count }
+  shown = Shown { released: load_released(state, ticket, stand_ins) }
+  Scrubber { known, shown, stand_ins, saved_batches: batch_count }
+}
+
+fn load_released(state: State, ticket: Str, stand_ins: StandIns) -> Set<List<u8>> {
+  numbers = Set.of(state.releases.all().under(ticket).keys().map(key => key.1))
+  var released = Set<List<u8>>()
+  for value, stand_in in stand_ins.by_value {
+    if numbers.has(stand_in.number) { released.add(value) }
+  }
+
+  released
 }
 
 // Whether these have every term that's listed.
@@ -103,7 +118,8 @@ fn secrets_of(state: State, key: FileKey, file: Attachment) -> List<List<u8>> {
 
 // Whether `bytes` are `text` with a stand-in in place of all that's to be hidden.
 pub spec fn Scrubber.is_copy(self, bytes: [u8], text: Str) -> Bool {
-  @stand_ins.is_copy(bytes, text.bytes, detect.find_hidden(text, @known))
+  hidden = @shown.still_hidden(text, detect.find_hidden(text, @known), @known)
+  @stand_ins.is_copy(bytes, text.bytes, hidden)
 }
 
 pub fn Scrubber.name(edit self, name: Private<Text>) -> Text {
@@ -132,7 +148,8 @@ pub fn Scrubber.file(edit self, file: Private<List<u8>>) -> List<u8> {
 fn Scrubber.scrub(edit self, text: Str) -> List<u8> {
   claim @is_copy(result, text)
 
-  scrubbed = @stand_ins.scrub(text, detect.find_hidden(text, @known))
+  found = detect.find_hidden(text, @known)
+  scrubbed = @stand_ins.scrub(text, found, @shown.still_hidden(text, found, @known))
   @unsaved.append(scrubbed.added)
   scrubbed.bytes
 }

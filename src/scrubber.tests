@@ -12,6 +12,7 @@ fn ticket_with(file: Str) -> Scrubber {
       secrets: Lexicon(detect.secrets_to_follow(file)),
       terms: Terms(["Müller", "nina"]),
     },
+    shown: Shown {},
     stand_ins: StandIns(),
     saved_batches: 0,
   }

@@ -142,13 +142,13 @@ pub fn StandIns.replace(self, text: [u8], found: [Span]) -> List<u8> {
 
 pub data Scrubbed { bytes: List<u8>, added: List<Entry> }
 
-// Returns the copy of `text` that hides all of `found`, which `spans.merge` has put in order.
-pub fn StandIns.scrub(edit self, text: [u8], found: [Span]) -> Scrubbed {
-  proved require are_apart(found)
-  claim @is_copy(result.bytes, text, found)
+// Gives each of `found` a stand-in, and returns the copy of `text` that has those of `hidden`.
+pub fn StandIns.scrub(edit self, text: [u8], found: [Span], hidden: [Span]) -> Scrubbed {
+  proved require are_apart(hidden) and every span in hidden { found.has(span) }
+  claim @is_copy(result.bytes, text, hidden)
   claim every known, stand_in in old @by_value { @by_value.get(known) == stand_in }
   claim @entries == old @entries + result.added
 
   added = @add_found(text, found)
-  Scrubbed { bytes: @replace(text, found), added }
+  Scrubbed { bytes: @replace(text, hidden), added }
 }

@@ -1,17 +1,25 @@
 fn span(start: Size, end: Size, kind: Kind = :term) -> Span { Span { start, end, kind } }
 
+fn StandIns.hide(edit self, text: [u8], found: [Span]) -> Scrubbed { @scrub(text, found, found) }
+
+test "a value that shows still takes its number" {
+  var stand_ins = StandIns()
+  expect stand_ins.scrub("ab cd", [span(0, 2), span(3, 5)], [span(3, 5)]).bytes
+    == "ab [TERM-2]".bytes
+}
+
 test "a value keeps its stand-in across texts, whatever kind it's found as" {
   var stand_ins = StandIns()
-  first = stand_ins.scrub("ab cd ab", spans.merge([span(6, 8), span(0, 2, :ip), span(3, 5)]))
+  first = stand_ins.hide("ab cd ab", spans.merge([span(6, 8), span(0, 2, :ip), span(3, 5)]))
   expect first.bytes == "[IP-1] [TERM-2] [IP-1]".bytes
-  second = stand_ins.scrub("<cd>AB", [span(1, 3, :secret), span(4, 6, :secret)])
+  second = stand_ins.hide("<cd>AB", [span(1, 3, :secret), span(4, 6, :secret)])
   expect second.bytes == "<[TERM-2]>[SECRET-3]".bytes
   expect second.added.map(entry => entry.value.utf8_lossy()) == ["AB"]
 }
 
 test "overlapping values get one stand-in that covers them both" {
   var stand_ins = StandIns()
-  expect stand_ins.scrub("-abcde-", spans.merge([span(1, 4), span(3, 6)])).bytes
+  expect stand_ins.hide("-abcde-", spans.merge([span(1, 4), span(3, 6)])).bytes
     == "-[TERM-1]-".bytes
 }
 
@@ -36,9 +44,9 @@ test "saved entries give the same stand-ins, which lead back to the text" (piece
   }
 
   var stand_ins = StandIns(), loaded = StandIns()
-  scrubbed = stand_ins.scrub(text, found)
+  scrubbed = stand_ins.hide(text, found)
   for entry in scrubbed.added { expect loaded.add(entry.value, entry.kind) }
-  again = loaded.scrub(text, found)
+  again = loaded.hide(text, found)
   expect again.bytes == scrubbed.bytes and again.added.is_empty()
 
   var restored = copy scrubbed.bytes
