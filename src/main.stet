@@ -15,6 +15,7 @@ import server/saved_state_disk
 import ./access
 import ./batches
 import ./files
+import ./harmless
 import ./people
 import ./releases
 import ./scrubber
@@ -37,6 +38,7 @@ fn add_routes(edit router: http.Router<Text>) {
   files.add_routes(edit router)
   releases.add_routes(edit router)
   term_list.add_routes(edit router)
+  harmless.add_routes(edit router)
   router.health("/healthz", () => true)
 }
 

@@ -638,6 +638,76 @@ test "what an officer does with a value is logged, and the value isn't" with sce
   })
 }
 
+// Harmless addresses
+
+fn add_harmless(client: TestClient, address: Str) -> Reply {
+  client.post("/harmless", json.object().put("address", address).finish())
+}
+
+test "only an officer sees or changes the harmless addresses, which come in pages" with scenarios {
+  with_desk(desk => {
+    expect desk.officer.get("/harmless").json_at("addresses") == "[]"
+    ids = ["::1", "git@github.com"].map(
+      address => add_harmless(desk.officer, address).text_at("id")
+    )
+    for other in [desk.agent, desk.employee] {
+      expect other.get("/harmless").status() == 403
+      expect other.get("/harmless?limit=0").status() == 403
+      expect add_harmless(other, "::1").status() == 403
+      expect other.post("/harmless", "\{").status() == 403
+      for id in [ids[0][..], "nothing"] { expect other.delete("/harmless/{id}").status() == 403 }
+    }
+
+    again = add_harmless(desk.officer, "::1")
+    expect again.status() == 200 and again.text_at("id") == ids[0]
+    first = desk.officer.get("/harmless?limit=1")
+    expect first.json_at("addresses") == "[\{\"id\":\"{ids[0]}\",\"address\":\"::1\"}]"
+    expect desk.officer.get("/harmless?from={first.text_at("next")}").text_at("addresses.0.id")
+      == ids[1]
+    expect desk.officer.get("/harmless?limit=0").status() == 400
+    expect desk.officer.delete("/harmless/{ids[0]}").status() == 204
+    expect desk.officer.delete("/harmless/{ids[0]}").status() == 404
+    expect desk.officer.get("/harmless").int_at("addresses.size") == 1
+  })
+}
+
+test "a harmless address has to be found whole, as one address" with scenarios {
+  with_desk(desk => {
+    for good in ["127.0.0.1", "::ffff:10.0.0.1", "00:1a:2b:3c:4d:5e", "jörg%40example.com"] {
+      expect add_harmless(desk.officer, good).status() == 201
+    }
+
+    for bad in [
+      "",
+      "expired",
+      "10.0.0.0/8",
+      "127.0.0.1:80",
+      " 127.0.0.1",
+      "::1 ::2",
+      "1.2.3.4.5.6",
+      "a@b.example@c.example",
+      "root@localhost",
+      "pw=::1",
+      "10.0.\u{1b}[m0.1",
+    ] {
+      expect (bad, add_harmless(desk.officer, bad).status()) == (bad, 400)
+    }
+  })
+}
+
+test "a change to the harmless addresses is logged, and the address isn't" with scenarios {
+  with_desk(desk => {
+    olga = desk.officer.get("/people").text_at("people.0.id")
+    since = scenarios.checkpoint()
+    id = add_harmless(desk.officer, "10.9.8.7").text_at("id")
+    expect add_harmless(desk.officer, "10.9.8.7:80").status() == 400
+    expect desk.officer.delete("/harmless/{id}").status() == 204
+    expect has_line(since.log_lines(), ["harmless address added", olga, id])
+    expect has_line(since.log_lines(), ["harmless address removed", olga, id])
+    expect since.places_reached("10.9.8.7") == []
+  })
+}
+
 // A model of the copies
 
 // A word of a file or of its name. `value` is what a copy may hide of it, after the `setting`.
@@ -864,17 +934,19 @@ fn set_up_customer(name: Str) -> Customer {
   _ = desk.withdraw("IP-1")
   _ = desk.release("IP-1")
   _ = add_term(desk.officer, "falcon")
+  _ = add_harmless(desk.officer, "127.0.0.1")
   spare = log_in(name)
   Customer {
     people: [desk.employee],
     staff: [desk.officer, desk.agent],
     staff_only: [
-      "/people/*", "/terms/*", "/tickets/:id/attachments/:file/*", "/tickets/:id/stand-ins/*",
-      "/tickets/:id/releases/:name",
+      "/people/*", "/terms/*", "/harmless/*", "/tickets/:id/attachments/:file/*",
+      "/tickets/:id/stand-ins/*", "/tickets/:id/releases/:name",
     ],
     refused: [
       (desk.agent, "/people/*"),
       (desk.agent, "/terms/*"),
+      (desk.agent, "/harmless/*"),
       (desk.agent, "/tickets/:id/attachments/:file/original"),
       (desk.agent, "/tickets/:id/stand-ins/*"),
       (desk.agent, "POST PUT DELETE /tickets/*"),

@@ -12,6 +12,7 @@ pub const max_size_per_employee = 1 << 30
 pub const max_files_per_ticket = 100
 pub const max_tickets_per_employee = 10_000
 pub const max_terms = 10_000
+pub const max_harmless = max_terms
 pub const max_releases_per_ticket = 1_000
 
 // The owner of the `Private` rows that only an officer may see. No member has this id.
@@ -71,6 +72,8 @@ pub type State {
   pub terms: Table<Text, Private<Term>> = Table(),
   // The values that an officer lets show, by their ticket and their stand-in's number.
   pub releases: Table<(Text, Int), Release, OnDisk> = Table(),
+  // The addresses that show in every ticket.
+  pub harmless: Table<Text, Private<Text>> = Table(),
 }
 
 pub State is store.Tables
@@ -91,7 +94,7 @@ pub State is saved_state.Stored {
 
   fn rules(before: State, after: State, edit tx: Tx) {
     // A new table won't compile until it's listed here.
-    State { tickets, attachments, originals, secrets, stand_ins, terms, releases } = after
+    State { tickets, attachments, originals, secrets, stand_ins, terms, releases, harmless } = after
 
     by_owner = tickets.all_changes(before.tickets, (_, earlier, now) => match earlier {
       none => now?.owner == tx.user_id
@@ -164,6 +167,14 @@ pub State is saved_state.Stored {
       tx.keeps_rule("only an officer makes or withdraws a release", released_by_officer)
     proved require kept_released_by_officer
 
+    listed_by_officer = harmless.all_changes(before.harmless, (_, _, _) => access.is_officer(tx))
+      and harmless.all_new_values(before.harmless, row => row.owner, owner => owner == confidential)
+    kept_listed_by_officer = tx.keeps_rule(
+      "harmless addresses are confidential, and only an officer changes them",
+      listed_by_officer,
+    )
+    proved require kept_listed_by_officer
+
     guard_quotas(before, after, edit tx)
   }
 }
@@ -176,11 +187,17 @@ fn State.is_kept<T>(self, ticket: Str, earlier: Private<T>?, now: Private<T>?) -
 
 // A request may break these, and then gets 409 and the message.
 fn guard_quotas(before: State, after: State, edit tx: Tx) {
-  State { tickets, attachments, terms, releases, .. } = after
+  State { tickets, attachments, terms, releases, harmless, .. } = after
   tx.guard_rule(
     "terms are limited",
     terms.size() <= max_terms,
     message: "There are too many terms.",
+  )
+
+  tx.guard_rule(
+    "harmless addresses are limited",
+    harmless.size() <= max_harmless,
+    message: "There are too many harmless addresses.",
   )
 
   few_tickets = tickets.count_by(it => it.owner, tx.user_id) <= max_tickets_per_employee

@@ -112,6 +112,17 @@ test "only an officer adds terms, up to 10,000" {
   expect not is_allowed("olga", state => add_terms(edit state, 10_001))
 }
 
+fn add_harmless(edit state: State, count: Int, owner: Str = confidential) {
+  for i in 0..count { state.harmless.put("{i}", Private<Text>(owner, "::1")) }
+}
+
+test "only an officer adds harmless addresses, up to 10,000" {
+  expect not is_allowed("eve", state => add_harmless(edit state, 1))
+  expect not is_allowed("olga", state => add_harmless(edit state, 1, owner: "olga"))
+  expect is_allowed("olga", state => add_harmless(edit state, 10_000))
+  expect not is_allowed("olga", state => add_harmless(edit state, 10_001))
+}
+
 test "only an officer makes or withdraws a release, and a ticket has up to 1,000" {
   user = each("eve", "olga")
   expect is_allowed(user, state => release(edit state, "t", 2)) == (user == "olga")
