@@ -36,7 +36,11 @@ pub fn Scrubber.load(state: State, ticket: Str) -> Scrubber {
 
   Loaded { stand_ins, batch_count } = batches.load(state, ticket)
   known = Known { secrets: load_secrets(state, ticket), terms: load_terms(state) }
-  shown = Shown { released: load_released(state, ticket, stand_ins) }
+  shown = Shown {
+    released: load_released(state, ticket, stand_ins),
+    harmless: load_harmless(state),
+  }
+
   Scrubber { known, shown, stand_ins, saved_batches: batch_count }
 }
 
@@ -48,6 +52,12 @@ fn load_released(state: State, ticket: Str, stand_ins: StandIns) -> Set<List<u8>
   }
 
   released
+}
+
+fn load_harmless(state: State) -> Set<List<u8>> {
+  reader = private_rows.read_as(confidential)
+  rows = state.harmless.all().values()
+  Set.of(rows.map(row => copy (row.read(reader) else panic("addresses are confidential")).bytes))
 }
 
 // Whether these have every term that's listed.

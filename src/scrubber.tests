@@ -357,6 +357,26 @@ test "colors show nothing that's hidden without them, wherever they're put" (
   expect_same_hidden(log, colored)
 }
 
+// Values that show
+
+test "a harmless address stays hidden just where a secret or a term overlaps it" {
+  (file, expected) = each(
+    ("pin=::1\nping ::1", "pin=[SECRET-1]\nping ::1"),  // too short to be followed
+    ("p\u{1b}[1min=::1\nping ::1", "p\u{1b}[1min=[SECRET-1]\nping ::1"),
+    (`["a\npin=::1","a\n::1"]`, `["a\npin=[SECRET-1]","a\n::1"]`),
+    ("db://fe80::1@db fe80::1", "db://[IP-1]@db fe80::1"),  // Its password is `:1`.
+    ("pw=github\ngit@github.com", "pw=[SECRET-1]\n[EMAIL-2]"),
+    ("nina@example.com ninagit@github.com", "[EMAIL-1] [EMAIL-2]"),
+    ("nina\u{1b}[m ::1 GIT@github.com", "[TERM-1]\u{1b}[m ::1 [EMAIL-3]"),
+  )
+  var ticket = ticket_with(file)
+  for address in ["::1", "fe80::1", "git@github.com", "nina@example.com"] {
+    ticket.shown.harmless.add(address.bytes)
+  }
+
+  expect ticket.copy_of(file) == expected
+}
+
 // Files that earlier releases stored
 
 // Stores a file in the ticket "t" as the first release did, with the secrets that it found.

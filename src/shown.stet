@@ -3,7 +3,7 @@ import ./detect { Known }
 import ./spans { Span }
 
 // The values that an officer lets show in one ticket, as they're written.
-pub data Shown { released: Set<List<u8>> = Set() }
+pub data Shown { released: Set<List<u8>> = Set(), harmless: Set<List<u8>> = Set() }
 
 // Returns those of `found` that stay behind their stand-ins.
 pub fn Shown.still_hidden(self, text: Str, found: [Span], known: Known) -> List<Span> {
@@ -12,6 +12,7 @@ pub fn Shown.still_hidden(self, text: Str, found: [Span], known: Known) -> List<
 
 fn Shown.shows(self, value: Str, span: Span, known: Known) -> Bool {
   if span.strictest() is :term { return false }
+  if span.strictest().is_address() and @harmless.has(value.bytes) { return true }
   @released.has(value.bytes) and not has_escaped_term(value, known)
 }
 
