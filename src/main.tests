@@ -766,27 +766,41 @@ test "a change to the harmless addresses is logged, and the address isn't" with 
 // A model of the copies
 
 // A word of a file or of its name. `value` is what a copy may hide of it, after the `setting`.
-table Word | setting: Str | value: Str        | label: Str {
-  filler   | ""           | "ok"              | ""
-  host     | ""           | "10.0.0.1"        | "IP"
-  address  | ""           | "ann@example.com" | "EMAIL"
-  secret   | "pw="        | "[REDACTED]"        | "SECRET"
-  repeat   | ""           | "[REDACTED]"        | "SECRET"
-  term     | ""           | "falcon"          | "TERM"
-  capitals | ""           | "FALCON"          | "TERM"
+table Word | setting: Str | value: Str         | label: Str {
+  filler   | ""           | "ok"               | ""
+  host     | ""           | "10.0.0.1"         | "IP"
+  address  | ""           | "ann@example.com"  | "EMAIL"
+  secret   | "pw="        | "[REDACTED]"         | "SECRET"
+  repeat   | ""           | "[REDACTED]"         | "SECRET"
+  term     | ""           | "falcon"           | "TERM"
+  capitals | ""           | "FALCON"           | "TERM"
+  set_host | "pw="        | "10.0.0.1"         | "SECRET"
+  has_term | ""           | "a@falcon.example" | "EMAIL"
 }
 
 type Format = plain | container | binary
 type Words = List<Word> where it.size <= 4
 type TicketNumber = Int where 0 <= it < 2
 data Upload { ticket: TicketNumber, name: Word, words: Words, format: Format }
-type Step = attach(Upload) | download(u8) | list(TicketNumber) | toggle_term | restart
+
+type Step =
+  | attach(Upload)
+  | download(u8)
+  | list(TicketNumber)
+  | toggle_term
+  | toggle_release(u8)
+  | toggle_harmless(u8)
+  | restart
+
 type Steps = List<Step> where it.size <= 14
+
+data Numbered { ticket: Int, value: Text, name: Text, is_released: Bool = false }
 
 data Model {
   files: List<(Upload, Text)> = [],  // with their paths
   term_id: Text? = none,
-  numbered: List<(Int, Text)> = [],  // tickets' values, in the order that they were first hidden
+  numbered: List<Numbered> = [],          // in the order that they were first found
+  harmless_ids: Map<Text, Text> = Map(),  // by address
 }
 
 fn Word.written(self) -> Text { @setting + @value }
@@ -801,23 +815,57 @@ fn Format.write(self, words: [Text]) -> Text {
   }
 }
 
-fn Upload.sets_secret(self) -> Bool {
-  @name is :secret or (@format is not :binary and @words.has(:secret))
+fn Upload.sets_secret(self, value: Str) -> Bool {
+  words = if @format is :binary { [] } else { @words.map(word => word) }
+  (words + [@name]).any(word => word.setting != "" and word.value == value)
+}
+
+fn Model.has_term(self, value: Str) -> Bool {
+  @term_id is not none and value.lower_ascii().contains("falcon")
 }
 
 fn Model.show(edit self, ticket: Int, word: Word) -> Text {
-  is_hidden = match word {
+  is_secret = @files.any(((file, _)) => file.ticket == ticket and file.sets_secret(word.value))
+  is_found = match word {
     :filler => false
-    :host | :address | :secret => true
-    :repeat => @files.any(((file, _)) => file.ticket == ticket and file.sets_secret())
+    :host | :address | :secret | :set_host | :has_term => true
+    :repeat => is_secret
     :term | :capitals => @term_id is not none
   }
 
-  if not is_hidden { return word.written() }
-  @numbered.push_unique((ticket, word.value))
-  values = @numbered.filter(it => it.0 == ticket)
-  number = values.find_where(it => it.1 == word.value) else panic("it has just been added")
-  "{word.setting}[{word.label}-{number + 1}]"
+  if not is_found { return word.written() }
+  values = @numbered.filter(it => it.ticket == ticket)
+  found = values.first_where(it => it.value == word.value)
+    else Numbered { ticket, value: word.value, name: "{word.label}-{values.size + 1}" }
+  @numbered.push_unique(found)
+
+  may_show = found.is_released or (@harmless_ids.has(word.value) and not is_secret)
+  if may_show and not @has_term(word.value) {
+    word.written()
+  } else {
+    "{word.setting}[{found.name}]"
+  }
+}
+
+fn Model.toggle_release(edit self, desks: [Desk], at: Size) {
+  Numbered { ticket, value, name, is_released } = copy @numbered[at]
+  looked_up = desks[ticket].look_up(name)
+  expect looked_up.text_at("value") == value and looked_up.json_at("released") == "{is_released}"
+  if is_released {
+    expect desks[ticket].withdraw(name) == 204
+  } else {
+    expect desks[ticket].release(name) == if @has_term(value) { 409 } else { 201 }
+  }
+
+  @numbered[at].is_released = not is_released and not @has_term(value)
+}
+
+fn Model.toggle_harmless(edit self, officer: TestClient, address: Str) {
+  if @harmless_ids.swap_remove(address) is some(id) {
+    expect officer.delete("/harmless/{id}").status() == 204
+  } else {
+    @harmless_ids.put(address, add_harmless(officer, address).text_at("id"))
+  }
 }
 
 fn Model.download(edit self, agent: TestClient, at: Size) {
@@ -858,6 +906,13 @@ fn compare_with_model(steps: [Step]) {
         } else {
           model.term_id = add_term(desk.officer, "Falcon").text_at("id")
         }
+        :toggle_release(pick) => if not model.numbered.is_empty() {
+          model.toggle_release(desks, Int(pick) % model.numbered.size)
+        }
+        :toggle_harmless(pick) => {
+          word = [Word.host, Word.address, Word.has_term][Int(pick) % 3]
+          model.toggle_harmless(desk.officer, word.value)
+        }
         :restart => {
           kill()
           start([])
@@ -895,6 +950,29 @@ test "agents get what a plain model gives, through one step of each kind" with s
     :download(1),
     :toggle_term,
   ])
+}
+
+test "agents get what a plain model gives, as values are shown and hidden again" with scenarios {
+  words: Words = [:host, :address, :has_term, :repeat]
+  downloads: List<Step> = [:download(0), :download(1)]
+  changes: List<Step> = [
+    :toggle_harmless(0),
+    :toggle_harmless(2),
+    :attach(Upload { ticket: 0, name: :secret, words: [:set_host], format: each(Format.all) }),
+    :toggle_release(0),
+    :toggle_release(2),
+    :toggle_term,
+    :toggle_release(5),
+    :restart,
+    :toggle_term,
+    :toggle_release(0),
+    :toggle_harmless(2),
+  ]
+  uploads: List<Step> = [
+    :attach(Upload { ticket: 0, name: :host, words, format: :container }),
+    :attach(Upload { ticket: 1, name: :host, words, format: :plain }),
+  ]
+  compare_with_model(uploads + changes.flat_map(change => downloads + [change]))
 }
 
 test "a secret in a file's name is followed, even if the file is withheld" with scenarios {

@@ -377,6 +377,73 @@ test "a harmless address stays hidden just where a secret or a term overlaps it"
   expect ticket.copy_of(file) == expected
 }
 
+// The same lines in a plain file and in a JSON string, and each of those with colors.
+fn files_of(mix: [LineFragment], colors: [(u8, Color)], style: u16, frame: Frame) -> List<Text> {
+  fragments = "{syntax}~{line_starts}".split('~').list()
+  lines = mix.map(at => fragments[at]).join("")
+  colored = Colored.of(lines, colors).text
+  [lines, colored].flat_map(it => [copy it, frame.before + spelled(it, style) + frame.after])
+}
+
+test "a release swaps a stand-in for its own value, unless it has a term, and changes no other" (
+  mix: List<LineFragment>,
+  colors: List<(u8, Color)>,
+  style: u16,
+  frame: Frame,
+  picks: u16,
+) {
+  for file in files_of(mix, colors, style, frame) {
+    var before = ticket_with(file), after = ticket_with(file)
+    var expected = before.copy_of(file)
+    for value, stand_in in before.stand_ins.by_value {
+      if (picks >> (stand_in.number % 16)) & 1 == 0 { continue }
+      after.shown.released.add(value)
+      if not shown.has_term(value.utf8_lossy(), before.known) {
+        expected = expected.replace(stand_in.text(), value.utf8_lossy())
+      }
+    }
+
+    expect after.copy_of(file) == expected
+    expect after.unsaved == before.unsaved
+  }
+}
+
+test "no term can be read in a copy, though every value is released and harmless" (
+  mix: List<LineFragment>,
+  colors: List<(u8, Color)>,
+  style: u16,
+  frame: Frame,
+) {
+  for file in files_of(mix, colors, style, frame) {
+    var ticket = ticket_with(file)
+    _ = ticket.copy_of(file)
+    values = Set.of(ticket.stand_ins.by_value.keys())
+    ticket.shown = Shown { released: values, harmless: values }
+    scrubbed = ticket.copy_of(file)
+    var read = Unescaped(scrubbed, json_strings.find_escaped(scrubbed)).text
+    for color in Color.all.reversed() { read = read.replace(color.text, "") }
+    for text in [scrubbed, read] {
+      expect not text.contains("nina") and not text.contains("MÜLLER")
+    }
+  }
+}
+
+test "a harmless address shows no secret that the scanners find, with or without colors" (
+  mix: List<LineFragment>,
+  colors: List<(u8, Color)>,
+) {
+  fragments = "{syntax}~{line_starts}".replace("\u{1b}[32m", "::1").split('~').list()
+  file = mix.map(at => fragments[at]).join("")
+  colored = Colored.of(file, colors)
+  nothing = Known { secrets: Lexicon([]), terms: Terms([]) }
+  found = detect.find_hidden(colored.text, nothing)
+  harmless = Set.of(found.map(span => copy colored.text.bytes[span.start..span.end]))
+  hidden = Shown { harmless }.still_hidden(colored.text, found, nothing)
+  for secret in detect.find(file).filter(span => span.kind is :secret) {
+    expect every at in secret.start..secret.end { is_hidden(hidden, colored.places[at]) }
+  }
+}
+
 // Files that earlier releases stored
 
 // Stores a file in the ticket "t" as the first release did, with the secrets that it found.
