@@ -47,6 +47,33 @@ def heaviest_ticket():
     call(employee, "DELETE", ticket, status=204)
 
 
+def heaviest_releases():
+    """The last stand-in of a full ticket is looked up and released, with both lists full."""
+    for n in range(10_000):
+        call(officer, "POST", "/terms", {"term": f"falcon {n} ".ljust(500, "x")}, 201)
+        call(officer, "POST", "/harmless", {"address": f"{n}@example.com".rjust(500, "x")}, 201)
+    call(officer, "POST", "/harmless", {"address": "::1"}, 409)
+    ticket, count = open_ticket(employee), 4 * (LARGEST // 10)
+    files = [attach(employee, ticket, different_secrets(number)) for number in range(4)]
+    for file in files:
+        call(agent, "GET", file)
+    assert b'"%06x"' % (count - 1) in call(officer, "GET", f"{ticket}/stand-ins/SECRET-{count}")
+    call(officer, "PUT", f"{ticket}/releases/SECRET-{count}", status=201)
+    assert call(agent, "GET", files[3]).endswith(b"]\npw=%06x\n" % (count - 1))
+    call(employee, "DELETE", ticket, status=204)
+
+
+def repeated_release():
+    """A released value with a backslash is searched for terms wherever it stands."""
+    ticket, log = open_ticket(employee), b"pw=\\t\n" * (LARGEST // 6)
+    file = attach(employee, ticket, log)
+    call(agent, "GET", file)
+    call(officer, "PUT", f"{ticket}/releases/SECRET-1", status=201)
+    started = time.monotonic()
+    assert call(agent, "GET", file) == log
+    assert time.monotonic() - started < 5
+
+
 def download_at_once(files):
     with ThreadPoolExecutor(len(files)) as pool:
         return list(pool.map(lambda file: call(agent, "GET", file), files))
@@ -145,8 +172,8 @@ def repetitive_files():
 
 
 checks = [
-    most_values, heaviest_ticket, one_ticket_at_once, many_tickets_at_once, overlapping_secrets,
-    most_overlap, similar_secrets, repetitive_files,
+    most_values, heaviest_ticket, heaviest_releases, repeated_release, one_ticket_at_once,
+    many_tickets_at_once, overlapping_secrets, most_overlap, similar_secrets, repetitive_files,
 ]
 for check in checks:
     if sys.argv[1:] and check.__name__ not in sys.argv[1:]:
