@@ -1,6 +1,7 @@
 // The routes for the officer's harmless addresses, which show in every ticket.
 import error
 import json { Json }
+import logging
 import server/http { Created, Later, Reply, Request, Response, SignedIn }
 import server/private_rows { Private }
 import server/verbs { Verbs }
@@ -47,7 +48,7 @@ fn add(caller: SignedIn<Text>, request: Request, body: Later<NewAddress>) -> Res
     "must be one email, IP or MAC address",
   )
 
-  database.write(request, caller, (state, tx) => {
+  response = database.write(request, caller, (state, tx) => {
     officer = access.permit_change(tx, :show_value)
     stored = Private<Text>(confidential, address)
     for row in state.harmless.all() {
@@ -56,9 +57,16 @@ fn add(caller: SignedIn<Text>, request: Request, body: Later<NewAddress>) -> Res
 
     id = tx.new_id()
     state.harmless.insert(id, stored)
-    tx.log_after_commit("harmless address added officer={caller.id} id={id}")
     Created(view(officer, id, stored)).respond()
   })
+
+  if response.status == 201 { log("harmless address added", caller, id_in(response)) }
+  response
+}
+
+fn id_in(response: Response) -> Text {
+  body = response.bytes()?.utf8() else panic("a view is sent as text")
+  json.try_decode<AddressView>(body)?.id else panic("it was made from a view")
 }
 
 fn as_address(text: Str) -> Text? {
@@ -69,11 +77,17 @@ fn as_address(text: Str) -> Text? {
 
 fn remove(caller: SignedIn<Text>, request: Request, id: Str) -> Response {
   _ = access.permit(caller, :show_value)
-  database.write(request, caller, (state, tx) => {
+  response = database.write(request, caller, (state, tx) => {
     _ = access.permit_change(tx, :show_value)
     if not state.harmless.has(id) { fail error.not_found() }
     state.harmless.remove(id)
-    tx.log_after_commit("harmless address removed officer={caller.id} id={id}")
     http.empty(204)
   })
+
+  if not response.is_repeat { log("harmless address removed", caller, id) }
+  response
+}
+
+fn log(message: LogLine, officer: SignedIn<Text>, id: Str) {
+  logging.info(message, [("officer", "{officer.id}"), ("address_id", "{id}")])
 }

@@ -638,6 +638,17 @@ test "what an officer does with a value is logged, and the value isn't" with sce
   })
 }
 
+test "a release that's retried after its withdrawal isn't made or logged again" with scenarios {
+  with_desk(desk => {
+    expect desk.copies_of([session_log]) == [session_copy]
+    retrying = Desk { ..desk, officer: desk.officer.with_header("idempotency-key", "key") }
+    expect retrying.release("IP-3") == 201 and desk.withdraw("IP-3") == 204
+    since = scenarios.checkpoint()
+    expect retrying.release("IP-3") == 201
+    expect desk.released() == [] and not since.was_logged("value released")
+  })
+}
+
 // Harmless addresses
 
 fn add_harmless(client: TestClient, address: Str) -> Reply {

@@ -72,7 +72,10 @@ fn release(caller: SignedIn<Text>, request: Request, id: Str, name: Str) -> Resp
     Created(view(row)).respond()
   })
 
-  if response.status == 201 { log("value released", caller, id, stand_in) }
+  if response.status == 201 and not response.is_repeat {
+    log("value released", caller, id, stand_in)
+  }
+
   response
 }
 
@@ -94,7 +97,7 @@ fn withdraw(caller: SignedIn<Text>, request: Request, id: Str, name: Str) -> Res
     http.empty(204)
   })
 
-  log("release withdrawn", caller, id, stand_in)
+  if not response.is_repeat { log("release withdrawn", caller, id, stand_in) }
   response
 }
 
