@@ -4,8 +4,9 @@ import json { Json }
 import server/http
 import server/private_rows { Private }
 import server/saved_state { Tx }
+import ./batches
 import ./stand_ins { StandIn }
-import ./state { FileKey, State, Ticket }
+import ./state { confidential, FileKey, State, Ticket }
 
 // `rank` is the number that server/members saves for the role.
 pub table Role | rank: Int {
@@ -128,14 +129,32 @@ pub fn original(state: State, viewer: Viewer, key: FileKey) -> File {
 
 // Returns the value that a ticket has given this stand-in to, as it's written.
 pub fn value_of(state: State, viewer: Viewer, ticket_id: Str, stand_in: StandIn) -> List<u8> {
+  claim succeeds
+    == (viewer.role is :officer
+      and batches.saved_entry(state, ticket_id, stand_in.number)?.kind == stand_in.kind)
+  claim if succeeds {
+    batches.saved_entry(state, ticket_id, stand_in.number)?.value == result
+  }
+
   viewer.permit(:look_up_value)
 
   // The batches are read one at a time, since together they may have millions of entries.
   var earlier = 0
   for number in 0..state.stand_ins.count_under(ticket_id) {
+    invariant earlier == batches.saved_entries(state, ticket_id, number).size
+    invariant batches.saved_entries(state, ticket_id, number).get(stand_in.number - 1)?.kind
+      != stand_in.kind
+
     row = state.stand_ins.get((ticket_id, number)) else panic("batches are numbered from 0")
+    if row.owner != confidential { panic("stand-ins are confidential") }
     batch = reveal_row(viewer, row) else panic("an officer may read any row")
     if batch.get(stand_in.number - 1 - earlier) is some(entry) and entry.kind == stand_in.kind {
+      proof batches.later_batches_only_add(
+        state,
+        ticket_id,
+        number + 1,
+        state.stand_ins.count_in(:under(ticket_id)),
+      )
       return entry.value
     }
 

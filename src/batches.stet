@@ -10,6 +10,19 @@ pub spec fn saved_entries(state: State, ticket: Str, count: Int) -> [Entry] {
   saved_entries(state, ticket, count - 1) + entries_in(state.stand_ins.row((ticket, count - 1)))
 }
 
+// The entry that has this number in a ticket.
+pub spec fn saved_entry(state: State, ticket: Str, number: Int) -> Entry? {
+  saved_entries(state, ticket, state.stand_ins.count_in(:under(ticket))).get(number - 1)
+}
+
+pub proof fn later_batches_only_add(state: State, ticket: Str, fewer: Int, more: Int) {
+  require fewer <= more
+  claim saved_entries(state, ticket, fewer).is_prefix_of(saved_entries(state, ticket, more))
+  decreases more - fewer
+
+  if fewer < more { later_batches_only_add(state, ticket, fewer, more - 1) }
+}
+
 spec fn entries_in(row: Private<List<Entry>>?) -> [Entry] {
   batch = row else return []
   batch.read(private_rows.read_as(confidential)) else []

@@ -33,6 +33,8 @@ pub fn Scrubber.load(state: State, ticket: Str) -> Scrubber {
   claim result.stand_ins.entries == batches.saved_entries(state, ticket, result.saved_batches)
   claim result.unsaved.is_empty()
   claim has_listed(result.known.terms, state) and has_saved(result.known.secrets, state, ticket)
+  claim are_released(result.shown.released, state, ticket, result.stand_ins)
+  claim are_harmless(result.shown.harmless, state)
 
   Loaded { stand_ins, batch_count } = batches.load(state, ticket)
   known = Known { secrets: load_secrets(state, ticket), terms: load_terms(state) }
@@ -44,17 +46,61 @@ pub fn Scrubber.load(state: State, ticket: Str) -> Scrubber {
   Scrubber { known, shown, stand_ins, saved_batches: batch_count }
 }
 
+// Whether these are just the values whose stand-ins are released in the ticket.
+spec fn are_released(
+  values: Set<List<u8>>,
+  state: State,
+  ticket: Str,
+  stand_ins: StandIns,
+) -> Bool {
+  every value: List<u8> {
+    values.has(value)
+      == (stand_ins.by_value.get(value) is some(stand_in)
+        and state.releases.row((ticket, stand_in.number)) is not none)
+  }
+}
+
 fn load_released(state: State, ticket: Str, stand_ins: StandIns) -> Set<List<u8>> {
-  numbers = Set.of(state.releases.all().under(ticket).keys().map(key => key.1))
+  claim are_released(result, state, ticket, stand_ins)
+
+  numbers = released_numbers(state, ticket)
   var released = Set<List<u8>>()
   for value, stand_in in stand_ins.by_value {
+    invariant every earlier: List<u8> {
+      released.has(earlier)
+        == (stand_ins.by_value.get(earlier) is some(it)
+          and numbers.has(it.number)
+          and not _rest.has(earlier))
+    }
+
     if numbers.has(stand_in.number) { released.add(value) }
   }
 
   released
 }
 
+fn released_numbers(state: State, ticket: Str) -> Set<Int> {
+  claim every number: Int {
+    result.has(number) == (state.releases.row((ticket, number)) is not none)
+  }
+
+  Set.of(state.releases.all().under(ticket).keys().map(key => key.1))
+}
+
+// Whether these are just the addresses that are listed.
+spec fn are_harmless(values: Set<List<u8>>, state: State) -> Bool {
+  every value: List<u8> {
+    values.has(value) == any id: Text {
+      state.harmless.row(id) is some(row)
+        and row.read(private_rows.read_as(confidential)) is some(address)
+        and address.bytes == value
+    }
+  }
+}
+
 fn load_harmless(state: State) -> Set<List<u8>> {
+  claim are_harmless(result, state)
+
   reader = private_rows.read_as(confidential)
   rows = state.harmless.all().values()
   Set.of(rows.map(row => copy (row.read(reader) else panic("addresses are confidential")).bytes))
@@ -128,8 +174,7 @@ fn secrets_of(state: State, key: FileKey, file: Attachment) -> List<List<u8>> {
 
 // Whether `bytes` are `text` with a stand-in in place of all that's to be hidden.
 pub spec fn Scrubber.is_copy(self, bytes: [u8], text: Str) -> Bool {
-  hidden = @shown.still_hidden(text, detect.find_hidden(text, @known), @known)
-  @stand_ins.is_copy(bytes, text.bytes, hidden)
+  @stand_ins.is_copy(bytes, text.bytes, @shown.find(text, @known).hidden)
 }
 
 pub fn Scrubber.name(edit self, name: Private<Text>) -> Text {
@@ -158,8 +203,8 @@ pub fn Scrubber.file(edit self, file: Private<List<u8>>) -> List<u8> {
 fn Scrubber.scrub(edit self, text: Str) -> List<u8> {
   claim @is_copy(result, text)
 
-  found = detect.find_hidden(text, @known)
-  scrubbed = @stand_ins.scrub(text, found, @shown.still_hidden(text, found, @known))
+  found = @shown.find(text, @known)
+  scrubbed = @stand_ins.scrub(text, found.all, found.hidden)
   @unsaved.append(scrubbed.added)
   scrubbed.bytes
 }

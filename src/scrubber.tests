@@ -438,7 +438,7 @@ test "a harmless address shows no secret that the scanners find, with or without
   nothing = Known { secrets: Lexicon([]), terms: Terms([]) }
   found = detect.find_hidden(colored.text, nothing)
   harmless = Set.of(found.map(span => copy colored.text.bytes[span.start..span.end]))
-  hidden = Shown { harmless }.still_hidden(colored.text, found, nothing)
+  hidden = Shown { harmless }.find(colored.text, nothing).hidden
   for secret in detect.find(file).filter(span => span.kind is :secret) {
     expect every at in secret.start..secret.end { is_hidden(hidden, colored.places[at]) }
   }
@@ -495,6 +495,15 @@ test "a secret that other scanners missed is followed, though its file was store
   _ = state.attachments.update(("t", "a"), it => it.scanned_by = version)
   var ticket = Scrubber.load(state, "t")
   expect ticket.copy_of("tried hunter2=") == "tried [SECRET-1]"
+}
+
+// The saved secret isn't in the file, so it's followed only if the file isn't scanned again.
+test "a file isn't scanned again if only the scanners' claims have changed since it was stored" {
+  var state = State {}
+  store_old_file(edit state, "a", "nothing", ["hunter22"])
+  _ = state.attachments.update(("t", "a"), it => it.scanned_by = 3642395105)
+  var ticket = Scrubber.load(state, "t")
+  expect (ticket.copy_of("hunter22") == "[SECRET-1]") == (detect.version == 3371223964)
 }
 
 test "a MySQL password is followed from a file that was stored before those were found" {

@@ -17,13 +17,18 @@ pub data Span { start: Size, end: Size, kind: Kind, stricter: Kind? = none } whe
 
 pub fn Span.strictest(self) -> Kind { @stricter else @kind }
 
+pub fn Span.is_as_strict_as(self, kind: Kind) -> Bool { @strictest().strictness >= kind.strictness }
+
 pub spec fn covers(spans: [Span], at: Int) -> Bool {
   any span in spans { span.start <= at < span.end }
 }
 
-// Whether a single span has all the bytes from `start` to `end`.
-pub spec fn holds(spans: [Span], start: Int, end: Int) -> Bool {
-  any span in spans { span.start <= start and end <= span.end }
+// Whether a single span has all the bytes from `start` to `end`, and is at least as strict as
+// `kind`.
+pub spec fn holds(spans: [Span], start: Int, end: Int, kind: Kind) -> Bool {
+  any span in spans {
+    span.start <= start and end <= span.end and span.is_as_strict_as(kind)
+  }
 }
 
 // Whether a cut at this place would leave part of a span on each side.
@@ -45,7 +50,7 @@ pub fn merge(found: [Span]) -> List<Span> {
   claim are_apart(result)
   claim every at: Int { covers(result, at) == covers(found, at) }
   claim every at: Int { crosses(result, at) == crosses(found, at) }
-  claim every span in found { holds(result, span.start, span.end) }
+  claim every span in found { holds(result, span.start, span.end, span.strictest()) }
   claim every span in result { has_edges_from(found, span) }
 
   in_order = found.sorted_by(each => (each.start, -each.end))
@@ -57,7 +62,7 @@ fn join_overlaps(in_order: [Span]) -> List<Span> {
   claim are_apart(result)
   claim every at: Int { covers(result, at) == covers(in_order, at) }
   claim every at: Int { crosses(result, at) == crosses(in_order, at) }
-  claim every span in in_order { holds(result, span.start, span.end) }
+  claim every span in in_order { holds(result, span.start, span.end, span.strictest()) }
   claim every span in result { has_edges_from(in_order, span) }
 
   var merged = List<Span>()
@@ -73,8 +78,7 @@ fn join_overlaps(in_order: [Span]) -> List<Span> {
 // Adds a span that starts no earlier than any of `merged`, joining it to the last if they overlap.
 pub fn extend(edit merged: List<Span>, span: Span) {
   if merged.last() is some(last) and span.start < last.end {
-    is_stricter = span.strictest().strictness > last.strictest().strictness
-    stricter = if is_stricter { span.strictest() } else { last.stricter }
+    stricter = if last.is_as_strict_as(span.strictest()) { last.stricter } else { span.strictest() }
     merged[merged.size - 1] = Span { ..last, end: max(last.end, span.end), stricter }
   } else {
     merged.push(span)

@@ -146,6 +146,7 @@ pub data Scrubbed { bytes: List<u8>, added: List<Entry> }
 pub fn StandIns.scrub(edit self, text: [u8], found: [Span], hidden: [Span]) -> Scrubbed {
   proved require are_apart(hidden) and every span in hidden { found.has(span) }
   claim @is_copy(result.bytes, text, hidden)
+  claim every span in found { @by_value.has(text[span.start..span.end]) }
   claim every known, stand_in in old @by_value { @by_value.get(known) == stand_in }
   claim @entries == old @entries + result.added
 

@@ -39,8 +39,14 @@ pub data Attachment {
 
 pub Attachment is store.Row { removed = ["escapes_were_read", "lines_were_read"] }
 
+// Only claims were edited between these two versions, so they find the same secrets. The pair stops
+// counting at the next edit to the scanners.
+const same_scanners = (3642395105, 3371223964)
+
 // Whether the secrets that were saved with this file are the ones that would be found today.
-pub fn Attachment.has_current_secrets(self) -> Bool { @scanned_by == detect.version }
+pub fn Attachment.has_current_secrets(self) -> Bool {
+  @scanned_by == detect.version or (@scanned_by, detect.version) == same_scanners
+}
 
 // A ticket's id and an attachment's.
 pub type FileKey = (Text, Text)

@@ -93,6 +93,7 @@ fn Uncolored.add(edit self, source: Uncolored, start: Size, end: Size) {
 // Returns where a span of `text` was written. It has the codes inside it, and none beside it.
 pub fn Uncolored.as_written(self, span: Span) -> Span {
   claim result.start == @places[span.start] and result.end == @places[span.end - 1] + 1
+  claim result.strictest() == span.strictest()
 
   Span { ..span, start: Size(@places[span.start]), end: Size(@places[span.end - 1]) + 1 }
 }

@@ -186,7 +186,7 @@ pub spec fn Lexicon.is_in_occurrence(self, text: [u8], at: Int) -> Bool {
 pub fn Lexicon.find(self, text: [u8], kind: Kind) -> List<Span> {
   claim every start: Size {
     every end: Size {
-      if @occurs(text, start, end) { spans.holds(result, start, end) }
+      if @occurs(text, start, end) { spans.holds(result, start, end, kind) }
     }
   }
 

@@ -52,7 +52,7 @@ pub spec fn Terms.occurs(self, text: [u8], start: Int, end: Int) -> Bool {
 pub fn Terms.find(self, text: Str) -> List<Span> {
   claim every start: Size {
     every end: Size {
-      if @occurs(text.bytes, start, end) { spans.holds(result, start, end) }
+      if @occurs(text.bytes, start, end) { spans.holds(result, start, end, :term) }
     }
   }
 

@@ -2,7 +2,7 @@
 // Values are looked for in this, and then traced back to the bytes that were written.
 part proofs/unescaped
 
-import ../spans { Span }
+import ../spans { Kind, Span }
 import ./json_strings
 import ./setting_values { Extent }
 
@@ -148,16 +148,18 @@ pub spec fn Unescaped.is_same_place(self, place: Int, at: Int) -> Bool {
 // Returns where a span of `text` was written. It has the whole escape of each of its characters.
 pub fn Unescaped.as_written(self, span: Span) -> Span {
   claim @is_same_place(result.start, span.start) and @is_same_place(result.end, span.end)
-  claim result.kind == span.kind
+  claim result.kind == span.kind and result.stricter == span.stricter
 
   Span { ..span, start: @written_place(span.start), end: @written_place(span.end) }
 }
 
-// Whether one of these spans of what was written has all that reads as `text[start..end]`.
-pub spec fn Unescaped.holds(self, written: [Span], start: Int, end: Int) -> Bool {
+// Whether one of these spans of what was written has all that reads as `text[start..end]`, and is
+// at least as strict as `kind`.
+pub spec fn Unescaped.holds(self, written: [Span], start: Int, end: Int, kind: Kind) -> Bool {
   any span in written {
     reading(@written, @escapes, span.start).size <= start
       and end <= reading(@written, @escapes, span.end).size
+      and span.is_as_strict_as(kind)
   }
 }
 
@@ -170,7 +172,9 @@ pub fn Unescaped.all_as_written(self, found: [Span]) -> List<Span> {
 
   claim every start: Size {
     every end: Size {
-      if spans.holds(found, start, end) { @holds(result, start, end) }
+      every kind: Kind {
+        if spans.holds(found, start, end, kind) { @holds(result, start, end, kind) }
+      }
     }
   }
 
@@ -211,7 +215,7 @@ pub spec fn are_whole(found: [Span], written: [u8], escapes: [Escape]) -> Bool {
 pub fn Unescaped.all_widened(self, found: [Span]) -> List<Span> {
   proved require every span in found { span.end <= @written.size }
   claim are_whole(result, @written, @escapes)
-  claim every span in found { spans.holds(result, span.start, span.end) }
+  claim every span in found { spans.holds(result, span.start, span.end, span.strictest()) }
 
   found.map(span => @widened(span))
 }
@@ -219,6 +223,7 @@ pub fn Unescaped.all_widened(self, found: [Span]) -> List<Span> {
 fn Unescaped.widened(self, span: Span) -> Span {
   proved require span.end <= @written.size
   claim result.start <= span.start and span.end <= result.end <= @written.size
+  claim result.strictest() == span.strictest()
   claim not cuts(@escapes, result.start) and not cuts(@escapes, result.end)
 
   // It takes in nothing else.

@@ -46,10 +46,12 @@ proof fn later_are_ignored(written: [u8], escapes: [Escape], count: Int, place: 
 
 pub proof fn wider_spans_hold_more(it: Unescaped, narrow: [Span], wide: [Span]) {
   require are_whole(narrow, it.written, it.escapes), are_whole(wide, it.written, it.escapes)
-  require every span in narrow { spans.holds(wide, span.start, span.end) }
+  require every span in narrow { spans.holds(wide, span.start, span.end, span.strictest()) }
   claim every start: Size {
     every end: Size {
-      if it.holds(narrow, start, end) { it.holds(wide, start, end) }
+      every kind: Kind {
+        if it.holds(narrow, start, end, kind) { it.holds(wide, start, end, kind) }
+      }
     }
   }
 
