@@ -1,6 +1,6 @@
 # Scrubbed Support Attachments
 
-An HTTP attachment store for a help desk. Employees attach logs and settings files to tickets. Support agents download copies in which each email address, network address, sensitive setting and listed term has a stand-in, which is the same throughout the ticket. A privacy officer can fetch the originals, and list the terms that were missed.
+An HTTP attachment store for a help desk. Employees attach logs and settings files to tickets. Support agents download copies in which each email address, network address, sensitive setting and listed term has a stand-in, which is the same throughout the ticket. A privacy officer can fetch the originals, list the terms that were missed, and show agents a value that they need.
 
 ## Running it
 
@@ -43,16 +43,28 @@ The last command prints:
 | `GET /tickets/:id/attachments` | owner, agent, officer | An agent gets the names scrubbed |
 | `GET /tickets/:id/attachments/:file` | agent, officer | The scrubbed copy, or 403 `withheld` if the file isn't text |
 | `GET /tickets/:id/attachments/:file/original` | officer | The original. The fetch is logged |
+| `GET /tickets/:id/stand-ins/:name` | officer | The `stand_in`, its `value` as it's written, and whether it's `released`. `:name` is like `IP-3` |
+| `PUT /tickets/:id/releases/:name`, `DELETE` of the same | officer | Lets the value show in this ticket, or withdraws that. 409 `has_term` if it has a listed term |
+| `GET /tickets/:id/releases` | owner, agent, officer | Oldest first. Each has `stand_in`, `by` and `at` |
+| `GET /harmless`, `POST /harmless`, `DELETE /harmless/:id` | officer | A new one is `{"address": "…"}`, with one email, IP or MAC address |
 | `GET /terms`, `POST /terms`, `DELETE /terms/:id` | officer | A new one is `{"term": "…"}` |
 | `GET /people`, `POST /people`, `DELETE /people/:id` | officer | A new one has a `name`, a `password` and a `role`: `employee`, `agent` or `officer` |
 | `PUT /people/:id/password` | officer | Takes `password` |
 | `GET /healthz` | anyone | A readiness check |
 
-The lists of tickets, terms and people come in pages: pass a reply's `next` as `from`, and up to 200 as `limit`. An upload can be retried safely under an `Idempotency-Key` header.
+The lists of tickets, terms, harmless addresses and people come in pages: pass a reply's `next` as `from`, and up to 200 as `limit`. An upload can be retried safely under an `Idempotency-Key` header.
 
-A file may have 8 MiB, a ticket 100 files and 32 MiB, and an employee 10,000 tickets and 1 GiB. There may be 10,000 terms. A copy of an 8 MiB log takes about a second, or two if it has color codes. A full ticket of nothing but different secrets takes about 5 seconds for each copy, and up to 1.2 GB of memory. Secrets that resemble each other take about as long. The slowest ticket that we could craft, with color codes and overlaps throughout, takes 15 seconds. A ticket's copies are made one at a time, and tickets of 64 MiB in all are worked on at once, so give the server 3 GB. A request that waits too long for its turn gets 503.
+A file may have 8 MiB, a ticket 100 files and 32 MiB, and an employee 10,000 tickets and 1 GiB. There may be 10,000 terms, 10,000 harmless addresses, and 1,000 releases in each ticket. A copy of an 8 MiB log takes about a second, or two if it has color codes. A full ticket of nothing but different secrets takes about 5 seconds for each copy, and up to 1.2 GB of memory. Secrets that resemble each other take about as long. The slowest ticket that we could craft, with color codes and overlaps throughout, takes 15 seconds. A ticket's copies are made one at a time, and tickets of 64 MiB in all are worked on at once, so give the server 3 GB. A request that waits too long for its turn gets 503.
 
 **A file whose secrets overlap too much is refused with 422,** and isn't stored. Count each different secret that it gives to be followed as its length plus 32 bytes. These may add up to 10 times the file's size, plus 1 MiB. An ordinary log's seldom come to twice its size.
+
+## Showing a value
+
+An officer can look up a stand-in that a ticket has given out, and **release** its value there. Later copies and names in that ticket then have the value wherever its stand-in would have stood. A longer value that takes it in stays hidden, and a shorter one inside it shows there alone.
+
+A **harmless address**, such as `127.0.0.1`, shows in every ticket where a value is exactly its bytes. It stays hidden wherever a secret overlaps it, unless it's also released there.
+
+Terms win over both, so a value that has a listed term stays behind its stand-in for as long as that's listed. A value that shows still takes its number, and a withheld file stays withheld. Each look-up and change is logged with the officer's id, and without the value. A copy that's mostly released values with backslashes in them takes up to four times as long.
 
 ## What's found
 
@@ -81,7 +93,7 @@ Inside a JSON string, each escape counts as the character that it stands for, so
 - A quoted field of CSV looks like JSON, so in `1,"CORP\nina"` the `\n` is a line break to the scanners. The term `nina` is still hidden there, and the backslash with it.
 - One level of escapes is read. JSON within a JSON string is scanned as plain text is, so its `"password":"…"` is hidden, but its own `\n` is a backslash and a letter.
 
-**Files that an earlier release stored** get the same copies as new ones, and their secrets are hidden throughout their tickets. Each is scanned again at each of its ticket's copies and listings, which adds about half a second for each 8 MiB, and up to two if it's full of secrets and color codes. A stand-in that was given out keeps its value, so where that had too much or too little, as in `hunter22\n`, later copies have another for `hunter22`. Once a new file has been attached, a release from before `Attachment.scanned_by` won't start on the data.
+**Files that an earlier release stored** get the same copies as new ones, and their secrets are hidden throughout their tickets. Each is scanned again at each of its ticket's copies and listings, which adds about half a second for each 8 MiB, and up to two if it's full of secrets and color codes. A stand-in that was given out keeps its value, so where that had too much or too little, as in `hunter22\n`, later copies have another for `hunter22`. Once a new file has been attached, a release from before `Attachment.scanned_by` won't start on the data. Nor will one from before values could be shown, once a value has been released or an address listed.
 
 ## What's proved, and what's tested
 
@@ -89,14 +101,15 @@ The numbers are those of the rules in NOTES.md. The proofs are about calls that 
 
 ### Proved
 
-- **A copy hides what was found, and keeps the rest (2, 3).** What the scrubber returns for a file or a name is that text, with a stand-in in place of each value that the scanners or the search for terms and secrets reported, and every other byte unchanged and in order. Values are joined just where they overlap. *What the scanners report is only tested.*
-- **Every occurrence of a term or a followed secret is hidden (6),** both in the text as it's written and as it reads once its escapes are undone, and along with the whole of any escape that it cuts. A request's scrubber has every term that's listed, in any case of its ASCII letters, and every secret that was saved with the ticket's files. *Other letters' cases, accents, which secrets are saved, and those of files that are scanned again are only tested. So is that the search for terms finds nothing else.*
-- **What's hidden without the color codes is hidden with them (12),** given the same terms and followed secrets, from the value's first byte in the file to its last. *Which bytes are taken out as codes, and that a colored file's secrets are followed, are only tested.*
+- **A copy hides what was found, and keeps the rest (2, 3).** What the scrubber returns for a file or a name is that text, with a stand-in in place of each value that the scanners or the search for terms and secrets reported, but for those that show, and every other byte unchanged and in order. Values are joined just where they overlap. *What the scanners report is only tested.*
+- **Only a released value or a harmless address shows (13, 14).** It shows whole, as its own bytes, and still has a stand-in. A harmless address doesn't show where a term or a secret overlaps it, and a released value doesn't where a term does. Otherwise each does show, if it has no backslash. A request's scrubber has just the releases that its ticket has then, and the addresses that are listed. *That a value counts as overlapped only if it is, what happens to one with a backslash but no term there, the 409 for a term, and that only addresses can be listed are only tested.*
+- **Every occurrence of a term is hidden, whatever is released or harmless (6),** both in the text as it's written and as it reads once its escapes are undone, and along with the whole of any escape that it cuts. So is every occurrence of a followed secret, unless it's in a released value. A request's scrubber has every term that's listed, in any case of its ASCII letters, and every secret that was saved with the ticket's files. *Other letters' cases, accents, which secrets are saved, and those of files that are scanned again are only tested. So is that the search for terms finds nothing else.*
+- **What's found without the color codes is found with them (12),** given the same terms and followed secrets, from the value's first byte in the file to its last. A term or a secret in it still counts against showing it. *Which bytes are taken out as codes, and that a colored file's secrets are followed, are only tested.*
 - **Stand-ins match values, and last (4, 9).** In a ticket's table, two values have the same stand-in exactly when their bytes are equal, and scrubbing never changes one. Each new one goes in a batch, which is saved only if no other was saved since the table was loaded. Loading the batches gives the same stand-ins, and a copy isn't returned until the store has taken the batch that it was sent. A request sends at most one. *That this is the scrubber's batch is only tested. So is that a value is found with the same bytes in each syntax.*
 - **Escapes are read rightly, and never cut (8, 10).** In the strings that were taken for JSON, each backslash is read as part of an escape, with the character that RFC 8259 gives it, or U+FFFD for half a surrogate pair. Nothing outside them is. A value that's traced back to the file has the characters that were found, and nothing that's hidden begins or ends inside an escape. *Which strings are JSON, and where a value in one ends, are only tested.*
 - **Only text is scrubbed (5).** A file counts as text exactly when it's UTF-8 with no bytes below a space but those of a terminal's output. The scrubber refuses every other file, and no text.
-- **No route can break a rule about the stored rows (4, 7).** An original, its secrets and a saved stand-in are never altered, and are removed just when their ticket is. Only a ticket's owner attaches to it, only they or an officer delete it, and only an officer changes the terms. *That an upload stores the bytes that were sent is only tested.*
-- **Who gets what (1).** The function that fetches an original succeeds exactly for an officer and a file that exists, and returns the stored bytes. The one that finds a ticket never gives an employee another's. The compiler checks that only src/access.stet, src/batches.stet and src/scrubber.stet can look inside a private row. *That each route calls the right function, and sends what it returns, is only tested.*
+- **No route can break a rule about the stored rows (4, 7, 14, 15).** An original, its secrets and a saved stand-in are never altered, and are removed just when their ticket is. Only a ticket's owner attaches to it, only they or an officer delete it, and only an officer changes the terms or the harmless addresses. Only an officer makes or withdraws a release, and a ticket's releases are deleted with it. *That an upload stores the bytes that were sent is only tested.*
+- **Who gets what (1, 14).** The function that fetches an original succeeds exactly for an officer and a file that exists, and returns the stored bytes. The one that looks up a stand-in succeeds exactly for an officer and a stand-in that the ticket has saved, and returns its value. The one that finds a ticket never gives an employee another's. The compiler checks that only src/access.stet, src/batches.stet and src/scrubber.stet can look inside a private row. *That each route calls the right function, and sends what it returns, is only tested.*
 
 ### Checked as it runs
 
@@ -109,8 +122,9 @@ The numbers are those of the rules in NOTES.md. The proofs are about calls that 
 - Color codes: drawn codes are put anywhere in drawn lines, plain or JSON, which are compared with the lines without them.
 - JSON logs: drawn lines are compared with a plain file, both in one string and with a string for each line.
 - That stored files are scanned again after an edit to the scanners (11): a test fails until `detect.version` is the hash of their code.
-- The routes: each one's roles, and drawn uploads, downloads, terms and restarts against a plain model.
+- The routes: each one's roles, and drawn uploads, downloads, terms, releases, harmless addresses and restarts against a plain model.
+- Releases: in drawn files, one changes nothing but its own stand-in, and no term can be read though every value is released. Look-ups and changes are logged, and values aren't.
 - That an agent can't learn a value's length, or anything that's in a withheld file.
-- That files and stand-ins survive crashes, failing disks and simultaneous requests.
-- The largest files, and the refusal of overlapping secrets, on the built server (test/run.py and test/crafted.py).
+- That files, stand-ins, releases and harmless addresses survive crashes, failing disks and simultaneous requests.
+- The largest files, the most releases, and the refusal of overlapping secrets, on the built server (the scripts in test/).
 - The heaviest tickets, secrets that resemble or overlap each other, many downloads at once, and how much disk a file takes (slow/load.py, which the gate doesn't run).
