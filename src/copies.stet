@@ -62,10 +62,10 @@ pub fn scrubbed<T: Copy + Owned>(
   viewer = access.permit(caller, :read_copy)
   size = database.read(request, state => {
     _ = access.ticket(state, viewer, ticket)
-    state.attachments.sum_by(it => it.ticket, ticket)
+    state.ticket_size(ticket)
   })
 
-  in_turn(ticket, Size(size), () => {
+  in_turn(ticket, size, () => {
     draft = database.read(request, state => {
       _ = access.ticket(state, viewer, ticket)
       var ticket_scrubber = Scrubber.load(state, ticket)

@@ -1,4 +1,5 @@
 // The stored data, and the rules that every change to it has to keep.
+import error
 import server/private_rows { Private }
 import server/saved_state { Tx }
 import server/store { InMemory, OnDisk, Table }
@@ -60,6 +61,18 @@ pub AttachmentSizes is store.Indexes<FileKey, Attachment> {
   }
 }
 
+// What's left of a removed file, which counts toward the limits until its ticket is deleted.
+pub data RemovedFile { owner: Text, size: Size }
+
+pub data RemovedSizes { ticket: store.Index<Text>, owner: store.Index<Text> }
+
+pub RemovedSizes is store.Indexes<FileKey, RemovedFile> {
+  fn add_keys(edit self, key: FileKey, file: RemovedFile) {
+    @ticket.add_amount(key.0, file.size)
+    @owner.add_amount(file.owner, file.size)
+  }
+}
+
 pub type Term = Text where 2 <= it.size <= 500
 
 // `by` is the officer's name, which is kept since their account may be removed. `order` sorts the
@@ -80,6 +93,7 @@ pub type State {
   pub releases: Table<(Text, Int), Release, OnDisk> = Table(),
   // The addresses that show in every ticket.
   pub harmless: Table<Text, Private<Text>> = Table(),
+  pub removed_files: Table<FileKey, RemovedFile, OnDisk, RemovedSizes> = Table(),
 }
 
 pub State is store.Tables
@@ -93,6 +107,20 @@ pub fn State.remove_ticket(edit self, id: Str) {
   _ = @secrets.remove_range(:under(id))
   _ = @stand_ins.remove_range(:under(id))
   _ = @releases.remove_range(:under(id))
+  _ = @removed_files.remove_range(:under(id))
+}
+
+// The file's secrets and stand-ins stay, since the ticket's other files may have the same values.
+pub fn State.remove_file(edit self, key: FileKey) {
+  file = error.found(@attachments.get(key))
+  @attachments.remove(key)
+  @originals.remove(key)
+  @removed_files.insert(key, RemovedFile { owner: file.name.owner, size: file.size })
+}
+
+// The bytes of all the files that were ever attached to a ticket.
+pub fn State.ticket_size(self, id: Str) -> Size {
+  @attachments.sum_by(it => it.ticket, id) + @removed_files.sum_by(it => it.ticket, id)
 }
 
 pub State is saved_state.Stored {
@@ -100,7 +128,17 @@ pub State is saved_state.Stored {
 
   fn rules(before: State, after: State, edit tx: Tx) {
     // A new table won't compile until it's listed here.
-    State { tickets, attachments, originals, secrets, stand_ins, terms, releases, harmless } = after
+    State {
+      tickets,
+      attachments,
+      originals,
+      secrets,
+      stand_ins,
+      terms,
+      releases,
+      harmless,
+      removed_files,
+    } = after
 
     by_owner = tickets.all_changes(before.tickets, (_, earlier, now) => match earlier {
       none => now?.owner == tx.user_id
@@ -118,6 +156,7 @@ pub State is saved_state.Stored {
         secrets.count_under(id),
         stand_ins.count_under(id),
         releases.count_under(id),
+        removed_files.count_under(id),
       ]
       now is not none or counts.sum() == 0
     })
@@ -126,19 +165,37 @@ pub State is saved_state.Stored {
     proved require kept_nothing_left
 
     attached_whole = attachments.all_changes(before.attachments, (key, earlier, now) => {
-      file = now else return not tickets.has(key.0)
+      file = now else return not tickets.has(key.0) or is_being_removed(before, after, key)
       is_owners = tickets.get(key.0)?.owner == tx.user_id and file.name.owner == tx.user_id
-      earlier is none and is_owners and originals.has(key) and secrets.has(key)
+      is_new = earlier is none and not removed_files.has(key)
+      is_new and is_owners and originals.has(key) and secrets.has(key)
     })
 
-    kept_attached_whole =
-      tx.keeps_rule("only a ticket's owner attaches a file, and it then stays", attached_whole)
+    kept_attached_whole = tx.keeps_rule(
+      "only a ticket's owner attaches a file, and it then stays until it's removed",
+      attached_whole,
+    )
     proved require kept_attached_whole
 
-    originals_fixed = originals.all_changes(
-      before.originals,
-      (key, earlier, now) => after.is_kept(key.0, earlier, now),
+    removed_whole = removed_files.all_changes(before.removed_files, (key, earlier, now) => {
+      ticket = tickets.get(key.0) else return now is none
+      (some(left), some(file)) = (now, before.attachments.get(key)) else return false
+      may_remove = ticket.owner == tx.user_id or access.is_officer(tx)
+      still_counts = left.owner == file.name.owner and left.size == file.size
+      is_gone = not attachments.has(key) and not originals.has(key)
+      earlier is none and may_remove and still_counts and is_gone
+    })
+
+    kept_removed_whole = tx.keeps_rule(
+      "only a ticket's owner or an officer removes a file, which is deleted but still counts",
+      removed_whole,
     )
+    proved require kept_removed_whole
+
+    originals_fixed = originals.all_changes(before.originals, (key, earlier, now) => {
+      after.is_kept(key.0, earlier, now) or (now is none and is_being_removed(before, after, key))
+    })
+
     kept_originals_fixed =
       tx.keeps_rule("an original is confidential, and stays as it is", originals_fixed)
     proved require kept_originals_fixed
@@ -191,9 +248,13 @@ fn State.is_kept<T>(self, ticket: Str, earlier: Private<T>?, now: Private<T>?) -
   if @tickets.has(ticket) { earlier is none and now?.owner == confidential } else { now is none }
 }
 
+fn is_being_removed(before: State, after: State, key: FileKey) -> Bool {
+  after.removed_files.has(key) and not before.removed_files.has(key)
+}
+
 // A request may break these, and then gets 409 and the message.
 fn guard_quotas(before: State, after: State, edit tx: Tx) {
-  State { tickets, attachments, terms, releases, harmless, .. } = after
+  State { tickets, attachments, terms, releases, harmless, removed_files, .. } = after
   tx.guard_rule(
     "terms are limited",
     terms.size() <= max_terms,
@@ -214,8 +275,8 @@ fn guard_quotas(before: State, after: State, edit tx: Tx) {
   )
 
   ticket_has_room = attachments.all_changes(before.attachments, ((ticket, _), _, _) => {
-    attachments.count_under(ticket) <= max_files_per_ticket
-      and attachments.sum_by(it => it.ticket, ticket) <= max_ticket_size
+    attachments.count_under(ticket) + removed_files.count_under(ticket) <= max_files_per_ticket
+      and after.ticket_size(ticket) <= max_ticket_size
   })
 
   tx.guard_rule("a ticket's files are limited", ticket_has_room, message: "The ticket is full.")
@@ -230,7 +291,8 @@ fn guard_quotas(before: State, after: State, edit tx: Tx) {
     message: "The ticket has too many releases.",
   )
 
-  within_quota = attachments.sum_by(it => it.owner, tx.user_id) <= max_size_per_employee
+  stored = attachments.sum_by(it => it.owner, tx.user_id)
+  within_quota = stored + removed_files.sum_by(it => it.owner, tx.user_id) <= max_size_per_employee
   tx.guard_rule(
     "an employee's files are limited",
     within_quota,

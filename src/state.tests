@@ -2,11 +2,14 @@
 // would notice if a rule were weakened or removed.
 
 // Returns whether the rules let `user` make this edit, starting from a State in which Eve has the
-// ticket "t", with the file "f", one batch of stand-ins and one release. Olga is an officer.
+// ticket "t", with the file "f", one batch of stand-ins and one release. She has removed the empty
+// file "r" from it. Olga is an officer.
 fn is_allowed(user: Str, make_edit: fn(edit State)) -> Bool {
   var before = State {}
   open(edit before, "t", "eve")
   attach(edit before, ("t", "f"), 1)
+  attach(edit before, ("t", "r"), 0)
+  remove(edit before, ("t", "r"))
   before.stand_ins.put(("t", 0), batch("a"))
   release(edit before, "t", 1)
   var after = copy before
@@ -27,6 +30,10 @@ fn attach(edit state: State, key: FileKey, size: Size) {
   state.secrets.put(key, Private(confidential, List<List<u8>>()))
 }
 
+fn remove(edit state: State, key: FileKey) {
+  state.remove_file(key) catch _ { panic("the file was attached") }
+}
+
 fn batch(value: Str) -> Private<List<Entry>> {
   Private<List<Entry>>(confidential, [Entry { value: copy value.bytes, kind: :term }])
 }
@@ -45,14 +52,15 @@ test "a ticket stays its opener's, and is deleted whole by them or an officer" {
 }
 
 test "no table keeps a row of a deleted ticket" {
-  left = each(0..5)
+  left = each(0..6)
   expect not is_allowed("eve", state => {
     state.tickets.remove("t")
     if left != 0 { state.attachments.remove(("t", "f")) }
     if left != 1 { state.originals.remove(("t", "f")) }
-    if left != 2 { state.secrets.remove(("t", "f")) }
+    if left != 2 { _ = state.secrets.remove_range(:under("t")) }
     if left != 3 { state.stand_ins.remove(("t", 0)) }
     if left != 4 { state.releases.remove(("t", 1)) }
+    if left != 5 { state.removed_files.remove(("t", "r")) }
   })
 }
 
@@ -86,6 +94,35 @@ test "only the owner attaches a file, and nobody changes it" {
     "eve",
     state => state.originals.put(("t", "g"), Private<List<u8>>("eve", [])),
   )
+}
+
+test "only the owner or an officer removes a file" {
+  user = each("eve", "olga", "ed", "abe")
+  expect is_allowed(user, state => remove(edit state, ("t", "f"))) == (user is "eve" | "olga")
+}
+
+test "a removed file's name and original go, and its secrets and its size stay" {
+  key: FileKey = ("t", "f")
+  fault = each(0..6)
+  expect not is_allowed("eve", state => {
+    before = copy state
+    remove(edit state, key)
+    match fault {
+      0 => state.attachments = before.attachments
+      1 => state.originals = before.originals
+      2 => state.secrets.remove(key)
+      3 => state.removed_files.remove(key)
+      4 => _ = state.removed_files.update(key, file => file.size = 0)
+      else => _ = state.removed_files.update(key, file => file.owner = "ed")
+    }
+  })
+}
+
+test "a removed file doesn't come back, or stop counting" {
+  key: FileKey = ("t", "r")
+  expect not is_allowed("eve", state => attach(edit state, key, 0))
+  expect not is_allowed(each("eve", "olga"), state => state.removed_files.remove(key))
+  expect not is_allowed("eve", state => _ = state.removed_files.update(key, file => file.size = 1))
 }
 
 test "stand-ins are only added at the end" {
@@ -147,4 +184,19 @@ test "a ticket holds 32 MiB, and an employee has 1 GiB and 10,000 tickets" {
   expect not is_allowed("eve", state => fill_tickets(edit state, 32, 32 << 20))
   expect is_allowed("eve", state => for i in 1..10_000 { open(edit state, "{i}", "eve") })
   expect not is_allowed("eve", state => for i in 1..10_001 { open(edit state, "{i}", "eve") })
+}
+
+test "a removed file counts toward the limits until its ticket is deleted" {
+  var before = State {}
+  fill_tickets(edit before, 32, 32 << 20)
+  open(edit before, "t", "eve")
+  for i in 0..32 { remove(edit before, ("{i}", "f")) }
+  is_deleted = each(false, true)
+  if is_deleted { before.remove_ticket("0") }
+
+  ticket = each("t", "1")
+  var after = copy before, tx = saved_state.fake_tx("eve", Moment.epoch())
+  attach(edit after, (ticket, "g"), 1)
+  saved_state.run_rules(before, after, edit tx)
+  expect (tx.broken_rule is none) == (is_deleted and ticket == "t")
 }
