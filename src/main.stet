@@ -30,6 +30,7 @@ claim never uses private_rows.read_as except [
   scrubber.Scrubber.load,
   scrubber.Scrubber.name,
   scrubber.Scrubber.file,
+  scrubber.last_scan,
 ]
 
 fn add_routes(edit router: http.Router<Text>) {

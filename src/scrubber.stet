@@ -3,12 +3,13 @@ import error
 import server/private_rows { Private }
 import ./batches { Loaded }
 import ./detect { Known }
+import ./packed_secrets { PackedSecrets }
 import ./readable
 import ./scan/lexicon { Lexicon }
 import ./scan/terms { Terms }
 import ./shown { Shown }
 import ./stand_ins { Entry, StandIns }
-import ./state { Attachment, confidential, FileKey, State }
+import ./state { Attachment, confidential, FileKey, RemovedFile, State }
 
 pub type Scrubber {
   known: Known,
@@ -153,23 +154,42 @@ fn load_secrets(state: State, ticket: Str) -> Lexicon {
     secrets.append(secrets_of(state, key, file))
   }
 
+  for (key, file) in state.removed_files.all().under(ticket).to_list() {
+    secrets.append(secrets_left_by(state, key, file))
+  }
+
   Lexicon(secrets)
 }
 
 fn secrets_of(state: State, key: FileKey, file: Attachment) -> List<List<u8>> {
   claim if file.has_current_secrets() { result == saved_secrets(state, key) }
 
-  reader = private_rows.read_as(confidential)
-  if not file.has_current_secrets() {
-    name =
-      file.name.read(private_rows.read_as(file.name.owner)) else panic("its owner may read a row")
-    row = state.originals.get(key) else panic("an attachment has its original")
-    original = row.read(reader) else panic("originals are confidential")
-    return detect.secrets_of_file(name, original) catch _ { panic("no limit was given") }
-  }
+  if file.has_current_secrets() { return load_saved(state, key) }
+  name =
+    file.name.read(private_rows.read_as(file.name.owner)) else panic("its owner may read a row")
+  row = state.originals.get(key) else panic("an attachment has its original")
+  original = row.read(private_rows.read_as(confidential)) else panic("originals are confidential")
+  detect.secrets_of_file(name, original) catch _ { panic("no limit was given") }
+}
 
-  saved = state.secrets.get(key) else panic("an attachment has its secrets")
-  copy (saved.read(reader) else panic("secrets are confidential"))
+fn secrets_left_by(state: State, key: FileKey, file: RemovedFile) -> List<List<u8>> {
+  scan = file.last_scan else return load_saved(state, key)
+  (scan.read(private_rows.read_as(confidential)) else panic("secrets are confidential")).unpack()
+}
+
+fn load_saved(state: State, key: FileKey) -> List<List<u8>> {
+  claim result == saved_secrets(state, key)
+
+  saved = state.secrets.get(key) else panic("a file's secrets last as long as its ticket")
+  copy (saved.read(private_rows.read_as(confidential)) else panic("secrets are confidential"))
+}
+
+// Finds the secrets of a file that's about to be removed. Returns none if the saved ones will do,
+// or if there's no such file.
+pub fn last_scan(state: State, key: FileKey) -> Private<PackedSecrets>? {
+  file = try state.attachments.get(key)
+  if file.has_current_secrets() { return none }
+  Private(confidential, PackedSecrets(secrets_of(state, key, file)))
 }
 
 // Whether `bytes` are `text` with a stand-in in place of all that's to be hidden.

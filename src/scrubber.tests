@@ -527,3 +527,46 @@ test "an old file's name has its secrets followed, even if the file isn't text" 
   var ticket = Scrubber.load(state, "t")
   expect ticket.copy_of("tried hunter22") == "tried [SECRET-1]"
 }
+
+// Removed files
+
+test "a removed file's secrets are followed as before, whichever scanners it was stored under" {
+  file = `{"log":"requirepass hunter2=\n"}`
+  (version, saved) = each((detect.version, ["hunter2=", "123456"]), (0, ["mistaken", "hunter"]))
+  var state = State {}
+  store_old_file(edit state, "a", file, saved)
+  _ = state.attachments.update(("t", "a"), it => {
+    it.scanned_by = version
+    it.name = Private<Text>("eve", "pin=123456")
+  })
+
+  state.remove_file(("t", "a"), last_scan(state, ("t", "a")))
+  expect not state.originals.has(("t", "a"))
+  var ticket = Scrubber.load(state, "t"), other = Scrubber.load(state, "t1")
+  expect ticket.copy_of("mistaken hunter2= 123456") == "mistaken [SECRET-1] [SECRET-2]"
+  expect other.copy_of("mistaken hunter2= 123456") == "mistaken hunter2= 123456"
+}
+
+test "removing any file changes no other's copy" (
+  mix: List<Fragment>,
+  style: u16,
+  frame: Frame,
+  is_current: Bool,
+) {
+  fragments = syntax.split('~').list()
+  lines = "\n" + mix.map(at => fragments[at]).join("")
+  log = frame.before + spelled(lines, style) + frame.after
+  var state = State {}
+  store_old_file(edit state, "a", log, ["two words"])
+  if is_current {
+    _ = state.attachments.update(("t", "a"), it => it.scanned_by = detect.version)
+    state.secrets.put(("t", "a"), Private(confidential, detect.secrets_to_follow(log)))
+  }
+
+  var before = Scrubber.load(state, "t")
+  state.remove_file(("t", "a"), last_scan(state, ("t", "a")))
+  var after = Scrubber.load(state, "t")
+  for file in [log, lines, fragments.join(" ")] {
+    expect after.copy_of(file) == before.copy_of(file)
+  }
+}

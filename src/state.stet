@@ -5,6 +5,7 @@ import server/saved_state { Tx }
 import server/store { InMemory, OnDisk, Table }
 import ./access
 import ./detect
+import ./packed_secrets { PackedSecrets }
 import ./stand_ins { Entry, StandIn }
 
 pub const max_file_size = 8 << 20
@@ -49,6 +50,12 @@ pub fn Attachment.has_current_secrets(self) -> Bool {
   @scanned_by == detect.version or (@scanned_by, detect.version) == same_scanners
 }
 
+// Whether this file's secrets can still be followed without its original, given a last scan or
+// none.
+fn Attachment.is_covered_by(self, last_scan: Private<PackedSecrets>?) -> Bool {
+  if @has_current_secrets() { last_scan is none } else { last_scan?.owner == confidential }
+}
+
 // A ticket's id and an attachment's.
 pub type FileKey = (Text, Text)
 
@@ -62,7 +69,12 @@ pub AttachmentSizes is store.Indexes<FileKey, Attachment> {
 }
 
 // What's left of a removed file, which counts toward the limits until its ticket is deleted.
-pub data RemovedFile { owner: Text, size: Size }
+pub data RemovedFile {
+  owner: Text,
+  size: Size,
+  // If its saved secrets couldn't be relied on, those that were found as it was removed.
+  last_scan: Private<PackedSecrets>?,
+}
 
 pub data RemovedSizes { ticket: store.Index<Text>, owner: store.Index<Text> }
 
@@ -111,11 +123,12 @@ pub fn State.remove_ticket(edit self, id: Str) {
 }
 
 // The file's secrets and stand-ins stay, since the ticket's other files may have the same values.
-pub fn State.remove_file(edit self, key: FileKey) {
+pub fn State.remove_file(edit self, key: FileKey, take last_scan: Private<PackedSecrets>?) {
   file = error.found(@attachments.get(key))
+  if not file.is_covered_by(last_scan) { panic("a file that needs a last scan gets one") }
   @attachments.remove(key)
   @originals.remove(key)
-  @removed_files.insert(key, RemovedFile { owner: file.name.owner, size: file.size })
+  @removed_files.insert(key, RemovedFile { owner: file.name.owner, size: file.size, last_scan })
 }
 
 // The bytes of all the files that were ever attached to a ticket.
@@ -183,7 +196,11 @@ pub State is saved_state.Stored {
       may_remove = ticket.owner == tx.user_id or access.is_officer(tx)
       still_counts = left.owner == file.name.owner and left.size == file.size
       is_gone = not attachments.has(key) and not originals.has(key)
-      earlier is none and may_remove and still_counts and is_gone
+      earlier is none
+        and may_remove
+        and still_counts
+        and is_gone
+        and file.is_covered_by(left.last_scan)
     })
 
     kept_removed_whole = tx.keeps_rule(

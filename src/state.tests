@@ -31,7 +31,9 @@ fn attach(edit state: State, key: FileKey, size: Size) {
 }
 
 fn remove(edit state: State, key: FileKey) {
-  state.remove_file(key) catch _ { panic("the file was attached") }
+  state.remove_file(key, Private(confidential, PackedSecrets([]))) catch _ {
+    panic("the file was attached")
+  }
 }
 
 fn batch(value: Str) -> Private<List<Entry>> {
@@ -103,7 +105,7 @@ test "only the owner or an officer removes a file" {
 
 test "a removed file's name and original go, and its secrets and its size stay" {
   key: FileKey = ("t", "f")
-  fault = each(0..6)
+  fault = each(0..8)
   expect not is_allowed("eve", state => {
     before = copy state
     remove(edit state, key)
@@ -113,7 +115,10 @@ test "a removed file's name and original go, and its secrets and its size stay" 
       2 => state.secrets.remove(key)
       3 => state.removed_files.remove(key)
       4 => _ = state.removed_files.update(key, file => file.size = 0)
-      else => _ = state.removed_files.update(key, file => file.owner = "ed")
+      5 => _ = state.removed_files.update(key, file => file.owner = "ed")
+      6 => _ = state.removed_files.update(key, file => file.last_scan = none)
+      else => _ =
+        state.removed_files.update(key, file => file.last_scan = Private("eve", PackedSecrets([])))
     }
   })
 }
