@@ -24,6 +24,7 @@ pub fn role_of(rank: Int) -> Role {
 pub type Action =
   | open_ticket
   | attach
+  | remove_file
   | delete_ticket
   | see_any_ticket
   | read_copy
@@ -37,7 +38,7 @@ pub type Action =
 // An agent mustn't attach a file: a list of guesses would come back with the stand-ins of those
 // that were right.
 table may(role: Role, action: Action) -> Bool {
-  :employee | :open_ticket or :attach or :read_names or :delete_ticket => true
+  :employee | :open_ticket or :attach or :remove_file or :read_names or :delete_ticket => true
   :agent    | :see_any_ticket or :read_copy => true
   :officer  | :open_ticket or :attach       => false
   :officer  | _                             => true

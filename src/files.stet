@@ -9,6 +9,7 @@ import ./access
 import ./copies
 import ./detect
 import ./readable
+import ./scrubber
 import ./state { Attachment, confidential, database, max_file_size, State }
 import ./tickets
 
@@ -23,6 +24,10 @@ pub fn add_routes(edit router: http.Router<Text>) {
   router.with(tickets.whole_ticket, group => {
     group.write("GET /tickets/:id/attachments", list)
     group.write("GET /tickets/:id/attachments/:file", download_copy)
+  })
+
+  router.with(tickets.whole_ticket, group => {
+    group.write("DELETE /tickets/:id/attachments/:file", remove)
   })
 }
 
@@ -53,6 +58,7 @@ fn attach(
   database.write(request, caller, (state, tx) => {
     _ = access.ticket(state, access.permit_change(tx, :attach), id)
     file_id = tx.new_id()
+    if state.removed_files.has((id, file_id)) { panic("an id is given out only once") }
     file = Attachment {
       name: Private(tx.user_id, copy new.name),
       size: body.bytes.size,
@@ -82,6 +88,32 @@ fn secrets_to_save(name: Str, file: [u8]) -> List<List<u8>>? {
   if secrets.sum(secret => secret.size) <= 2 * (name.size + file.size) { secrets } else { none }
 }
 
+fn remove(caller: SignedIn<Text>, request: Request, id: Str, file: Str) -> Response {
+  viewer = access.permit(caller, :remove_file)
+
+  // This may take seconds, so it's not in the change. A file never changes once it's attached.
+  last_scan = database.read(request, state => {
+    _ = access.ticket(state, viewer, id)
+    scrubber.last_scan(state, (id, file))
+  })
+
+  response = database.write(request, caller, (state, tx) => {
+    _ = access.ticket(state, access.permit_change(tx, :remove_file), id)
+    state.remove_file((id, file), last_scan)
+    http.empty(204)
+  })
+
+  if not response.is_repeat {
+    logging.info("file removed", [
+      ("person", "{caller.id}"),
+      ("ticket", "{id}"),
+      ("file", "{file}"),
+    ])
+  }
+
+  response
+}
+
 fn download_original(caller: SignedIn<Text>, request: Request, id: Str, file: Str) -> Response {
   viewer = access.viewer_for(caller)
   original = database.read(request, state => access.original(state, viewer, (id, file)))
@@ -104,8 +136,8 @@ data AttachmentList is Json { attachments: List<AttachmentView> }
 fn list(caller: SignedIn<Text>, request: Request, id: Str) -> AttachmentList {
   viewer = access.viewer_for(caller)
   if not viewer.may(:read_names) {
-    return copies.scrubbed(request, caller, id, (state, scrubber) => {
-      listing(state, id, name => scrubber.name(name))
+    return copies.scrubbed(request, caller, id, (state, ticket_scrubber) => {
+      listing(state, id, name => ticket_scrubber.name(name))
     })
   }
 

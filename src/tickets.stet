@@ -56,7 +56,6 @@ fn show(caller: SignedIn<Text>, request: Request, id: Str) -> TicketView {
   database.read(request, state => view(id, access.ticket(state, viewer, id)))
 }
 
-// Files aren't deleted one at a time, since their values would live on among the stand-ins.
 fn delete(caller: SignedIn<Text>, request: Request, id: Str) -> Response {
   _ = access.permit(caller, :delete_ticket)
   database.write(request, caller, (state, tx) => {
