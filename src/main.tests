@@ -797,6 +797,7 @@ data Upload { ticket: TicketNumber, name: Word, words: Words, format: Format }
 type Step =
   | attach(Upload)
   | download(u8)
+  | remove(u8)
   | list(TicketNumber)
   | toggle_term
   | toggle_release(u8)
@@ -809,6 +810,7 @@ data Numbered { ticket: Int, value: Text, name: Text, is_released: Bool = false 
 
 data Model {
   files: List<(Upload, Text)> = [],  // with their paths
+  removed: List<(Upload, Text)> = [],
   term_id: Text? = none,
   numbered: List<Numbered> = [],          // in the order that they were first found
   harmless_ids: Map<Text, Text> = Map(),  // by address
@@ -836,7 +838,8 @@ fn Model.has_term(self, value: Str) -> Bool {
 }
 
 fn Model.show(edit self, ticket: Int, word: Word) -> Text {
-  is_secret = @files.any(((file, _)) => file.ticket == ticket and file.sets_secret(word.value))
+  is_secret =
+    (@files + @removed).any(((file, _)) => file.ticket == ticket and file.sets_secret(word.value))
   is_found = match word {
     :filler => false
     :host | :address | :secret | :set_host | :has_term => true
@@ -906,9 +909,17 @@ fn compare_with_model(steps: [Step]) {
         :download(pick) => if not model.files.is_empty() {
           model.download(desk.agent, Int(pick) % model.files.size)
         }
+        :remove(pick) => if not model.files.is_empty() {
+          file = model.files.remove(Int(pick) % model.files.size)
+          remover = if pick < 128 { desk.employee } else { desk.officer }
+          expect remover.delete(file.1).status() == 204
+          model.removed.push(file)
+        }
         :list(ticket) => {
           reply = desk.agent.get("{desks[ticket].ticket}/attachments")
-          for at, (file, _) in model.files.filter(it => it.0.ticket == ticket) {
+          files = model.files.filter(it => it.0.ticket == ticket)
+          expect reply.int_at("attachments.size") == files.size
+          for at, (file, _) in files {
             expect reply.text_at("attachments.{at}.name") == model.show(ticket, file.name)
           }
         }
@@ -936,6 +947,8 @@ fn compare_with_model(steps: [Step]) {
       expect desk.officer.get("{path}/original").body
         == file.format.write(file.words.map(word => word.written()))
     }
+
+    for (file, path) in model.removed { expect desks[file.ticket].is_gone(path) }
   })
 }
 
@@ -960,6 +973,8 @@ test "agents get what a plain model gives, through one step of each kind" with s
     :download(0),
     :download(1),
     :toggle_term,
+    :remove(2),
+    :list(0),
   ])
 }
 
@@ -1184,6 +1199,59 @@ test "a removed file's name and original leave the disk within a day" with scena
     expect desk.employee.delete(file).status() == 204
     scenarios.wait(24h)
     expect texts.map(text => scenarios.count_files_containing(text) > 0) == [false, false, true]
+  })
+}
+
+test "of removals at once, one gets 204, and the requests beside them show no secret"
+    with scenarios {
+  with_desk(desk => {
+    (config, log) = (desk.attach("pw=hunter22"), desk.attach("tried hunter22"))
+    replies = simulate(only: [], () => tasks.map_index(6, i => match i {
+      0 => desk.employee.delete(config)
+      1 => desk.officer.delete(config)
+      2 => desk.agent.get(log)
+      3 => desk.agent.get(config)
+      4 => desk.officer.get("{config}/original")
+      else => desk.agent.get("{desk.ticket}/attachments")
+    }))
+
+    expect replies[..2].map(reply => reply.status()).sorted() == [204, 404]
+    expect replies[2].body == "tried [SECRET-1]"
+    expect replies[3].status() == 404 or replies[3].body == "pw=[SECRET-1]"
+    expect replies[4].status() == 404 or replies[4].body == "pw=hunter22"
+    expect replies[5].int_at("attachments.size") is 1 | 2
+    expect desk.is_gone(config)
+  })
+}
+
+test "a removal that races with its ticket's deletion succeeds or gets 404" with scenarios {
+  with_desk(desk => {
+    paths = [desk.attach("ready"), copy desk.ticket]
+    statuses =
+      simulate(only: [], () => tasks.map_index(2, i => desk.employee.delete(paths[i]).status()))
+    expect statuses is [204 | 404, 204]
+  })
+}
+
+test "whatever fails, a file is whole or gone, and gone if its removal was acknowledged"
+    with scenarios {
+  with_desk(desk => {
+    log = desk.attach("tried hunter20 hunter21")
+    files = [0, 1].map(i => desk.attach("pw=hunter2{i}"))
+    removers = [desk.employee, desk.officer]
+    replies = simulate(() => tasks.map_index(2, i => removers[i].delete(files[i])))
+    scenarios.power_loss()
+    start([])
+    for i, file in files {
+      if replies[i].end is :status(204) or not desk.listed().has(file) {
+        expect desk.is_gone(file)
+      } else {
+        expect desk.officer.get("{file}/original").body == "pw=hunter2{i}"
+      }
+    }
+
+    expect desk.copy_of(log) == "tried [SECRET-1] [SECRET-2]"
+    expect desk.officer.get("{log}/original").body == "tried hunter20 hunter21"
   })
 }
 
