@@ -2,10 +2,12 @@
 // out of date. Only its stand-ins are saved, which makes the first request for a value a write.
 import error
 import server/http { Request, SignedIn }
+import server/private_rows { Private }
 import server/saved_state { Database }
 import server/slots
-import ./access { File }
+import ./access { File, Viewer }
 import ./batches
+import ./packed_secrets { PackedSecrets }
 import ./scrubber { Scrubber }
 import ./stand_ins { Entry }
 import ./state { database, FileKey, max_ticket_size, State }
@@ -82,13 +84,28 @@ pub fn scrubbed<T: Copy + Owned>(
   })
 }
 
-// A ticket's requests take turns, since each needs the stand-ins of the one before. And a copy
-// takes memory in proportion to its whole ticket, so only two full tickets are worked on at once.
+// Returns what later copies will need of a file that's about to be removed, if its saved secrets
+// won't do. Only then does this wait for room.
+pub fn last_scan(request: Request, viewer: Viewer, key: FileKey) -> Private<PackedSecrets>? {
+  stored = try database.read(request, state => {
+    _ = access.ticket(state, viewer, key.0)
+    state.attachments.get(key)
+  })
+
+  if stored.has_current_secrets() { return none }
+  with_room(stored.size, () => database.read(request, state => scrubber.last_scan(state, key)))
+}
+
+// A ticket's requests take turns, since each needs the stand-ins of the one before.
 inline fn in_turn<T>(ticket: Str, size: Size, work: fn() -> T fails error.Error) -> T {
-  slots.run_when_free("ticket {ticket}", () => 1, max_wait, () => {
-    slots.run_when_free_by_size("copies", size, 2 * max_ticket_size, max_wait, work)
-      else fail busy()
-  }) else fail busy()
+  slots.run_when_free("ticket {ticket}", () => 1, max_wait, () => with_room(size, work))
+    else fail busy()
+}
+
+// A copy takes memory in proportion to its whole ticket, and a last scan to its file, so only two
+// full tickets' worth is worked on at once.
+inline fn with_room<T>(size: Size, work: fn() -> T fails error.Error) -> T {
+  slots.run_when_free_by_size("copies", size, 2 * max_ticket_size, max_wait, work) else fail busy()
 }
 
 fn busy() -> error.Error { error.new(503, code: "busy") }

@@ -9,7 +9,6 @@ import ./access
 import ./copies
 import ./detect
 import ./readable
-import ./scrubber
 import ./state { Attachment, confidential, database, max_file_size, State }
 import ./tickets
 
@@ -92,14 +91,11 @@ fn remove(caller: SignedIn<Text>, request: Request, id: Str, file: Str) -> Respo
   viewer = access.permit(caller, :remove_file)
 
   // This may take seconds, so it's not in the change. A file never changes once it's attached.
-  last_scan = database.read(request, state => {
-    _ = access.ticket(state, viewer, id)
-    scrubber.last_scan(state, (id, file))
-  })
-
+  last_scan = copies.last_scan(request, viewer, (id, file))
   response = database.write(request, caller, (state, tx) => {
     _ = access.ticket(state, access.permit_change(tx, :remove_file), id)
     state.remove_file((id, file), last_scan)
+    tx.allow_when_full()  // It adds a row, so the store might not take it for a removal.
     http.empty(204)
   })
 
@@ -136,8 +132,8 @@ data AttachmentList is Json { attachments: List<AttachmentView> }
 fn list(caller: SignedIn<Text>, request: Request, id: Str) -> AttachmentList {
   viewer = access.viewer_for(caller)
   if not viewer.may(:read_names) {
-    return copies.scrubbed(request, caller, id, (state, ticket_scrubber) => {
-      listing(state, id, name => ticket_scrubber.name(name))
+    return copies.scrubbed(request, caller, id, (state, scrubber) => {
+      listing(state, id, name => scrubber.name(name))
     })
   }
 
