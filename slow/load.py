@@ -128,6 +128,16 @@ def most_overlap():
         call(employee, "POST", f"{open_ticket(employee)}/attachments?name=a", file, 422)
 
 
+def many_removals_at_once():
+    """These last scans don't all fit in memory. Each saves less than twice its file."""
+    file = overlapping(9, LARGEST // 50)[:LARGEST]
+    files = [attach(employee, open_ticket(employee), file) for _ in range(80)]
+    before = stored_size()
+    with ThreadPoolExecutor(len(files)) as pool:
+        list(pool.map(lambda it: call(officer, "DELETE", it, status=204), files))
+    assert stored_size() - before < 2 * len(files) * LARGEST
+
+
 def settings(secrets):
     return b"".join(b"pw=%s\n" % secret for secret in secrets)
 
@@ -173,7 +183,8 @@ def repetitive_files():
 
 checks = [
     most_values, heaviest_ticket, heaviest_releases, repeated_release, one_ticket_at_once,
-    many_tickets_at_once, overlapping_secrets, most_overlap, similar_secrets, repetitive_files,
+    many_tickets_at_once, overlapping_secrets, most_overlap, many_removals_at_once, similar_secrets,
+    repetitive_files,
 ]
 for check in checks:
     if sys.argv[1:] and check.__name__ not in sys.argv[1:]:
