@@ -46,6 +46,7 @@ table may(role: Role, action: Action) -> Bool {
 }
 
 claim not may(:agent, :attach) and not may(:agent, :open_ticket)
+claim every role: Role { may(role, :remove_file) == (role is not :agent) }
 claim every role: Role { may(role, :read_original) == (role is :officer) }
 claim every role: Role { may(role, :look_up_value) == (role is :officer) }
 claim every role: Role { may(role, :show_value) == (role is :officer) }

@@ -34,6 +34,7 @@ pub fn Scrubber.load(state: State, ticket: Str) -> Scrubber {
   claim result.stand_ins.entries == batches.saved_entries(state, ticket, result.saved_batches)
   claim result.unsaved.is_empty()
   claim has_listed(result.known.terms, state) and has_saved(result.known.secrets, state, ticket)
+  claim has_saved_of_removed(result.known.secrets, state, ticket)
   claim are_released(result.shown.released, state, ticket, result.stand_ins)
   claim are_harmless(result.shown.harmless, state)
 
@@ -134,13 +135,22 @@ spec fn has_saved(secrets: Lexicon, state: State, ticket: Str) -> Bool {
   }
 }
 
+// The same for its removed files, apart from those that had a last scan.
+spec fn has_saved_of_removed(secrets: Lexicon, state: State, ticket: Str) -> Bool {
+  every id: Text {
+    if state.removed_files.row((ticket, id)) is some(file) and file.last_scan is none {
+      saved_secrets(state, (ticket, id)).all(secret => secrets.has(secret))
+    }
+  }
+}
+
 spec fn saved_secrets(state: State, key: FileKey) -> [List<u8>] {
   row = state.secrets.row(key) else return []
   row.read(private_rows.read_as(confidential)) else []
 }
 
 fn load_secrets(state: State, ticket: Str) -> Lexicon {
-  claim has_saved(result, state, ticket)
+  claim has_saved(result, state, ticket) and has_saved_of_removed(result, state, ticket)
 
   files = state.attachments.all().under(ticket).to_list()
   var secrets = List<List<u8>>()
@@ -154,11 +164,30 @@ fn load_secrets(state: State, ticket: Str) -> Lexicon {
     secrets.append(secrets_of(state, key, file))
   }
 
-  for (key, file) in state.removed_files.all().under(ticket).to_list() {
+  secrets.append(secrets_of_removed(state, ticket))
+  Lexicon(secrets)
+}
+
+fn secrets_of_removed(state: State, ticket: Str) -> List<List<u8>> {
+  claim every id: Text {
+    if state.removed_files.row((ticket, id)) is some(file) and file.last_scan is none {
+      saved_secrets(state, (ticket, id)).all(secret => result.has(secret))
+    }
+  }
+
+  files = state.removed_files.all().under(ticket).to_list()
+  var secrets = List<List<u8>>()
+  for done, (key, file) in files {
+    invariant every earlier in files[..done] {
+      if earlier.1.last_scan is none {
+        saved_secrets(state, earlier.0).all(secret => secrets.has(secret))
+      }
+    }
+
     secrets.append(secrets_left_by(state, key, file))
   }
 
-  Lexicon(secrets)
+  secrets
 }
 
 fn secrets_of(state: State, key: FileKey, file: Attachment) -> List<List<u8>> {
@@ -173,6 +202,8 @@ fn secrets_of(state: State, key: FileKey, file: Attachment) -> List<List<u8>> {
 }
 
 fn secrets_left_by(state: State, key: FileKey, file: RemovedFile) -> List<List<u8>> {
+  claim if file.last_scan is none { result == saved_secrets(state, key) }
+
   scan = file.last_scan else return load_saved(state, key)
   (scan.read(private_rows.read_as(confidential)) else panic("secrets are confidential")).unpack()
 }

@@ -124,6 +124,14 @@ pub fn State.remove_ticket(edit self, id: Str) {
 
 // The file's secrets and stand-ins stay, since the ticket's other files may have the same values.
 pub fn State.remove_file(edit self, key: FileKey, take last_scan: Private<PackedSecrets>?) {
+  claim succeeds == ((old self).attachments.row(key) is not none)
+  claim if succeeds {
+    @attachments.row(key) is none and @originals.row(key) is none
+  }
+
+  claim @attachments.differs_only_at(old @attachments, key)
+  claim @originals.differs_only_at(old @originals, key)
+
   file = error.found(@attachments.get(key))
   if not file.is_covered_by(last_scan) { panic("a file that needs a last scan gets one") }
   @attachments.remove(key)
