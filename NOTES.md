@@ -59,4 +59,4 @@
 - A removed file counts toward its ticket's limits and its employee's until the ticket is deleted.
 - Retrying a removed file's upload gets the first reply again, with an id that now gets 404.
 - A download or a listing that began before a removal was acknowledged may still finish with that file.
-- What's deleted can stay in the store's files for up to a day.
+- What's deleted can stay in the store's files for up to a day. The reply to an upload with an `Idempotency-Key` has the file's name, and isn't deleted until that key expires.

@@ -42,6 +42,7 @@ The last command prints:
 | `POST /tickets/:id/attachments?name=…` | owner | The body is the file itself, and not a form |
 | `GET /tickets/:id/attachments` | owner, agent, officer | An agent gets the names scrubbed |
 | `GET /tickets/:id/attachments/:file` | agent, officer | The scrubbed copy, or 403 `withheld` if the file isn't text |
+| `DELETE /tickets/:id/attachments/:file` | owner, officer | Removes one file. The removal is logged, without the name |
 | `GET /tickets/:id/attachments/:file/original` | officer | The original. The fetch is logged |
 | `GET /tickets/:id/stand-ins/:name` | officer | The `stand_in`, its `value` as it's written, and whether it's `released`. `:name` is like `IP-3` |
 | `PUT /tickets/:id/releases/:name`, `DELETE` of the same | officer | Lets the value show in this ticket, or withdraws that. 409 `has_term` if it has a listed term |
@@ -52,11 +53,17 @@ The last command prints:
 | `PUT /people/:id/password` | officer | Takes `password` |
 | `GET /healthz` | anyone | A readiness check |
 
-The lists of tickets, terms, harmless addresses and people come in pages: pass a reply's `next` as `from`, and up to 200 as `limit`. An upload can be retried safely under an `Idempotency-Key` header.
+The lists of tickets, terms, harmless addresses and people come in pages: pass a reply's `next` as `from`, and up to 200 as `limit`. An upload can be retried safely for a day under an `Idempotency-Key` header.
 
 A file may have 8 MiB, a ticket 100 files and 32 MiB, and an employee 10,000 tickets and 1 GiB. There may be 10,000 terms, 10,000 harmless addresses, and 1,000 releases in each ticket. A copy of an 8 MiB log takes about a second, or two if it has color codes. A full ticket of nothing but different secrets takes about 5 seconds for each copy, and up to 1.2 GB of memory. Secrets that resemble each other take about as long. The slowest ticket that we could craft, with color codes and overlaps throughout, takes 15 seconds. A ticket's copies are made one at a time, and tickets of 64 MiB in all are worked on at once, so give the server 3 GB. A request that waits too long for its turn gets 503.
 
 **A file whose secrets overlap too much is refused with 422,** and isn't stored. Count each different secret that it gives to be followed as its length plus 32 bytes. These may add up to 10 times the file's size, plus 1 MiB. An ordinary log's seldom come to twice its size.
+
+## Removing a file
+
+A removal deletes the file's name and its original, and leaves the other files' copies as they were. For that, **some of its values stay in the store until the ticket is deleted:** its followed secrets, and whatever it was given stand-ins for. Agents can't see those, but an officer can still look up a stand-in. The file also counts toward the limits until then.
+
+A file that's scanned again for each copy, as an earlier release's may be, gets a last scan as it's removed. That takes about a second for 8 MiB, and waits for memory as a copy does. Later scanners can't find more in a removed file. A release from before files could be removed won't start on data that has one.
 
 ## Showing a value
 
@@ -103,18 +110,19 @@ The numbers are those of the rules in NOTES.md. The proofs are about calls that 
 
 - **A copy hides what was found, and keeps the rest (2, 3).** What the scrubber returns for a file or a name is that text, with a stand-in in place of each value that the scanners or the search for terms and secrets reported, but for those that show, and every other byte unchanged and in order. Values are joined just where they overlap. *What the scanners report is only tested.*
 - **Only a released value or a harmless address shows (13, 14).** It shows whole, as its own bytes, and still has a stand-in. A harmless address doesn't show where a term or a secret overlaps it, and a released value doesn't where a term does. Otherwise each does show, if it has no backslash. A request's scrubber has just the releases that its ticket has then, and the addresses that are listed. *That a value counts as overlapped only if it is, what happens to one with a backslash but no term there, the 409 for a term, and that only addresses can be listed are only tested.*
-- **Every occurrence of a term is hidden, whatever is released or harmless (6),** both in the text as it's written and as it reads once its escapes are undone, and along with the whole of any escape that it cuts. So is every occurrence of a followed secret, unless it's in a released value. A request's scrubber has every term that's listed, in any case of its ASCII letters, and every secret that was saved with the ticket's files. *Other letters' cases, accents, which secrets are saved, and those of files that are scanned again are only tested. So is that the search for terms finds nothing else.*
+- **Every occurrence of a term is hidden, whatever is released or harmless (6),** both in the text as it's written and as it reads once its escapes are undone, and along with the whole of any escape that it cuts. So is every occurrence of a followed secret, unless it's in a released value. A request's scrubber has every term that's listed, in any case of its ASCII letters, and every secret that was saved with the ticket's files, even removed ones. *Other letters' cases, accents, which secrets are saved, and those of files that are scanned again or had a last scan are only tested. So is that the search for terms finds nothing else.*
 - **What's found without the color codes is found with them (12),** given the same terms and followed secrets, from the value's first byte in the file to its last. A term or a secret in it still counts against showing it. *Which bytes are taken out as codes, and that a colored file's secrets are followed, are only tested.*
 - **Stand-ins match values, and last (4, 9).** In a ticket's table, two values have the same stand-in exactly when their bytes are equal, and scrubbing never changes one. Each new one goes in a batch, which is saved only if no other was saved since the table was loaded. Loading the batches gives the same stand-ins, and a copy isn't returned until the store has taken the batch that it was sent. A request sends at most one. *That this is the scrubber's batch is only tested. So is that a value is found with the same bytes in each syntax.*
 - **Escapes are read rightly, and never cut (8, 10).** In the strings that were taken for JSON, each backslash is read as part of an escape, with the character that RFC 8259 gives it, or U+FFFD for half a surrogate pair. Nothing outside them is. A value that's traced back to the file has the characters that were found, and nothing that's hidden begins or ends inside an escape. *Which strings are JSON, and where a value in one ends, are only tested.*
 - **Only text is scrubbed (5).** A file counts as text exactly when it's UTF-8 with no bytes below a space but those of a terminal's output. The scrubber refuses every other file, and no text.
-- **No route can break a rule about the stored rows (4, 7, 14, 15).** An original, its secrets and a saved stand-in are never altered, and are removed just when their ticket is. Only a ticket's owner attaches to it, only they or an officer delete it, and only an officer changes the terms or the harmless addresses. Only an officer makes or withdraws a release, and a ticket's releases are deleted with it. *That an upload stores the bytes that were sent is only tested.*
+- **No route can break a rule about the stored rows (4, 7, 14, 15, 16).** An original, its secrets and a saved stand-in are never altered. They're deleted just when their ticket is, but for an original whose own file is removed. Only a ticket's owner attaches to it, only they or an officer delete it or remove a file from it, and only an officer changes the terms or the harmless addresses. Only an officer makes or withdraws a release, and a ticket's releases are deleted with it. *That an upload stores the bytes that were sent is only tested.*
+- **A removal takes its file, and no other (16, 17).** The function that removes a file succeeds exactly if the file exists, deletes its name and its original, and changes no other file's. Its size and owner are kept until the ticket is deleted. Neither a copy nor an original is fetched without the file's row. *That the lists leave it out, that the limits count it, and that a retried upload doesn't bring it back are only tested.*
 - **Who gets what (1, 14).** The function that fetches an original succeeds exactly for an officer and a file that exists, and returns the stored bytes. The one that looks up a stand-in succeeds exactly for an officer and a stand-in that the ticket has saved, and returns its value. The one that finds a ticket never gives an employee another's. The compiler checks that only src/access.stet, src/batches.stet and src/scrubber.stet can look inside a private row. *That each route calls the right function, and sends what it returns, is only tested.*
 
 ### Checked as it runs
 
 - The quotas, at every change to the data. The proved rules about rows are checked then too.
-- That a scanner's value is made of whole characters, that a ticket's batches have no gap, that no value was saved twice, and that the search for secrets takes the path that it was prepared for. If one of these were false, the request would get 500.
+- That a scanner's value is made of whole characters, that a ticket's batches have no gap, that no value was saved twice, that a new file doesn't have a removed one's id, that a file which needs a last scan has had one, and that the search for secrets takes the path that it was prepared for. If one of these were false, the request would get 500.
 
 ### Only tested
 
@@ -122,9 +130,10 @@ The numbers are those of the rules in NOTES.md. The proofs are about calls that 
 - Color codes: drawn codes are put anywhere in drawn lines, plain or JSON, which are compared with the lines without them.
 - JSON logs: drawn lines are compared with a plain file, both in one string and with a string for each line.
 - That stored files are scanned again after an edit to the scanners (11): a test fails until `detect.version` is the hash of their code.
-- The routes: each one's roles, and drawn uploads, downloads, terms, releases, harmless addresses and restarts against a plain model.
+- The routes: each one's roles, and drawn uploads, downloads, removals, terms, releases, harmless addresses and restarts against a plain model.
 - Releases: in drawn files, one changes nothing but its own stand-in, and no term can be read though every value is released. Look-ups and changes are logged, and values aren't.
+- Removals: in drawn files, one changes no other file's copy. The name and the original leave the store's files within a day, and the name isn't logged.
 - That an agent can't learn a value's length, or anything that's in a withheld file.
-- That files, stand-ins, releases and harmless addresses survive crashes, failing disks and simultaneous requests.
-- The largest files, the most releases, and the refusal of overlapping secrets, on the built server (the scripts in test/).
-- The heaviest tickets, secrets that resemble or overlap each other, many downloads at once, and how much disk a file takes (slow/load.py, which the gate doesn't run).
+- That files, removals, stand-ins, releases and harmless addresses survive crashes, failing disks and simultaneous requests.
+- The largest files and their removal, the most releases, and the refusal of overlapping secrets, on the built server (the scripts in test/).
+- The heaviest tickets, secrets that resemble or overlap each other, many downloads or removals at once, and how much disk a file takes (slow/load.py, which the gate doesn't run).
