@@ -116,7 +116,7 @@ The numbers are those of the rules in NOTES.md. The proofs are about calls that 
 - **Escapes are read rightly, and never cut (8, 10).** In the strings that were taken for JSON, each backslash is read as part of an escape, with the character that RFC 8259 gives it, or U+FFFD for half a surrogate pair. Nothing outside them is. A value that's traced back to the file has the characters that were found, and nothing that's hidden begins or ends inside an escape. *Which strings are JSON, and where a value in one ends, are only tested.*
 - **Only text is scrubbed (5).** A file counts as text exactly when it's UTF-8 with no bytes below a space but those of a terminal's output. The scrubber refuses every other file, and no text.
 - **No route can break a rule about the stored rows (4, 7, 14, 15, 16).** An original, its secrets and a saved stand-in are never altered. They're deleted just when their ticket is, but for an original whose own file is removed. Only a ticket's owner attaches to it, only they or an officer delete it or remove a file from it, and only an officer changes the terms or the harmless addresses. Only an officer makes or withdraws a release, and a ticket's releases are deleted with it. *That an upload stores the bytes that were sent is only tested.*
-- **A removal takes its file, and no other (16, 17).** The function that removes a file succeeds exactly if the file exists, deletes its name and its original, and changes no other file's. Its size and owner are kept until the ticket is deleted. Neither a copy nor an original is fetched without the file's row. *That the lists leave it out, that the limits count it, and that a retried upload doesn't bring it back are only tested.*
+- **A removal takes its file, and no other (16, 17).** The function that removes a file succeeds exactly if the file exists, deletes its name and its original, and changes no other file's. Its size and owner are kept until the ticket is deleted. A last scan's secrets unpack as they were packed. Neither a copy nor an original is fetched without the file's row. *That the lists leave it out, that the limits count it, what a last scan finds, and that a retried upload doesn't bring it back are only tested.*
 - **Who gets what (1, 14).** The function that fetches an original succeeds exactly for an officer and a file that exists, and returns the stored bytes. The one that looks up a stand-in succeeds exactly for an officer and a stand-in that the ticket has saved, and returns its value. The one that finds a ticket never gives an employee another's. The compiler checks that only src/access.stet, src/batches.stet and src/scrubber.stet can look inside a private row. *That each route calls the right function, and sends what it returns, is only tested.*
 
 ### Checked as it runs
