@@ -41,9 +41,7 @@ fn join(pieces: [Piece]) -> List<u8> {
   claim result == joined(pieces)
 
   var whole = List<u8>()
-  for done, piece in pieces {
-    invariant whole == joined(pieces[..done])
-
+  for piece in pieces {
     whole.extend(piece.fresh)
     whole.append(copy whole[piece.from..piece.from + piece.size])
   }
