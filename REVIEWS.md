@@ -1,0 +1,79 @@
+# Reviews
+
+## 2027-01-07, at 4a5895f
+
+Seven bugs were found. In each, an agent's copy shows all or part of a value that README.md's "What's found" says is hidden, and neither that page nor NOTES.md gives the case as a limit. None was found in storage, access, removals or releases.
+
+### What was tried
+
+All on the built server:
+- About 160 ways to write a setting or an address, most with a second file that repeats the password.
+- The routes for files, look-ups and releases with no token, as another employee and in each role. Odd file names and ids. Repeats under an `Idempotency-Key`, also after a removal and a restart.
+- Copies, removals and a ticket's deletion at once, and two officers removing each other. Eight kills during uploads, copies and removals lost nothing and brought nothing back.
+- About 40,000 drawn files of quotes, escapes, codes and brackets. None failed or was slow. In about 7,000, putting each stand-in's value back gave the original.
+- 46 repetitive files of 8 MiB (at most 1.3 s each), full tickets of crafted secrets (at most 7 s for a copy), an employee's whole 1 GiB with a kill, and 60 uploads of 8 MiB at once.
+
+Not tried: a full disk, an earlier release's data, and what happens after a day.
+
+### Bugs, worst first
+
+Each input is the only file of a new ticket, with no terms. `⏎` is a line break.
+
+**1. A connection string's password shows from its first `;`, even where that's quoted or part of an XML entity.** The whole password should be hidden. A web.config has to write `&` as `&amp;`, and braces are how ODBC quotes a value. The copy looks scrubbed, so nobody is warned.
+
+| Input | Copy |
+|-|-|
+| `<add connectionString="Server=db;User Id=app;Password=hun&amp;ter22;x=1"/>` | `…Password=[SECRET-1];ter22;x=1"/>` |
+| `<add connectionString="Server=db;Password=&quot;hunter22&quot;"/>` | `…Password=[SECRET-1];hunter22&quot;"/>` |
+| `Server=db;Uid=app;Pwd={a;hunter22};Encrypt=yes` | `…Pwd=[SECRET-1];hunter22};Encrypt=yes` |
+
+**2. A flag's value shows when it's the next item of a list, or on a continued line.** `hunter22` should be hidden, as it is in `redis-server --requirepass hunter22`. These are how `docker inspect`, Python's errors, Kubernetes and shell scripts write a command.
+
+| Input | Copy |
+|-|-|
+| `{"Cmd":["redis-server","--requirepass","hunter22"]}` | unchanged |
+| `Command '['mysql', '--password', 'hunter22']' returned non-zero exit status 1.` | unchanged |
+| `args:⏎  - --password⏎  - hunter22⏎` | unchanged |
+| `mysql --password \⏎  hunter22⏎` | `mysql --password [SECRET-1]⏎  hunter22⏎` |
+
+**3. A name and value pair shows if a comment or another field is between the two, or in some other usual forms.** `hunter22` should be hidden, as it is in `- name: DB_PASSWORD⏎  value: hunter22⏎`. NOTES.md excepts only an XML value that comes before its name. Each of these came back unchanged:
+- `- name: DB_PASSWORD  # prod⏎  value: hunter22⏎`, and the same with the comment on a line of its own
+- `- value: hunter22⏎  name: DB_PASSWORD⏎`
+- `{"Name":"/prod/db/password","Type":"SecureString","Value":"hunter22"}`
+- `<property name="password" type="string" value="hunter22"/>`
+- `<property><name>db.password</name><description>x</description><value>hunter22</value></property>`
+- `<context-param>⏎ <param-name>db.password</param-name>⏎ <param-value>hunter22</param-value>⏎</context-param>`
+- `<entry type="s" key="password">hunter22</entry>`
+
+**4. A password in a URL shows when its name has encoded brackets.** `GET /login?user%5Bpassword%5D=hunter22` came back unchanged. `hunter22` should be hidden, as it is after `?user[password]=`. A browser sends that field this way, and the value itself isn't encoded.
+
+**5. A comment or a line break beside a value has it missed.** These came back unchanged, though each is plainly the value of `password`, and should be hidden:
+- `<password>hunter22<!-- prod --></password>`, and the same with the comment first
+- `{"password":⏎  87654321}`
+
+**6. A MAC address without leading zeros shows.** `? (10.0.0.1) at a4:2b:b0:c:d1:9e on en0`, which is how `arp -a` prints on macOS, gave `? ([IP-1]) at a4:2b:b0:c:d1:9e on en0`. The address should be `[MAC-2]`.
+
+**7. A number just before an address is taken for its start.** The address's end then shows, equal addresses get different stand-ins, and different ones get the same. Each should be hidden whole, and SPEC.md wants one stand-in for each value. The last two are how `grep -n` prints a line.
+
+| Input | Copy |
+|-|-|
+| `web01.10.20.30.40 web01.10.20.30.41 10.20.30.40` | `web[IP-1].40 web[IP-1].41 [IP-2]` |
+| `12:2001:db8:85a3:0:0:8a2e:370:7334⏎2001:db8:85a3:0:0:8a2e:370:7334` | `[IP-1]:7334⏎[IP-2]` |
+| `12:aa:bb:cc:dd:ee:ff⏎13:aa:bb:cc:dd:ee:ff` | `[MAC-1]⏎[MAC-2]` |
+
+### For the owner to decide
+
+README.md or NOTES.md allows the first five. Each was seen, and could hurt someone.
+
+1. **A password that's hidden where it's set can show in the ticket's other files.** A second file's `tried hunter22` came back unchanged beside each of these:
+   - `username=ann,password=hunter22,domain=CORP`, as in a mount's options
+   - `<url>jdbc:mysql://db/x?password=hunter22</url>`, whose copy also loses `</url>`
+   - `Set-Cookie: sid=hunter22; Path=/`
+   - `{"apiKey":{"value":"hunter22"}}`
+   - `1,"{""password"":""hunter22""}"`, which is JSON in CSV
+   - `password=hunter22` in a UTF-16 file
+2. **A removed file's values can still be read by an officer** (the first question in NOTES.md). After a staff list was downloaded and removed, a look-up of `EMAIL-1` gave `lee@example.com`. Where an unclosed bracket had made the rest of the file one value, a look-up gave all of that.
+3. **These show whole:** `mysql -phunter22`, `app:hunter22@db`, `https://app:123/hunter22@host`, `db://app:hun<ter22@db/x`, `{"log":"requirepass hunter22"}`, `msg="a\ntoken=hunter22"`, and `ann@example.com` with `ESC[0K` inside it.
+4. **These show in part.** The output of `diff` or `grep -n`, as in `+DB_PASSWORD=two words`, shows `words`. `password: long⏎  hunter22⏎` shows its second line.
+5. **A listed term shows in another spelling.** `Ann Lee` misses `Ann%20Lee`, and the name with a no-break space. `Müller` misses `msg="M\u00fcller"`.
+6. **Crafted uploads can use up the 3 GB that README.md asks for.** Of 24 simultaneous 8 MiB files of different lines like `pw=00002a&b c`, two got 413 `over_memory`, and in a similar run one got 500. The refused files weren't stored, and a retry got 201, but a client may take 413 as final. Ordinary logs weren't affected.
