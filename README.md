@@ -104,20 +104,25 @@ Inside a JSON string, each escape counts as the character that it stands for, so
 
 ## What's proved, and what's tested
 
-The numbers are those of the rules in NOTES.md. The proofs are about calls that return, and take the store's word for what it saves.
+The numbers are those of the rules in NOTES.md. A *followed secret* is a sensitive setting's value that's also hidden wherever else it occurs in its ticket.
+
+The proofs are about calls that return, and take the store's word for what it saves. They share three gaps, which are only tested:
+- **Finding the values.** Nothing proves that the scanners find a password or an address, or all of it, or the same bytes in each syntax. REVIEWS.md has cases where they don't.
+- **Joining the parts.** Each part below is proved by itself. That a route calls the right ones for the right ticket, and sends what they return, isn't.
+- **Accounts.** The proofs take the caller's role as given. Signing in, and that only an officer adds people or resets their passwords, aren't part of them.
 
 ### Proved
 
-- **A copy hides what was found, and keeps the rest (2, 3).** What the scrubber returns for a file or a name is that text, with a stand-in in place of each value that the scanners or the search for terms and secrets reported, but for those that show, and every other byte unchanged and in order. Values are joined just where they overlap. *What the scanners report is only tested.*
-- **Only a released value or a harmless address shows (13, 14).** It shows whole, as its own bytes, and still has a stand-in. A harmless address doesn't show where a term or a secret overlaps it, and a released value doesn't where a term does. Otherwise each does show, if it has no backslash. A request's scrubber has just the releases that its ticket has then, and the addresses that are listed. *That a value counts as overlapped only if it is, what happens to one with a backslash but no term there, the 409 for a term, and that only addresses can be listed are only tested.*
-- **Every occurrence of a term is hidden, whatever is released or harmless (6),** both in the text as it's written and as it reads once its escapes are undone, and along with the whole of any escape that it cuts. So is every occurrence of a followed secret, unless it's in a released value. A request's scrubber has every term that's listed, in any case of its ASCII letters, and every secret that was saved with the ticket's files, even removed ones. *Other letters' cases, accents, which secrets are saved, and those of files that are scanned again or had a last scan are only tested. So is that the search for terms finds nothing else.*
-- **What's found without the color codes is found with them (12),** given the same terms and followed secrets, from the value's first byte in the file to its last. A term or a secret in it still counts against showing it. *Which bytes are taken out as codes, and that a colored file's secrets are followed, are only tested.*
-- **Stand-ins match values, and last (4, 9).** In a ticket's table, two values have the same stand-in exactly when their bytes are equal, and scrubbing never changes one. Each new one goes in a batch, which is saved only if no other was saved since the table was loaded. Loading the batches gives the same stand-ins, and a copy isn't returned until the store has taken the batch that it was sent. A request sends at most one. *That this is the scrubber's batch is only tested. So is that a value is found with the same bytes in each syntax.*
-- **Escapes are read rightly, and never cut (8, 10).** In the strings that were taken for JSON, each backslash is read as part of an escape, with the character that RFC 8259 gives it, or U+FFFD for half a surrogate pair. Nothing outside them is. A value that's traced back to the file has the characters that were found, and nothing that's hidden begins or ends inside an escape. *Which strings are JSON, and where a value in one ends, are only tested.*
-- **Only text is scrubbed (5).** A file counts as text exactly when it's UTF-8 with no bytes below a space but those of a terminal's output. The scrubber refuses every other file, and no text.
-- **No route can break a rule about the stored rows (4, 7, 14, 15, 16).** An original, its secrets and a saved stand-in are never altered. They're deleted just when their ticket is, but for an original whose own file is removed. Only a ticket's owner attaches to it, only they or an officer delete it or remove a file from it, and only an officer changes the terms or the harmless addresses. Only an officer makes or withdraws a release, and a ticket's releases are deleted with it. *That an upload stores the bytes that were sent is only tested.*
-- **A removal takes its file, and no other (16, 17).** The function that removes a file succeeds exactly if the file exists, deletes its name and its original, and changes no other file's. Its size and owner are kept until the ticket is deleted. A last scan's secrets unpack as they were packed. Neither a copy nor an original is fetched without the file's row. *That the lists leave it out, that the limits count it, what a last scan finds, and that a retried upload doesn't bring it back are only tested.*
-- **Who gets what (1, 14).** The function that fetches an original succeeds exactly for an officer and a file that exists, and returns the stored bytes. The one that looks up a stand-in succeeds exactly for an officer and a stand-in that the ticket has saved, and returns its value. The one that finds a ticket never gives an employee another's. The compiler checks that only src/access.stet, src/batches.stet and src/scrubber.stet can look inside a private row. *That each route calls the right function, and sends what it returns, is only tested.*
+- **A copy hides what was found, and keeps the rest (2, 3).** In a file or its name, each value that was found is replaced by its stand-in, unless it may show. Values that overlap are covered completely. Every other byte is unchanged and in order. *That nothing extra is counted as found is only tested.*
+- **Only a released value or a harmless address shows (13, 14).** It shows whole, as its own bytes. Neither shows where a term overlaps it, and where a secret does, it takes a release. Otherwise each does show, if it has no backslash. Just the ticket's current releases and the listed addresses are loaded for a copy. *These are only tested: that a value isn't wrongly counted as overlapped, when one with a backslash shows, that one which shows still takes its number, the 409 for a term, and that only addresses can be listed.*
+- **Every occurrence of a term is hidden, whatever is released or harmless (6).** That holds in any case of its ASCII letters, both as the file is written and with its JSON escapes undone. Every exact occurrence of a followed secret is hidden too, unless it's in a released value. All the listed terms are loaded for a copy, and so are the secrets saved with the ticket's files, even removed ones. *These are only tested: other letters' cases, accents, which secrets are saved, and the secrets of a file that has to be scanned again, such as an earlier release's.*
+- **What's found without the color codes is found with them (12),** from its first byte to its last, given the same terms and followed secrets. A term or a secret in it still keeps it from showing, as above. *Which bytes are taken out as codes, and that a colored file's secrets are followed, are only tested.*
+- **Stand-ins match values, and last (4, 9).** In a ticket, two values have the same stand-in exactly when their bytes are equal. Making a copy never changes a stand-in, and those that were saved load again as they were. A request saves its new ones only if no other has saved any meanwhile, and returns its copy only after that. *That what it saves is just the stand-ins that it made is only tested.*
+- **Escapes are read rightly, and never cut (10, and part of 8).** In a string that's taken for JSON, each escape is read as the character that RFC 8259 gives it, or U+FFFD for half a surrogate pair. Nothing else is read as an escape. What's hidden has the characters that were found, and never begins or ends inside an escape. *Which strings are JSON, and where a value in one ends, are only tested.*
+- **Only text gets a copy (5).** A file counts as text exactly when it's UTF-8 with no bytes below a space but those of a terminal's output. Every other file is withheld, and no text is.
+- **No route can break a rule about what's stored (4, 7, 14, 15, 16).** An original, its secrets and a saved stand-in are never altered. They're deleted when their ticket is, and no sooner, except that removing a file deletes its original. Only a ticket's owner attaches to it, and only they or an officer delete it or remove a file from it. Only an officer changes the terms, the harmless addresses or the releases, though a ticket's releases are deleted with it. *That an upload stores the bytes that were sent is only tested.*
+- **A removal takes its file, and no other (16, 17).** It succeeds exactly if the file exists, deletes its name and its original, and changes no other file's. Neither a copy nor the original can then be fetched. Its size and owner are kept until the ticket is deleted, and so are some of its values (see "Removing a file"). *These are only tested: that the lists leave it out, that the limits count it, and that a retried upload doesn't bring it back.*
+- **Who gets what (1, 14).** Fetching an original succeeds exactly for an officer and a file that exists, and gives the stored bytes. Looking up a stand-in succeeds exactly for an officer and a stand-in that the ticket has saved, and gives its value. Finding a ticket never gives an employee another's. The compiler checks that only src/access.stet, src/batches.stet and src/scrubber.stet can unlock a stored file, name or value.
 
 ### Checked as it runs
 
