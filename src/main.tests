@@ -428,6 +428,53 @@ test "a highlighted secret is followed, with any highlighting or none" with scen
   })
 }
 
+// Everyday files
+
+// Returns the copies of some files in a new ticket.
+fn Desk.new_copies(self, files: [Str]) -> List<Text> {
+  Desk { ..self, ticket: open_ticket(@employee) }.copies_of(files)
+}
+
+// Expects each file to lose its `[REDACTED]` and nothing else, and so does another that repeats it.
+fn expect_followed(files: [Str]) {
+  with_desk(desk => {
+    for file in files {
+      expect desk.new_copies([file, "tried [REDACTED]"])
+        == [file.replace("[REDACTED]", "[SECRET-1]"), "tried [SECRET-1]"]
+    }
+  })
+}
+
+fn expect_unchanged(files: [Str]) {
+  with_desk(desk => {
+    for file in files { expect desk.new_copies([file]) == [file] }
+  })
+}
+
+test "a password in a usual settings file is hidden, and followed" with scenarios {
+  expect_followed([
+    "define( 'DB_USER', 'ann' );\ndefine( 'DB_PASSWORD', '[REDACTED]' );\n",
+    "define( 'AUTH_KEY',         '[REDACTED]' );\n",
+    "machine example.com\n  login ann password [REDACTED]\n",
+    "SetEnv DB_PASSWORD [REDACTED]\nSetEnv DB_PORT 5432\n",
+    "fastcgi_param DB_PASSWORD [REDACTED];\n",
+    "requirepass [REDACTED] #prod\n",
+    `{"log":"SetEnv DB_PASSWORD [REDACTED]\n","stream":"stdout"}`,
+    highlighted("define( 'DB_‹PASS›WORD', '[REDACTED]' );"),
+  ])
+}
+
+test "a declaration's value is hidden and followed, and not just its type" with scenarios {
+  with_desk(desk => {
+    expect desk.copies_of([`const password: string = "[REDACTED]";`, "tried [REDACTED]"])
+      == [`const password: [SECRET-1] = "[SECRET-2]";`, "tried [SECRET-2]"]
+  })
+}
+
+test "a sentence about a password isn't a setting" with scenarios {
+  expect_unchanged(["Failed password for root\nthe password was changed\n"])
+}
+
 // Looking up and releasing
 
 const session_log =

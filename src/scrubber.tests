@@ -519,6 +519,21 @@ test "a MySQL password is followed from a file that was stored before those were
     == ["DSN=app:[SECRET-1]@tcp(db:3306)/shop", "tried [SECRET-1]"]
 }
 
+test "a password that the last release missed gets a stand-in after those that it gave out" {
+  files = ["define( 'DB_PASSWORD', 'hunter22' );", "10.0.0.1 tried hunter22"]
+  var state = State {}
+  for at, file in files {
+    store_old_file(edit state, "{at}", file, [])
+    _ = state.attachments.update(("t", "{at}"), it => it.scanned_by = 3371223964)
+  }
+
+  given = Entry { value: copy "10.0.0.1".bytes, kind: :ip }
+  state.stand_ins.put(("t", 0), Private<List<Entry>>(confidential, [given]))
+  var ticket = Scrubber.load(state, "t")
+  expect files.map(file => ticket.copy_of(file))
+    == ["define( 'DB_PASSWORD', '[SECRET-2]' );", "[IP-1] tried [SECRET-2]"]
+}
+
 test "an old file's name has its secrets followed, even if the file isn't text" {
   var state = State {}
   store_old_file(edit state, "a", each("text", "\u{0}"), [])
