@@ -285,6 +285,11 @@ table Setting | shape: Str                                    | quoting: Quoting
   makefile    | "PASSWORD ?= §\nPORT = 80"                    | :bare            | " "
   commented   | "rootpw § # old"                              | :bare            | " "
   attribute   | `<add key="Password" value="§"/>`             | :entities        | `<&"`
+  wordpress   | `define( 'DB_PASSWORD', '§' );`               | :backslashed     | "'"
+  netrc       | "machine a\n  login ann password §"           | :bare            | " "
+  apache      | "SetEnv DB_PASSWORD §\nSetEnv PORT 80"        | :bare            | " "
+  nginx       | "fastcgi_param DB_PASSWORD §;"                | :bare            | " "
+  remarked    | "requirepass § #prod"                         | :bare            | " "
 }
 
 fn Setting.spell(self, value: Str) -> Text? {
@@ -486,6 +491,97 @@ test "where the bytes can be read in two ways, these are the readings" {
     "db://host:5432/app?user=«ann@example.com»",
     "ftp://host:«21/home/ann@example.com»",
   ])
+}
+
+// One setting in each layout
+
+// Returns some lines with each kind of line break, in a container's log, and in one JSON string.
+fn files_of(lines: Str) -> List<Text> {
+  whole = lines + "\n"
+  in_string = json.object().put("log", whole).finish()
+  [lines, whole.replace("\n", "\r\n"), in_container(whole), in_string]
+}
+
+// Expects just what's marked to be hidden, and `hunter22` to be followed.
+fn expect_marked_secret(lines: Str) {
+  for expected in files_of(lines) {
+    expect_marks([expected])
+    file = expected.replace("«", "").replace("»", "")
+    expect (file, secrets_to_follow(file).has("hunter22".bytes)) == (file, true)
+  }
+}
+
+fn expect_secret(shape: Str) { expect_marked_secret(shape.replace("§", "«hunter22»")) }
+
+test "a call's argument is found, however the call is spaced and quoted" {
+  quote = each("'", `"`)
+  gaps = ["", " ", " \t ", "\n  "]
+  for first in gaps {
+    for second in gaps {
+      for third in gaps {
+        call = "define({first}'DB_PASSWORD'{second},{third}'§'{first});\ndefine( 'A', 'b' );"
+        expect_secret(call.replace("'", quote))
+      }
+    }
+  }
+}
+
+test "a directive's value is found, however its line is spaced and ended" {
+  head = each(
+    "requirepass",
+    "SetEnv DB_PASSWORD",
+    "SetEnv password",
+    "setenv PASSWORD",
+    "Define DB_PASSWORD",
+    "fastcgi_param DB_PASSWORD",
+    "proxy_set_header X-Api-Key",
+    "login ann password",
+    "default login ann account main password",
+  )
+  for margin in ["", "\t", "port 80\n  ", "# "] {
+    for gap in [" ", "   ", " \t"] {
+      for end in ["", " ", " #prod", " \t#prod", " # the old one", "\nport 80"] {
+        expect_secret("{margin}{head.replace(" ", gap)}{gap}§{end}")
+      }
+    }
+  }
+}
+
+test "a directive may share its line, and a .netrc's fields may be in any order" {
+  expect_secret(
+    each(
+      "location / \{ fastcgi_param DB_PASSWORD §; }",
+      "fastcgi_param A b; fastcgi_param DB_PASSWORD § ; #prod",
+      `run "SetEnv DB_PASSWORD §" now`,
+      "password § login ann",
+      "login password password § account main",
+    )
+  )
+}
+
+test "a declaration's value is hidden and followed, whatever its type" {
+  start = each("const password: ", "  private apiKey?: ", "let mut token : ", "password: ", "f(pw:")
+  types = "string~String?~&'static str~Optional[str]~string | null~Map<K, V>~std::string~[]u8"
+  for declared in types.split('~') {
+    for rest in [` = "hunter22"`, "='hunter22'", " = hunter22", " =\n  `hunter22`"] {
+      for file in files_of("{start}{declared}{rest}\nport = 80") {
+        shown = outside_marks(mark(file))
+        expect (file, shown.contains("hunter22"), shown.contains("port = 80"))
+          == (file, false, true)
+        expect (file, secrets_to_follow(file).has("hunter22".bytes)) == (file, true)
+      }
+    }
+  }
+}
+
+test "sentences and other settings aren't taken for directives or declarations" {
+  lines = each(
+    "Invalid token received\nInvalid refresh_token provided\nERROR DB_PASSWORD missing",
+    "auth_service password was changed\n09:00 AuthService token refreshed",
+    "login with password failed for ann\nclass PASSWORD \{\n  port 80",
+    `at token: «abc» user = ann, token: «abc», user = ann, token: «abc» | user="ann"`,
+  )
+  expect_marks(files_of(lines))
 }
 
 // The version
