@@ -579,7 +579,7 @@ test "sentences and other settings aren't taken for directives or declarations" 
     "Invalid token received\nInvalid refresh_token provided\nERROR DB_PASSWORD missing",
     "auth_service password was changed\n09:00 AuthService token refreshed",
     "login with password failed for ann\nclass PASSWORD \{\n  port 80",
-    `at token: «abc» user = ann, token: «abc», user = ann, token: «abc» | user="ann"`,
+    `at token: «abc» user = ann, token: «abc», user = ann, token: «abc» | user=ann`,
   )
   expect_marks(files_of(lines))
 }

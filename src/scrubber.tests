@@ -498,12 +498,13 @@ test "a secret that other scanners missed is followed, though its file was store
 }
 
 // The saved secret isn't in the file, so it's followed only if the file isn't scanned again.
-test "a file isn't scanned again if only the scanners' claims have changed since it was stored" {
+test "a file is scanned again just if other scanners stored it" {
   var state = State {}
   store_old_file(edit state, "a", "nothing", ["hunter22"])
-  _ = state.attachments.update(("t", "a"), it => it.scanned_by = 3642395105)
+  version = each(3642395105, 3371223964, detect.version)
+  _ = state.attachments.update(("t", "a"), it => it.scanned_by = version)
   var ticket = Scrubber.load(state, "t")
-  expect (ticket.copy_of("hunter22") == "[SECRET-1]") == (detect.version == 3371223964)
+  expect (ticket.copy_of("hunter22") == "[SECRET-1]") == (version == detect.version)
 }
 
 test "a MySQL password is followed from a file that was stored before those were found" {

@@ -41,14 +41,8 @@ pub data Attachment {
 
 pub Attachment is store.Row { removed = ["escapes_were_read", "lines_were_read"] }
 
-// Only claims were edited between these two versions, so they find the same secrets. The pair stops
-// counting at the next edit to the scanners.
-const same_scanners = (3642395105, 3371223964)
-
 // Whether the secrets that were saved with this file are the ones that would be found today.
-pub fn Attachment.has_current_secrets(self) -> Bool {
-  @scanned_by == detect.version or (@scanned_by, detect.version) == same_scanners
-}
+pub fn Attachment.has_current_secrets(self) -> Bool { @scanned_by == detect.version }
 
 // Whether this file's secrets can still be followed without its original, given a last scan or
 // none.

@@ -96,6 +96,11 @@ pub fn Line.advance(edit self, text: [u8], place: Size) {
   @read_to = place
 }
 
+// Returns whether the string that's open on this line ends at `at`.
+pub fn Line.closes_quote(self, text: [u8], at: Size) -> Bool {
+  text[at] == @open_quote and is_closing_quote(text, at)
+}
+
 pub fn line_end(text: [u8], from: Size) -> Size { from + text[from..].find_in_or_end(line_breaks) }
 
 // Returns the quote at `at`, which may be escaped, as it is in JSON that's inside a string.
@@ -181,9 +186,7 @@ pub fn shorter_readings(text: [u8], value: Extent, reach: Reach, line: Line) -> 
 
 fn ends_value(text: [u8], at: Size, reach: Reach, line: Line) -> Bool {
   byte = text[at]
-  if line_breaks.has(byte) or (byte == line.open_quote and is_closing_quote(text, at)) {
-    return true
-  }
+  if line_breaks.has(byte) or line.closes_quote(text, at) { return true }
 
   match reach {
     :word => blanks.has(byte)
