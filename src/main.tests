@@ -475,6 +475,26 @@ test "a sentence about a password isn't a setting" with scenarios {
   expect_unchanged(["Failed password for root\nthe password was changed\n"])
 }
 
+test "a flag's value is hidden and followed, in a list or on a continued line" with scenarios {
+  expect_followed([
+    `{"Cmd":["redis-server","--requirepass","[REDACTED]","--port","6379"]}`,
+    "\"Cmd\": [\n  \"redis-server\",\n  \"--requirepass\",\n  \"[REDACTED]\"\n],\n",
+    "Command '['mysql', '--password', '[REDACTED]']' returned non-zero exit status 1.",
+    "args:\n  - --password\n  - [REDACTED]\n  - --verbose\n",
+    "mysql --password \\\n  [REDACTED] \\\n  --verbose\n",
+    `{"log":"running [\"mysql\", \"--password\", \"[REDACTED]\"]\n"}`,
+  ])
+}
+
+test "a flag's value is its list's whole next item, unless that's a flag too" with scenarios {
+  with_desk(desk => {
+    expect desk.new_copies([`["mysql","--password","two words"]`])
+      == [`["mysql","--password","[SECRET-1]"]`]
+    flags = `["mysql","--password","--verbose","shop"]`
+    expect desk.new_copies([flags]) == [flags]
+  })
+}
+
 // Looking up and releasing
 
 const session_log =
