@@ -2,7 +2,7 @@
 // brackets, or an XML element.
 import ./setting_values { blanks, Extent, Line, line_breaks, line_end, name_bytes, spaces }
 
-const block_marks = ascii_set("|>+-0123456789")
+pub const block_marks = ascii_set("|>+-0123456789")
 const between_items = ascii_set(" \t\r\n,")
 const name_closers: List<Text> = ["</name>", "</key>"]
 const value_openers: List<Text> = ["<value", "<string"]

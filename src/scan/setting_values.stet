@@ -12,7 +12,7 @@ const margin = ascii_set(" \t-#;/")
 const field_delimiters = ascii_set("&;")
 const keywords: List<Text> = ["export ", "set ", "env "]
 const shell_quotes: List<Text> = [`'\''`, `'"'"'`]
-const byte_order_mark = "\u{feff}"
+pub const byte_order_mark = "\u{feff}"
 pub const spaces = ascii_set(" \t\r\n")
 
 // A value's bytes, which may be none at all.

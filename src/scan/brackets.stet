@@ -1,0 +1,47 @@
+// Reads the items of a list or an object in brackets, as JSON, YAML and most languages write them.
+import ./setting_values { blanks, Extent, line_breaks, line_end, spaces }
+
+// `value` leaves out any quotes, and `end` is after them.
+pub data Item { value: Extent, end: Size, is_quoted: Bool }
+
+// An item without quotes runs to a comment, to the end of its line or string, or to one of `ends`.
+pub fn item(text: [u8], start: Size, ends: AsciiSet) -> Item {
+  // This is how Python prints bytes.
+  at = if text[start..] is ['b', '"' | '\'', ..] { start + 1 } else { start }
+  if setting_values.quote_at(text, at) is some(quote) {
+    value = setting_values.quoted(text, at, quote)
+    end = if text[value.end..].starts_with(quote) { value.end + quote.size } else { value.end }
+    return Item { value, end, is_quoted: true }
+  }
+
+  var end = start, has_own_quotes = false
+  while end < text.size and not ends.has(text[end]) and not line_breaks.has(text[end]) {
+    if blanks.has(text[end]) and begins_comment(text, end + 1) { break }
+    if text[end] is '"' | '\'' and not has_own_quotes {
+      if setting_values.is_closing_quote(text, end) { break }
+      has_own_quotes = true
+    }
+
+    end += 1
+  }
+
+  Item { value: Extent { start, end }.trimmed(text), end, is_quoted: false }
+}
+
+fn begins_comment(text: [u8], at: Size) -> Bool { text[at..] is ['#', ..] | ['/', '/' | '*', ..] }
+
+// Skips spaces and comments.
+pub fn skip_gap(text: [u8], from: Size) -> Size {
+  var at = text.skip(from, spaces)
+  while begins_comment(text, at) {
+    end = if text[at..].starts_with("/*") {
+      if text[at + 2..].find_bytes("*/") is some(size) { at + size + 4 } else { text.size }
+    } else {
+      line_end(text, at)
+    }
+
+    at = text.skip(end, spaces)
+  }
+
+  at
+}
