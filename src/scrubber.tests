@@ -191,9 +191,9 @@ fn expect_same_in_container(plain: Str, style: u16, frame: LineFrame) {
 const line_starts =
   "\nrequirepass ~\nexport TOKEN=~\n  ~\n- name: DB_PASSWORD\n  value: ~\npassword: |\n  ~ \\\n"
     + "~\n\"pin\":\n\"~\nmachine a password ~\npw='~\nsecrets = [\n"
-    + "~['--pw',~\n- --pw\n- "
+    + "~['--pw',~\n- --pw\n- ~\{'value':~,'name':'pw'~\n  value: ~<a b='c' key='pw'>~</a>"
 
-type LineFragment = Int where 0 <= it < 57
+type LineFragment = Int where 0 <= it < 62
 
 test "any lines have the same values in a container's log as in a plain file" (
   mix: List<LineFragment>,
