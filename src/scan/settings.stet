@@ -4,6 +4,7 @@ import ./declarations
 import ./directives
 import ./flags
 import ./nested_values
+import ./objects
 import ./setting_names { Name }
 import ./setting_values { blanks, Extent, is_in, Line, name_bytes, Reach, spaces }
 import ./unescaped { masked }
@@ -57,7 +58,8 @@ pub fn find_outside(text: [u8], skipped: [Extent]) -> List<Span> {
   }
 
   outline = without_punctuation(text, skipped)
-  scan.found + indirect.found + flags.find_in_lists(outline).filter_map(value => value.span())
+  apart = flags.find_in_lists(outline) + objects.find(outline)
+  scan.found + indirect.found + apart.filter_map(value => value.span())
 }
 
 // Leaves no list, object or element inside `strings`, though one of them may still be a name.
