@@ -806,6 +806,7 @@ test "a YAML item's value may be a block, and a mapping needs no dash" {
     "- value: |\n    «a\n    b»\n  name: secret\n- value: 80",
     "db:\n  value: «a b»\n  tags: [\n    a\n  ]\n  \"key\": pin\nweb:\n  value: 80",
     "Name: pin\nType: s\nValue: «a»\nName: port\nType: s\nValue: 80",
+    "[\{\n  value: 80\n  },\{\n  name: pin\n}, \{\n\"name\": \"pin\"}, \{\n\"value\": 80}]",
     "name: pin\n---\nvalue: 80\nstarted\nname: pin",
     `{"a":"- value: «a»\n  name: pin","b":"  type: s\n  value: 80"}`,
   ])

@@ -8,6 +8,7 @@ import ./objects
 import ./setting_names { Name }
 import ./setting_values { blanks, Extent, is_in, Line, name_bytes, Reach, spaces }
 import ./unescaped { masked }
+import ./yaml
 
 const after_name = ascii_set("\\\"']")
 const between_pair = ascii_set(" \t\r\n,\\\"'")
@@ -59,7 +60,22 @@ pub fn find_outside(text: [u8], skipped: [Extent]) -> List<Span> {
 
   outline = without_punctuation(text, skipped)
   apart = flags.find_in_lists(outline) + objects.find(outline)
-  scan.found + indirect.found + apart.filter_map(value => value.span())
+  scan.found
+    + indirect.found
+    + read_values(text, yaml.find_secret_keys(outline))
+    + apart.filter_map(value => value.span())
+}
+
+// Reads the values of the names that begin at these places, which are in order.
+fn read_values(text: [u8], names: [Size]) -> List<Span> {
+  var scan = Scan { line: Line(text, 0) }
+  for at in names {
+    name = setting_names.starting_at(text, at) else panic("a name begins there")
+    scan.line.advance(text, at)
+    scan.read_value(text, name, value_start(text, name, scan.line) else continue)
+  }
+
+  scan.found
 }
 
 // Leaves no list, object or element inside `strings`, though one of them may still be a name.

@@ -1,6 +1,9 @@
 // Reads the outline of YAML a line at a time, so that it may be a part of any text.
+import ./fields { Fields }
 import ./nested_values { block_marks }
-import ./setting_values { blanks, byte_order_mark, Extent, line_breaks, line_end, spaces }
+import ./setting_values {
+  blanks, byte_order_mark, Extent, line_breaks, line_end, name_bytes, spaces,
+}
 import ./unescaped { masked }
 
 // A line that isn't blank. `start` is after its indentation and any dashes of lists.
@@ -85,4 +88,46 @@ pub fn item(text: [u8], entry: Entry, dash: Size) -> Extent {
   }
 
   value
+}
+
+// Returns where the key `value` is in each mapping that has a sensitive name, in order.
+pub fn find_secret_keys(text: [u8]) -> List<Size> {
+  var all = Fields(), at = 0
+  while next_in_use(text, at) is some(entry) {
+    at = entry.end
+    all.close(text, entry.first_closed_column(text))
+    (key, value) = entry.field(text) else continue
+    role = fields.role_of(text[key.start..key.end]) else continue
+
+    // JSON's braces say which object a key is in, and its indentation needn't.
+    is_json = key.start > entry.start and text[..entry.start].trim_end().last() is some('{' | ',')
+    if is_json { continue }
+    all.add(role, entry.column, if role is :value { key } else { scalar(text[..at], value) })
+  }
+
+  all.close(text, 0)
+  all.secrets.map(key => key.start).sorted()
+}
+
+// Returns the least column of the mappings that end before this line. One that's level with it goes
+// on, unless the line is no part of a mapping, as `---` or a log's sentence is.
+fn Entry.first_closed_column(self, text: [u8]) -> Size {
+  if @is_first { return 0 }
+  line = text[@start..@end]
+  is_part = match line {
+    ['{', ..] => false
+    [']' | '}', ..] => not line.has('{')
+    else => line.has(':')
+  }
+
+  if is_part or @dash is not none { @indent + 1 } else { @indent }
+}
+
+// Returns a key of one word without its quotes, and where its value begins.
+fn Entry.field(self, text: [u8]) -> (Extent, Size)? {
+  quote_size = Int(text.get(@start) is some('"' | '\''))
+  key = Extent { start: @start + quote_size, end: text.skip(@start + quote_size, name_bytes) }
+  if key.end + quote_size >= @end { return none }
+  colon = text.skip(key.end + quote_size, blanks)
+  if text.get(colon) == ':' { (key, text.skip(colon + 1, blanks)) } else { none }
 }
