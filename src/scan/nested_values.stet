@@ -6,7 +6,7 @@ pub const block_marks = ascii_set("|>+-0123456789")
 const between_items = ascii_set(" \t\r\n,")
 const name_closers: List<Text> = ["</name>", "</key>"]
 const value_openers: List<Text> = ["<value", "<string"]
-const tag_bytes = ascii_set_where(c => c == ':' or name_bytes.has(c))
+pub const tag_bytes = ascii_set_where(c => c == ':' or name_bytes.has(c))
 const angle_brackets = ascii_set("<>")
 
 // Returns the lines below that are indented more than the name that begins `line`, if that has no

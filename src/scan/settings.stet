@@ -2,6 +2,7 @@
 import ../spans { Span }
 import ./declarations
 import ./directives
+import ./elements
 import ./flags
 import ./nested_values
 import ./objects
@@ -59,7 +60,7 @@ pub fn find_outside(text: [u8], skipped: [Extent]) -> List<Span> {
   }
 
   outline = without_punctuation(text, skipped)
-  apart = flags.find_in_lists(outline) + objects.find(outline)
+  apart = flags.find_in_lists(outline) + objects.find(outline) + elements.find(outline)
   scan.found
     + indirect.found
     + read_values(text, yaml.find_secret_keys(outline))
