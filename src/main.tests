@@ -529,6 +529,27 @@ test "the value of a sensitive name's neighbor stays" with scenarios {
   ])
 }
 
+test "a private key in PuTTY's format or SSH2's is hidden, and followed" with scenarios {
+  keys: List<Text> = [
+    "PuTTY-User-Key-File-3: ssh-ed25519\nEncryption: none\nComment: k\nPublic-Lines: 1\nAAAAC3Nz\n"
+      + "Private-Lines: 1\n[REDACTED]\nPrivate-MAC: 0a1b\n",
+    "---- BEGIN SSH2 ENCRYPTED PRIVATE KEY ----\n[REDACTED]\n"
+      + "---- END SSH2 ENCRYPTED PRIVATE KEY ----\n",
+  ]
+  line_break = each("\n", "\r\n")
+  files = keys.map(key => key.replace("\n", line_break))
+  expect_followed(files.map(file => file[..]))
+}
+
+test "a private key's lines are one secret, and a public key stays" with scenarios {
+  with_desk(desk => {
+    expect desk.new_copies(["Private-Lines: 2\nAAAAIH\nZq81kf\nPrivate-MAC: 0a1b\n"])
+      == ["Private-Lines: 2\n[SECRET-1]\nPrivate-MAC: 0a1b\n"]
+    public = "---- BEGIN SSH2 PUBLIC KEY ----\nAAAAC3Nz\n---- END SSH2 PUBLIC KEY ----\n"
+    expect desk.new_copies([public]) == [public]
+  })
+}
+
 // Looking up and releasing
 
 const session_log =
