@@ -823,6 +823,49 @@ test "an element's value is hidden whole, whatever is in it or around it" {
   ])
 }
 
+// Private keys
+
+// What's before and after the secret lines of a key.
+table KeyFormat | begin: Str                                   | end: Str {
+  pem           | "-----BEGIN RSA PRIVATE KEY-----"            | "-----END RSA PRIVATE KEY-----"
+  pgp           | "-----BEGIN PGP PRIVATE KEY BLOCK-----"      | "-----END PGP PRIVATE KEY-----"
+  ssh2          | "---- BEGIN SSH2 ENCRYPTED PRIVATE KEY ----" | "---- END SSH2 PRIVATE KEY ----"
+  putty         | "Public-Lines: 1\nAAAA\nPrivate-Lines: 14"   | "Private-MAC: 0a1b"
+}
+
+const public_key = "---- BEGIN SSH2 PUBLIC KEY ----\nAAAA\n---- END SSH2 PUBLIC KEY ----\n"
+
+test "each key's lines are one secret in any format, and one that's cut short takes the rest" (
+  keys: List<(KeyFormat, u8)>,
+  last: KeyFormat,
+) {
+  var lines = ""
+  for (format, count) in keys.first_items(4) {
+    secret = "hunter22\n".repeat(Int(count) % 3) + "hunter22"
+    lines.add("{public_key}{format.begin}\n«{secret}»\n{format.end}\nport 80\n")
+  }
+
+  lines.add("{last.begin}\n«hunter22\nport 80»")
+  expect_marks([lines, lines.replace("\n", "\r\n"), lines.replace("\n", "\n  ")])
+  expect_marks([json.object().put("key", lines).finish().replace(`»"}`, `"}»`)])
+  log = in_container(lines.replace("«", "").replace("»", ""))
+  expect not outside_marks(mark(log)).contains("hunter22")
+}
+
+test "a key of one line is followed, in any format and any file" (format: KeyFormat) {
+  for file in files_of("{format.begin}\nhunter22\n{format.end}") {
+    expect (file, secrets_to_follow(file).has("hunter22".bytes)) == (file, true)
+  }
+}
+
+test "a PuTTY key begins after a count, and ends before the line of its MAC" {
+  expect_marks([
+    "no Private-Lines: here\nport 80",
+    "> Private-Lines: 1\n«> AAAA»\n> Private-MAC: 0a1b",
+    "Private-Lines: 2 «AAAA BBBB» Private-MAC: 0a1b",
+  ])
+}
+
 // The version
 
 const own_source: Str = embed "detect.stet"
