@@ -550,6 +550,25 @@ test "a private key's lines are one secret, and a public key stays" with scenari
   })
 }
 
+test "a connection string's password is hidden and followed without its quotes" with scenarios {
+  expect_followed([
+    `Server=db;Pwd={[REDACTED]};Encrypt=yes`,
+    `<add connectionString="Server=db;Password=&quot;[REDACTED]&quot;;x=1"/>`,
+  ])
+}
+
+test "a connection string's password goes on past a quoted semicolon or an entity" with scenarios {
+  (file, expected) = each(
+    (`Server=db;Pwd={a;[REDACTED]};Encrypt=yes`, `Server=db;Pwd={[SECRET-1]};Encrypt=yes`),
+    (`Server=db;Pwd={a;b}}c d};Encrypt=yes`, `Server=db;Pwd={[SECRET-1]};Encrypt=yes`),
+    (
+      `<add connectionString="Server=db;Password=hun&amp;ter&#50;2;x=1"/>`,
+      `<add connectionString="Server=db;Password=[SECRET-1];x=1"/>`,
+    ),
+  )
+  with_desk(desk => { expect desk.copies_of([file]) == [expected] })
+}
+
 // Looking up and releasing
 
 const session_log =
