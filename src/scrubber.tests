@@ -192,8 +192,9 @@ const line_starts =
   "\nrequirepass ~\nexport TOKEN=~\n  ~\n- name: DB_PASSWORD\n  value: ~\npassword: |\n  ~ \\\n"
     + "~\n\"pin\":\n\"~\nmachine a password ~\npw='~\nsecrets = [\n"
     + "~['--pw',~\n- --pw\n- ~\{'value':~,'name':'pw'~\n  value: ~<a b='c' key='pw'>~</a>"
+    + "~;Pwd=~&quot;"
 
-type LineFragment = Int where 0 <= it < 62
+type LineFragment = Int where 0 <= it < 64
 
 test "any lines have the same values in a container's log as in a plain file" (
   mix: List<LineFragment>,
