@@ -15,11 +15,11 @@ import ./spans { Kind, Span }
 
 // The hash of the code that finds secrets. When that's edited, a test fails and gives the new hash.
 // The secrets that were saved under any other version are then found afresh.
-pub const version = 3597379736
+pub const version = 521368120
 
 // To hide a shorter secret, such as `1` or `true`, everywhere would wreck the logs and give it
 // away. A longer one could make the search slow.
-const shortest_followed = 6
+pub const shortest_followed = 6
 const longest_followed = 2048
 
 // The room that a followed secret is counted to take, besides its own bytes.

@@ -10,6 +10,9 @@ pub const name_bytes =
 
 const margin = ascii_set(" \t-#;/")
 const field_delimiters = ascii_set("&;")
+const entity_bytes = ascii_set_where(c => c == '#' or name_bytes.has(c))
+const key_bytes = ascii_set_where(c => c is ' ' | ':' or name_bytes.has(c))
+const entities: List<Text> = ["amp", "lt", "gt", "quot", "apos"]
 const keywords: List<Text> = ["export ", "set ", "env "]
 const shell_quotes: List<Text> = [`'\''`, `'"'"'`]
 pub const byte_order_mark = "\u{feff}"
@@ -144,11 +147,12 @@ pub fn is_inner_quote(text: [u8], at: Size) -> Bool {
 // How far a value without quotes reaches.
 // - `word`: to the next space, as in the middle of a log's line.
 // - `field`: to the next of the delimiter that came before its name, as in a URL's query.
+// - `connection`: to the next `;` that doesn't end an XML entity.
 // - `phrase`: to the end of its line, or to a comment or another `name=`, as in a settings file.
 // - `string`: the same, or to this quote, which closes the string that the setting begins.
 // - `line`: to the end of its line, as in an HTTP header.
 // - `closer`: the same, or to this bracket or quote, where it looks like the value's last.
-pub type Reach = word | field(u8) | phrase | string(u8) | line | closer(u8)
+pub type Reach = word | field(u8) | connection | phrase | string(u8) | line | closer(u8)
 
 // Returns the value without quotes at `start`. `line` has been read up to the setting's name.
 pub fn bare(text: [u8], start: Size, reach: Reach, line: Line) -> Extent {
@@ -161,7 +165,11 @@ pub fn bare(text: [u8], start: Size, reach: Reach, line: Line) -> Extent {
 
   var value = text[start..end].trim_end()
   is_in_list = reach is :string(_) and text.get(end) is some(' ' | '\t')
-  if reach is :word | :field(_) or is_in_list { value = without_closers(value, line) }
+  is_last_field = reach is :connection and not value.ends_with(";")
+  if reach is :word | :field(_) or is_in_list or is_last_field {
+    value = without_closers(value, line)
+  }
+
   Extent { start, end: start + value.size }
 }
 
@@ -181,7 +189,35 @@ pub fn shorter_readings(text: [u8], value: Extent, reach: Reach, line: Line) -> 
     readings.push(Extent { ..value, end: value.start + size })
   }
 
+  // A connection string's first field goes on past its entities.
+  if bytes.find(';') is some(first) and ends_entity(text, value.start + first) {
+    readings.push(bare(text[..value.end], value.start, :connection, line))
+  }
+
   readings
+}
+
+// Returns whether the `;` at `at` ends an entity. XML has five names for those, but a file may
+// declare others, so any other counts unless what follows looks like a connection string's next
+// field.
+fn ends_entity(text: [u8], at: Size) -> Bool {
+  before = text[..at].trim_end_chars(entity_bytes)
+  if not before.ends_with("&") { return false }
+  name = text[before.size..at]
+  match name {
+    ['#', 'x' | 'X', _, ..] => name[2..].all(byte => byte.to_digit(16) is not none)
+    ['#', _, ..] => name[1..].all(byte => byte.is_digit())
+    [first, ..] if first.is_letter() =>
+      entities.any(it => it.bytes == name) or goes_on(text, at + 1)
+    else => false
+  }
+}
+
+fn goes_on(text: [u8], at: Size) -> Bool {
+  next = text.get(at) else return false
+  not spaces.has(next)
+    and next is not '"' | '\'' | '<'
+    and text.get(text.skip(at, key_bytes)) != '='
 }
 
 fn ends_value(text: [u8], at: Size, reach: Reach, line: Line) -> Bool {
@@ -192,6 +228,7 @@ fn ends_value(text: [u8], at: Size, reach: Reach, line: Line) -> Bool {
     :word => blanks.has(byte)
     // A connection string's fields may have spaces in them.
     :field(delimiter) => byte == delimiter or (delimiter != ';' and blanks.has(byte))
+    :connection => byte == ';' and not ends_entity(text, at)
     :phrase => ends_phrase(text, at, line)
     :string(quote) => ends_phrase(text, at, line) or (byte == quote and is_closing_quote(text, at))
     :line => false
