@@ -595,6 +595,15 @@ test "a declaration's value is hidden and followed, whatever its type" {
   }
 }
 
+test "a password isn't misread though a part of it looks like a type or a JSON string" {
+  expect_marks([
+    `password: «x="x» # old`,
+    `const password: «string» = «"hunte»`,
+    `['--password', '«,"\\»']`,
+    `<a><value>«x,"\\x»</value><key>pwd</key></a>`,
+  ])
+}
+
 test "sentences and other settings aren't taken for directives or declarations" {
   lines = each(
     "Invalid token received\nInvalid refresh_token provided\nERROR DB_PASSWORD missing",
@@ -767,7 +776,7 @@ fn Record.as_element(self) -> Text {
     match part {
       :field(name, value) if is_attribute => attributes.add(" {gap}{name}={quote}{value}{quote}")
       :field(name, value) => children.add("{gap}<{name}>{gap}{value}{gap}</{name}>")
-      :other(:plain) => attributes.add(` type="a>b\"`)
+      :other(:plain) => attributes.add(` type="a/b\"`)
       :other(:comment) => children.add("<!-- </add> <b> -->")
       :other(:nested) => children.add(`<more value="on"><value>on</value></more>`)
       :other(:nested_name) => children.add(`<more name="password"/>`)

@@ -15,7 +15,7 @@ import ./yaml
 
 const after_name = ascii_set("\\\"']")
 const between_pair = ascii_set(" \t\r\n,\\\"'")
-const punctuation = ascii_set(`,:'#<>[]{}`)
+const punctuation = ascii_set(`,:#[]{}`)
 const signs: List<Text> = ["=>", ":=", "?=", "=", ":"]
 const secret_keys: List<Text> = ["api", "secret", "access", "private", "encryption", "license"]
 const schemes: List<Text> = ["bearer ", "basic ", "token ", "negotiate "]
@@ -63,7 +63,8 @@ pub fn find_outside(text: [u8], skipped: [Extent]) -> List<Span> {
   }
 
   outline = without_punctuation(text, skipped)
-  apart = flags.find_in_lists(outline) + objects.find(outline) + elements.find(outline)
+  in_xml = elements.find(text).filter(value => not is_in(skipped, value.start - 1))
+  apart = flags.find_in_lists(outline) + objects.find(outline) + in_xml
   scan.found
     + indirect.found
     + read_values(text, yaml.find_secret_keys(outline))
@@ -82,7 +83,7 @@ fn read_values(text: [u8], names: [Size]) -> List<Span> {
   scan.found
 }
 
-// Leaves no list, object or element inside `strings`, though one of them may still be a name.
+// Leaves no list or object inside `strings`, though one of them may still be a name.
 fn without_punctuation(text: [u8], strings: [Extent]) -> List<u8> {
   var outline = copy text
   for string in strings {
@@ -115,7 +116,13 @@ fn Scan.read_indirect(edit self, text: [u8], name: Name, line: Line, skipped: [E
   if declarations.value_start(text, name) is some(start)
       and not is_in(skipped, start)
       and is_sensitive(text, name, start) {
-    @read_value(text, name, start)
+    // A quote that isn't closed is more likely a part of a password, as in `password: a="b`.
+    if setting_values.quote_at(text, start) is some(quote)
+        and not text[setting_values.quoted(text, start, quote).end..].starts_with(quote) {
+      @read_unquoted(text, name, start)
+    } else {
+      @read_value(text, name, start)
+    }
   }
 }
 
