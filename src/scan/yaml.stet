@@ -102,7 +102,7 @@ pub fn find_secret_keys(text: [u8]) -> List<Size> {
     // JSON's braces say which object a key is in, and its indentation needn't.
     is_json = key.start > entry.start and text[..entry.start].trim_end().last() is some('{' | ',')
     if is_json { continue }
-    all.add(role, entry.column, if role is :value { key } else { scalar(text[..at], value) })
+    all.add(role, entry.column, if role is :value { key } else { entry.name(text, value) })
   }
 
   all.close(text, 0)
@@ -121,6 +121,14 @@ fn Entry.first_closed_column(self, text: [u8]) -> Size {
   }
 
   if is_part or @dash is not none { @indent + 1 } else { @indent }
+}
+
+// Returns the name that begins at `start`, or else on the line below.
+fn Entry.name(self, text: [u8], start: Size) -> Extent {
+  name = scalar(text[..@end], start)
+  if not text[name.start..name.end].all(byte => block_marks.has(byte)) { return name }
+  below = next_in_use(text, @end) else return name
+  if below.indent > @column { scalar(text[..below.end], below.start) } else { name }
 }
 
 // Returns a key of one word without its quotes, and where its value begins.
