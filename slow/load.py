@@ -181,14 +181,15 @@ def repetitive_files():
         b"<pwd><value><![CDATA[", b"a://b:?", "ß".encode(), b"\x1b[m", b"1\x1b[Km", b'pw="\x1b[m',
         b'"\\u001b[m",', b"pw:a=", b'pw:a="', b"pw:a<b, ", b";a_b pw a", b"login a ", b"('pw', ",
         b'"--pw",', b'"--pw", # ', b'"--pw",/*', b"[--pw,a", b"- --pw\n- a\n", b"- ", b"-pw\\\n",
-        b'"name":"a" # ', b",name:a", b",name:a ", b'"value":{', b'{"name":"pw","value":', b"{name:[",
+        b'"name":"a" # ', b",name:a", b",name:a ", b'"value":{', b'{"name":"pw","value":',
         b'"value":1,', b'"name":"', b"name: pw\nvalue: a\n", b"<a>", b"</a>", b'<a b="', b"<a b ",
+        b"{name:[", b"name:\n#\n", b";pw={[",
         b"<!--", b"<!---->", b"<name>pw</name><value>a", b"<a key='pw'>a", b"Private-Lines: 1",
         b"---- BEGIN SSH2 ", b";pw={", b";pw={a}&amp", b";pw=&quot;a", b";pw=a&lt", b"pw=a&b;",
     ]
     files = [unit * (LARGEST // len(unit)) for unit in units]
-    files += [nested(b"<name>pw</name><value>a", b"</value>"), nested(b"<name>a", b"</name><value/>")]
-    files += [nested(b'{"name":"pw","value":', b"}"), nested(b"<a key='pw'>a", b"</a>")]
+    files += [nested(b"<name>pw</name><value>a", b"</value>"), nested(b"<a key='pw'>a", b"</a>")]
+    files += [nested(b'{"name":"pw","value":', b"}"), nested(b"<name>a", b"</name><value/>")]
     for line in [b"- --pw\n@- a\n", b"name: pw\n@value:\n"]:
         files.append(b"".join((b"@" + line).replace(b"@", b" " * n) for n in range(2800)))
     for file in files:

@@ -15,7 +15,7 @@ import ./spans { Kind, Span }
 
 // The hash of the code that finds secrets. When that's edited, a test fails and gives the new hash.
 // The secrets that were saved under any other version are then found afresh.
-pub const version = 1093084235
+pub const version = 1803068261
 
 // To hide a shorter secret, such as `1` or `true`, everywhere would wreck the logs and give it
 // away. A longer one could make the search slow.

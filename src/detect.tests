@@ -64,9 +64,10 @@ test "a short secret is followed only with the codes that are beside it" {
 const syntax =
   "password~Cookie~value~--token~=~:~\"~'~\\~ ~\n~\r~[~]~\{~<~>~</~<![CDATA[~|~- ~://~@"
     + "~%40~%~a.b~é~10.0.0.1~::~1~.~Bearer ~Basic ~-----BEGIN PRIVATE KEY-----~\u{1b}[0m~\u{feff}"
-    + "~export ~&~;~,"
+    + "~export ~&~;~,~}~(~ #~/*~\n- value:~\n  name: pw~\"key\":\"pw\",~<value>~</value>~<a key=~<!--"
+    + "~-->~]]>~;pw=~&quot;~SetEnv pw ~login a ~Private-Lines: 1~Private-MAC:"
 
-type Fragment = Int where 0 <= it < 40
+type Fragment = Int where 0 <= it < 59
 
 // `marked` panics if a span is outside the text, or cuts a character in two.
 test "no mix of syntax breaks a scanner, or hides the address after it" (mix: List<Fragment>) {
