@@ -55,13 +55,13 @@ The last command prints:
 
 The lists of tickets, terms, harmless addresses and people come in pages: pass a reply's `next` as `from`, and up to 200 as `limit`. An upload can be retried safely for a day under an `Idempotency-Key` header.
 
-A file may have 8 MiB, a ticket 100 files and 32 MiB, and an employee 10,000 tickets and 1 GiB. There may be 10,000 terms, 10,000 harmless addresses, and 1,000 releases in each ticket. A copy of an 8 MiB log takes about a second, or two if it has color codes. A full ticket of nothing but different secrets takes about 5 seconds for each copy, and up to 1.2 GB of memory. Secrets that resemble each other take about as long. The slowest ticket that we could craft, with color codes and overlaps throughout, takes 15 seconds. A ticket's copies are made one at a time, and tickets of 64 MiB in all are worked on at once, so give the server 3 GB. A request that waits too long for its turn gets 503.
+A file may have 8 MiB, a ticket 100 files and 32 MiB, and an employee 10,000 tickets and 1 GiB. There may be 10,000 terms, 10,000 harmless addresses, and 1,000 releases in each ticket. A copy of an 8 MiB log takes about a second, or two if it has color codes. A full ticket of nothing but different secrets takes about 5 seconds for each copy, and up to 1.2 GB of memory. Secrets that resemble each other take about as long. The slowest ticket that we could craft, with color codes and overlaps throughout, takes 15 seconds. A ticket's copies are made one at a time, and tickets of 64 MiB in all are worked on at once, so give the server 3 GB. Some 24 crafted uploads of 8 MiB at once can use that up, and one then gets 413 or 500, isn't stored, and can be retried. A request that waits too long for its turn gets 503.
 
 **A file whose secrets overlap too much is refused with 422,** and isn't stored. Count each different secret that it gives to be followed as its length plus 32 bytes. These may add up to 10 times the file's size, plus 1 MiB. An ordinary log's seldom come to twice its size.
 
 ## Removing a file
 
-A removal deletes the file's name and its original, and leaves the other files' copies as they were. For that, **some of its values stay in the store until the ticket is deleted:** its followed secrets, and whatever it was given stand-ins for. Agents can't see those, but an officer can still look up a stand-in. The file also counts toward the limits until then.
+A removal deletes the file's name and its original, and leaves the other files' copies as they were. For that, **some of its values stay in the store until the ticket is deleted:** its followed secrets, and whatever it was given stand-ins for. Agents can't see those, but an officer can still look up a stand-in, whose value may be much of the file. The file also counts toward the limits until then.
 
 A file that's scanned again for each copy, as an earlier release's may be, gets a last scan as it's removed. That takes about a second for 8 MiB, and waits for memory as a copy does. Later scanners can't find more in a removed file. A release from before files could be removed won't start on data that has one.
 
@@ -77,13 +77,36 @@ Terms win over both, so a value that has a listed term stays behind its stand-in
 
 - **Email addresses,** in any script, and with `%40` for the @.
 - **IPv4, IPv6 and MAC addresses.**
-- **The values of sensitive settings,** such as `password`, `DB_PASS`, `apiKey`, `Authorization` and `Cookie` (src/scan/setting_names.stet has the words), in INI, .env, YAML, JSON, XML, connection strings, headers, URLs, flags and logs' lines. So are a URL's password, a bearer token and a private key.
+- **The values of sensitive settings,** such as `password`, `DB_PASS`, `apiKey`, `Authorization` and `Cookie` (src/scan/setting_names.stet has the words), in INI, .env, YAML, JSON, XML, connection strings, headers, URLs, flags and logs' lines. That includes `define( 'NAME', 'x' )` and `password: string = "x"`, whose type is hidden too. So are a URL's password and a bearer token.
+- **A flag's value in a list's next item,** in brackets or YAML, or after a backslash that continues the line, unless it begins with `--`.
+- **A `value` or `param-value`** whose JSON object, YAML item or XML element has a sensitive `name`, `key` or `param-name`, in any case and order. Where that's an attribute, the element's own text is a value too.
+- **A connection string's password,** past any XML entities, or inside its braces or `&quot;`.
+- **Private keys** in the formats of PEM, PGP, SSH2 and PuTTY. One that's cut short takes the rest of its file.
 - **The password in a MySQL address,** from the user's colon to `@tcp(` or `@unix(`. The address begins after the last space, or at the quote that opens its JSON string, and the user's colon is its first that doesn't begin `://`. So `DSN:app:x@tcp(db)` loses its user too, and a password shows in whole or in part if it has a space, begins with `//`, or has a `"` after `{`, `[`, `,` or `":`.
 - **The officer's terms,** in any case, and inside longer words.
 
-The scanners go by a value's shape or the name in front of it. They miss a password in a sentence or in `mysql -pPASSWORD`, and a value that's encoded, as in base64. The officer can list those as terms. A term's case may change its letters, so `YILMAZ` finds `Yılmaz`, and `STRAUSS` finds `Strauß`. NOTES.md lists what else can show.
+A term's case may change its letters, so `YILMAZ` finds `Yılmaz`, and `STRAUSS` finds `Strauß`.
 
-A withheld file's secrets aren't followed, apart from those in its name. So a password that's set in a UTF-16 settings file shows where a log merely repeats it.
+**With no sign or quotes, a value has to be the last word of a line that begins as code does.** A `;` or a `#` comment may follow it. The line may begin with the name, as in `requirepass x`, or with one word before the name. That word needs a small letter, and either it has a `_` or an inner capital, as `fastcgi_param` and `SetEnv` do, or the name is in capitals and longer than three letters. Such a pair may also begin a string, or follow `;` or `{`. A line of nothing but a .netrc's fields counts too. The rule's limits:
+- These show: `option password x`, `set $password x;`, `fastcgi_param PASSWORD x if_not_empty;`, `var password string = "x"`, and a line with a prefix, as `grep -n` adds.
+- A sentence of that shape loses its last word, which is then followed, as in `Missing DB_PASSWORD variable` or `AuthService token refreshed`.
+
+### What's missed
+
+The scanners go by a value's shape or the name beside it. The officer can list what they miss as terms. NOTES.md has more limits, and REVIEWS.md has inputs for most of these.
+
+- **Secrets that show:**
+  - in a sentence, an encoding such as base64 or `\x22`, a CSV's column, `mysql -pPASSWORD`, `curl -u ann:x`, `IDENTIFIED BY 'x'` or `enable secret 0 x`
+  - under a name that isn't known, such as `ENCRYPTION_KEY_OLD`, `STRIPE_KEY_LIVE`, `SSHPASS`, `adminpass` or `-storepass`, or one with encoded brackets, as in `user%5Bpassword%5D=x`
+  - in a header that's logged as a pair, as in `[["Authorization","Basic x"]]` or `(b'x-api-key', b'x')`, or in a multipart form
+  - beside a comment in `<password>`, in an XML list of secrets (where at most the first is hidden), or as a JSON number on the line after its name
+  - in a value or a pair of several lines, where a log puts a prefix on each
+  - in quotes, if it begins with `/`, a comma or a space and its line has a stray quote before it, as in `José's token='/x'`
+- **Secrets that show in part:** a bearer token outside a header from its first `!` or `|`, and whole if that's in its first 16 bytes. So do the later words of a value on a line with a prefix, as in `+DB_PASSWORD=two words`.
+- **Secrets that are hidden where they're set, but not followed,** because more than the secret was taken for the value: `password=x,domain=CORP`, `?password=x</url>`, `Set-Cookie: sid=x`, `{"apiKey":{"value":"x"}}`, and JSON in CSV. Nor are a withheld file's, apart from those in its name, so a password that's set in a UTF-16 file shows where a log repeats it.
+- **Addresses:** a MAC address without leading zeros shows. What's just before an address may be taken for its start, as in `web01.10.20.30.40`, `12:aa:bb:cc:dd:ee:ff`, `%208.8.8.8` and `N'ann@example.com'`. It then has another stand-in, and its end may show, so two may look alike. Email addresses that are joined by `%2C` are one value.
+- **Terms** are missed where a syntax escapes them, as in `O''Brien`, `Smith &amp; Sons`, `u="CORP\\ann"` and `msg="M\u00fcller"`, or where capitals drop an accent, as in Greek. One that's pasted with an invisible character is accepted, and misses the word.
+- **Too much is hidden** where an error opens a quote, a bracket or a key, as `Unexpected token ' in JSON` does. That can make the rest of a file one value.
 
 ### Color codes
 
@@ -98,6 +121,7 @@ Inside a JSON string, each escape counts as the character that it stands for, so
 **A JSON string begins at a double quote that's first on its line or follows `{`, `[`, `,` or `":`, and runs to its closing quote or the end of the line.** Blanks and a terminal's codes before the quote don't count. If it has a backslash that begins no escape, it isn't one, unless that's an escape that the end of the line has cut short. So a line may have a timestamp before its JSON, or lack its end. The rule's limits:
 - Escapes outside JSON strings aren't read, so `msg="a\ntoken=x"` shows `x`. That goes for `msg: "…"` too, and for a string that follows a timestamp by itself or has lost its opening quote.
 - A quoted field of CSV looks like JSON, so in `1,"CORP\nina"` the `\n` is a line break to the scanners. The term `nina` is still hidden there, and the backslash with it.
+- An object or an element that begins inside what's taken for a string, and ends outside it, may be missed.
 - One level of escapes is read. JSON within a JSON string is scanned as plain text is, so its `"password":"…"` is hidden, but its own `\n` is a backslash and a letter.
 
 **Files that an earlier release stored** get the same copies as new ones, and their secrets are hidden throughout their tickets. Each is scanned again at each of its ticket's copies and listings, which adds about half a second for each 8 MiB, and up to two if it's full of secrets and color codes. A stand-in that was given out keeps its value, so where that had too much or too little, as in `hunter22\n`, later copies have another for `hunter22`. Once a new file has been attached, a release from before `Attachment.scanned_by` won't start on the data. Nor will one from before values could be shown, once a value has been released or an address listed.
@@ -107,7 +131,7 @@ Inside a JSON string, each escape counts as the character that it stands for, so
 The numbers are those of the rules in NOTES.md. A *followed secret* is a sensitive setting's value that's also hidden wherever else it occurs in its ticket.
 
 The proofs are about calls that return, and take the store's word for what it saves. They share three gaps, which are only tested:
-- **Finding the values.** Nothing proves that the scanners find a password or an address, or all of it, or the same bytes in each syntax. REVIEWS.md has cases where they don't.
+- **Finding the values.** Nothing proves that the scanners find a password or an address, or all of it, or the same bytes in each syntax. "What's missed" has cases where they don't.
 - **Joining the parts.** Each part below is proved by itself. That a route calls the right ones for the right ticket, and sends what they return, isn't.
 - **Accounts.** The proofs take the caller's role as given. Signing in, and that only an officer adds people or resets their passwords, aren't part of them.
 
@@ -131,7 +155,7 @@ The proofs are about calls that return, and take the store's word for what it sa
 
 ### Only tested
 
-- The scanners: by examples, and by drawn addresses and secrets in each syntax, which have to be found and followed with exactly their own bytes. YAML blocks, terminal codes and letters' cases are tried in their combinations.
+- The scanners: by examples, and by drawn addresses and secrets in each syntax, which have to be found and followed with exactly their own bytes. YAML blocks, directives, declarations, flags' lists, terminal codes and letters' cases are tried in their combinations. Objects, YAML items and XML elements are drawn with their neighbors, whose values have to stay.
 - Color codes: drawn codes are put anywhere in drawn lines, plain or JSON, which are compared with the lines without them.
 - JSON logs: drawn lines are compared with a plain file, both in one string and with a string for each line.
 - That stored files are scanned again after an edit to the scanners (11): a test fails until `detect.version` is the hash of their code.

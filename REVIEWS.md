@@ -1,5 +1,7 @@
 # Reviews
 
+These say what each review found at its commit. Since then, bugs 1 to 3 of the first have been fixed, and so have bugs 1 and 3 of the second and its HAR file. The owner has settled the rest as built, and README.md and NOTES.md give them as limits.
+
 ## 2027-01-07, at 4a5895f
 
 Seven bugs were found. In each, an agent's copy shows all or part of a value that README.md's "What's found" says is hidden, and neither that page nor NOTES.md gives the case as a limit. None was found in storage, access, removals or releases.
