@@ -63,7 +63,7 @@ A file may have 8 MiB, a ticket 100 files and 32 MiB, and an employee 10,000 tic
 
 A removal deletes the file's name and its original, and leaves the other files' copies as they were. For that, **some of its values stay in the store until the ticket is deleted:** its followed secrets, and whatever it was given stand-ins for. Agents can't see those, but an officer can still look up a stand-in, whose value may be much of the file. The file also counts toward the limits until then.
 
-A file that's scanned again for each copy, as an earlier release's may be, gets a last scan as it's removed. That takes about a second for 8 MiB, and waits for memory as a copy does. Later scanners can't find more in a removed file. A release from before files could be removed won't start on data that has one.
+A file that's scanned again for each copy, as an earlier release's may be, gets a last scan as it's removed. That takes about a second for 8 MiB, and waits for memory as a copy does. Later scanners can't find more in a removed file.
 
 ## Showing a value
 
@@ -73,7 +73,15 @@ A **harmless address**, such as `127.0.0.1`, shows in every ticket where a value
 
 Terms win over both, so a value that has a listed term stays behind its stand-in for as long as that's listed. A value that shows still takes its number, and a withheld file stays withheld. Each look-up and change is logged with the officer's id, and without the value. A copy that's mostly released values with backslashes in them takes up to four times as long.
 
+## Upgrading
+
+Files that an earlier release stored get the same copies as new ones, and their secrets are hidden throughout their tickets. If that release's scanners found other secrets than today's do, each such file is scanned again at each of its ticket's copies and listings, which adds about half a second for each 8 MiB, and up to two if it's full of secrets and color codes. A stand-in that was given out keeps its value, so where that had too much or too little, as in `hunter22\n`, later copies have another for `hunter22`.
+
+Once a new file has been attached, a release from before `Attachment.scanned_by` won't start on the data. Nor will one from before values could be shown, once a value has been released or an address listed. Nor will one from before files could be removed, once a file has been.
+
 ## What's found
+
+The scanners look for these values in each file and in its name:
 
 - **Email addresses,** in any script, and with `%40` for the @.
 - **IPv4, IPv6 and MAC addresses.**
@@ -82,56 +90,128 @@ Terms win over both, so a value that has a listed term stays behind its stand-in
 - **A `value` or `param-value`** whose JSON object, YAML item or XML element has a sensitive `name`, `key` or `param-name`, in any case and order. Where that's an attribute, the element's own text is a value too.
 - **A connection string's password,** past any XML entities, or inside its braces or `&quot;`.
 - **Private keys** in the formats of PEM, PGP, SSH2 and PuTTY. One that's cut short takes the rest of its file.
-- **The password in a MySQL address,** from the user's colon to `@tcp(` or `@unix(`. The address begins after the last space, or at the quote that opens its JSON string, and the user's colon is its first that doesn't begin `://`. So `DSN:app:x@tcp(db)` loses its user too, and a password shows in whole or in part if it has a space, begins with `//`, or has a `"` after `{`, `[`, `,` or `":`.
+- **The password in a MySQL address,** from the user's colon to `@tcp(` or `@unix(`.
 - **The officer's terms,** in any case, and inside longer words.
 
-A term's case may change its letters, so `YILMAZ` finds `Yılmaz`, and `STRAUSS` finds `Strauß`.
+## The scanners' limits
 
-**With no sign or quotes, a value has to be the last word of a line that begins as code does.** A `;` or a `#` comment may follow it. The line may begin with the name, as in `requirepass x`, or with one word before the name. That word needs a small letter, and either it has a `_` or an inner capital, as `fastcgi_param` and `SetEnv` do, or the name is in capitals and longer than three letters. Such a pair may also begin a string, or follow `;` or `{`. A line of nothing but a .netrc's fields counts too. The rule's limits:
-- These show: `option password x`, `set $password x;`, `fastcgi_param PASSWORD x if_not_empty;`, `var password string = "x"`, and a line with a prefix, as `grep -n` adds.
+The scanners go by a value's shape or by the name beside it, so they miss some values and hide some harmless words. An officer can list what they miss as a term, and release what they hide by mistake. Look a limit up by its subject:
+
+- For any file, see [spellings](#spellings), [followed secrets](#followed-secrets) and [hiding too much](#hiding-too-much).
+- For a kind of value, see [addresses](#addresses), [terms](#terms), [settings' names](#settings-names) and [where a value ends](#where-a-value-ends).
+- For a syntax, see [directives and .netrc files](#directives-and-netrc-files), [commands, requests and encodings](#commands-requests-and-encodings), [URLs and MySQL addresses](#urls-and-mysql-addresses), [connection strings](#connection-strings), [JSON, YAML and XML](#json-yaml-and-xml), [JSON logs](#json-logs) and [color codes](#color-codes).
+
+### Spellings
+
+- Values are compared byte for byte as they're written, so `Ann@example.com` and `ann@example.com` get different stand-ins. So does a value that's spelled with a JSON escape or a color code inside it.
+- A release or a harmless address is for one spelling, and the others stay hidden.
+
+### Followed secrets
+
+- A secret of 6 to 2,048 bytes is hidden wherever else it occurs in its ticket, even in an earlier file or inside a word. A shorter or longer one is hidden only where it's set. In a JSON string, an escape counts as the bytes of its character.
+- Some parts of a value count as secrets too: the first word of one that has the rest of its line or string, what's before the first `&` or `;` of one without quotes, each string that a list begins with, what's after the last colon of a MySQL password, and a connection string's password where it begins the value. A quoted one's part before its first `;` counts too. The other parts of a block or an object aren't followed.
+- A setting inside another's value is usually followed too, but not where both are words, lists or blocks, as in `INFO token=abc,password=x` and `{"credentials":{"apiKeys":["x"]}}`.
+- A secret is hidden where it's set, but isn't followed, if more than the secret was taken for the value. That happens in `password=x,domain=CORP`, `?password=x</url>`, `Set-Cookie: sid=x`, `{"apiKey":{"value":"x"}}`, and JSON in CSV.
+- A withheld file's secrets aren't followed, apart from those in its name. So a password that's set in a UTF-16 file shows where a log repeats it.
+
+### Hiding too much
+
+- In doubt, more is hidden: a version such as `1.2.3.4` counts as an address, and `expired` in `token: expired` as a secret.
+- An error may open a quote, a bracket or a private key, as `Unexpected token ' in JSON` does. That can make the rest of a file one value.
+
+### Addresses
+
+- A host name is hidden only if it's a listed term.
+- An email address needs a dot in its domain, so `root@localhost` isn't one. It takes in any letters that touch it, as Chinese text does. Its name has only letters, digits and `._%+-'`, so `r&d@example.com` shows `r&`.
+- Email addresses that are joined by `%2C` are one value.
+- A MAC address without leading zeros, such as `a4:2b:b0:c:d1:9e`, shows.
+- What's just before an address may be taken for its start, as in `web01.10.20.30.40`, `12:aa:bb:cc:dd:ee:ff`, `%208.8.8.8` and `N'ann@example.com'`. It then has another stand-in, and its end may show, so two may look alike.
+
+### Terms
+
+- A term's case may change its letters, so `YILMAZ` finds `Yılmaz`, and `STRAUSS` finds `Strauß`. But a term is missed where capitals drop an accent, as they do in Greek.
+- A term's spaces and punctuation have to match as they were listed, so `Ann Lee` doesn't find `Ann%20Lee`, or the name with a no-break space.
+- A term is missed where a syntax escapes it, as in `O''Brien`, `Smith &amp; Sons`, `u="CORP\\ann"` and `msg="M\u00fcller"`.
+- A term that's pasted with an invisible character is accepted, and misses the word.
+
+### Settings' names
+
+- A secret shows under a name that isn't known, such as `ENCRYPTION_KEY_OLD`, `STRIPE_KEY_LIVE`, `SSHPASS`, `adminpass` or `-storepass`.
+- It also shows under a name with encoded brackets, as in `user%5Bpassword%5D=x`, and in a sentence or a CSV's column.
+
+### Where a value ends
+
+- A setting that begins its line has the rest of the line as its value, up to ` # ` or another `name=`. One that begins a quoted string has the rest of that in the same way. In the middle of a line, a value without quotes is one word, unless it's in brackets or a connection string.
+- On a line with a prefix, as in `+DB_PASSWORD=two words`, a value's later words show. A value or a pair of several lines shows where a log puts a prefix on each.
+- Where bytes can be read in two ways, a value's first or last character may be taken for syntax, and show, as in `token=>abc` and `token=abc, next`. A value that begins with a quote ends at the next one, unless a letter or a digit follows that, or a shell spelled it as `'\''`. A backslash escapes a quote in any syntax.
+- A value in quotes shows if it begins with `/`, a comma or a space and its line has a stray quote before it, as in `José's token='/x'`.
+
+### Directives and .netrc files
+
+**With no sign or quotes, a value has to be the last word of a line that begins as code does.** A `;` or a `#` comment may follow it. The line may begin with the name, as in `requirepass x`, or with one word before the name. That word needs a small letter, and either it has a `_` or an inner capital, as `fastcgi_param` and `SetEnv` do, or the name is in capitals and longer than three letters. Such a pair may also begin a string, or follow `;` or `{`. A line of a .netrc counts too, if it begins with `machine` or has nothing but a .netrc's fields.
+
+- These show: `option password x`, `set $password x;`, `fastcgi_param PASSWORD x if_not_empty;`, `var password string = "x"`, `login ann password x macdef init`, and a line with a prefix, as `grep -n` adds.
 - A sentence of that shape loses its last word, which is then followed, as in `Missing DB_PASSWORD variable` or `AuthService token refreshed`.
 
-### What's missed
+### Commands, requests and encodings
 
-The scanners go by a value's shape or the name beside it. The officer can list what they miss as terms. NOTES.md has more limits, and REVIEWS.md has inputs for most of these.
+- The password shows in `mysql -pPASSWORD`, `curl -u ann:x`, `IDENTIFIED BY 'x'` and `enable secret 0 x`.
+- A secret shows in a multipart form, and in a header that's logged as a pair, as in `[["Authorization","Basic x"]]` or `(b'x-api-key', b'x')`.
+- A bearer token outside a header shows from its first `!` or `|`, and shows whole if that's in its first 16 bytes.
+- A secret shows in an encoding such as base64 or `\x22`.
 
-- **Secrets that show:**
-  - in a sentence, an encoding such as base64 or `\x22`, a CSV's column, `mysql -pPASSWORD`, `curl -u ann:x`, `IDENTIFIED BY 'x'` or `enable secret 0 x`
-  - under a name that isn't known, such as `ENCRYPTION_KEY_OLD`, `STRIPE_KEY_LIVE`, `SSHPASS`, `adminpass` or `-storepass`, or one with encoded brackets, as in `user%5Bpassword%5D=x`
-  - in a header that's logged as a pair, as in `[["Authorization","Basic x"]]` or `(b'x-api-key', b'x')`, or in a multipart form
-  - beside a comment in `<password>`, in an XML list of secrets (where at most the first is hidden), or as a JSON number on the line after its name
-  - in a value or a pair of several lines, where a log puts a prefix on each
-  - in quotes, if it begins with `/`, a comma or a space and its line has a stray quote before it, as in `José's token='/x'`
-- **Secrets that show in part:** a bearer token outside a header from its first `!` or `|`, and whole if that's in its first 16 bytes. So do the later words of a value on a line with a prefix, as in `+DB_PASSWORD=two words`.
-- **Secrets that are hidden where they're set, but not followed,** because more than the secret was taken for the value: `password=x,domain=CORP`, `?password=x</url>`, `Set-Cookie: sid=x`, `{"apiKey":{"value":"x"}}`, and JSON in CSV. Nor are a withheld file's, apart from those in its name, so a password that's set in a UTF-16 file shows where a log repeats it.
-- **Addresses:** a MAC address without leading zeros shows. What's just before an address may be taken for its start, as in `web01.10.20.30.40`, `12:aa:bb:cc:dd:ee:ff`, `%208.8.8.8` and `N'ann@example.com'`. It then has another stand-in, and its end may show, so two may look alike. Email addresses that are joined by `%2C` are one value.
-- **Terms** are missed where a syntax escapes them, as in `O''Brien`, `Smith &amp; Sons`, `u="CORP\\ann"` and `msg="M\u00fcller"`, or where capitals drop an accent, as in Greek. One that's pasted with an invisible character is accepted, and misses the word.
-- **Too much is hidden** where an error opens a quote, a bracket or a key, as `Unexpected token ' in JSON` does. That can make the rest of a file one value.
+### URLs and MySQL addresses
 
-### Color codes
+- A URL's password runs to the last `@` before the query, even if that takes in a port and a path. But in an `http` or `ws` URL, one with a plain `/`, `?` or `#` may be missed, as in `https://app:123/abc@host`, or cut short.
+- A URL's password may have a `<` or a `>` only where that's written as a JSON escape.
+- A MySQL address begins after the last space, or at the quote that opens its JSON string, and the user's colon is its first that doesn't begin `://`. So `DSN:app:x@tcp(db)` loses its user too, and a password shows in whole or in part if it has a space, begins with `//`, or has a `"` after `{`, `[`, `,` or `":`.
+- A password shows in whole or in part in an address with no `://`, `@tcp(` or `@unix(`, as in `app:x@db`.
 
-Whatever would be found with the color codes (`ESC[…m` and `ESC[K`) taken out is found with them in, as in the output of `grep --color=always`, and in JSON strings too. A code inside a value is hidden with it, and one before or after it stays. Values are compared as they're written, so a highlighted one may have its own stand-in.
+### Connection strings
 
-A file is also read with each code as spaces, since a code may be all that parts two words. That can hide more: with `PASS` highlighted at the start of a line, all of `WORD=hunter22` is taken for its value. A value is missed if it needs one code read as a space and another taken out. A terminal's other codes are only read as spaces, so a value with one inside it can show.
+- In a connection string, `&amp;`, `&lt;`, `&gt;`, `&quot;`, `&apos;` and numbered entities never end a password. Another `&name;` does if a space, the string's end or a `name=` follows it, as in `Pwd=a&bc;User Id=ann`. A field after `&amp;` is taken for a query's, and ends at any `;`.
+- Braces or `&quot;` stay in the copy only around a whole password in a later field. One that isn't closed is hidden with the rest of its line or string. A doubled `&quot;` is part of the password, as `}}` is.
+- A password of 4 or 5 bytes is hidden and followed with its braces, since it's long enough to be followed only with them. So `Server=db;Pwd={abcd}` gives `Server=db;Pwd=[SECRET-1]`, and elsewhere `{abcd}` is hidden and `abcd` shows. If such a password has a `;`, its braces stay and it isn't followed.
+
+### JSON, YAML and XML
+
+- A YAML mapping needs no dash to pair its name and value, and an XML name's prefix, as in `android:name`, doesn't count. Where the same name field comes twice with nothing around each record, a record ends where its first field comes again.
+- A JSON number shows if it's on the line after its name.
+- In YAML, a block, a list or an item that's commented out shows in whole or in part. So does the rest of a setting's value without quotes that wraps or follows a quoted name.
+- In XML, a secret beside a comment in `<password>` shows, and a value whose element is cut short shows in whole or in part. In a list of secrets, at most the first is hidden.
+- An XML element that has a `<value>` child keeps any text of its own that has a line break, since that's more likely a log's prefix.
 
 ### JSON logs
 
-Inside a JSON string, each escape counts as the character that it stands for, so `\n` ends a line and `M\u00fcller` is the term `Müller`. The copy is still made from the file's own bytes: an escape in a value is hidden with it, and one beside it stays as it was. Values are compared as they're written, so two spellings of one get two stand-ins. A string that ends with `\n` is taken for whole lines, so a container's log, which has one for each line, is read as the plain log would be. In any other string, a setting at its start has the rest of the string as its value, so all three words of `{"msg":"token=abc was refused"}` are hidden. Such a string isn't otherwise a whole line, so a collector that strips line breaks shows `{"log":"requirepass hunter2"}`, and a YAML block's later lines.
+Inside a JSON string, each escape counts as the character that it stands for, so `\n` ends a line and `M\u00fcller` is the term `Müller`. The copy is still made from the file's own bytes: an escape in a value is hidden with it, and one beside it stays as it was.
 
-**A JSON string begins at a double quote that's first on its line or follows `{`, `[`, `,` or `":`, and runs to its closing quote or the end of the line.** Blanks and a terminal's codes before the quote don't count. If it has a backslash that begins no escape, it isn't one, unless that's an escape that the end of the line has cut short. So a line may have a timestamp before its JSON, or lack its end. The rule's limits:
+**A JSON string begins at a double quote that's first on its line or follows `{`, `[`, `,` or `":`, and runs to its closing quote or the end of the line.** Blanks and a terminal's codes before the quote don't count. If it has a backslash that begins no escape, it isn't one, unless that's an escape that the end of the line has cut short. So a line may have a timestamp before its JSON, or lack its end.
+
 - Escapes outside JSON strings aren't read, so `msg="a\ntoken=x"` shows `x`. That goes for `msg: "…"` too, and for a string that follows a timestamp by itself or has lost its opening quote.
 - A quoted field of CSV looks like JSON, so in `1,"CORP\nina"` the `\n` is a line break to the scanners. The term `nina` is still hidden there, and the backslash with it.
+- Where a term or a followed secret would cut an escape, the whole escape is part of the value, so `"CORP\robert"` has another stand-in than `robert`.
 - An object or an element that begins inside what's taken for a string, and ends outside it, may be missed.
 - One level of escapes is read. JSON within a JSON string is scanned as plain text is, so its `"password":"…"` is hidden, but its own `\n` is a backslash and a letter.
+- A string that ends with `\n` is taken for whole lines, so a container's log, which has one for each line, is read as the plain log would be.
+- In any other string, a setting at its start has the rest of the string as its value, so all three words of `{"msg":"token=abc was refused"}` are hidden. Such a string isn't otherwise a whole line, so a collector that strips line breaks shows `{"log":"requirepass hunter2"}`, and a YAML block's later lines.
+- A value that begins in a JSON string with escapes ends with that string, unless it's a private key or opens a quote, a bracket or an XML element that isn't closed there. Then it goes on in the later strings, as it would in a plain log's later lines, and the JSON between them is hidden with it. So does a YAML block, or a line that ends in a backslash, while each next string with escapes ends with a line break.
 
-**Files that an earlier release stored** get the same copies as new ones, and their secrets are hidden throughout their tickets. Each is scanned again at each of its ticket's copies and listings, which adds about half a second for each 8 MiB, and up to two if it's full of secrets and color codes. A stand-in that was given out keeps its value, so where that had too much or too little, as in `hunter22\n`, later copies have another for `hunter22`. Once a new file has been attached, a release from before `Attachment.scanned_by` won't start on the data. Nor will one from before values could be shown, once a value has been released or an address listed.
+### Color codes
+
+Whatever would be found with the color codes (`ESC[…m` and `ESC[K`) taken out is found with them in, as in the output of `grep --color=always`, and in JSON strings too.
+
+- A code inside a value is hidden with it. One before or after it stays in the copy, even just inside its quotes.
+- A secret that's set with a color code in it is followed both with and without it. One that has 6 bytes only with the codes just inside its quotes is followed, and hidden, along with those.
+- A file is also read with each code as spaces, since a code may be all that parts two words. That can hide more: with `PASS` highlighted at the start of a line, all of `WORD=hunter22` is taken for its value.
+- A value is missed if it needs one code read as a space and another taken out.
+- A terminal's other codes are only read as spaces, so a value with one inside it can show.
 
 ## What's proved, and what's tested
 
 The numbers are those of the rules in NOTES.md. A *followed secret* is a sensitive setting's value that's also hidden wherever else it occurs in its ticket.
 
 The proofs are about calls that return, and take the store's word for what it saves. They share three gaps, which are only tested:
-- **Finding the values.** Nothing proves that the scanners find a password or an address, or all of it, or the same bytes in each syntax. "What's missed" has cases where they don't.
+- **Finding the values.** Nothing proves that the scanners find a password or an address, or all of it, or the same bytes in each syntax. [The scanners' limits](#the-scanners-limits) include cases where they don't.
 - **Joining the parts.** Each part below is proved by itself. That a route calls the right ones for the right ticket, and sends what they return, isn't.
 - **Accounts.** The proofs take the caller's role as given. Signing in, and that only an officer adds people or resets their passwords, aren't part of them.
 
