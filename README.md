@@ -53,6 +53,8 @@ The last command prints:
 | `PUT /people/:id/password` | officer | Takes `password` |
 | `GET /healthz` | anyone | A readiness check |
 
+Each route is only for the people that it names, so employees don't get their files back, and agents and officers can't open tickets or attach files.
+
 The lists of tickets, terms, harmless addresses and people come in pages: pass a reply's `next` as `from`, and up to 200 as `limit`. An upload can be retried safely for a day under an `Idempotency-Key` header.
 
 A file may have 8 MiB, a ticket 100 files and 32 MiB, and an employee 10,000 tickets and 1 GiB. There may be 10,000 terms, 10,000 harmless addresses, and 1,000 releases in each ticket. A copy of an 8 MiB log takes about a second, or two if it has color codes. A full ticket of nothing but different secrets takes about 5 seconds for each copy, and up to 1.2 GB of memory. Secrets that resemble each other take about as long. The slowest ticket that we could craft, with color codes and overlaps throughout, takes 15 seconds. A ticket's copies are made one at a time, and tickets of 64 MiB in all are worked on at once, so give the server 3 GB. Some 24 crafted uploads of 8 MiB at once can use that up, and one then gets 413 or 500, isn't stored, and can be retried. A request that waits too long for its turn gets 503.
@@ -218,15 +220,15 @@ The proofs are about calls that return, and take the store's word for what it sa
 ### Proved
 
 - **A copy hides what was found, and keeps the rest (2, 3).** In a file or its name, each value that was found is replaced by its stand-in, unless it may show. Values that overlap are covered completely. Every other byte is unchanged and in order. *That nothing extra is counted as found is only tested.*
-- **Only a released value or a harmless address shows (13, 14).** It shows whole, as its own bytes. Neither shows where a term overlaps it, and where a secret does, it takes a release. Otherwise each does show, if it has no backslash. Just the ticket's current releases and the listed addresses are loaded for a copy. *These are only tested: that a value isn't wrongly counted as overlapped, when one with a backslash shows, that one which shows still takes its number, the 409 for a term, and that only addresses can be listed.*
+- **Only a released value or a harmless address shows (10, 11).** It shows whole, as its own bytes. Neither shows where a term overlaps it, and where a secret does, it takes a release. Otherwise each does show, if it has no backslash. Just the ticket's current releases and the listed addresses are loaded for a copy. *These are only tested: that a value isn't wrongly counted as overlapped, when one with a backslash shows, that one which shows still takes its number, the 409 for a term, and that only addresses can be listed.*
 - **Every occurrence of a term is hidden, whatever is released or harmless (6).** That holds in any case of its ASCII letters, both as the file is written and with its JSON escapes undone. Every exact occurrence of a followed secret is hidden too, unless it's in a released value. All the listed terms are loaded for a copy, and so are the secrets saved with the ticket's files, even removed ones. *These are only tested: other letters' cases, accents, which secrets are saved, and the secrets of a file that has to be scanned again, such as an earlier release's.*
-- **What's found without the color codes is found with them (12),** from its first byte to its last, given the same terms and followed secrets. A term or a secret in it still keeps it from showing, as above. *Which bytes are taken out as codes, and that a colored file's secrets are followed, are only tested.*
-- **Stand-ins match values, and last (4, 9).** In a ticket, two values have the same stand-in exactly when their bytes are equal. Making a copy never changes a stand-in, and those that were saved load again as they were. A request saves its new ones only if no other has saved any meanwhile, and returns its copy only after that. *That what it saves is just the stand-ins that it made is only tested.*
-- **Escapes are read rightly, and never cut (10, and part of 8).** In a string that's taken for JSON, each escape is read as the character that RFC 8259 gives it, or U+FFFD for half a surrogate pair. Nothing else is read as an escape. What's hidden has the characters that were found, and never begins or ends inside an escape. *Which strings are JSON, and where a value in one ends, are only tested.*
+- **What's found without the color codes is found with them (9),** from its first byte to its last, given the same terms and followed secrets. A term or a secret in it still keeps it from showing, as above. *Which bytes are taken out as codes, and that a colored file's secrets are followed, are only tested.*
+- **Stand-ins match values, and last (4).** In a ticket, two values have the same stand-in exactly when their bytes are equal. Making a copy never changes a stand-in, and those that were saved load again as they were. A request saves its new ones only if no other has saved any meanwhile, and returns its copy only after that. *That what it saves is just the stand-ins that it made is only tested.*
+- **Escapes are read rightly, and never cut (parts of 2 and 3).** In a string that's taken for JSON, each escape is read as the character that RFC 8259 gives it, or U+FFFD for half a surrogate pair. Nothing else is read as an escape. What's hidden has the characters that were found, and never begins or ends inside an escape. *Which strings are JSON, and where a value in one ends, are only tested.*
 - **Only text gets a copy (5).** A file counts as text exactly when it's UTF-8 with no bytes below a space but those of a terminal's output. Every other file is withheld, and no text is.
-- **No route can break a rule about what's stored (4, 7, 14, 15, 16).** An original, its secrets and a saved stand-in are never altered. They're deleted when their ticket is, and no sooner, except that removing a file deletes its original. Only a ticket's owner attaches to it, and only they or an officer delete it or remove a file from it. Only an officer changes the terms, the harmless addresses or the releases, though a ticket's releases are deleted with it. *That an upload stores the bytes that were sent is only tested.*
-- **A removal takes its file, and no other (16, 17).** It succeeds exactly if the file exists, deletes its name and its original, and changes no other file's. Neither a copy nor the original can then be fetched. Its size and owner are kept until the ticket is deleted, and so are some of its values (see "Removing a file"). *These are only tested: that the lists leave it out, that the limits count it, and that a retried upload doesn't bring it back.*
-- **Who gets what (1, 14).** Fetching an original succeeds exactly for an officer and a file that exists, and gives the stored bytes. Looking up a stand-in succeeds exactly for an officer and a stand-in that the ticket has saved, and gives its value. Finding a ticket never gives an employee another's. The compiler checks that only src/access.stet, src/batches.stet and src/scrubber.stet can unlock a stored file, name or value.
+- **No route can break a rule about what's stored (4, 7, 11, 12).** An original, its secrets and a saved stand-in are never altered. They're deleted when their ticket is, and no sooner, except that removing a file deletes its original. Only a ticket's owner attaches to it, and only they or an officer delete it or remove a file from it. Only an officer changes the terms, the harmless addresses or the releases, though a ticket's releases are deleted with it. *That an upload stores the bytes that were sent is only tested.*
+- **A removal takes its file, and no other (7, 12).** It succeeds exactly if the file exists, deletes its name and its original, and changes no other file's. Neither a copy nor the original can then be fetched. Its size and owner are kept until the ticket is deleted, and so are some of its values (see "Removing a file"). *These are only tested: that the lists leave it out, that the limits count it, and that a retried upload doesn't bring it back.*
+- **Who gets what (1, 11).** Fetching an original succeeds exactly for an officer and a file that exists, and gives the stored bytes. Looking up a stand-in succeeds exactly for an officer and a stand-in that the ticket has saved, and gives its value. Finding a ticket never gives an employee another's. The compiler checks that only src/access.stet, src/batches.stet and src/scrubber.stet can unlock a stored file, name or value.
 
 ### Checked as it runs
 
@@ -238,7 +240,7 @@ The proofs are about calls that return, and take the store's word for what it sa
 - The scanners: by examples, and by drawn addresses and secrets in each syntax, which have to be found and followed with exactly their own bytes. YAML blocks, directives, declarations, flags' lists, terminal codes and letters' cases are tried in their combinations. Objects, YAML items and XML elements are drawn with their neighbors, whose values have to stay.
 - Color codes: drawn codes are put anywhere in drawn lines, plain or JSON, which are compared with the lines without them.
 - JSON logs: drawn lines are compared with a plain file, both in one string and with a string for each line.
-- That stored files are scanned again after an edit to the scanners (11): a test fails until `detect.version` is the hash of their code.
+- That stored files are scanned again after an edit to the scanners (8): a test fails until `detect.version` is the hash of their code.
 - The routes: each one's roles, and drawn uploads, downloads, removals, terms, releases, harmless addresses and restarts against a plain model.
 - Releases: in drawn files, one changes nothing but its own stand-in, and no term can be read though every value is released. Look-ups and changes are logged, and values aren't.
 - Removals: in drawn files, one changes no other file's copy. The name and the original leave the store's files within a day, and the name isn't logged.
