@@ -1,13 +1,21 @@
 # Scrubbed Support Attachments
 
-An HTTP attachment store for a help desk. Employees attach logs and settings files to tickets. Support agents download copies in which each email address, network address, sensitive setting and listed term has a stand-in, which is the same throughout the ticket. A privacy officer can fetch the originals, list the terms that were missed, and show agents a value that they need.
+This is an HTTP service that stores a help desk's attachments, and keeps the passwords and addresses in them from its support agents.
+
+Employees attach logs and settings files to tickets. Agents download copies in which each email address, network address, sensitive setting's value and listed term is replaced by a stand-in, such as `[IP-4]`. A value has the same stand-in throughout its ticket, so an agent can still follow events across files. A privacy officer can fetch the originals, list the terms that were missed, and show agents a value that they need.
+
+This page begins with how to run it, and [what's proved and what's only tested](#whats-proved-and-whats-tested). The rest is for looking things up: the [routes](#routes), [sizes and speed](#sizes-and-speed), [removing a file](#removing-a-file), [showing a value](#showing-a-value), [upgrading](#upgrading), [what's found](#whats-found) and [the scanners' limits](#the-scanners-limits).
 
 ## Running it
+
+Build the server and start it:
 
     stet build
     OFFICER_NAME=olga OFFICER_PASSWORD='a long password' tmp/main
 
-It listens on `HOST` and `PORT` (127.0.0.1:8080), and keeps its data in the folder `DATA` (data). The two settings above add the first officer, who adds everyone else. The originals aren't encrypted, so put the data on an encrypted disk, and serve it behind TLS. In another shell:
+It listens on `HOST` and `PORT` (127.0.0.1:8080), and keeps its data in the folder `DATA` (data). The two settings above add the first officer, who adds everyone else. The originals aren't encrypted, so put the data on an encrypted disk, and serve it behind TLS.
+
+Then run this in another shell. It adds an employee and an agent, attaches a log, lists a term, and downloads the agent's copy.
 
     url=http://127.0.0.1:8080
     field() { python3 -c "import json, sys; print(json.load(sys.stdin)['$1'])"; }
@@ -29,6 +37,51 @@ The last command prints:
 
     password=[SECRET-1]
     [EMAIL-2] sent [SECRET-1] to [TERM-3] at [IP-4]
+
+## What's proved, and what's tested
+
+In short, it's proved that a copy hides each value that was found and changes nothing else, that stand-ins match values, and that only an officer gets an original. **That the scanners find every password and address isn't proved, and they do miss some.**
+
+The proofs are about calls that return, and take the store's word for what it saves. They share three gaps, which are only tested:
+- **Finding the values.** Nothing proves that the scanners find a password or an address, or all of it, or the same bytes in each syntax. [The scanners' limits](#the-scanners-limits) include cases where they don't.
+- **Joining the parts.** Each part below is proved by itself. That a route calls the right ones for the right ticket, and sends what they return, isn't.
+- **Accounts.** The proofs take the caller's role as given. Signing in, and that only an officer adds people or resets their passwords, aren't part of them.
+
+### Proved
+
+The numbers are those of the rules in NOTES.md. A *followed secret* is a sensitive setting's value that's also hidden wherever else it occurs in its ticket. An officer can let a value show by *releasing* it in one ticket, or by listing it as a *harmless address* for all of them.
+
+- **A copy hides what was found, and keeps the rest (2, 3).** In a file or its name, each value that was found is replaced by its stand-in, unless it may show. Values that overlap are covered completely. Every other byte is unchanged and in order. *That nothing extra is counted as found is only tested.*
+- **Only a released value or a harmless address shows (10, 11).** It shows whole, as its own bytes. Neither shows where a term overlaps it, and where a secret does, it takes a release. Otherwise each does show, if it has no backslash. Just the ticket's current releases and the listed addresses are loaded for a copy. *These are only tested: that a value isn't wrongly counted as overlapped, when one with a backslash shows, that one which shows still takes its number, the 409 for a term, and that only addresses can be listed.*
+- **Every occurrence of a term is hidden, whatever is released or harmless (6).** That holds in any case of its ASCII letters, both as the file is written and with its JSON escapes undone. Every exact occurrence of a followed secret is hidden too, unless it's in a released value. All the listed terms are loaded for a copy, and so are the secrets saved with the ticket's files, even removed ones. *These are only tested: other letters' cases, accents, which secrets are saved, and the secrets of a file that has to be scanned again, such as an earlier release's.*
+- **What's found without the color codes is found with them (9),** from its first byte to its last, given the same terms and followed secrets. A term or a secret in it still keeps it from showing, as above. *Which bytes are taken out as codes, and that a colored file's secrets are followed, are only tested.*
+- **Stand-ins match values, and last (4).** In a ticket, two values have the same stand-in exactly when their bytes are equal. Making a copy never changes a stand-in, and those that were saved load again as they were. A request saves its new ones only if no other has saved any meanwhile, and returns its copy only after that. *That what it saves is just the stand-ins that it made is only tested.*
+- **Escapes are read rightly, and never cut (parts of 2 and 3).** In a string that's taken for JSON, each escape is read as the character that RFC 8259 gives it, or U+FFFD for half a surrogate pair. Nothing else is read as an escape. What's hidden has the characters that were found, and never begins or ends inside an escape. *Which strings are JSON, and where a value in one ends, are only tested.*
+- **Only text gets a copy (5).** A file counts as text exactly when it's UTF-8 with no bytes below a space but those of a terminal's output. Every other file is withheld, and no text is.
+- **No route can break a rule about what's stored (4, 7, 11, 12).** An original, its secrets and a saved stand-in are never altered. They're deleted when their ticket is, and no sooner, except that removing a file deletes its original. Only a ticket's owner attaches to it, and only they or an officer delete it or remove a file from it. Only an officer changes the terms, the harmless addresses or the releases, though a ticket's releases are deleted with it. *That an upload stores the bytes that were sent is only tested.*
+- **A removal takes its file, and no other (7, 12).** It succeeds exactly if the file exists, deletes its name and its original, and changes no other file's. Neither a copy nor the original can then be fetched. Its size and owner are kept until the ticket is deleted, and so are some of its values (see [Removing a file](#removing-a-file)). *These are only tested: that the lists leave it out, that the limits count it, and that a retried upload doesn't bring it back.*
+- **Who gets what (1, 11).** Fetching an original succeeds exactly for an officer and a file that exists, and gives the stored bytes. Looking up a stand-in succeeds exactly for an officer and a stand-in that the ticket has saved, and gives its value. Finding a ticket never gives an employee another's. The compiler checks that only src/access.stet, src/batches.stet and src/scrubber.stet can unlock a stored file, name or value.
+
+### Checked as it runs
+
+- The quotas are checked at every change to the data, and so are the proved rules about rows.
+- The server checks that a scanner's value is made of whole characters, that a ticket's batches have no gap, that no value was saved twice, that a new file doesn't have a removed one's id, that a file which needs a last scan has had one, and that the search for secrets takes the path that it was prepared for. If one of these were false, the request would get 500.
+
+### Only tested
+
+A *drawn* input is one that a test generates at random.
+
+- **The scanners** are tested by examples, and by drawn addresses and secrets in each syntax, which have to be found and followed with exactly their own bytes. YAML blocks, directives, declarations, flags' lists, terminal codes and letters' cases are tried in their combinations. Objects, YAML items and XML elements are drawn with their neighbors, whose values have to stay.
+- **Color codes** are drawn and put anywhere in drawn lines, plain or JSON, which are compared with the lines without them.
+- **JSON logs** of drawn lines are compared with a plain file, both in one string and with a string for each line.
+- **Stored files are scanned again after the scanners change (8).** After any edit to their code, a test fails until the programmer sets a new `detect.version`, or records that the edit finds the same secrets. That record is taken on trust.
+- **The routes** are each tried in every role. Drawn uploads, downloads, removals, terms, releases, harmless addresses and restarts are compared with a plain model.
+- **A release** changes nothing but its own stand-in in drawn files, and no term can be read though every value is released. Look-ups and changes are logged, and values aren't.
+- **A removal** of a drawn file changes no other file's copy. The name and the original leave the store's files within a day, and the name isn't logged.
+- **An agent can't learn** a value's length, or anything that's in a withheld file.
+- **What's stored survives** crashes, failing disks and simultaneous requests. That's tested for files, removals, stand-ins, releases and harmless addresses.
+- **The built server** is given the largest files and their removal, the most releases, and overlapping secrets that it has to refuse, by the scripts in test/.
+- **The heaviest loads** are in slow/load.py, which the gate doesn't run. It tries the heaviest tickets, secrets that resemble or overlap each other, and many downloads or removals at once, and measures how much disk a file takes.
 
 ## Routes
 
@@ -57,7 +110,13 @@ Each route is only for the people that it names, so employees don't get their fi
 
 The lists of tickets, terms, harmless addresses and people come in pages: pass a reply's `next` as `from`, and up to 200 as `limit`. An upload can be retried safely for a day under an `Idempotency-Key` header.
 
-A file may have 8 MiB, a ticket 100 files and 32 MiB, and an employee 10,000 tickets and 1 GiB. There may be 10,000 terms, 10,000 harmless addresses, and 1,000 releases in each ticket. A copy of an 8 MiB log takes about a second, or two if it has color codes. A full ticket of nothing but different secrets takes about 5 seconds for each copy, and up to 1.2 GB of memory. Secrets that resemble each other take about as long. The slowest ticket that we could craft, with color codes and overlaps throughout, takes 15 seconds. A ticket's copies are made one at a time, and tickets of 64 MiB in all are worked on at once, so give the server 3 GB. Some 24 crafted uploads of 8 MiB at once can use that up, and one then gets 413 or 500, isn't stored, and can be retried. A request that waits too long for its turn gets 503.
+## Sizes and speed
+
+A file may have 8 MiB, a ticket 100 files and 32 MiB, and an employee 10,000 tickets and 1 GiB. There may be 10,000 terms, 10,000 harmless addresses, and 1,000 releases in each ticket.
+
+A copy of an 8 MiB log takes about a second, or two if it has color codes. A full ticket of nothing but different secrets takes about 5 seconds for each copy, and up to 1.2 GB of memory. Secrets that resemble each other take about as long. The slowest ticket that we could craft, with color codes and overlaps throughout, takes 15 seconds.
+
+A ticket's copies are made one at a time, and tickets of 64 MiB in all are worked on at once, so give the server 3 GB. Some 24 crafted uploads of 8 MiB at once can use that up, and one then gets 413 or 500, isn't stored, and can be retried. A request that waits too long for its turn gets 503.
 
 **A file whose secrets overlap too much is refused with 422,** and isn't stored. Count each different secret that it gives to be followed as its length plus 32 bytes. These may add up to 10 times the file's size, plus 1 MiB. An ordinary log's seldom come to twice its size.
 
@@ -207,44 +266,3 @@ Whatever would be found with the color codes (`ESC[…m` and `ESC[K`) taken out 
 - A file is also read with each code as spaces, since a code may be all that parts two words. That can hide more: with `PASS` highlighted at the start of a line, all of `WORD=hunter22` is taken for its value.
 - A value is missed if it needs one code read as a space and another taken out.
 - A terminal's other codes are only read as spaces, so a value with one inside it can show.
-
-## What's proved, and what's tested
-
-The numbers are those of the rules in NOTES.md. A *followed secret* is a sensitive setting's value that's also hidden wherever else it occurs in its ticket.
-
-The proofs are about calls that return, and take the store's word for what it saves. They share three gaps, which are only tested:
-- **Finding the values.** Nothing proves that the scanners find a password or an address, or all of it, or the same bytes in each syntax. [The scanners' limits](#the-scanners-limits) include cases where they don't.
-- **Joining the parts.** Each part below is proved by itself. That a route calls the right ones for the right ticket, and sends what they return, isn't.
-- **Accounts.** The proofs take the caller's role as given. Signing in, and that only an officer adds people or resets their passwords, aren't part of them.
-
-### Proved
-
-- **A copy hides what was found, and keeps the rest (2, 3).** In a file or its name, each value that was found is replaced by its stand-in, unless it may show. Values that overlap are covered completely. Every other byte is unchanged and in order. *That nothing extra is counted as found is only tested.*
-- **Only a released value or a harmless address shows (10, 11).** It shows whole, as its own bytes. Neither shows where a term overlaps it, and where a secret does, it takes a release. Otherwise each does show, if it has no backslash. Just the ticket's current releases and the listed addresses are loaded for a copy. *These are only tested: that a value isn't wrongly counted as overlapped, when one with a backslash shows, that one which shows still takes its number, the 409 for a term, and that only addresses can be listed.*
-- **Every occurrence of a term is hidden, whatever is released or harmless (6).** That holds in any case of its ASCII letters, both as the file is written and with its JSON escapes undone. Every exact occurrence of a followed secret is hidden too, unless it's in a released value. All the listed terms are loaded for a copy, and so are the secrets saved with the ticket's files, even removed ones. *These are only tested: other letters' cases, accents, which secrets are saved, and the secrets of a file that has to be scanned again, such as an earlier release's.*
-- **What's found without the color codes is found with them (9),** from its first byte to its last, given the same terms and followed secrets. A term or a secret in it still keeps it from showing, as above. *Which bytes are taken out as codes, and that a colored file's secrets are followed, are only tested.*
-- **Stand-ins match values, and last (4).** In a ticket, two values have the same stand-in exactly when their bytes are equal. Making a copy never changes a stand-in, and those that were saved load again as they were. A request saves its new ones only if no other has saved any meanwhile, and returns its copy only after that. *That what it saves is just the stand-ins that it made is only tested.*
-- **Escapes are read rightly, and never cut (parts of 2 and 3).** In a string that's taken for JSON, each escape is read as the character that RFC 8259 gives it, or U+FFFD for half a surrogate pair. Nothing else is read as an escape. What's hidden has the characters that were found, and never begins or ends inside an escape. *Which strings are JSON, and where a value in one ends, are only tested.*
-- **Only text gets a copy (5).** A file counts as text exactly when it's UTF-8 with no bytes below a space but those of a terminal's output. Every other file is withheld, and no text is.
-- **No route can break a rule about what's stored (4, 7, 11, 12).** An original, its secrets and a saved stand-in are never altered. They're deleted when their ticket is, and no sooner, except that removing a file deletes its original. Only a ticket's owner attaches to it, and only they or an officer delete it or remove a file from it. Only an officer changes the terms, the harmless addresses or the releases, though a ticket's releases are deleted with it. *That an upload stores the bytes that were sent is only tested.*
-- **A removal takes its file, and no other (7, 12).** It succeeds exactly if the file exists, deletes its name and its original, and changes no other file's. Neither a copy nor the original can then be fetched. Its size and owner are kept until the ticket is deleted, and so are some of its values (see "Removing a file"). *These are only tested: that the lists leave it out, that the limits count it, and that a retried upload doesn't bring it back.*
-- **Who gets what (1, 11).** Fetching an original succeeds exactly for an officer and a file that exists, and gives the stored bytes. Looking up a stand-in succeeds exactly for an officer and a stand-in that the ticket has saved, and gives its value. Finding a ticket never gives an employee another's. The compiler checks that only src/access.stet, src/batches.stet and src/scrubber.stet can unlock a stored file, name or value.
-
-### Checked as it runs
-
-- The quotas, at every change to the data. The proved rules about rows are checked then too.
-- That a scanner's value is made of whole characters, that a ticket's batches have no gap, that no value was saved twice, that a new file doesn't have a removed one's id, that a file which needs a last scan has had one, and that the search for secrets takes the path that it was prepared for. If one of these were false, the request would get 500.
-
-### Only tested
-
-- The scanners: by examples, and by drawn addresses and secrets in each syntax, which have to be found and followed with exactly their own bytes. YAML blocks, directives, declarations, flags' lists, terminal codes and letters' cases are tried in their combinations. Objects, YAML items and XML elements are drawn with their neighbors, whose values have to stay.
-- Color codes: drawn codes are put anywhere in drawn lines, plain or JSON, which are compared with the lines without them.
-- JSON logs: drawn lines are compared with a plain file, both in one string and with a string for each line.
-- That stored files are scanned again after an edit to the scanners (8): a test fails until `detect.version` is the hash of their code.
-- The routes: each one's roles, and drawn uploads, downloads, removals, terms, releases, harmless addresses and restarts against a plain model.
-- Releases: in drawn files, one changes nothing but its own stand-in, and no term can be read though every value is released. Look-ups and changes are logged, and values aren't.
-- Removals: in drawn files, one changes no other file's copy. The name and the original leave the store's files within a day, and the name isn't logged.
-- That an agent can't learn a value's length, or anything that's in a withheld file.
-- That files, removals, stand-ins, releases and harmless addresses survive crashes, failing disks and simultaneous requests.
-- The largest files and their removal, the most releases, and the refusal of overlapping secrets, on the built server (the scripts in test/).
-- The heaviest tickets, secrets that resemble or overlap each other, many downloads or removals at once, and how much disk a file takes (slow/load.py, which the gate doesn't run).
