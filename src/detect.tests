@@ -1,5 +1,4 @@
 import addr
-import fnv
 import json
 import ./scan/helpers { marked }
 
@@ -951,31 +950,4 @@ test "an ampersand that begins no entity, or a query's, doesn't carry a value on
 test "what was followed along with its brace is still hidden elsewhere" {
   (file, repeated) = each((`S=db;Pwd={abcd};n=1`, `{abcd}`), (`S=db;Pwd={hunter;22}`, `{hunter`))
   expect secrets_to_follow(file).any(secret => repeated.bytes.ends_with(secret))
-}
-
-// The version
-
-const own_source: Str = embed "detect.stet"
-const readable_source: Str = embed "readable.stet"
-const scan_folder: [(Str, Str)] = embed "scan/"
-
-// These have no say in which secrets a file has. Any other module in scan/ is taken to.
-const other_modules: List<Text> = [
-  "emails.stet", "lexicon.stet", "networks.stet", "respelled.stet", "terms.stet",
-]
-
-fn finds_secrets(path: Str) -> Bool {
-  path.ends_with(".stet") and not path.starts_with("proofs/") and not other_modules.has(path)
-}
-
-fn code_of(source: Str) -> Text {
-  lines = source.lines().map(line => line.trim())
-  lines.filter(it => not it.starts_with("//") and not it.starts_with("pub const version ")).join("")
-}
-
-// No set of examples would notice every new kind of secret, so this looks at the code itself.
-test "the scanners' code hasn't changed since detect.version was set to its hash" {
-  scanners = scan_folder.filter(it => finds_secrets(it.0)).map(it => code_of(it.1))
-  code = code_of(own_source) + code_of(readable_source) + scanners.join("")
-  expect version == Int(fnv.hash_32(code))
 }

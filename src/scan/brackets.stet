@@ -1,5 +1,7 @@
 // Reads the items of a list or an object in brackets, as JSON, YAML and most languages write them.
-import ./setting_values { blanks, Extent, line_breaks, line_end, spaces }
+import ./characters { blanks, line_breaks, line_end, spaces }
+import ./extents { Extent }
+import ./setting_values
 
 // `value` leaves out any quotes, and `end` is after them.
 pub data Item { value: Extent, end: Size, is_quoted: Bool }

@@ -1,7 +1,8 @@
 // Color codes, which are `ESC[…m` and `ESC[K`, take no room on a screen. So values are also looked
 // for in a text without them, and then traced back to the bytes that were written.
 import ../spans { Span }
-import ./setting_values { blanks, Extent, is_in }
+import ./characters { blanks }
+import ./extents { Extent, is_in }
 
 pub const code_parameters = ascii_set("0123456789;:?")
 

@@ -1,8 +1,9 @@
 // Finds the secrets that are known by their shape, and have no setting's name in front of them.
 import ../spans { Span }
+import ./characters { blanks, digits, line_breaks, masked, spaces }
+import ./extents { Extent }
 import ./json_strings
-import ./setting_values { blanks, Extent, line_breaks, spaces }
-import ./unescaped { masked }
+import ./setting_values
 
 const ends_url = ascii_set(" \t\r\n\"<>")
 const ends_user = ascii_set(" \t\r\n\"<>/?#:[")
@@ -10,7 +11,6 @@ const ends_host = ascii_set("/?#")
 const web_schemes: List<Text> = ["http", "https", "ws", "wss"]
 const mysql_networks: List<Text> = ["@tcp(", "@unix("]
 const ends_mysql_host = ascii_set(" \t\r\n\")@")
-const digits = ascii_set("0123456789")
 
 const token_bytes = ascii_set_where(
   c => c is 'a'..='z' | 'A'..='Z' | '0'..='9' | '-' | '.' | '_' | '~' | '+' | '/' | '='
@@ -62,7 +62,7 @@ fn longest_password_in(url: [u8]) -> Span? {
 fn password_in(url: [u8]) -> Span? {
   start = try password_start(url)
   port_end = url.skip(start, digits)
-  if port_end > start and url.get(port_end) is some('/' | '?' | '#' | ',' | unescaped.masked) {
+  if port_end > start and url.get(port_end) is some('/' | '?' | '#' | ',' | characters.masked) {
     return none
   }
 

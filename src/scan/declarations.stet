@@ -1,6 +1,7 @@
 // Finds the value of a name that's declared with a type, as in `password: string = "x"`.
+import ./characters { blanks, name_bytes, spaces }
 import ./setting_names { Name }
-import ./setting_values { blanks, name_bytes, spaces }
+import ./setting_values
 
 const type_bytes = ascii_set_where(c => c is '&' | '*' | '?' | '!' | '\'' or name_bytes.has(c))
 const modifiers: List<Text> = ["'static", "mut", "const", "readonly"]

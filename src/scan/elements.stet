@@ -1,7 +1,8 @@
 // Finds the value of an XML element that has a sensitive name in an attribute or a child element.
+import ./characters { line_end, spaces, tag_bytes }
+import ./extents { Extent }
 import ./fields { Fields, Role }
-import ./nested_values { tag_bytes }
-import ./setting_values { Extent, line_end, spaces }
+import ./setting_values
 
 const ends_word = ascii_set(" \t\r\n<>")
 const comment = ("<!--", "-->")

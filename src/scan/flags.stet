@@ -1,12 +1,13 @@
 // Finds a sensitive flag's value where it's the next item of a list, or on a continued line.
 import ./brackets
+import ./characters { blanks, line_end, name_bytes, spaces, string_start }
+import ./extents { Extent }
 import ./setting_names { Name }
-import ./setting_values { blanks, Extent, name_bytes, spaces }
-import ./unescaped { masked }
+import ./setting_values
 import ./yaml
 
 const ends_item = ascii_set(",]")
-const margin = ascii_set_where(c => c == masked or blanks.has(c))
+const margin = ascii_set_where(c => c == string_start or blanks.has(c))
 
 pub fn find_in_lists(text: [u8]) -> List<Extent> {
   (find_in_brackets(text) + find_in_yaml(text)).filter(value => {
@@ -51,7 +52,7 @@ fn value_at(text: [u8], at: Size, follows_quote: Bool) -> Extent? {
     next != ':'
   } else {
     next is some(',' | ']' | '#')
-      and text[at] != masked
+      and text[at] != string_start
       and not (follows_quote and setting_values.begins_pair(text, at))
   }
 
@@ -71,7 +72,7 @@ fn find_in_yaml(text: [u8]) -> List<Extent> {
     found.push(value)
 
     // A flag inside the value would have the same lines read again.
-    if value.end > next.end { at = setting_values.line_end(text, value.end) }
+    if value.end > next.end { at = line_end(text, value.end) }
   }
 
   found

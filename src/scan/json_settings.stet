@@ -2,9 +2,10 @@
 // string means nothing to what's around the string, and the string's own quotes mean nothing to
 // what's in it. So the two are scanned apart.
 import ../spans { Span }
-import ./setting_values { Extent }
+import ./characters { string_start }
+import ./extents { Extent }
 import ./settings
-import ./unescaped { masked, Unescaped }
+import ./unescaped { Unescaped }
 
 const syntax = ascii_set("\"'`\\\t\r\n")
 
@@ -24,7 +25,7 @@ fn find_inside(plain: [u8], strings: [Extent]) -> List<Span> {
   var joined = List<u8>(), places = List<Extent>()
   for string in strings {
     is_part_of_line = plain[string.end - 1] != '\n'
-    if is_part_of_line { joined.push(masked) }
+    if is_part_of_line { joined.push(string_start) }
     start = joined.size
     joined.extend(plain[string.start..string.end])
     places.push(Extent { start, end: joined.size })

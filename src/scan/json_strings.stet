@@ -1,9 +1,9 @@
 // Finds the JSON strings of a text, and reads their escapes. A log isn't always valid JSON, so a
 // string is known by what's just before it on its line, and not by parsing the file.
-import ./setting_values { Extent }
+import ./characters { blanks, hex_digits }
+import ./extents { Extent }
 
 const ends_run = ascii_set("\\\"\r\n")
-const hex_digits = ascii_set("0123456789abcdefABCDEF")
 
 // Returns what's inside each JSON string that has a backslash, in order.
 pub fn find_escaped(text: [u8]) -> List<Extent> {
@@ -29,10 +29,10 @@ pub fn find_escaped(text: [u8]) -> List<Extent> {
 // Other quotes, as in `cd "C:\temp"`, `dir="C:\temp"` or `user: "CORP\tom"`, may be around
 // anything.
 pub fn opens_string(before: [u8]) -> Bool {
-  rest = before.trim_end_chars(setting_values.blanks)
+  rest = before.trim_end_chars(blanks)
   match rest.last() {
     none | some('\r' | '\n' | '{' | '[' | ',') => true
-    some(':') => rest[..rest.size - 1].trim_end_chars(setting_values.blanks).ends_with("\"")
+    some(':') => rest[..rest.size - 1].trim_end_chars(blanks).ends_with("\"")
     else => false
   }
 }

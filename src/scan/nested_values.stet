@@ -1,13 +1,13 @@
 // Finds a setting's value where it has a structure of its own: a YAML block, a list or an object in
 // brackets, or an XML element.
-import ./setting_values { blanks, Extent, Line, line_breaks, line_end, name_bytes, spaces }
+import ./characters { angle_brackets, blanks, line_breaks, line_end, name_bytes, spaces, tag_bytes }
+import ./extents { Extent }
+import ./setting_values { Line }
 
 pub const block_marks = ascii_set("|>+-0123456789")
 const between_items = ascii_set(" \t\r\n,")
 const name_closers: List<Text> = ["</name>", "</key>"]
 const value_openers: List<Text> = ["<value", "<string"]
-pub const tag_bytes = ascii_set_where(c => c == ':' or name_bytes.has(c))
-const angle_brackets = ascii_set("<>")
 
 // Returns the lines below that are indented more than the name that begins `line`, if that has no
 // value of its own from `at` on.

@@ -1,8 +1,6 @@
 // Finds IPv4, IPv6 and MAC addresses. A port, a prefix length or a zone isn't part of one.
 import ../spans { Span }
-
-const digits = ascii_set("0123456789")
-const hex_digits = ascii_set("0123456789abcdefABCDEF")
+import ./characters { digits, hex_digits }
 
 pub fn find(text: [u8]) -> List<Span> { find_macs(text) + find_ipv6(text) + find_ipv4(text) }
 

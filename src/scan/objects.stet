@@ -1,9 +1,10 @@
 // Finds the value of an object in braces that has a sensitive name in another field. An object is
 // read from its first such field on, so the text around it needn't be valid, or even JSON.
 import ./brackets { Item }
+import ./characters { blanks, name_bytes, spaces }
+import ./extents { Extent }
 import ./fields { Fields }
 import ./nested_values
-import ./setting_values { blanks, Extent, name_bytes, spaces }
 
 const ends_key = ascii_set(`,[]{}:`)
 const ends_value = ascii_set(`,[]{}`)

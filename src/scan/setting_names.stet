@@ -1,9 +1,7 @@
 // Reads a setting's name, and decides from it whether its value is sensitive.
-import ./setting_values { blanks, name_bytes }
-import ./unescaped { masked }
+import ./characters { blanks, digits, masked, name_bytes }
 
 const masks = ascii_set_where(c => c == masked)
-const digits = ascii_set("0123456789")
 
 // These count wherever they are in a word, as in PGPASSWORD.
 const telling_parts: List<Text> = [

@@ -1,12 +1,8 @@
 // Finds where the value of a setting begins and ends. In doubt, it takes more and not less.
-import ../spans { Span }
-import ./unescaped { masked }
-
-pub const blanks = ascii_set(" \t")
-pub const line_breaks = ascii_set("\r\n")
-
-pub const name_bytes =
-  ascii_set_where(c => c is 'a'..='z' | 'A'..='Z' | '0'..='9' | '_' | '-' | '.')
+import ./characters {
+  blanks, byte_order_mark, line_breaks, line_end, name_bytes, spaces, string_start,
+}
+import ./extents { Extent }
 
 const margin = ascii_set(" \t-#;/")
 const field_delimiters = ascii_set("&;")
@@ -15,26 +11,6 @@ const key_bytes = ascii_set_where(c => c is ' ' | ':' or name_bytes.has(c))
 const entities: List<Text> = ["amp", "lt", "gt", "quot", "apos"]
 const keywords: List<Text> = ["export ", "set ", "env "]
 const shell_quotes: List<Text> = [`'\''`, `'"'"'`]
-pub const byte_order_mark = "\u{feff}"
-pub const spaces = ascii_set(" \t\r\n")
-
-// A value's bytes, which may be none at all.
-pub data Extent { start: Size, end: Size }
-
-pub fn Extent.trimmed(self, text: [u8]) -> Extent {
-  start = text[..@end].skip(@start, spaces)
-  Extent { start, end: start + text[start..@end].trim_end().size }
-}
-
-pub fn Extent.span(self) -> Span? {
-  if @start < @end { Span { start: @start, end: @end, kind: :secret } } else { none }
-}
-
-// `extents` are in order.
-pub fn is_in(extents: [Extent], at: Size) -> Bool {
-  extents.get(extents.partition_point(extent => extent.end <= at)) is some(next)
-    and next.start <= at
-}
 
 // What's open on a line at the place that has been read up to.
 pub type Line {
@@ -49,7 +25,6 @@ pub type Line {
   open_brackets: Size = 0,
 }
 
-// A line that begins with a masked byte is the inside of a JSON string.
 pub fn Line.new(text: [u8], start: Size) -> Line {
   after_mark = if text[start..].starts_with(byte_order_mark) {
     start + byte_order_mark.size
@@ -58,7 +33,7 @@ pub fn Line.new(text: [u8], start: Size) -> Line {
   }
 
   var line = Line { start: after_mark, read_to: start, margin_end: skip_margin(text, after_mark) }
-  if text.get(start) == masked { line.string_margin_end = skip_margin(text, start + 1) }
+  if text.get(start) == string_start { line.string_margin_end = skip_margin(text, start + 1) }
   line
 }
 
@@ -103,8 +78,6 @@ pub fn Line.advance(edit self, text: [u8], place: Size) {
 pub fn Line.closes_quote(self, text: [u8], at: Size) -> Bool {
   text[at] == @open_quote and is_closing_quote(text, at)
 }
-
-pub fn line_end(text: [u8], from: Size) -> Size { from + text[from..].find_in_or_end(line_breaks) }
 
 // Returns the quote at `at`, which may be escaped, as it is in JSON that's inside a string.
 pub fn quote_at(text: [u8], at: Size) -> [u8]? {

@@ -1,16 +1,17 @@
 // Finds the values of sensitive settings, in settings files, JSON, headers, URLs and logs' lines.
 import ../detect { shortest_followed }
 import ../spans { Span }
+import ./characters { blanks, line_end, masked, spaces }
 import ./connection_strings { Quote, Quoted }
 import ./declarations
 import ./directives
 import ./elements
+import ./extents { Extent, is_in }
 import ./flags
 import ./nested_values
 import ./objects
 import ./setting_names { Name }
-import ./setting_values { blanks, Extent, is_in, Line, Reach, spaces }
-import ./unescaped { masked }
+import ./setting_values { Line, Reach }
 import ./yaml
 
 const after_name = ascii_set("\\\"']")
@@ -396,7 +397,7 @@ fn is_first_argument(text: [u8], name: Name) -> Bool {
 }
 
 fn is_last_word(text: [u8], at: Size) -> Bool {
-  rest = text[at..setting_values.line_end(text, at)]
+  rest = text[at..line_end(text, at)]
   not rest.cut_bytes(" # ").0.trim_end().has(' ')
 }
 
@@ -411,13 +412,13 @@ fn reach(text: [u8], name: Name, start: Size, line: Line) -> Reach {
   if name.start == line.margin_end { return :phrase }
   if is_quoted(text, name) { return :field(',') }
 
-  // A JSON string with escapes is read as a line of its own, which begins with a masked byte.
+  // A JSON string with escapes is read as a line of its own, which has no quote around it.
   has_sign = not text[name.end..start].trim().is_empty()
   if has_sign and name.start == line.string_margin_end { return :string(line.open_quote else '\n') }
 
   match text.get(name.start - 1) {
     some(quote) if has_sign and quote is '"' | '\'' => :string(quote)
-    some(unescaped.masked) if has_sign => :string('\n')
+    some(characters.string_start) if has_sign => :string('\n')
     some('?' | '&') => :field('&')
     some(';') => :field(';')
     else => :word

@@ -3,11 +3,9 @@
 part proofs/unescaped
 
 import ../spans { Kind, Span }
+import ./characters { masked }
+import ./extents { Extent }
 import ./json_strings
-import ./setting_values { Extent }
-
-// Put over a byte, this keeps a scanner from reading it as syntax.
-pub const masked: u8 = 0
 
 // Where an escape was written, and where its character ends in the unescaped text.
 pub data Escape { start: Size, end: Size, char_end: Size, char: ProofOnly<Char> }

@@ -1,10 +1,11 @@
 // Reads the outline of YAML a line at a time, so that it may be a part of any text.
+import ./characters {
+  blanks, byte_order_mark, line_breaks, line_end, name_bytes, spaces, string_start,
+}
+import ./extents { Extent }
 import ./fields { Fields }
 import ./nested_values { block_marks }
-import ./setting_values {
-  blanks, byte_order_mark, Extent, line_breaks, line_end, name_bytes, spaces,
-}
-import ./unescaped { masked }
+import ./setting_values
 
 // A line that isn't blank. `start` is after its indentation and any dashes of lists.
 pub data Entry {
@@ -21,7 +22,7 @@ pub data Entry {
 // `from` is the start of the text, or the end of a line.
 pub fn next(text: [u8], from: Size) -> Entry? {
   first = text.skip(from, spaces)
-  is_first = try text.get(first) == masked
+  is_first = try text.get(first) == string_start
   margin = if is_first {
     first + 1
   } else if text[first..].starts_with(byte_order_mark) {
