@@ -3,43 +3,16 @@ import json
 import tasks
 import server/access_test { Customer }
 import server/request_search
-import server/scenarios { Reply, TestClient, anonymous, as_user, kill, start }
+import server/scenarios { anonymous, kill, start, TestClient }
 import server/two_worlds
+import ./help_desk {
+  add_harmless, add_person, add_term, Desk, expect_followed, expect_unchanged, has_line, hire,
+  log_in, open_ticket, try_attach, try_login, with_desk,
+}
 
-fn with_server(scenario: fn()) {
+pub fn with_server(scenario: fn()) {
   settings: List<Text> = ["OFFICER_NAME=olga", "OFFICER_PASSWORD=olga password"]
   scenarios.run(main, settings: settings, scenario)
-}
-
-fn try_login(name: Str, password: Str) -> Reply {
-  anonymous().post("/login", json.object().put("name", name).put("password", password).finish())
-}
-
-fn log_in(name: Str) -> TestClient { as_user(name).with_login(try_login(name, "{name} password")) }
-
-fn add_person(by: TestClient, name: Str, role: Str) -> Reply {
-  person = json.object().put("name", name).put("password", "{name} password").put("role", role)
-  by.post("/people", person.finish())
-}
-
-fn hire(officer: TestClient, name: Str, role: Str) -> TestClient {
-  expect add_person(officer, name, role).status() == 201
-  log_in(name)
-}
-
-// One person in each role, and the path of a ticket that the employee has opened.
-data Desk { officer: TestClient, agent: TestClient, employee: TestClient, ticket: Text }
-
-fn with_desk(scenario: fn(Desk)) {
-  with_server(() => {
-    officer = log_in("olga")
-    (agent, employee) = (hire(officer, "abe", "agent"), hire(officer, "eve", "employee"))
-    scenario(Desk { ticket: open_ticket(employee), officer, agent, employee })
-  })
-}
-
-fn open_ticket(employee: TestClient) -> Text {
-  "/tickets/{employee.post("/tickets", "").text_at("id")}"
 }
 
 // People and tickets
@@ -114,15 +87,6 @@ test "an officer remains, even if two remove each other at once" with scenarios 
 
 // Originals
 
-fn try_attach(client: TestClient, ticket: Str, name: Str, file: [u8]) -> Reply {
-  client.call_with_bytes("POST", "{ticket}/attachments?name={name.percent_encode()}", file)
-}
-
-// Returns the new attachment's path.
-fn Desk.attach(self, file: [u8], name: Str = "app.log") -> Text {
-  "{@ticket}/attachments/{try_attach(@employee, @ticket, name, file).text_at("id")}"
-}
-
 test "an officer gets any original back, byte for byte, and nobody else does" with scenarios {
   with_desk(desk => {
     every_byte = List.filled_by(256, i => u8(i))
@@ -158,12 +122,6 @@ test "a ticket holds 100 files, even if the last ones come at once" with scenari
 
 // Copies
 
-fn Desk.copy_of(self, attachment: Str) -> Text {
-  reply = @agent.get(attachment)
-  expect reply.status() == 200
-  reply.body
-}
-
 test "values have the same stand-ins in each file of a ticket, and after a restart" with scenarios {
   with_desk(desk => {
     config = desk.attach("admin = ann@example.com\r\nhost = 10.0.0.1\r\npassword = abc\r\n")
@@ -182,7 +140,7 @@ test "values have the same stand-ins in each file of a ticket, and after a resta
 
 test "a secret from one file is hidden throughout its ticket, and in no other" with scenarios {
   with_desk(desk => {
-    other = Desk { ..desk, ticket: open_ticket(desk.employee) }
+    other = desk.with_new_ticket()
     line = "10.0.0.1 tried hunter2 1 time"
     (log, others_log) = (desk.attach(line), other.attach(line))
     expect desk.copy_of(log) == "[IP-1] tried hunter2 1 time"
@@ -227,7 +185,7 @@ test "the password in a MySQL address is hidden, and followed" with scenarios {
 
 test "a stand-in says nothing about another ticket" with scenarios {
   with_desk(desk => {
-    other = Desk { ..desk, ticket: open_ticket(desk.employee) }
+    other = desk.with_new_ticket()
     expect desk.copy_of(desk.attach("10.0.0.1 10.0.0.2")) == "[IP-1] [IP-2]"
     file = other.attach("10.0.0.2")
     expect other.copy_of(file) == "[IP-1]"
@@ -284,10 +242,6 @@ test "agents who download at the same time all get their copies" with scenarios 
 
 // Terms
 
-fn add_term(client: TestClient, term: Str) -> Reply {
-  client.post("/terms", json.object().put("term", term).finish())
-}
-
 test "a new term is hidden in older files and their names, and other stand-ins stay"
     with scenarios {
   with_desk(desk => {
@@ -330,11 +284,6 @@ test "only an officer sees or changes the terms" with scenarios {
 }
 
 // JSON logs
-
-// Attaches all the files, and then downloads them in order.
-fn Desk.copies_of(self, files: [Str]) -> List<Text> {
-  files.map(file => @attach(file, "a.log")).map(attachment => @copy_of(attachment))
-}
 
 test "a secret is hidden in a JSON log, and the escapes beside it stay" with scenarios {
   (file, expected) = each(
@@ -429,27 +378,6 @@ test "a highlighted secret is followed, with any highlighting or none" with scen
 }
 
 // Everyday files
-
-// Returns the copies of some files in a new ticket.
-fn Desk.new_copies(self, files: [Str]) -> List<Text> {
-  Desk { ..self, ticket: open_ticket(@employee) }.copies_of(files)
-}
-
-// Expects each file to lose its `hunter22` and nothing else, and so does another that repeats it.
-fn expect_followed(files: [Str]) {
-  with_desk(desk => {
-    for file in files {
-      expect desk.new_copies([file, "tried hunter22"])
-        == [file.replace("hunter22", "[SECRET-1]"), "tried [SECRET-1]"]
-    }
-  })
-}
-
-fn expect_unchanged(files: [Str]) {
-  with_desk(desk => {
-    for file in files { expect desk.new_copies([file]) == [file] }
-  })
-}
 
 test "a password in a usual settings file is hidden, and followed" with scenarios {
   expect_followed([
@@ -577,13 +505,6 @@ const session_log =
 const session_copy =
   "WARN refresh token: [SECRET-1]\nINFO session [SECRET-1] for [EMAIL-2] on [IP-3]"
 
-fn Desk.look_up(self, name: Str) -> Reply { @officer.get("{@ticket}/stand-ins/{name}") }
-
-// These two return the status.
-fn Desk.release(self, name: Str) -> Int { @officer.put("{@ticket}/releases/{name}", "").status() }
-
-fn Desk.withdraw(self, name: Str) -> Int { @officer.delete("{@ticket}/releases/{name}").status() }
-
 test "only an officer looks up or releases a stand-in, and only one that was given out"
     with scenarios {
   with_desk(desk => {
@@ -666,7 +587,7 @@ test "a released value shows in its ticket alone, until it's withdrawn" with sce
     kill()
     start([])
     expect desk.copy_of(file) == session_copy.replace("[SECRET-1]", "expired")
-    other = Desk { ..desk, ticket: open_ticket(desk.employee) }
+    other = desk.with_new_ticket()
     expect other.copies_of([session_log]) == [session_copy]
     expect desk.withdraw("SECRET-1") == 204
     expect desk.copy_of(file) == session_copy
@@ -758,11 +679,6 @@ test "a release that races with its ticket's deletion or its officer's removal d
   })
 }
 
-// Whether one line of the log has all of these.
-fn has_line(lines: [Text], parts: [Str]) -> Bool {
-  lines.any(line => parts.all(part => line.contains(part)))
-}
-
 test "what an officer does with a value is logged, and the value isn't" with scenarios {
   with_desk(desk => {
     olga = desk.officer.get("/people").text_at("people.0.id")
@@ -791,10 +707,6 @@ test "a release that's retried after its withdrawal isn't made or logged again" 
 }
 
 // Harmless addresses
-
-fn add_harmless(client: TestClient, address: Str) -> Reply {
-  client.post("/harmless", json.object().put("address", address).finish())
-}
 
 test "only an officer sees or changes the harmless addresses, which come in pages" with scenarios {
   with_desk(desk => {
@@ -869,7 +781,7 @@ test "a harmless address shows in older files and their names, while it's listed
 test "a harmless address is hidden in a ticket where it's a secret, until it's released there"
     with scenarios {
   with_desk(desk => {
-    other = Desk { ..desk, ticket: open_ticket(desk.employee) }
+    other = desk.with_new_ticket()
     expect add_harmless(desk.officer, "10.9.8.7").status() == 201
     (log, others_log) = (desk.attach("ping 10.9.8.7"), other.attach("ping 10.9.8.7"))
     expect desk.copy_of(log) == "ping 10.9.8.7" and other.copy_of(others_log) == "ping 10.9.8.7"
@@ -1039,7 +951,7 @@ fn Model.download(edit self, agent: TestClient, at: Size) {
 // The proofs don't reach the routes, so this checks that they join the proved parts rightly.
 fn compare_with_model(steps: [Step]) {
   with_desk(desk => {
-    desks = [copy desk, Desk { ..desk, ticket: open_ticket(desk.employee) }]
+    desks = [copy desk, desk.with_new_ticket()]
     var model = Model {}
     for step in steps {
       match step {
@@ -1173,7 +1085,7 @@ test "a file whose secrets add up to many times its size is refused, and not sto
 test "a ticket is deleted with its files by its owner or an officer, and no other is"
     with scenarios {
   with_desk(desk => {
-    other = Desk { ..desk, ticket: open_ticket(desk.employee) }
+    other = desk.with_new_ticket()
     (file, others_file) = (desk.attach("password=hunter2"), other.attach("10.0.0.1"))
     expect desk.copy_of(file) == "password=[SECRET-1]"
     expect desk.agent.delete(desk.ticket).status() == 403
@@ -1206,26 +1118,6 @@ fn Desk.attach_three(self) -> List<Text> {
   [("ping 10.0.0.5", "app.log"), ("Lee,4", "staff.csv"), ("ready", "db.log")].map(
     ((file, name)) => @attach(file, name)
   )
-}
-
-// Returns the paths of the ticket's files, which every role has to be given alike.
-fn Desk.listed(self) -> List<Text> {
-  lists = [@employee, @agent, @officer].map(client => {
-    list = client.get("{@ticket}/attachments")
-    List.filled_by(list.int_at("attachments.size"), at => {
-      "{@ticket}/attachments/{list.text_at("attachments.{at}.id")}"
-    })
-  })
-
-  expect lists[0] == lists[1] and lists[1] == lists[2]
-  lists[0]
-}
-
-fn Desk.is_gone(self, file: Str) -> Bool {
-  @agent.get(file).status() == 404
-    and @officer.get(file).status() == 404
-    and @officer.get("{file}/original").status() == 404
-    and not @listed().has(file)
 }
 
 test "only the owner or an officer removes a file, and only from its own ticket" with scenarios {
@@ -1419,9 +1311,7 @@ test "whatever fails, an accepted file is kept, and a retry doesn't attach it tw
 
 // A customer here is one employee. Agents and officers work for all of them.
 fn set_up_customer(name: Str) -> Customer {
-  officer = log_in("olga")
-  (employee, agent) = (hire(officer, name, "employee"), hire(officer, "{name}-agent", "agent"))
-  desk = Desk { ticket: open_ticket(employee), officer, agent, employee }
+  desk = Desk.staff("{name}-agent", name)
   file = desk.attach("{name} is at 10.0.0.1", "{name}.log")
   _ = desk.copy_of(file)
   _ = desk.officer.get("{file}/original")
@@ -1469,9 +1359,7 @@ test "no sequence of requests breaks a rule" (seed: request_search.Seed) with sc
 // The file has other values in each of two worlds, and the agent has to be sent just the same.
 test "an agent can't tell anything about a value, not even its length" with scenarios {
   two_worlds.run(with_server, worlds => {
-    officer = log_in("olga")
-    (agent, employee) = (hire(officer, "abe", "agent"), hire(officer, "eve", "employee"))
-    ticket = open_ticket(employee)
+    Desk { officer, agent, employee, ticket } = Desk.staff()
     reply = worlds.secretly_either(
       owner: officer,
       outsiders: [agent, anonymous()],
@@ -1490,9 +1378,7 @@ test "an agent can't tell anything about a value, not even its length" with scen
 
 test "an agent can't tell anything about what's in a withheld file" with scenarios {
   two_worlds.run(with_server, worlds => {
-    officer = log_in("olga")
-    (agent, employee) = (hire(officer, "abe", "agent"), hire(officer, "eve", "employee"))
-    desk = Desk { ticket: open_ticket(employee), officer, agent, employee }
+    desk = Desk.staff()
     _ = desk.attach("tried hunter22")
     _ = worlds.secretly_either(
       owner: desk.officer,
