@@ -7,8 +7,8 @@ import ./detect
 
 // The code with the hash on the left finds the same secrets as the version on the right did.
 table version_of(hash: Int) -> Int {
-  131074422 => 1803068261
-  else      => hash
+  1596343332 => 1803068261
+  else       => hash
 }
 
 const detect_source: Str = embed "detect.stet"

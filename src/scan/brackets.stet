@@ -1,7 +1,8 @@
 // Reads the items of a list or an object in brackets, as JSON, YAML and most languages write them.
-import ./characters { blanks, line_breaks, line_end, spaces }
+import ./characters { blanks, line_breaks, spaces }
 import ./extents { Extent }
-import ./setting_values
+import ./lines { line_end }
+import ./quotes
 
 // `value` leaves out any quotes, and `end` is after them.
 pub data Item { value: Extent, end: Size, is_quoted: Bool }
@@ -10,8 +11,8 @@ pub data Item { value: Extent, end: Size, is_quoted: Bool }
 pub fn item(text: [u8], start: Size, ends: AsciiSet) -> Item {
   // This is how Python prints bytes.
   at = if text[start..] is ['b', '"' | '\'', ..] { start + 1 } else { start }
-  if setting_values.quote_at(text, at) is some(quote) {
-    value = setting_values.quoted(text, at, quote)
+  if quotes.starting_at(text, at) is some(quote) {
+    value = quotes.inside(text, at, quote)
     end = if text[value.end..].starts_with(quote) { value.end + quote.size } else { value.end }
     return Item { value, end, is_quoted: true }
   }
@@ -20,7 +21,7 @@ pub fn item(text: [u8], start: Size, ends: AsciiSet) -> Item {
   while end < text.size and not ends.has(text[end]) and not line_breaks.has(text[end]) {
     if blanks.has(text[end]) and begins_comment(text, end + 1) { break }
     if text[end] is '"' | '\'' and not has_own_quotes {
-      if setting_values.is_closing_quote(text, end) { break }
+      if quotes.is_closing(text, end) { break }
       has_own_quotes = true
     }
 

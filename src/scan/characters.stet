@@ -21,5 +21,3 @@ pub const masked: u8 = 0
 // opening quote was. It has to be the same byte as `masked`, so that it isn't read as syntax
 // either. A scanner can't tell the two apart, or from a `\u0000` that has been unescaped.
 pub const string_start: u8 = masked
-
-pub fn line_end(text: [u8], from: Size) -> Size { from + text[from..].find_in_or_end(line_breaks) }

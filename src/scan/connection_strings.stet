@@ -1,7 +1,7 @@
 // Reads a connection string's password that's in braces, as ODBC quotes one, or in XML's `&quot;`.
 import ./characters { line_breaks }
 import ./extents { Extent }
-import ./setting_values { Line }
+import ./lines { Line }
 
 // Inside either, a doubled closer is a part of the password.
 pub table Quote | opener: Str | closer: Str {

@@ -1,9 +1,9 @@
 // Finds the secrets that are known by their shape, and have no setting's name in front of them.
 import ../spans { Span }
+import ./bare_values
 import ./characters { blanks, digits, line_breaks, masked, spaces }
 import ./extents { Extent }
 import ./json_strings
-import ./setting_values
 
 const ends_url = ascii_set(" \t\r\n\"<>")
 const ends_user = ascii_set(" \t\r\n\"<>/?#:[")
@@ -54,7 +54,7 @@ fn password_start(url: [u8]) -> Size? {
 // Runs to the last @ before the query.
 fn longest_password_in(url: [u8]) -> Span? {
   start = try password_start(url)
-  query = url.find_all_bytes("?").first_where(at => setting_values.begins_pair(url, at + 1))
+  query = url.find_all_bytes("?").first_where(at => bare_values.begins_pair(url, at + 1))
   Extent { start, end: try url[..query else url.size].find_last('@') }.span()
 }
 

@@ -1,7 +1,7 @@
 // Finds the value of a name that's declared with a type, as in `password: string = "x"`.
 import ./characters { blanks, name_bytes, spaces }
+import ./quotes
 import ./setting_names { Name }
-import ./setting_values
 
 const type_bytes = ascii_set_where(c => c is '&' | '*' | '?' | '!' | '\'' or name_bytes.has(c))
 const modifiers: List<Text> = ["'static", "mut", "const", "readonly"]
@@ -16,7 +16,7 @@ pub fn value_start(text: [u8], name: Name) -> Size? {
   if end == start or text.get(sign) != '=' or text.get(sign + 1) is some('=' | '>') { return none }
 
   later = text.skip(sign + 1, spaces)
-  if setting_values.quote_at(text, later) is not none { return later }
+  if quotes.starting_at(text, later) is not none { return later }
 
   // With no blank before the sign, this is more often a log's `token: abc | user=ann`.
   if sign == end { none } else { text.skip(sign + 1, blanks) }

@@ -1,8 +1,8 @@
 // Finds the settings that have only blanks between a name and its value, as in `SetEnv NAME value`.
 // A sentence has that too, so these are known by the shape of their whole line.
 import ./characters { blanks, line_breaks, spaces }
+import ./lines { Line }
 import ./setting_names { Name }
-import ./setting_values { Line }
 
 const netrc_keys: List<Text> = ["machine", "login", "password", "account", "port"]
 const brackets_and_signs = ascii_set(`\=:{[(`)

@@ -1,8 +1,9 @@
 // Finds the value of an XML element that has a sensitive name in an attribute or a child element.
-import ./characters { line_end, spaces, tag_bytes }
+import ./characters { spaces, tag_bytes }
 import ./extents { Extent }
 import ./fields { Fields, Role }
-import ./setting_values
+import ./lines { line_end }
+import ./quotes
 
 const ends_word = ascii_set(" \t\r\n<>")
 const comment = ("<!--", "-->")
@@ -143,7 +144,7 @@ fn Reader.read_opening_tag(edit self, text: [u8], start: Size, before: Extent) -
 
 // Also returns where the attribute ends, unless it's cut short. A backslash escapes nothing in XML.
 fn attribute_value(text: [u8], at: Size) -> (Extent, Size?) {
-  quote = setting_values.quote_at(text, at) else {
+  quote = quotes.starting_at(text, at) else {
     word_end = at + text[at..].find_in_or_end(ends_word)
     end = if word_end > at and text[word_end - 1..].starts_with("/>") {
       word_end - 1

@@ -1,9 +1,11 @@
 // Finds a sensitive flag's value where it's the next item of a list, or on a continued line.
+import ./bare_values
 import ./brackets
-import ./characters { blanks, line_end, name_bytes, spaces, string_start }
+import ./characters { blanks, name_bytes, spaces, string_start }
 import ./extents { Extent }
+import ./lines { line_end }
+import ./quotes
 import ./setting_names { Name }
-import ./setting_values
 import ./yaml
 
 const ends_item = ascii_set(",]")
@@ -27,7 +29,7 @@ fn find_in_brackets(text: [u8]) -> List<Extent> {
   while text[at..].find('-') is some(offset) {
     flag = Extent { start: at + offset, end: text.skip(at + offset, name_bytes) }
     at = flag.end
-    quote = setting_values.quote_at(text, flag.end) else []
+    quote = quotes.starting_at(text, flag.end) else []
     comma = text.skip(flag.end + quote.size, spaces)
     if text.get(comma) != ',' or not begins_item(text[..flag.start], quote) { continue }
     if not is_sensitive(text, flag) { continue }
@@ -53,7 +55,7 @@ fn value_at(text: [u8], at: Size, follows_quote: Bool) -> Extent? {
   } else {
     next is some(',' | ']' | '#')
       and text[at] != string_start
-      and not (follows_quote and setting_values.begins_pair(text, at))
+      and not (follows_quote and bare_values.begins_pair(text, at))
   }
 
   if is_value { item.value } else { none }

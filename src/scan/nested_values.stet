@@ -1,8 +1,9 @@
 // Finds a setting's value where it has a structure of its own: a YAML block, a list or an object in
 // brackets, or an XML element.
-import ./characters { angle_brackets, blanks, line_breaks, line_end, name_bytes, spaces, tag_bytes }
+import ./characters { angle_brackets, blanks, line_breaks, name_bytes, spaces, tag_bytes }
 import ./extents { Extent }
-import ./setting_values { Line }
+import ./lines { Line, line_end }
+import ./quotes
 
 pub const block_marks = ascii_set("|>+-0123456789")
 const between_items = ascii_set(" \t\r\n,")
@@ -76,7 +77,7 @@ pub fn bracketed(text: [u8], at: Size) -> Extent {
     match text[end] {
       '[' | '{' => depth += 1
       ']' | '}' => depth -= 1
-      '"' | '\'' => end = setting_values.quoted(text, end, text[end..end + 1]).end
+      '"' | '\'' => end = quotes.inside(text, end, text[end..end + 1]).end
       '\\' => end += 1
       else => {}
     }
@@ -92,8 +93,8 @@ pub fn bracketed(text: [u8], at: Size) -> Extent {
 pub fn strings_of_list(text: [u8], list: Extent) -> List<Extent> {
   inside = text[..list.end]
   var strings = List<Extent>(), at = list.start
-  while setting_values.quote_at(inside, at) is some(quote) {
-    string = setting_values.quoted(inside, at, quote)
+  while quotes.starting_at(inside, at) is some(quote) {
+    string = quotes.inside(inside, at, quote)
     strings.push(string)
     if not inside[string.end..].starts_with(quote) { break }
     at = inside.skip(string.end + quote.size, between_items)

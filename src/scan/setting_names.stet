@@ -1,5 +1,6 @@
 // Reads a setting's name, and decides from it whether its value is sensitive.
 import ./characters { blanks, digits, masked, name_bytes }
+import ./quotes
 
 const masks = ascii_set_where(c => c == masked)
 
@@ -31,6 +32,8 @@ const open_keys: Set<Text> = Set.of([
 
 // A word that may be a setting's name.
 pub data Name { word: Str, start: Size, end: Size }
+
+pub fn Name.is_quoted(self, text: [u8]) -> Bool { quotes.starting_at(text, @end) is not none }
 
 pub fn next(text: [u8], from: Size) -> Name? {
   starting_at(text, from + try text[from..].find_in(name_bytes))

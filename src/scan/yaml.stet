@@ -1,11 +1,10 @@
 // Reads the outline of YAML a line at a time, so that it may be a part of any text.
-import ./characters {
-  blanks, byte_order_mark, line_breaks, line_end, name_bytes, spaces, string_start,
-}
+import ./characters { blanks, byte_order_mark, line_breaks, name_bytes, spaces, string_start }
 import ./extents { Extent }
 import ./fields { Fields }
+import ./lines { line_end }
 import ./nested_values { block_marks }
-import ./setting_values
+import ./quotes
 
 // A line that isn't blank. `start` is after its indentation and any dashes of lists.
 pub data Entry {
@@ -53,9 +52,7 @@ pub fn next_in_use(text: [u8], from: Size) -> Entry? {
 
 // Returns what's at `start` without its quotes, or else up to a comment or the end of the line.
 pub fn scalar(text: [u8], start: Size) -> Extent {
-  if setting_values.quote_at(text, start) is some(quote) {
-    return setting_values.quoted(text, start, quote)
-  }
+  if quotes.starting_at(text, start) is some(quote) { return quotes.inside(text, start, quote) }
 
   var end = start
   while end < text.size and not line_breaks.has(text[end]) {

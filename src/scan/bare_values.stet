@@ -1,121 +1,14 @@
-// Finds where the value of a setting begins and ends. In doubt, it takes more and not less.
-import ./characters {
-  blanks, byte_order_mark, line_breaks, line_end, name_bytes, spaces, string_start,
-}
+// Finds where a value without quotes ends. In doubt, it takes more and not less.
+import ./characters { blanks, line_breaks, name_bytes, spaces }
 import ./extents { Extent }
+import ./lines { Line }
+import ./quotes
+import ./setting_names { Name }
 
-const margin = ascii_set(" \t-#;/")
 const field_delimiters = ascii_set("&;")
 const entity_bytes = ascii_set_where(c => c == '#' or name_bytes.has(c))
 const key_bytes = ascii_set_where(c => c is ' ' | ':' or name_bytes.has(c))
 const entities: List<Text> = ["amp", "lt", "gt", "quot", "apos"]
-const keywords: List<Text> = ["export ", "set ", "env "]
-const shell_quotes: List<Text> = [`'\''`, `'"'"'`]
-
-// What's open on a line at the place that has been read up to.
-pub type Line {
-  pub readonly start: Size = 0,
-  read_to: Size = 0,
-  // Only indentation, and perhaps a dash, a comment's mark or a keyword, came before this place.
-  pub readonly margin_end: Size = 0,
-  pub readonly open_quote: u8? = none,
-  // The same place in the last string that was opened.
-  pub readonly string_margin_end: Size? = none,
-  pub readonly equals_signs: Size = 0,
-  open_brackets: Size = 0,
-}
-
-pub fn Line.new(text: [u8], start: Size) -> Line {
-  after_mark = if text[start..].starts_with(byte_order_mark) {
-    start + byte_order_mark.size
-  } else {
-    start
-  }
-
-  var line = Line { start: after_mark, read_to: start, margin_end: skip_margin(text, after_mark) }
-  if text.get(start) == string_start { line.string_margin_end = skip_margin(text, start + 1) }
-  line
-}
-
-fn skip_margin(text: [u8], start: Size) -> Size {
-  end = text.skip(start, margin)
-  keyword =
-    keywords.first_where(word => text[end..].starts_with_no_case_ascii(word)) else return end
-  text.skip(end + keyword.size, blanks)
-}
-
-// Moves on to `place`, which may be on a later line.
-pub fn Line.advance(edit self, text: [u8], place: Size) {
-  require @read_to <= place <= text.size
-
-  if text[@read_to..place].find_last_where(byte => line_breaks.has(byte)) is some(at) {
-    self = Line(text, @read_to + at + 1)
-  }
-
-  for at in @read_to..place {
-    byte = text[at]
-    previous = text.get(at - 1) else ' '
-    match byte {
-      '"' | '\'' if previous != '\\' => {
-        if @open_quote == byte {
-          @open_quote = none
-        } else if @open_quote is none and not (byte == '\'' and previous.is_letter()) {
-          @open_quote = byte
-          @string_margin_end = skip_margin(text, at + 1)
-        }
-      }
-      '=' => @equals_signs += 1
-      '(' | '[' | '{' => @open_brackets += 1
-      ')' | ']' | '}' if @open_brackets > 0 => @open_brackets -= 1
-      else => {}
-    }
-  }
-
-  @read_to = place
-}
-
-// Returns whether the string that's open on this line ends at `at`.
-pub fn Line.closes_quote(self, text: [u8], at: Size) -> Bool {
-  text[at] == @open_quote and is_closing_quote(text, at)
-}
-
-// Returns the quote at `at`, which may be escaped, as it is in JSON that's inside a string.
-pub fn quote_at(text: [u8], at: Size) -> [u8]? {
-  var end = at
-  while text.get(end) == '\\' and end < at + 7 { end += 1 }
-  byte = try text.get(end)
-  if byte is not '"' | '\'' | '`' { return none }
-  is_triple = text[end..].starts_with([byte, byte, byte]) and text.get(end + 3) != byte
-  text[at..end + if is_triple { 3 } else { 1 }]
-}
-
-// Returns what's between `quote`, which is at `at`, and its partner. That may be on a later line.
-// If there's none, as when a log has cut the line short, the value takes the rest of the line.
-pub fn quoted(text: [u8], at: Size, quote: [u8]) -> Extent {
-  start = at + quote.size
-  depth = quote.skip(0, "\\")
-  mark = quote[depth..]
-  var end = start
-  while end < text.size {
-    mark_at = text.skip(end, "\\")
-
-    // Each level of quoting doubles the backslashes, so their count says whose quote this is.
-    is_partner = text[mark_at..].starts_with(mark) and (mark_at - end) % (2 * depth + 2) == depth
-
-    // SQL and YAML escape a quote by doubling it.
-    is_doubled = is_partner and quote.size == 1 and text.get(mark_at + 1) == mark[0]
-    if is_partner and not is_doubled { return Extent { start, end: mark_at - depth } }
-    end = mark_at + if is_doubled { 2 } else { 1 }
-  }
-
-  Extent { start, end: line_end(text, start) }
-}
-
-// Returns whether the quote at `at`, which seemed to close a value, is more likely a part of it.
-pub fn is_inner_quote(text: [u8], at: Size) -> Bool {
-  shell_quotes.any(it => text[at..].starts_with(it))
-    or (text.get(at + 1) is some(next) and (next.is_letter() or next.is_digit()))
-}
 
 // How far a value without quotes reaches.
 // - `word`: to the next space, as in the middle of a log's line.
@@ -127,8 +20,27 @@ pub fn is_inner_quote(text: [u8], at: Size) -> Bool {
 // - `closer`: the same, or to this bracket or quote, where it looks like the value's last.
 pub type Reach = word | field(u8) | connection | phrase | string(u8) | line | closer(u8)
 
+// `start` is where the value begins.
+pub fn likeliest_reach(text: [u8], name: Name, start: Size, line: Line) -> Reach {
+  if setting_names.is_header(name.word) { return :line }
+  if name.start == line.margin_end { return :phrase }
+  if name.is_quoted(text) { return :field(',') }
+
+  // A JSON string with escapes is read as a line of its own, which has no quote around it.
+  has_sign = not text[name.end..start].trim().is_empty()
+  if has_sign and name.start == line.string_margin_end { return :string(line.open_quote else '\n') }
+
+  match text.get(name.start - 1) {
+    some(quote) if has_sign and quote is '"' | '\'' => :string(quote)
+    some(characters.string_start) if has_sign => :string('\n')
+    some('?' | '&') => :field('&')
+    some(';') => :field(';')
+    else => :word
+  }
+}
+
 // Returns the value without quotes at `start`. `line` has been read up to the setting's name.
-pub fn bare(text: [u8], start: Size, reach: Reach, line: Line) -> Extent {
+pub fn starting_at(text: [u8], start: Size, reach: Reach, line: Line) -> Extent {
   var end = start
   while end < text.size and not ends_value(text, end, reach, line) {
     // A backslash escapes a quote or a space, or continues the value on the next line.
@@ -164,7 +76,7 @@ pub fn shorter_readings(text: [u8], value: Extent, reach: Reach, line: Line) -> 
 
   // A connection string's first field goes on past its entities.
   if bytes.find(';') is some(first) and ends_entity(text, value.start + first) {
-    readings.push(bare(text[..value.end], value.start, :connection, line))
+    readings.push(starting_at(text[..value.end], value.start, :connection, line))
   }
 
   readings
@@ -203,22 +115,16 @@ fn ends_value(text: [u8], at: Size, reach: Reach, line: Line) -> Bool {
     :field(delimiter) => byte == delimiter or (delimiter != ';' and blanks.has(byte))
     :connection => byte == ';' and not ends_entity(text, at)
     :phrase => ends_phrase(text, at, line)
-    :string(quote) => ends_phrase(text, at, line) or (byte == quote and is_closing_quote(text, at))
+    :string(quote) => ends_phrase(text, at, line) or (byte == quote and quotes.is_closing(text, at))
     :line => false
-    :closer(closer) => byte == closer
-      and is_closing_quote(text, at)
-      and not shell_quotes.any(it => text[..at + 1].ends_with(it))
+    :closer(closer) =>
+      byte == closer and quotes.is_closing(text, at) and not quotes.ends_shell_quote(text, at)
   }
 }
 
 fn ends_phrase(text: [u8], at: Size, line: Line) -> Bool {
   blanks.has(text[at])
     and (text[at + 1..].starts_with("# ") or begins_pair(text, at + 1, line.open_quote))
-}
-
-pub fn is_closing_quote(text: [u8], at: Size) -> Bool {
-  next = text.get(at + 1) else return true
-  spaces.has(next) or next is ',' | ';' | ')' | ']' | '}' | '>' | '/'
 }
 
 // The `=` that pads base64 doesn't make a pair.
