@@ -6,19 +6,15 @@ import ./quotes
 import ./setting_names { Name }
 
 const field_delimiters = ascii_set("&;")
-const entity_bytes = ascii_set_where(c => c == '#' or name_bytes.has(c))
-const key_bytes = ascii_set_where(c => c is ' ' | ':' or name_bytes.has(c))
-const entities: List<Text> = ["amp", "lt", "gt", "quot", "apos"]
 
 // How far a value without quotes reaches.
 // - `word`: to the next space, as in the middle of a log's line.
 // - `field`: to the next of the delimiter that came before its name, as in a URL's query.
-// - `connection`: to the next `;` that doesn't end an XML entity.
 // - `phrase`: to the end of its line, or to a comment or another `name=`, as in a settings file.
 // - `string`: the same, or to this quote, which closes the string that the setting begins.
 // - `line`: to the end of its line, as in an HTTP header.
 // - `closer`: the same, or to this bracket or quote, where it looks like the value's last.
-pub type Reach = word | field(u8) | connection | phrase | string(u8) | line | closer(u8)
+pub type Reach = word | field(u8) | phrase | string(u8) | line | closer(u8)
 
 // `start` is where the value begins.
 pub fn likeliest_reach(text: [u8], name: Name, start: Size, line: Line) -> Reach {
@@ -41,29 +37,31 @@ pub fn likeliest_reach(text: [u8], name: Name, start: Size, line: Line) -> Reach
 
 // Returns the value without quotes at `start`. `line` has been read up to the setting's name.
 pub fn starting_at(text: [u8], start: Size, reach: Reach, line: Line) -> Extent {
+  end = find_end(text, start, line, at => ends_reach(text, at, reach, line))
+  var value = text[start..end].trim_end()
+  is_in_list = reach is :string(_) and text.get(end) is some(' ' | '\t')
+  if reach is :word | :field(_) or is_in_list { value = without_closers(value, line) }
+  Extent { start, end: start + value.size }
+}
+
+// Returns the first place that `ends_at` accepts, or else the end of the line or its open string.
+pub fn find_end(text: [u8], start: Size, line: Line, ends_at: fn(Size) -> Bool) -> Size {
   var end = start
-  while end < text.size and not ends_value(text, end, reach, line) {
+  while end < text.size {
+    if line_breaks.has(text[end]) or line.closes_quote(text, end) or ends_at(end) { break }
+
     // A backslash escapes a quote or a space, or continues the value on the next line.
     is_escape = text[end] == '\\' and end + 1 < text.size
     end += if text[end..].starts_with("\\\r\n") { 3 } else if is_escape { 2 } else { 1 }
   }
 
-  var value = text[start..end].trim_end()
-  is_in_list = reach is :string(_) and text.get(end) is some(' ' | '\t')
-  is_last_field = reach is :connection and not value.ends_with(";")
-  if reach is :word | :field(_) or is_in_list or is_last_field {
-    value = without_closers(value, line)
-  }
-
-  Extent { start, end: start + value.size }
+  end
 }
 
 // Returns where a value without quotes may really end: at its first word, as in `token=abc was
 // refused`, or its first field, as in `password=abc&user=ann`.
-pub fn shorter_readings(text: [u8], value: Extent, reach: Reach, line: Line) -> List<Extent> {
+pub fn shorter_readings(text: [u8], value: Extent, line: Line) -> List<Extent> {
   var readings = List<Extent>()
-  if reach is not :word | :phrase | :string(_) { return readings }
-
   bytes = text[value.start..value.end]
   if bytes.find_in(spaces) is some(size) {
     word = without_closers(bytes[..size], line)
@@ -74,46 +72,15 @@ pub fn shorter_readings(text: [u8], value: Extent, reach: Reach, line: Line) -> 
     readings.push(Extent { ..value, end: value.start + size })
   }
 
-  // A connection string's first field goes on past its entities.
-  if bytes.find(';') is some(first) and ends_entity(text, value.start + first) {
-    readings.push(starting_at(text[..value.end], value.start, :connection, line))
-  }
-
   readings
 }
 
-// Returns whether the `;` at `at` ends an entity. XML has five names for those, but a file may
-// declare others, so any other counts unless what follows looks like a connection string's next
-// field.
-fn ends_entity(text: [u8], at: Size) -> Bool {
-  before = text[..at].trim_end_chars(entity_bytes)
-  if not before.ends_with("&") { return false }
-  name = text[before.size..at]
-  match name {
-    ['#', 'x' | 'X', _, ..] => name[2..].all(byte => byte.to_digit(16) is not none)
-    ['#', _, ..] => name[1..].all(byte => byte.is_digit())
-    [first, ..] if first.is_letter() =>
-      entities.any(it => it.bytes == name) or goes_on(text, at + 1)
-    else => false
-  }
-}
-
-fn goes_on(text: [u8], at: Size) -> Bool {
-  next = text.get(at) else return false
-  not spaces.has(next)
-    and next is not '"' | '\'' | '<'
-    and text.get(text.skip(at, key_bytes)) != '='
-}
-
-fn ends_value(text: [u8], at: Size, reach: Reach, line: Line) -> Bool {
+fn ends_reach(text: [u8], at: Size, reach: Reach, line: Line) -> Bool {
   byte = text[at]
-  if line_breaks.has(byte) or line.closes_quote(text, at) { return true }
-
   match reach {
     :word => blanks.has(byte)
     // A connection string's fields may have spaces in them.
     :field(delimiter) => byte == delimiter or (delimiter != ';' and blanks.has(byte))
-    :connection => byte == ';' and not ends_entity(text, at)
     :phrase => ends_phrase(text, at, line)
     :string(quote) => ends_phrase(text, at, line) or (byte == quote and quotes.is_closing(text, at))
     :line => false
@@ -139,7 +106,7 @@ pub fn begins_pair(text: [u8], at: Size, open_quote: u8? = none) -> Bool {
 }
 
 // Leaves out a list's comma, and the brackets that close those before the setting.
-fn without_closers(value: [u8], line: Line) -> [u8] {
+pub fn without_closers(value: [u8], line: Line) -> [u8] {
   var size = value.size, open = line.open_brackets
   if size > 1 and value[size - 1] is ',' | ';' { size -= 1 }
   while size > 1 and open > 0 and value[size - 1] is ')' | ']' | '}' {
