@@ -4,6 +4,47 @@ import ./extents { Extent }
 import ./lines { line_end }
 import ./quotes
 
+const between_items = ascii_set(" \t\r\n,")
+
+// Returns whether a list or an object begins at `at`. A password may begin with a bracket too.
+pub fn open_at(text: [u8], at: Size) -> Bool {
+  text.get(at) is some('[' | '{')
+    and text.get(text.skip(at + 1, blanks)) is some('"' | '\'' | '\\' | '[' | '{' | '\r' | '\n')
+}
+
+// Returns what's between the bracket at `at` and its partner, or else all that follows it.
+pub fn inside(text: [u8], at: Size) -> Extent {
+  var end = at + 1, depth = 1
+  while end < text.size {
+    match text[end] {
+      '[' | '{' => depth += 1
+      ']' | '}' => depth -= 1
+      '"' | '\'' => end = quotes.inside(text, end, text[end..end + 1]).end
+      '\\' => end += 1
+      else => {}
+    }
+
+    if depth == 0 { return Extent { start: at + 1, end }.trimmed(text) }
+    end += 1
+  }
+
+  Extent { start: at + 1, end: text.size }.trimmed(text)
+}
+
+// Returns what's in each of the strings that a list begins with. `list` is inside its brackets.
+pub fn strings_of_list(text: [u8], list: Extent) -> List<Extent> {
+  within = text[..list.end]
+  var strings = List<Extent>(), at = list.start
+  while quotes.starting_at(within, at) is some(quote) {
+    string = quotes.inside(within, at, quote)
+    strings.push(string)
+    if not within[string.end..].starts_with(quote) { break }
+    at = within.skip(string.end + quote.size, between_items)
+  }
+
+  strings
+}
+
 // `value` leaves out any quotes, and `end` is after them.
 pub data Item { value: Extent, end: Size, is_quoted: Bool }
 

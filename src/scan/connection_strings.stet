@@ -5,10 +5,10 @@
 // it has the rest of its word, line or string, and its quotes are hidden with it.
 import ../detect { shortest_followed }
 import ./bare_values { Reach }
+import ./brackets
 import ./characters { blanks, line_breaks, name_bytes, spaces }
 import ./extents { Extent }
 import ./lines { Line }
-import ./nested_values
 import ./quotes
 import ./setting_names { Name }
 
@@ -140,7 +140,7 @@ fn Passwords.next_quoted(
   is_later: Bool,
   line: Line,
 ) -> Quoted? {
-  may_be_object = nested_values.opens_brackets(text, at)
+  may_be_object = brackets.open_at(text, at)
   if (may_be_object and not is_later) or at < (@quoted_to.get(quote) else 0) { return none }
   quoted = find_closer(text, at, quote, line)
   @quoted_to[quote] = quoted.inside.end
@@ -201,7 +201,7 @@ fn Quoted.password(self, text: [u8]) -> [u8] { text[@inside.start..@inside.end] 
 fn Quoted.end(self) -> Size { @inside.end + @quote.closer.size }
 
 fn Quoted.is_object(self, text: [u8]) -> Bool {
-  nested_values.opens_brackets(text, @opener) and @password(text).has(':')
+  brackets.open_at(text, @opener) and @password(text).has(':')
 }
 
 // A password that's long enough to be followed only with its braces is followed along with those.

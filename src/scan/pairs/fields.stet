@@ -1,6 +1,6 @@
 // Pairs the name and the value that one object, YAML item or XML element has in separate fields.
-import ./extents { Extent }
-import ./setting_names
+import ../extents { Extent }
+import ../setting_names
 
 pub type Role = name | key | param_name | value
 

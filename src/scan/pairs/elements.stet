@@ -1,9 +1,9 @@
 // Finds the value of an XML element that has a sensitive name in an attribute or a child element.
-import ./characters { spaces, tag_bytes }
-import ./extents { Extent }
+import ../characters { spaces, tag_bytes }
+import ../extents { Extent }
+import ../lines { line_end }
+import ../quotes
 import ./fields { Fields, Role }
-import ./lines { line_end }
-import ./quotes
 
 const ends_word = ascii_set(" \t\r\n<>")
 const comment = ("<!--", "-->")

@@ -1,10 +1,9 @@
 // Finds the value of an object in braces that has a sensitive name in another field. An object is
 // read from its first such field on, so the text around it needn't be valid, or even JSON.
-import ./brackets { Item }
-import ./characters { blanks, name_bytes, spaces }
-import ./extents { Extent }
+import ../brackets { Item }
+import ../characters { blanks, name_bytes, spaces }
+import ../extents { Extent }
 import ./fields { Fields }
-import ./nested_values
 
 const ends_key = ascii_set(`,[]{}:`)
 const ends_value = ascii_set(`,[]{}`)
@@ -21,9 +20,9 @@ pub fn find(text: [u8]) -> List<Extent> {
     if value.end > value.start {
       found.push(value)
     } else if value.start >= nested_to and text.get(value.start) is some('[' | '{') {
-      inside = nested_values.bracketed(text, value.start)
+      inside = brackets.inside(text, value.start)
       found.push(inside)
-      if text[value.start] == '[' { found.append(nested_values.strings_of_list(text, inside)) }
+      if text[value.start] == '[' { found.append(brackets.strings_of_list(text, inside)) }
       nested_to = inside.end
     }
   }
