@@ -8,7 +8,7 @@ import ./declarations
 import ./directives
 import ./extents { Extent, is_in }
 import ./flags
-import ./lines { Line, line_end }
+import ./lines { Line }
 import ./pairs
 import ./quotes
 import ./setting_names { Name }
@@ -301,19 +301,13 @@ fn start_without_sign(text: [u8], name: Name, at: Size, line: Line) -> Size? {
   if flags.after_backslash(text, name) is not none { return none }
   is_value = quotes.starting_at(text, at) is not none  // WITH PASSWORD 'x'
     or (name.word.starts_with("-") and not text[at..].starts_with("--"))  // --password x
-    or (name.start == line.margin_end and is_last_word(text, at))         // requirepass x
-    or text[line.margin_end..].starts_with("machine ")                    // a line of .netrc
+    or directives.begins_value(text, name, at, line)
   if is_value { at } else { none }
 }
 
 fn is_first_argument(text: [u8], name: Name) -> Bool {
   quote = text.get(name.start - 1) else return false
   quote != masked and text[..name.start - 1].trim_end_chars("\\").trim_end().ends_with("(")
-}
-
-fn is_last_word(text: [u8], at: Size) -> Bool {
-  rest = text[at..line_end(text, at)]
-  not rest.cut_bytes(" # ").0.trim_end().has(' ')
 }
 
 // Returns whether the quote at `start` closes a string, as in `print("Password: ", end)`.
