@@ -18,7 +18,6 @@ import ./pairs/elements
 import ./pairs/mappings
 import ./pairs/objects
 import ./setting_names { Name }
-import ./settings
 import ./xml
 
 const between_pair = ascii_set(" \t\r\n,\\\"'")
@@ -38,10 +37,9 @@ pub fn may_be_xml_name(text: [u8], name: Name) -> Bool {
   is_attribute(text, name.start) or text[name.end..].starts_with("</")
 }
 
-// Returns the `x` of `<entry key="password">x</entry>` or `<name>password</name><value>x</value>`.
-pub fn xml_value_after(text: [u8], name: Name) -> Extent? {
-  closer = name_closers.first_where(tag => text[name.end..].starts_with_no_case_ascii(tag))
-    else return xml.element_text(text, name.end)
+// Returns the value in `<name>password</name><value>x</value>`.
+pub fn next_xml_value(text: [u8], name: Name) -> Extent? {
+  closer = try name_closers.first_where(tag => text[name.end..].starts_with_no_case_ascii(tag))
   xml.wrapped_value(text, name.end + closer.size)
 }
 
@@ -60,5 +58,5 @@ fn is_attribute(text: [u8], start: Size) -> Bool {
 // `outline` is the text with no list or object inside `skipped`.
 pub fn find_in_records(text: [u8], outline: [u8], skipped: [Extent]) -> List<Extent> {
   in_xml = elements.find(text).filter(value => not is_in(skipped, value.start - 1))
-  objects.find(outline) + in_xml + settings.read_values(text, mappings.find_secret_keys(outline))
+  objects.find(outline) + in_xml + mappings.find(text, outline)
 }

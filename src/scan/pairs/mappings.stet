@@ -1,11 +1,28 @@
 // Finds the value of a YAML mapping that has a sensitive name in another field.
+import ../assignments
 import ../characters { blanks, name_bytes }
 import ../extents { Extent }
+import ../lines { Line }
+import ../setting_names
+import ../setting_values { Setting, ValueReader }
 import ../yaml { block_marks, Entry }
 import ./fields { Fields }
 
+// The keys are looked for in the text's `outline`, and their values are read as any setting's are.
+pub fn find(text: [u8], outline: [u8]) -> List<Extent> {
+  var reader = ValueReader(), line = Line(text, 0)
+  for at in find_secret_keys(outline) {
+    name = setting_names.starting_at(text, at) else panic("a name begins there")
+    line.advance(text, at)
+    start = assignments.value_start(text, name, line) else continue
+    reader.read_value(text, Setting { name, start, line })
+  }
+
+  reader.found
+}
+
 // Returns where the key `value` is in each mapping that has a sensitive name, in order.
-pub fn find_secret_keys(text: [u8]) -> List<Size> {
+fn find_secret_keys(text: [u8]) -> List<Size> {
   var all = Fields(), at = 0
   while yaml.next_in_use(text, at) is some(entry) {
     at = entry.end
