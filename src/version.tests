@@ -7,7 +7,7 @@ import ./detect
 
 // The code with the hash on the left finds the same secrets as the version on the right did.
 table version_of(hash: Int) -> Int {
-  2439248010 => 1803068261
+  2695403541 => 1803068261
   else       => hash
 }
 

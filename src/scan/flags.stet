@@ -17,7 +17,7 @@ pub fn find_in_lists(text: [u8]) -> List<Extent> {
   })
 }
 
-fn is_sensitive(text: [u8], item: Extent) -> Bool {
+fn is_sensitive_flag(text: [u8], item: Extent) -> Bool {
   text.get(item.start) == '-'
     and setting_names.starting_at(text, item.start) is some(name)
     and name.word.size == item.end - item.start
@@ -32,7 +32,7 @@ fn find_in_brackets(text: [u8]) -> List<Extent> {
     quote = quotes.starting_at(text, flag.end) else []
     comma = text.skip(flag.end + quote.size, spaces)
     if text.get(comma) != ',' or not begins_item(text[..flag.start], quote) { continue }
-    if not is_sensitive(text, flag) { continue }
+    if not is_sensitive_flag(text, flag) { continue }
 
     at = brackets.skip_gap(text, comma + 1)
     if value_at(text, at, not quote.is_empty()) is some(value) { found.push(value) }
@@ -66,7 +66,7 @@ fn find_in_yaml(text: [u8]) -> List<Extent> {
   while yaml.next(text, at) is some(entry) {
     at = entry.end
     dash = entry.dash else continue
-    if not is_sensitive(text, yaml.scalar(text[..entry.end], entry.start)) { continue }
+    if not is_sensitive_flag(text, yaml.scalar(text[..entry.end], entry.start)) { continue }
     next = yaml.next_in_use(text, at) else break
     if next.is_first or next.dash is none or next.indent != dash { continue }
 

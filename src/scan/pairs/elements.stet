@@ -44,7 +44,7 @@ type Source = own | own_lines | child | value_child
 type Reader {
   open: List<Element> = [],
   runs: List<Run> = [],
-  fields: Fields = Fields(),
+  fields: Fields<Extent> = Fields(),
   own_secrets: List<Extent> = [],
   sections: List<Extent> = [],
 }
@@ -117,8 +117,8 @@ fn Reader.read_opening_tag(edit self, text: [u8], start: Size, before: Extent) -
     if text.get(at) != '=' { continue }
     (value, end) = attribute_value(text, text.skip(at + 1, spaces))
     if role_of(text, name) is some(role) {
-      @fields.add(role, depth, value)
-      if role != :value and fields.is_sensitive(text, value) { has_sensitive_attribute = true }
+      @add_field(role, depth, value)
+      if role != :value and fields.names_secret(text, value) { has_sensitive_attribute = true }
     }
 
     at = text.skip(
@@ -164,6 +164,14 @@ fn attribute_value(text: [u8], at: Size) -> (Extent, Size?) {
   (Extent { start, end: line_end(text[..end], start) }, none)
 }
 
+fn Reader.add_field(edit self, role: Role, depth: Size, content: Extent) {
+  if role is :value {
+    @fields.add_value(depth, content)
+  } else {
+    @fields.add_name(role, depth, content)
+  }
+}
+
 fn Reader.add_text(edit self, text: [u8], run: Extent) {
   has_lines = line_end(text[..run.end], run.start) < run.end
   @add_run(run.trimmed(text), if has_lines { :own_lines } else { :own })
@@ -207,6 +215,6 @@ fn Reader.finish(edit self, text: [u8], element: Element) {
 
   role = role_of(text, element.tag)
   is_plain = runs.size == 1 and runs[0].source is :own | :own_lines
-  if role is some(it) and (it is :value or is_plain) { @fields.add(it, @open.size, content) }
+  if role is some(it) and (it is :value or is_plain) { @add_field(it, @open.size, content) }
   @add_run(content, if role == :value { :value_child } else { :child })
 }

@@ -16,20 +16,29 @@ pub fn role_of(word: [u8]) -> Role? {
 }
 
 // `depth` is that of its object. An object inside another has a greater one.
-data Field { role: Role, depth: Size, content: Extent }
+data Field<T> { role: Role, depth: Size, content: Content<T> }
 
-pub type Fields {
+type Content<T> = name(Extent) | value(T)
+
+// T is what a syntax keeps of a value, until it's known whether that's a secret.
+pub type Fields<T: Plain> {
   // The fields of the objects that are still open, outermost first.
-  open: List<Field> = [],
+  open: List<Field<T>> = [],
   // The values that were in a closed object with a sensitive name.
-  pub readonly secrets: List<Extent> = [],
+  pub readonly secrets: List<T> = [],
 }
 
-pub fn Fields.new() -> Fields { Fields {} }
+pub fn Fields.new<T: Plain>() -> Fields<T> { Fields {} }
 
-// Any deeper objects have to be closed first.
-pub fn Fields.add(edit self, role: Role, depth: Size, content: Extent) {
-  @open.push(Field { role, depth, content })
+// Any deeper objects have to be closed before a field is added.
+pub fn Fields.add_name(edit self, role: Role, depth: Size, name: Extent) {
+  require role != :value
+
+  @open.push(Field { role, depth, content: :name(name) })
+}
+
+pub fn Fields.add_value(edit self, depth: Size, take value: T) {
+  @open.push(Field { role: :value, depth, content: :value(value) })
 }
 
 // Closes the objects at this depth or a greater one.
@@ -43,7 +52,7 @@ pub fn Fields.close(edit self, text: [u8], depth: Size) {
 
 // Fields that have the same name twice are several records with nothing around each, as in a tool's
 // listing. A record then ends where its first field comes again.
-fn add_secrets(edit secrets: List<Extent>, text: [u8], fields: [Field]) {
+fn add_secrets<T: Plain>(edit secrets: List<T>, text: [u8], fields: [Field<T>]) {
   are_several = Role.all.any(role => role != :value and fields.count(it => it.role == role) > 1)
   var start = 0, has_name = false, has_value = false
   for at, field in fields {
@@ -58,14 +67,14 @@ fn add_secrets(edit secrets: List<Extent>, text: [u8], fields: [Field]) {
   if has_value { add_record(edit secrets, text, fields[start..]) }
 }
 
-fn add_record(edit secrets: List<Extent>, text: [u8], fields: [Field]) {
-  if not fields.any(field => field.role != :value and is_sensitive(text, field.content)) { return }
+fn add_record<T: Plain>(edit secrets: List<T>, text: [u8], fields: [Field<T>]) {
+  if not fields.any(field => field.content is :name(name) and names_secret(text, name)) { return }
   for field in fields {
-    if field.role is :value { secrets.push(field.content) }
+    if field.content is :value(value) { secrets.push(value) }
   }
 }
 
-pub fn is_sensitive(text: [u8], name: Extent) -> Bool {
+pub fn names_secret(text: [u8], name: Extent) -> Bool {
   word = text[name.start..name.end].utf8() else panic("a name is made of whole characters")
   setting_names.is_sensitive(word)
 }

@@ -23,7 +23,7 @@ pub fn find(text: [u8], outline: [u8]) -> List<Extent> {
 
 // Returns where the key `value` is in each mapping that has a sensitive name, in order.
 fn find_secret_keys(text: [u8]) -> List<Size> {
-  var all = Fields(), at = 0
+  var all = Fields<Size>(), at = 0
   while yaml.next_in_use(text, at) is some(entry) {
     at = entry.end
     all.close(text, first_closed_column(text, entry))
@@ -33,11 +33,15 @@ fn find_secret_keys(text: [u8]) -> List<Size> {
     // JSON's braces say which object a key is in, and its indentation needn't.
     is_json = key.start > entry.start and text[..entry.start].trim_end().last() is some('{' | ',')
     if is_json { continue }
-    all.add(role, entry.column, if role is :value { key } else { name_in(text, entry, value) })
+    if role is :value {
+      all.add_value(entry.column, key.start)
+    } else {
+      all.add_name(role, entry.column, name_in(text, entry, value))
+    }
   }
 
   all.close(text, 0)
-  all.secrets.map(key => key.start).sorted()
+  all.secrets.sorted()
 }
 
 // Returns the least column of the mappings that end before this line. One that's level with it goes

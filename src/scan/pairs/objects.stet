@@ -8,22 +8,33 @@ import ./fields { Fields }
 const ends_key = ascii_set(`,[]{}:`)
 const ends_value = ascii_set(`,[]{}`)
 
+// A list or an object is known by where its bracket is, and is only read if it's a secret.
+type Value = scalar(Extent) | nested(Size)
+
+fn Value.start(self) -> Size {
+  match self {
+    :scalar(extent) => extent.start
+    :nested(bracket) => bracket
+  }
+}
+
 pub fn find(text: [u8]) -> List<Extent> {
-  var all = Fields()
+  var all = Fields<Value>()
   var parts = search(text, 0, edit all, is_inner: false)
   while parts.pop() is some(part) {
     parts.append(search(text[..part.end], part.start, edit all, is_inner: true))
   }
 
   var found = List<Extent>(), nested_to = 0
-  for value in all.secrets.sorted_by(it => it.start) {
-    if value.end > value.start {
-      found.push(value)
-    } else if value.start >= nested_to and text.get(value.start) is some('[' | '{') {
-      inside = brackets.inside(text, value.start)
-      found.push(inside)
-      if text[value.start] == '[' { found.append(brackets.strings_of_list(text, inside)) }
-      nested_to = inside.end
+  for value in all.secrets.sorted_by(it => it.start()) {
+    match value {
+      :scalar(extent) => found.push(extent)
+      :nested(bracket) => if bracket >= nested_to {
+        inside = brackets.inside(text, bracket)
+        found.push(inside)
+        if text[bracket] == '[' { found.append(brackets.strings_of_list(text, inside)) }
+        nested_to = inside.end
+      }
     }
   }
 
@@ -32,7 +43,7 @@ pub fn find(text: [u8]) -> List<Extent> {
 
 // Returns the strings and comments that it passed over, which are then searched as inner parts. No
 // comment is skipped in those, or a line of many would be read again for each.
-fn search(text: [u8], from: Size, edit all: Fields, is_inner: Bool) -> List<Extent> {
+fn search(text: [u8], from: Size, edit all: Fields<Value>, is_inner: Bool) -> List<Extent> {
   var reader = Reader { at: from, is_inner }
   while text[reader.at..].find(':') is some(offset) {
     colon = reader.at + offset
@@ -71,9 +82,8 @@ type Reader {
   passed_over: List<Extent> = [],
 }
 
-// Reads up to the end of the object that `at` is in, or to whatever can't be a part of it. A list
-// or an object is added as an empty value at its bracket.
-fn Reader.read(edit self, text: [u8], edit all: Fields) {
+// Reads up to the end of the object that `at` is in, or to whatever can't be a part of it.
+fn Reader.read(edit self, text: [u8], edit all: Fields<Value>) {
   var depth = 1, key: Extent? = none
   while depth > 0 and @next(text) is some(byte) {
     role = fields.role_of(if key is some(it) { text[it.start..it.end] } else { [] })
@@ -82,7 +92,7 @@ fn Reader.read(edit self, text: [u8], edit all: Fields) {
     match byte {
       ',' => continue
       '[' | '{' => {
-        if role == :value { all.add(:value, depth, Extent { start, end: start }) }
+        if role == :value { all.add_value(depth, :nested(start)) }
         depth += 1
         continue
       }
@@ -92,7 +102,12 @@ fn Reader.read(edit self, text: [u8], edit all: Fields) {
       }
       else => {
         item = brackets.item(text, start, if has_key { ends_value } else { ends_key })
-        if role is some(it) { all.add(it, depth, item.value) }
+        match role {
+          some(:value) => all.add_value(depth, :scalar(item.value))
+          some(other) => all.add_name(other, depth, item.value)
+          none => {}
+        }
+
         if not @pass(text, item) { return }
         if not has_key and @next(text) == ':' {
           key = item.value
