@@ -7,8 +7,8 @@ import ./detect
 
 // The code with the hash on the left finds the same secrets as the version on the right did.
 table version_of(hash: Int) -> Int {
-  2695403541 => 1803068261
-  else       => hash
+  803967125 => 1803068261
+  else      => hash
 }
 
 const detect_source: Str = embed "detect.stet"

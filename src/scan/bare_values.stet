@@ -47,9 +47,8 @@ pub fn starting_at(text: [u8], start: Size, reach: Reach, line: Line) -> Extent 
 // Returns the first place that `ends_at` accepts, or else the end of the line or its open string.
 pub fn find_end(text: [u8], start: Size, line: Line, ends_at: fn(Size) -> Bool) -> Size {
   var end = start
-  while end < text.size {
-    if line_breaks.has(text[end]) or line.closes_quote(text, end) or ends_at(end) { break }
-
+  while end < text.size
+      and not (line_breaks.has(text[end]) or line.closes_quote(text, end) or ends_at(end)) {
     // A backslash escapes a quote or a space, or continues the value on the next line.
     is_escape = text[end] == '\\' and end + 1 < text.size
     end += if text[end..].starts_with("\\\r\n") { 3 } else if is_escape { 2 } else { 1 }

@@ -4,8 +4,6 @@ import ./characters { spaces }
 
 pub data Extent { start: Size, end: Size }
 
-pub fn Extent.is_empty(self) -> Bool { @start >= @end }
-
 pub fn Extent.trimmed(self, text: [u8]) -> Extent {
   start = text[..@end].skip(@start, spaces)
   Extent { start, end: start + text[start..@end].trim_end().size }

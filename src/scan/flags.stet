@@ -1,4 +1,5 @@
 // Finds a sensitive flag's value where it's the next item of a list, or on a continued line.
+import ../spans { Span }
 import ./bare_values
 import ./brackets
 import ./characters { blanks, name_bytes, spaces, string_start }
@@ -11,9 +12,9 @@ import ./yaml
 const ends_item = ascii_set(",]")
 const margin = ascii_set_where(c => c == string_start or blanks.has(c))
 
-pub fn find_in_lists(text: [u8]) -> List<Extent> {
-  (find_in_brackets(text) + find_in_yaml(text)).filter(value => {
-    not text[value.start..].starts_with("--")
+pub fn find_in_lists(text: [u8]) -> List<Span> {
+  (find_in_brackets(text) + find_in_yaml(text)).filter_map(value => {
+    if text[value.start..].starts_with("--") { none } else { value.span() }
   })
 }
 

@@ -1,5 +1,6 @@
 // Reads a sensitive setting's value, once it's known where that begins. Where it may be read in
 // several ways, each of them is found.
+import ../spans { Span }
 import ./bare_values { Reach }
 import ./brackets
 import ./connection_strings { Passwords }
@@ -12,13 +13,13 @@ import ./yaml
 const schemes: List<Text> = ["bearer ", "basic ", "token ", "negotiate "]
 
 // `start` is where the value begins, and `line` hasn't been read past that.
-pub data Setting { name: Name, start: Size, line: Line }
+pub data Setting { name: Name, start: Size, line: read Line }
 
 // A name inside a value has its own value found too, since that may reach further, or be repeated
 // elsewhere. But to read the same bytes again for each such name would take quadratic time, so a
 // reader keeps how far it has read each kind of value.
 pub type ValueReader {
-  pub readonly found: List<Extent> = [],
+  pub readonly found: List<Span> = [],
   bare_to: Map<Reach, Size> = Map(),
   nested_to: Size = 0,
   block_to: Size = 0,
@@ -27,9 +28,8 @@ pub type ValueReader {
 
 pub fn ValueReader.new() -> ValueReader { ValueReader {} }
 
-// Reads a value of any kind.
-pub fn ValueReader.read_value(edit self, text: [u8], take setting: Setting) {
-  setting.line.advance(text, setting.start)
+// Reads a value of any kind. Its line has been read right up to it.
+pub fn ValueReader.read_value(edit self, text: [u8], setting: Setting) {
   Setting { name, start, line } = setting
   password = @passwords.read_at(text, name, start, line)
   for value in password.values { @add(text, name, value) }
@@ -61,7 +61,9 @@ pub fn ValueReader.read_declared(edit self, text: [u8], setting: Setting) {
       and not text[quotes.inside(text, setting.start, quote).end..].starts_with(quote) {
     @read_unquoted(text, setting)
   } else {
-    @read_value(text, setting)
+    var line = copy setting.line
+    line.advance(text, setting.start)
+    @read_value(text, Setting { ..setting, line })
   }
 }
 
@@ -130,19 +132,19 @@ fn ValueReader.add_bare(edit self, text: [u8], setting: Setting, value: Extent, 
 
 fn ValueReader.add(edit self, text: [u8], name: Name, value: Extent) {
   secret = if setting_names.is_header(name.word) { without_scheme(text, value) } else { value }
-  if not secret.is_empty() { @found.push(secret) }
+  if secret.span() is some(span) { @found.push(span) }
 }
 
 // Returns whether `at` comes before the end of the last list, object or element that was read.
 pub fn ValueReader.is_in_nested(self, at: Size) -> Bool { at < @nested_to }
 
 pub fn ValueReader.add_nested(edit self, value: Extent) {
-  if not value.is_empty() { @found.push(value) }
+  if value.span() is some(span) { @found.push(span) }
   @nested_to = value.end
 }
 
 fn ValueReader.add_block(edit self, block: Extent) {
-  if not block.is_empty() { @found.push(block) }
+  if block.span() is some(span) { @found.push(span) }
   @block_to = block.end
 }
 

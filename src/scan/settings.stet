@@ -19,11 +19,9 @@ pub fn find(text: [u8]) -> List<Span> { find_outside(text, []) }
 
 // Leaves out the values that begin in any of `skipped`, which are in order.
 pub fn find_outside(text: [u8], skipped: [Extent]) -> List<Span> {
+  after_names = find_after_names(text, skipped)
   outline = without_punctuation(text, skipped)
-  values = find_after_names(text, skipped)
-    + flags.find_in_lists(outline)
-    + pairs.find_in_records(text, outline, skipped)
-  values.filter_map(value => value.span())
+  after_names + flags.find_in_lists(outline) + pairs.find_in_records(text, outline, skipped)
 }
 
 // Leaves no list or object inside `strings`, though one of them may still be a name.
@@ -40,14 +38,14 @@ fn without_punctuation(text: [u8], strings: [Extent]) -> List<u8> {
 
 // A reader passes over a setting inside a value of the same kind, which then isn't followed. So the
 // indirect values have a reader of their own, and `SetEnv DB_PASSWORD a,token=x` has both found.
-fn find_after_names(text: [u8], skipped: [Extent]) -> List<Extent> {
+fn find_after_names(text: [u8], skipped: [Extent]) -> List<Span> {
   var direct = ValueReader(), indirect = ValueReader()
   var line = Line(text, 0), previous = Name { word: "", start: 0, end: 0 }
   while setting_names.next(text, previous.end) is some(name) {
     line.advance(text, name.start)
     read_element(edit direct, text, name, skipped)
-    read_direct(edit direct, text, previous, name, line, skipped)
     read_indirect(edit indirect, text, name, line, skipped)
+    read_direct(edit direct, text, previous, name, edit line, skipped)
     previous = name
   }
 
@@ -65,13 +63,13 @@ fn read_element(edit reader: ValueReader, text: [u8], name: Name, skipped: [Exte
   }
 }
 
-// Reads a value that's just after its name and any sign.
+// Reads a value that's just after its name and any sign, and moves `line` on to it.
 fn read_direct(
   edit reader: ValueReader,
   text: [u8],
   previous: Name,
   name: Name,
-  line: Line,
+  edit line: Line,
   skipped: [Extent],
 ) {
   start = assignments.value_start(text, name, line) else return
@@ -79,6 +77,7 @@ fn read_direct(
   if name.sets_secret(text, start)
       or pairs.are_neighbors(text, previous, name)
       or setting_names.is_spaced_key(text, previous, name) {
+    line.advance(text, start)
     reader.read_value(text, Setting { name, start, line })
   }
 }

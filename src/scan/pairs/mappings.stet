@@ -1,4 +1,5 @@
 // Finds the value of a YAML mapping that has a sensitive name in another field.
+import ../../spans { Span }
 import ../assignments
 import ../characters { blanks, name_bytes }
 import ../extents { Extent }
@@ -9,12 +10,13 @@ import ../yaml { block_marks, Entry }
 import ./fields { Fields }
 
 // The keys are looked for in the text's `outline`, and their values are read as any setting's are.
-pub fn find(text: [u8], outline: [u8]) -> List<Extent> {
+pub fn find(text: [u8], outline: [u8]) -> List<Span> {
   var reader = ValueReader(), line = Line(text, 0)
   for at in find_secret_keys(outline) {
     name = setting_names.starting_at(text, at) else panic("a name begins there")
     line.advance(text, at)
     start = assignments.value_start(text, name, line) else continue
+    line.advance(text, start)
     reader.read_value(text, Setting { name, start, line })
   }
 
