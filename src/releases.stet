@@ -4,10 +4,10 @@ import json { Json }
 import logging
 import server/http { Created, Reply, Request, Response, SignedIn }
 import server/verbs { Verbs }
-import ./access { Viewer }
+import ./access
 import ./detect { Known }
 import ./scan/lexicon { Lexicon }
-import ./scan/terms { Terms }
+import ./scrubber
 import ./shown
 import ./stand_ins { StandIn }
 import ./state { database, Release, State }
@@ -53,7 +53,11 @@ fn release(caller: SignedIn<Text>, request: Request, id: Str, name: Str) -> Resp
   // term that's listed meanwhile wins in each copy, as any later one does.
   has_term = database.read(request, state => {
     value = as_text(access.value_of(state, officer, id, stand_in))
-    shown.has_term(value, listed_terms(state, officer))
+    terms = scrubber.listed_terms(state, row => {
+      Text(access.reveal_row(officer, row) else panic("an officer may read any row"))
+    })
+
+    shown.has_term(value, Known { secrets: Lexicon([]), terms })
   })
 
   response = database.write(request, caller, (state, tx) => {
@@ -77,14 +81,6 @@ fn release(caller: SignedIn<Text>, request: Request, id: Str, name: Str) -> Resp
   }
 
   response
-}
-
-fn listed_terms(state: State, officer: Viewer) -> Known {
-  listed = state.terms.all().values().map(row => {
-    Text(access.reveal_row(officer, row) else panic("an officer may read any row"))
-  })
-
-  Known { secrets: Lexicon([]), terms: Terms(listed) }
 }
 
 fn withdraw(caller: SignedIn<Text>, request: Request, id: Str, name: Str) -> Response {

@@ -9,7 +9,7 @@ import ./scan/lexicon { Lexicon }
 import ./scan/terms { Terms }
 import ./shown { Shown }
 import ./stand_ins { Entry, StandIns }
-import ./state { Attachment, confidential, FileKey, RemovedFile, State }
+import ./state { Attachment, confidential, FileKey, RemovedFile, State, Term }
 
 pub type Scrubber {
   known: Known,
@@ -121,8 +121,12 @@ fn load_terms(state: State) -> Terms {
   claim has_listed(result, state)
 
   reader = private_rows.read_as(confidential)
-  rows = state.terms.all().values()
-  Terms(rows.map(term => Text(term.read(reader) else panic("terms are confidential"))))
+  listed_terms(state, row => Text(row.read(reader) else panic("terms are confidential")))
+}
+
+// The caller unlocks each row, so this gives nobody a term that they couldn't read already.
+pub inline fn listed_terms(state: State, unlock: fn(Private<Term>) -> Text) -> Terms {
+  Terms(state.terms.all().values().map(unlock))
 }
 
 // Whether these have the secrets that were saved with each of the ticket's files, apart from those
@@ -152,60 +156,58 @@ spec fn saved_secrets(state: State, key: FileKey) -> [List<u8>] {
 fn load_secrets(state: State, ticket: Str) -> Lexicon {
   claim has_saved(result, state, ticket) and has_saved_of_removed(result, state, ticket)
 
-  files = state.attachments.all().under(ticket).to_list()
+  attached = state.attachments.all().under(ticket).to_list()
+  removed = state.removed_files.all().under(ticket).to_list()
+  files = attached.map(((key, file)) => (copy key, Source.of_attached(file)))
+    + removed.map(((key, file)) => (copy key, Source.of_removed(file)))
   var secrets = List<List<u8>>()
-  for done, (key, file) in files {
+  for done, (key, source) in files {
     invariant every earlier in files[..done] {
-      if earlier.1.has_current_secrets() {
+      if earlier.1 is :saved {
         saved_secrets(state, earlier.0).all(secret => secrets.has(secret))
       }
     }
 
-    secrets.append(secrets_of(state, key, file))
+    secrets.append(secrets_of(state, key, source))
   }
 
-  secrets.append(secrets_of_removed(state, ticket))
   Lexicon(secrets)
 }
 
-fn secrets_of_removed(state: State, ticket: Str) -> List<List<u8>> {
-  claim every id: Text {
-    if state.removed_files.row((ticket, id)) is some(file) and file.last_scan is none {
-      saved_secrets(state, (ticket, id)).all(secret => result.has(secret))
-    }
-  }
+// Where a file's secrets are to be had.
+type Source = saved | new_scan(read Attachment) | last_scan(read Private<PackedSecrets>)
 
-  files = state.removed_files.all().under(ticket).to_list()
-  var secrets = List<List<u8>>()
-  for done, (key, file) in files {
-    invariant every earlier in files[..done] {
-      if earlier.1.last_scan is none {
-        saved_secrets(state, earlier.0).all(secret => secrets.has(secret))
-      }
-    }
+fn Source.of_attached(file: Attachment) -> Source {
+  claim if file.has_current_secrets() { result is :saved }
 
-    secrets.append(secrets_left_by(state, key, file))
-  }
-
-  secrets
+  if file.has_current_secrets() { :saved } else { :new_scan(file) }
 }
 
-fn secrets_of(state: State, key: FileKey, file: Attachment) -> List<List<u8>> {
-  claim if file.has_current_secrets() { result == saved_secrets(state, key) }
+fn Source.of_removed(file: RemovedFile) -> Source {
+  claim if file.last_scan is none { result is :saved }
 
-  if file.has_current_secrets() { return load_saved(state, key) }
+  if file.last_scan is some(scan) { :last_scan(scan) } else { :saved }
+}
+
+fn secrets_of(state: State, key: FileKey, source: Source) -> List<List<u8>> {
+  claim if source is :saved { result == saved_secrets(state, key) }
+
+  match source {
+    :saved => load_saved(state, key)
+    :new_scan(file) => scan_again(state, key, file)
+    :last_scan(scan) => {
+      packed = scan.read(private_rows.read_as(confidential)) else panic("secrets are confidential")
+      packed.unpack()
+    }
+  }
+}
+
+fn scan_again(state: State, key: FileKey, file: Attachment) -> List<List<u8>> {
   name =
     file.name.read(private_rows.read_as(file.name.owner)) else panic("its owner may read a row")
   row = state.originals.get(key) else panic("an attachment has its original")
   original = row.read(private_rows.read_as(confidential)) else panic("originals are confidential")
   detect.secrets_of_file(name, original) catch _ { panic("no limit was given") }
-}
-
-fn secrets_left_by(state: State, key: FileKey, file: RemovedFile) -> List<List<u8>> {
-  claim if file.last_scan is none { result == saved_secrets(state, key) }
-
-  scan = file.last_scan else return load_saved(state, key)
-  (scan.read(private_rows.read_as(confidential)) else panic("secrets are confidential")).unpack()
 }
 
 fn load_saved(state: State, key: FileKey) -> List<List<u8>> {
@@ -220,7 +222,7 @@ fn load_saved(state: State, key: FileKey) -> List<List<u8>> {
 pub fn last_scan(state: State, key: FileKey) -> Private<PackedSecrets>? {
   file = try state.attachments.get(key)
   if file.has_current_secrets() { return none }
-  Private(confidential, PackedSecrets(secrets_of(state, key, file)))
+  Private(confidential, PackedSecrets(scan_again(state, key, file)))
 }
 
 // Whether `bytes` are `text` with a stand-in in place of all that's to be hidden.

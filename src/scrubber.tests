@@ -3,7 +3,6 @@ import unicode
 import ./scan/json_strings
 import ./scan/unescaped { Unescaped }
 import ./spans { Span }
-import ./state { Attachment, Term }
 
 // Returns a Scrubber for a new ticket that has this file, with two terms listed.
 fn ticket_with(file: Str) -> Scrubber {
