@@ -9,7 +9,7 @@ import ./access
 import ./copies
 import ./detect
 import ./readable
-import ./state { Attachment, confidential, database, max_file_size, State }
+import ./state { Attachment, confidential, database, max_file_size, secrets_not_saved, State }
 import ./tickets
 
 pub fn add_routes(edit router: http.Router<Text>) {
@@ -63,7 +63,7 @@ fn attach(
       size: body.bytes.size,
       is_text,
       attached_at: tx.now,
-      scanned_by: if secrets is none { 0 } else { detect.version },
+      scanned_by: if secrets is none { secrets_not_saved } else { detect.version },
     }
 
     state.attachments.insert((id, file_id), file)

@@ -3,6 +3,7 @@ import unicode
 import ./scan/json_strings
 import ./scan/unescaped { Unescaped }
 import ./spans { Span }
+import ./state { scanners_unknown, secrets_not_saved }
 
 // Returns a Scrubber for a new ticket that has this file, with two terms listed.
 fn ticket_with(file: Str) -> Scrubber {
@@ -447,25 +448,54 @@ test "a harmless address shows no secret that the scanners find, with or without
 
 // Files that earlier releases stored
 
-// Stores a file in the ticket "t" as the first release did, with the secrets that it found.
-fn store_old_file(edit state: State, id: Str, file: Str, found: [Str]) {
-  key: (Text, Text) = ("t", id)
-  name = Private<Text>("eve", "a.log")
-  attachment = Attachment { name, size: file.size, is_text: true, attached_at: Moment.epoch() }
-  state.attachments.put(key, attachment)
-  state.originals.put(key, Private(confidential, copy file.bytes))
-  state.secrets.put(key, Private(confidential, found.map(secret => copy secret.bytes)))
+// The values that `detect.version` has had, named for what that release couldn't do yet.
+const before_mysql_addresses = 1
+const before_showing_values = 3642395105
+const before_spaced_calls = 3371223964
+
+// `saved` has the secrets that were found in it then.
+data StoredFile {
+  text: Text,
+  name: Text = "a.log",
+  scanned_by: Int = scanners_unknown,
+  saved: List<Text> = [],
+}
+
+const first_file: FileKey = ("t", "0")
+
+// Returns a State whose ticket "t" has these files, and has given stand-ins to these values.
+fn state_with(files: [StoredFile], given: List<Entry> = []) -> State {
+  var state = State {}
+  for at, file in files {
+    key: FileKey = ("t", "{at}")
+    state.attachments.put(key, Attachment {
+      name: Private<Text>("eve", file.name),
+      size: file.text.size,
+      is_text: true,
+      attached_at: Moment.epoch(),
+      scanned_by: file.scanned_by,
+    })
+
+    state.originals.put(key, Private(confidential, copy file.text.bytes))
+    state.secrets.put(key, Private(confidential, file.saved.map(secret => copy secret.bytes)))
+  }
+
+  if not given.is_empty() {
+    state.stand_ins.put(("t", 0), Private<List<Entry>>(confidential, given))
+  }
+
+  state
 }
 
 test "an old JSON log's secrets are hidden throughout its ticket, and old stand-ins stay" {
   log = `{"log":"DB_PASSWORD=[REDACTED]\n","more":"config:\ntoken=Zq81kfw2"}`
-  var state = State {}
-  store_old_file(edit state, "a", log, [`[REDACTED]\n`])
-  store_old_file(edit state, "b", "pin=123456", ["123456"])
+  files = [
+    StoredFile { text: log, saved: [`[REDACTED]\n`] },
+    StoredFile { text: "pin=123456", saved: ["123456"] },
+  ]
   given = [`[REDACTED]\n`, "123456"].map(value => Entry { value: copy value.bytes, kind: :secret })
-  state.stand_ins.put(("t", 0), Private<List<Entry>>(confidential, given))
 
-  var ticket = Scrubber.load(state, "t")
+  var ticket = Scrubber.load(state_with(files, given), "t")
   expect ticket.copy_of(`[REDACTED] Zq81kfw2 123456`) == "[SECRET-3] [SECRET-4] [SECRET-2]"
   expect ticket.copy_of(log)
     == `{"log":"DB_PASSWORD=[SECRET-3]\n","more":"config:\ntoken=[SECRET-4]"}`
@@ -480,8 +510,7 @@ test "an old JSON log gets the copy that a new one gets, whatever secrets were s
   fragments = syntax.split('~').list()
   lines = "\n" + mix.map(at => fragments[at]).join("")
   log = frame.before + spelled(lines, style) + frame.after
-  var state = State {}
-  store_old_file(edit state, "a", log, ["two words"])
+  var state = state_with([StoredFile { text: log, saved: ["two words"] }])
   for term in ["Müller", "nina"] { state.terms.put(term, Private<Term>(confidential, term)) }
 
   var old_ticket = Scrubber.load(state, "t"), new_ticket = ticket_with(log)
@@ -489,33 +518,33 @@ test "an old JSON log gets the copy that a new one gets, whatever secrets were s
 }
 
 test "a secret that other scanners missed is followed, though its file was stored then" {
-  file = each(`{"log":"requirepass hunter2=\n"}`, "a;pwd= hunter2=;b", "pwd=hunter2=")
-  var state = State {}
-  store_old_file(edit state, "a", file, [])
-  version = each(0, detect.version - 1, detect.version + 1)
-  _ = state.attachments.update(("t", "a"), it => it.scanned_by = version)
-  var ticket = Scrubber.load(state, "t")
+  text = each(`{"log":"requirepass hunter2=\n"}`, "a;pwd= hunter2=;b", "pwd=hunter2=")
+  scanned_by = each(scanners_unknown, secrets_not_saved, detect.version - 1, detect.version + 1)
+  var ticket = Scrubber.load(state_with([StoredFile { text, scanned_by }]), "t")
   expect ticket.copy_of("tried hunter2=") == "tried [SECRET-1]"
 }
 
 // The saved secret isn't in the file, so it's followed only if the file isn't scanned again.
+fn is_scanned_again(scanned_by: Int) -> Bool {
+  file = StoredFile { text: "nothing", scanned_by, saved: ["[REDACTED]"] }
+  var ticket = Scrubber.load(state_with([file]), "t")
+  ticket.copy_of("tried [REDACTED]") != "tried [SECRET-1]"
+}
+
 test "a file is scanned again just if other scanners stored it" {
-  var state = State {}
-  store_old_file(edit state, "a", "nothing", ["[REDACTED]"])
-  version = each(3642395105, 3371223964, detect.version)
-  _ = state.attachments.update(("t", "a"), it => it.scanned_by = version)
-  var ticket = Scrubber.load(state, "t")
-  expect (ticket.copy_of("[REDACTED]") == "[SECRET-1]") == (version == detect.version)
+  version = each(before_showing_values, before_spaced_calls, detect.version)
+  expect is_scanned_again(version) == (version != detect.version)
+}
+
+// Once the scanners find other secrets, this number belongs in the test above.
+test "a file that was stored before the scanners were tidied isn't scanned again" {
+  before_tidy = 1803068261
+  expect not is_scanned_again(before_tidy)
 }
 
 test "a MySQL password is followed from a file that was stored before those were found" {
   files = ["DSN=app:[REDACTED]@tcp(db:3306)/shop", "tried [REDACTED]"]
-  var state = State {}
-  for at, file in files {
-    store_old_file(edit state, "{at}", file, [])
-    _ = state.attachments.update(("t", "{at}"), it => it.scanned_by = 1)
-  }
-
+  state = state_with(files.map(text => StoredFile { text, scanned_by: before_mysql_addresses }))
   var ticket = Scrubber.load(state, "t")
   expect files.map(file => ticket.copy_of(file))
     == ["DSN=app:[SECRET-1]@tcp(db:3306)/shop", "tried [SECRET-1]"]
@@ -523,42 +552,31 @@ test "a MySQL password is followed from a file that was stored before those were
 
 test "a password that the last release missed gets a stand-in after those that it gave out" {
   files = ["define( 'DB_PASSWORD', '[REDACTED]' );", "10.0.0.1 tried [REDACTED]"]
-  var state = State {}
-  for at, file in files {
-    store_old_file(edit state, "{at}", file, [])
-    _ = state.attachments.update(("t", "{at}"), it => it.scanned_by = 3371223964)
-  }
-
-  given = Entry { value: copy "10.0.0.1".bytes, kind: :ip }
-  state.stand_ins.put(("t", 0), Private<List<Entry>>(confidential, [given]))
+  state = state_with(files.map(text => StoredFile { text, scanned_by: before_spaced_calls }), [
+    Entry { value: copy "10.0.0.1".bytes, kind: :ip },
+  ])
   var ticket = Scrubber.load(state, "t")
   expect files.map(file => ticket.copy_of(file))
     == ["define( 'DB_PASSWORD', '[SECRET-2]' );", "[IP-1] tried [SECRET-2]"]
 }
 
 test "an old file's name has its secrets followed, even if the file isn't text" {
-  var state = State {}
-  store_old_file(edit state, "a", each("text", "\u{0}"), [])
-  name = Private<Text>("eve", `["a\ntoken=[REDACTED]"]`)
-  _ = state.attachments.update(("t", "a"), file => file.name = name)
-  var ticket = Scrubber.load(state, "t")
+  file = StoredFile { text: each("text", "\u{0}"), name: `["a\ntoken=[REDACTED]"]` }
+  var ticket = Scrubber.load(state_with([file]), "t")
   expect ticket.copy_of("tried [REDACTED]") == "tried [SECRET-1]"
 }
 
 // Removed files
 
 test "a removed file's secrets are followed as before, whichever scanners it was stored under" {
-  file = `{"log":"requirepass hunter2=\n"}`
-  (version, saved) = each((detect.version, ["hunter2=", "123456"]), (0, ["mistaken", "hunter"]))
-  var state = State {}
-  store_old_file(edit state, "a", file, saved)
-  _ = state.attachments.update(("t", "a"), it => {
-    it.scanned_by = version
-    it.name = Private<Text>("eve", "pin=123456")
-  })
-
-  state.remove_file(("t", "a"), last_scan(state, ("t", "a")))
-  expect not state.originals.has(("t", "a"))
+  file = StoredFile { text: `{"log":"requirepass hunter2=\n"}`, name: "pin=123456" }
+  stored = each(
+    StoredFile { ..file, scanned_by: detect.version, saved: ["hunter2=", "123456"] },
+    StoredFile { ..file, saved: ["mistaken", "hunter"] },
+  )
+  var state = state_with([stored])
+  state.remove_file(first_file, last_scan(state, first_file))
+  expect not state.originals.has(first_file)
   var ticket = Scrubber.load(state, "t"), other = Scrubber.load(state, "t1")
   expect ticket.copy_of("mistaken hunter2= 123456") == "mistaken [SECRET-1] [SECRET-2]"
   expect other.copy_of("mistaken hunter2= 123456") == "mistaken hunter2= 123456"
@@ -573,15 +591,16 @@ test "removing any file changes no other's copy" (
   fragments = syntax.split('~').list()
   lines = "\n" + mix.map(at => fragments[at]).join("")
   log = frame.before + spelled(lines, style) + frame.after
-  var state = State {}
-  store_old_file(edit state, "a", log, ["two words"])
-  if is_current {
-    _ = state.attachments.update(("t", "a"), it => it.scanned_by = detect.version)
-    state.secrets.put(("t", "a"), Private(confidential, detect.secrets_to_follow(log)))
+  stored = if is_current {
+    saved = detect.secrets_to_follow(log).map(secret => secret.utf8_lossy())
+    StoredFile { text: log, scanned_by: detect.version, saved }
+  } else {
+    StoredFile { text: log, saved: ["two words"] }
   }
 
+  var state = state_with([stored])
   var before = Scrubber.load(state, "t")
-  state.remove_file(("t", "a"), last_scan(state, ("t", "a")))
+  state.remove_file(first_file, last_scan(state, first_file))
   var after = Scrubber.load(state, "t")
   for file in [log, lines, fragments.join(" ")] {
     expect after.copy_of(file) == before.copy_of(file)

@@ -28,15 +28,19 @@ pub TicketIndexes is store.Indexes<Text, Ticket> {
   fn add_keys(edit self, _id: Text, ticket: Ticket) { @owner.add(ticket.owner) }
 }
 
+// An attachment's `scanned_by` is one of these two if no `detect.version` applies. Earlier releases
+// wrote the first in both cases.
+pub const scanners_unknown = 0
+pub const secrets_not_saved = -1
+
 // A name can hold an address too, so it's private to the employee who chose it.
 pub data Attachment {
   name: Private<Text>,
   size: Size,
   is_text: Bool,
   attached_at: Moment,
-  // The `detect.version` that found the secrets which were saved with it, or 0 if they can't be
-  // relied on.
-  scanned_by: Int = 0,
+  // The `detect.version` that found the secrets which were saved with it.
+  scanned_by: Int = scanners_unknown,
 }
 
 pub Attachment is store.Row { removed = ["escapes_were_read", "lines_were_read"] }
