@@ -60,18 +60,73 @@ test "a short secret is followed only with the codes that are beside it" {
     == ["\u{1b}[31m123\u{1b}[m"]
 }
 
-const syntax =
-  "password~Cookie~value~--token~=~:~\"~'~\\~ ~\n~\r~[~]~\{~<~>~</~<![CDATA[~|~- ~://~@"
-    + "~%40~%~a.b~é~10.0.0.1~::~1~.~Bearer ~Basic ~-----BEGIN PRIVATE KEY-----~\u{1b}[0m~\u{feff}"
-    + "~export ~&~;~,~}~(~ #~/*~\n- value:~\n  name: pw~\"key\":\"pw\",~<value>~</value>~<a key=~<!--"
-    + "~-->~]]>~;pw=~&quot;~SetEnv pw ~login a ~Private-Lines: 1~Private-MAC:"
+const syntax_pieces: List<Text> = [
+  "password",
+  "Cookie",
+  "value",
+  "--token",
+  "=",
+  ":",
+  "\"",
+  "'",
+  "\\",
+  " ",
+  "\n",
+  "\r",
+  "[",
+  "]",
+  "\{",
+  "<",
+  ">",
+  "</",
+  "<![CDATA[",
+  "|",
+  "- ",
+  "://",
+  "@",
+  "%40",
+  "%",
+  "a.b",
+  "é",
+  "10.0.0.1",
+  "::",
+  "1",
+  ".",
+  "Bearer ",
+  "Basic ",
+  "-----BEGIN PRIVATE KEY-----",
+  "\u{1b}[0m",
+  "\u{feff}",
+  "export ",
+  "&",
+  ";",
+  ",",
+  "}",
+  "(",
+  " #",
+  "/*",
+  "\n- value:",
+  "\n  name: pw",
+  "\"key\":\"pw\",",
+  "<value>",
+  "</value>",
+  "<a key=",
+  "<!--",
+  "-->",
+  "]]>",
+  ";pw=",
+  "&quot;",
+  "SetEnv pw ",
+  "login a ",
+  "Private-Lines: 1",
+  "Private-MAC:",
+]
 
-type Fragment = Int where 0 <= it < 59
+type SyntaxPiece = Int where 0 <= it < syntax_pieces.size
 
 // `marked` panics if a span is outside the text, or cuts a character in two.
-test "no mix of syntax breaks a scanner, or hides the address after it" (mix: List<Fragment>) {
-  fragments = syntax.split('~').list()
-  text = mix.map(at => fragments[at]).join("") + " ann@example.com"
+test "no mix of syntax breaks a scanner, or hides the address after it" (mix: List<SyntaxPiece>) {
+  text = mix.map(at => syntax_pieces[at]).join("") + " ann@example.com"
   expect find(text).any(span => span.start <= text.size - 15 and span.end == text.size)
   _ = mark(text[..text.size - 16])
 }
@@ -196,16 +251,48 @@ fn expect_extent(shape: Str, value: Str) {
   expect_marks([expected, in_container(expected)])
 }
 
-// One shape on each side of a ~.
-const address_shapes =
-  "§~\u{feff}§~a,§,b~a;§;b~a\t§\tb~a|§|b~a\r\n§\r\nb~to=§&n=2~to = § # b~to:§~to: §.~- §~Ann <§>"
-    + "~(§)~[§]:443~\{§}~§/24~§: refused~§... b~§?~§!~*§*~`§`~“§”~§。~to\u{a0}§\u{a0}b"
-    + `~"§"~'§'~{"to":"§"}~{'to': ['§']}~<to>§</to>~<a to="§"/>~&lt;§&gt;~--to=§ --all`
-    + `~/users/§/files~C:\§\files`
-    + "~\u{1b}[1;32m§\u{1b}[0m"
+const address_shapes: List<Text> = [
+  "§",
+  "\u{feff}§",
+  "a,§,b",
+  "a;§;b",
+  "a\t§\tb",
+  "a|§|b",
+  "a\r\n§\r\nb",
+  "to=§&n=2",
+  "to = § # b",
+  "to:§",
+  "to: §.",
+  "- §",
+  "Ann <§>",
+  "(§)",
+  "[§]:443",
+  "\{§}",
+  "§/24",
+  "§: refused",
+  "§... b",
+  "§?",
+  "§!",
+  "*§*",
+  "`§`",
+  "“§”",
+  "§。",
+  "to\u{a0}§\u{a0}b",
+  `"§"`,
+  `'§'`,
+  `{"to":"§"}`,
+  `{'to': ['§']}`,
+  `<to>§</to>`,
+  `<a to="§"/>`,
+  `&lt;§&gt;`,
+  `--to=§ --all`,
+  `/users/§/files`,
+  `C:\§\files`,
+  "\u{1b}[1;32m§\u{1b}[0m",
+]
 
 fn expect_address(address: Str) {
-  for shape in address_shapes.split('~') { expect_extent(shape, address) }
+  for shape in address_shapes { expect_extent(shape, address) }
 }
 
 test "an IP address has the same extent in each syntax" (address: addr.Addr) {
@@ -230,16 +317,22 @@ table Word  | text: Str {
   chinese   | "田中"
 }
 
-type Joint = Int where 0 <= it < 5
+// What's between two words of an email address.
+table Joint  | in_name: Str | in_domain: Str {
+  dot        | "."          | "."
+  underscore | "_"          | "-"
+  plus       | "+"          | "."
+  hyphen     | "-"          | "-"
+  apostrophe | "'"          | "."
+}
 
 test "an email address has the same extent in each syntax" (
   name: List<(Word, Joint)>,
   domain: List<(Word, Joint)>,
   last: Word,
 ) {
-  local = name.first_items(3).map(((word, joint)) => "{word.text}{Char("._+-'"[joint])}").join("")
-  labels =
-    domain.first_items(3).map(((word, joint)) => "{word.text}{Char(".-.-."[joint])}").join("")
+  local = name.first_items(3).map(((word, joint)) => "{word.text}{joint.in_name}").join("")
+  labels = domain.first_items(3).map(((word, joint)) => "{word.text}{joint.in_domain}").join("")
   for sign in ["@", "%40"] {
     expect_address("{local}{last.text}{sign}{labels}{last.text}.{each("com", "рф")}")
   }
@@ -321,14 +414,11 @@ fn Setting.spell(self, value: Str) -> Text? {
   out
 }
 
-const alphabet = "xZ7é😀 !\"#$%&'()*+,-./:;<=>?@[\\]^_`\{|}~"
+const alphabet = "xZ7é😀 !\"#$%&'()*+,-./:;<=>?@[\\]^_`\{|}~".char_list()
 
-type Character = Int where 0 <= it < 38
+type Character = Int where 0 <= it < alphabet.size
 
-fn text_of(characters: [Character]) -> Text {
-  chars = alphabet.char_list()
-  characters.map(at => "{chars[at]}").join("")
-}
+fn text_of(characters: [Character]) -> Text { characters.map(at => "{alphabet[at]}").join("") }
 
 // Returns whether a value has something that ends it, by the rules in NOTES.md or the syntax's own.
 fn Setting.ends_early(self, value: Str) -> Bool {
@@ -394,10 +484,12 @@ const crowded_shapes: List<Text> = [
   "09:00,app:§@tcp(db)/shop",
 ]
 
-type TokenByte = Int where 0 <= it < 7
+const token_bytes = "aZ7-_+/"
+
+type TokenByte = Int where 0 <= it < token_bytes.size
 
 test "a secret is followed by its own bytes, whatever it's set in" (inside: List<TokenByte>) {
-  secret = "xxx{inside.first_items(99).map(at => "{Char("aZ7-_+/"[at])}").join("")}xxx"
+  secret = "xxx{inside.first_items(99).map(at => "{Char(token_bytes[at])}").join("")}xxx"
   for shape in Setting.all.map(it => Text(it.shape)) + crowded_shapes {
     plain = shape.replace("§", secret) + "\n"
     for file in [in_container(plain), plain] {
@@ -423,19 +515,31 @@ test "a MySQL password is hidden and followed, whatever comes before its address
   expect secrets_to_follow(text).has("hunter22".bytes)
 }
 
-// The ways to write each part of a block, with a ~ between them.
-const block_starts = "~\u{feff}~db:\n  ~- ~db:\n  - "
-const block_names = `secrets~"secrets"~'secrets'`
-const block_heads = "~ |~ >-~ |2+ # old~ # old~ &shared~ !vault~ !!binary |~ &shared !vault | # old"
-const block_gaps = "~\n~# old\n"
+// The ways to write each part of a block.
+const block_starts: List<Text> = ["", "\u{feff}", "db:\n  ", "- ", "db:\n  - "]
+const block_names: List<Text> = [`secrets`, `"secrets"`, `'secrets'`]
+
+const block_heads: List<Text> = [
+  "",
+  " |",
+  " >-",
+  " |2+ # old",
+  " # old",
+  " &shared",
+  " !vault",
+  " !!binary |",
+  " &shared !vault | # old",
+]
+
+const block_gaps: List<Text> = ["", "\n", "# old\n"]
 
 test "a YAML block's lines are hidden and the next setting isn't, however it's written" {
-  start = each(block_starts.split('~').list())
+  start = each(block_starts)
   (above, margin) = start.trim_prefix("\u{feff}").cut('\n')
   indent = " ".repeat((margin else above).size)
-  for name in block_names.split('~') {
-    for head in block_heads.split('~') {
-      for gap in block_gaps.split('~') {
+  for name in block_names {
+    for head in block_heads {
+      for gap in block_gaps {
         for item in ["  ", "  db: ", "- ", "-\n{indent}  "] {
           lines = "{gap}{indent}{item}hunter2\n".repeat(2)
           block = "{start}{name}:{head}\n{lines}{indent}port: 80\n"
@@ -466,8 +570,8 @@ test "a value in quotes may begin and end with anything" (characters: List<Chara
 test "a value's first or last character may be taken for syntax, but the rest is hidden" {
   setting = each(Setting.all)
   before = setting.shape.cut_text("§").0
-  for first in alphabet.chars {
-    for last in alphabet.chars {
+  for first in alphabet {
+    for last in alphabet {
       text = setting.shape.replace("§", setting.spell("{first}core{last}") else continue)
       start = before.size + (text[before.size..].find_bytes("core") else panic("it was put there"))
       expect find(text).any(span => span.start <= start and start + 4 <= span.end)
@@ -582,8 +686,11 @@ test "a directive may share its line, and a .netrc's fields may be in any order"
 
 test "a declaration's value is hidden and followed, whatever its type" {
   start = each("const password: ", "  private apiKey?: ", "let mut token : ", "password: ", "f(pw:")
-  types = "string~String?~&'static str~Optional[str]~string | null~Map<K, V>~std::string~[]u8"
-  for declared in types.split('~') {
+  types = [
+    "string", "String?", "&'static str", "Optional[str]", "string | null", "Map<K, V>",
+    "std::string", "[]u8",
+  ]
+  for declared in types {
     for rest in [` = "hunter22"`, "='hunter22'", " = hunter22", " =\n  `hunter22`"] {
       for file in files_of("{start}{declared}{rest}\nport = 80") {
         shown = outside_marks(mark(file))

@@ -44,14 +44,59 @@ fn spelled(text: Str, style: u16) -> Text {
   out
 }
 
-const syntax =
-  "\n~\r\n~\t~ ~\"~'~\\~/~&~;~,~<~>~[~]~\{~}~=~: ~n~ina~é~😀~\u{1b}[32m~[REDACTED]~two words"
-    + "~\ntoken=[REDACTED]~token=~\nDB_PASSWORD=~ --password ~Cookie: ~\"secret\":~\nsecrets:\n  "
-    + "~<pwd>~</pwd>~db://app:~@db/x~ann@example.com~josé@example.com~10.0.0.1~fe80::1"
-    + "~00:1a:2b:3c:4d:5e~MÜLLER~Bearer [REDACTED]"
-    + "~-----BEGIN PRIVATE KEY-----\nAAAA\nBBBB\n-----END "
+const green = "\u{1b}[32m"
 
-type Fragment = Int where 0 <= it < 45
+const fragments: List<Text> = [
+  "\n",
+  "\r\n",
+  "\t",
+  " ",
+  "\"",
+  "'",
+  "\\",
+  "/",
+  "&",
+  ";",
+  ",",
+  "<",
+  ">",
+  "[",
+  "]",
+  "\{",
+  "}",
+  "=",
+  ": ",
+  "n",
+  "ina",
+  "é",
+  "😀",
+  green,
+  "[REDACTED]",
+  "two words",
+  "\ntoken=[REDACTED]",
+  "token=",
+  "\nDB_PASSWORD=",
+  " --password ",
+  "Cookie: ",
+  "\"secret\":",
+  "\nsecrets:\n  ",
+  "<pwd>",
+  "</pwd>",
+  "db://app:",
+  "@db/x",
+  "ann@example.com",
+  "josé@example.com",
+  "10.0.0.1",
+  "fe80::1",
+  "00:1a:2b:3c:4d:5e",
+  "MÜLLER",
+  "Bearer [REDACTED]",
+  "-----BEGIN PRIVATE KEY-----\nAAAA\nBBBB\n-----END ",
+]
+
+type Fragment = Int where 0 <= it < fragments.size
+
+fn join_fragments(mix: [Fragment]) -> Text { mix.map(at => fragments[at]).join("") }
 
 // What's around a string in a file.
 table Frame   | before: Str                              | after: Str {
@@ -84,7 +129,7 @@ fn has_known_in_escape(log: Str) -> Bool {
 
 // Lines that have escaped JSON of their own aren't plain, and only one level of escapes is read.
 fn has_own_escapes(lines: Str) -> Bool {
-  [" ", ""].any(gap => not json_strings.find_escaped(lines.replace("\u{1b}[32m", gap)).is_empty())
+  [" ", ""].any(gap => not json_strings.find_escaped(lines.replace(green, gap)).is_empty())
 }
 
 // A URL's password may have an escaped angle bracket in it, though not a plain one.
@@ -102,8 +147,7 @@ test "any lines get the same copy in a JSON string as in a plain file, however t
   style: u16,
   frame: Frame,
 ) {
-  fragments = syntax.split('~').list()
-  lines = "\n" + mix.map(at => fragments[at]).join("")
+  lines = "\n" + join_fragments(mix)
   plain = lines + "\n"
   if has_own_escapes(plain) or has_escaped_bracket_in_url(lines, style) { return }
 
@@ -113,7 +157,7 @@ test "any lines get the same copy in a JSON string as in a plain file, however t
   }
 
   log = frame.before + spelled(lines, style) + frame.after
-  uncolored = log.replace(spelled("\u{1b}[32m", style), "")
+  uncolored = log.replace(spelled(green, style), "")
   if has_known_in_escape(log) or has_known_in_escape(uncolored) { return }
 
   var plain_ticket = ticket_with(plain)
@@ -188,21 +232,43 @@ fn expect_same_in_container(plain: Str, style: u16, frame: LineFrame) {
   for secret in detect.secrets_to_follow(plain) { expect secret.has('\n') or followed.has(secret) }
 }
 
-const line_starts =
-  "\nrequirepass ~\nexport TOKEN=~\n  ~\n- name: DB_PASSWORD\n  value: ~\npassword: |\n  ~ \\\n"
-    + "~\n\"pin\":\n\"~\nmachine a password ~\npw='~\nsecrets = [\n"
-    + "~['--pw',~\n- --pw\n- ~\{'value':~,'name':'pw'~\n  value: ~<a b='c' key='pw'>~</a>"
-    + "~;Pwd=~&quot;"
+const line_starts: List<Text> = [
+  "\nrequirepass ",
+  "\nexport TOKEN=",
+  "\n  ",
+  "\n- name: DB_PASSWORD\n  value: ",
+  "\npassword: |\n  ",
+  " \\\n",
+  "\n\"pin\":\n\"",
+  "\nmachine a password ",
+  "\npw='",
+  "\nsecrets = [\n",
+  "['--pw',",
+  "\n- --pw\n- ",
+  "\{'value':",
+  ",'name':'pw'",
+  "\n  value: ",
+  "<a b='c' key='pw'>",
+  "</a>",
+  ";Pwd=",
+  "&quot;",
+]
 
-type LineFragment = Int where 0 <= it < 64
+const line_fragments = fragments + line_starts
+
+type LineFragment = Int where 0 <= it < line_fragments.size
+
+// `color` takes the place of the fragment that's a color code.
+fn join_lines(mix: [LineFragment], color: Str = green) -> Text {
+  mix.map(at => line_fragments[at].replace(green, color)).join("")
+}
 
 test "any lines have the same values in a container's log as in a plain file" (
   mix: List<LineFragment>,
   style: u16,
   frame: LineFrame,
 ) {
-  fragments = "{syntax}~{line_starts}".split('~').list()
-  plain = mix.map(at => fragments[at]).join("") + "\n"
+  plain = join_lines(mix) + "\n"
   if has_own_escapes(plain) or has_escaped_bracket_in_url(plain, style) { return }
   expect_same_in_container(plain, style, frame)
 }
@@ -251,16 +317,28 @@ test "a match that cuts an escape is joined with those that it overlaps" {
   expect ticket.copy_of(`["\nina\tbc\u00e9","-ab\tcd\nef"]`) == `["[TERM-1]","[SECRET-2]"]`
 }
 
-const pieces = `a~ß~田~\n~\t~\\~\"~\u00e9~\ud83d\ude00~"~,"`
+const pieces: List<Text> = [
+  `a`,
+  `ß`,
+  `田`,
+  `\n`,
+  `\t`,
+  `\\`,
+  `\"`,
+  `\u00e9`,
+  `\ud83d\ude00`,
+  `"`,
+  `,"`,
+]
 
-type Piece = Int where 0 <= it < 11
+type Piece = Int where 0 <= it < pieces.size
 
 test "any part of a file is hidden once it's known, and so is the rest of each escape that it cuts" (
   mix: List<Piece>,
   from: u8,
   size: u8,
 ) {
-  file = `1,"` + mix.first_items(12).map(at => pieces.split('~').list()[at]).join("") + `"`
+  file = `1,"` + mix.first_items(12).map(at => pieces[at]).join("") + `"`
   chars = file.char_list()[Int(from) % file.char_count()..]
   part = chars.first_items(2 + Int(size) % 8).map(char => "{char}").join("")
   known = if each(true, false) {
@@ -344,9 +422,7 @@ test "colors show nothing that's hidden without them, wherever they're put" (
   style: u16,
   frame: Frame,
 ) {
-  fragments =
-    "{syntax}~{line_starts}".replace("\u{1b}[32m", "app:[REDACTED]@tcp(db)").split('~').list()
-  lines = mix.map(at => fragments[at]).join("")
+  lines = join_lines(mix, "app:[REDACTED]@tcp(db)")
   log = frame.before + spelled(lines, style) + frame.after
   for file in [lines[..], log[..]] { expect_same_hidden(file, Colored.of(file, colors)) }
 
@@ -381,8 +457,7 @@ test "a harmless address stays hidden just where a secret or a term overlaps it"
 
 // The same lines in a plain file and in a JSON string, and each of those with colors.
 fn files_of(mix: [LineFragment], colors: [(u8, Color)], style: u16, frame: Frame) -> List<Text> {
-  fragments = "{syntax}~{line_starts}".split('~').list()
-  lines = mix.map(at => fragments[at]).join("")
+  lines = join_lines(mix)
   colored = Colored.of(lines, colors).text
   [lines, colored].flat_map(it => [copy it, frame.before + spelled(it, style) + frame.after])
 }
@@ -434,8 +509,7 @@ test "a harmless address shows no secret that the scanners find, with or without
   mix: List<LineFragment>,
   colors: List<(u8, Color)>,
 ) {
-  fragments = "{syntax}~{line_starts}".replace("\u{1b}[32m", "::1").split('~').list()
-  file = mix.map(at => fragments[at]).join("")
+  file = join_lines(mix, "::1")
   colored = Colored.of(file, colors)
   nothing = Known { secrets: Lexicon([]), terms: Terms([]) }
   found = detect.find_hidden(colored.text, nothing)
@@ -507,8 +581,7 @@ test "an old JSON log gets the copy that a new one gets, whatever secrets were s
   style: u16,
   frame: Frame,
 ) {
-  fragments = syntax.split('~').list()
-  lines = "\n" + mix.map(at => fragments[at]).join("")
+  lines = "\n" + join_fragments(mix)
   log = frame.before + spelled(lines, style) + frame.after
   var state = state_with([StoredFile { text: log, saved: ["two words"] }])
   for term in ["Müller", "nina"] { state.terms.put(term, Private<Term>(confidential, term)) }
@@ -588,8 +661,7 @@ test "removing any file changes no other's copy" (
   frame: Frame,
   is_current: Bool,
 ) {
-  fragments = syntax.split('~').list()
-  lines = "\n" + mix.map(at => fragments[at]).join("")
+  lines = "\n" + join_fragments(mix)
   log = frame.before + spelled(lines, style) + frame.after
   stored = if is_current {
     saved = detect.secrets_to_follow(log).map(secret => secret.utf8_lossy())
