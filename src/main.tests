@@ -9,6 +9,7 @@ import ./help_desk {
   add_harmless, add_person, add_term, Desk, expect_followed, expect_unchanged, has_line, hire,
   log_in, open_ticket, try_attach, try_login, with_desk,
 }
+import ./scan/helpers { highlighted }
 
 pub fn with_server(scenario: fn()) {
   settings: List<Text> = ["OFFICER_NAME=olga", "OFFICER_PASSWORD=olga password"]
@@ -348,11 +349,6 @@ test "a term is hidden in a quoted field of CSV, with the escape that it seems t
 }
 
 // Color codes
-
-// Puts in the codes that grep writes around a match.
-fn highlighted(text: Str) -> Text {
-  text.replace("‹", "\u{1b}[01;31m\u{1b}[K").replace("›", "\u{1b}[m\u{1b}[K")
-}
 
 test "a value is hidden though it or its name is partly highlighted" with scenarios {
   (file, expected) = each(
