@@ -9,7 +9,7 @@ pub fn try_login(name: Str, password: Str) -> Reply {
   anonymous().post("/login", json.object().put("name", name).put("password", password).finish())
 }
 
-pub fn log_in(name: Str) -> TestClient {
+pub fn logged_in(name: Str) -> TestClient {
   as_user(name).with_login(try_login(name, "{name} password"))
 }
 
@@ -20,7 +20,7 @@ pub fn add_person(by: TestClient, name: Str, role: Str) -> Reply {
 
 pub fn hire(officer: TestClient, name: Str, role: Str) -> TestClient {
   expect add_person(officer, name, role).status() == 201
-  log_in(name)
+  logged_in(name)
 }
 
 // Tickets and their files
@@ -29,7 +29,7 @@ pub fn hire(officer: TestClient, name: Str, role: Str) -> TestClient {
 pub data Desk { officer: TestClient, agent: TestClient, employee: TestClient, ticket: Text }
 
 pub fn Desk.staff(agent_name: Str = "abe", employee_name: Str = "eve") -> Desk {
-  officer = log_in("olga")
+  officer = logged_in("olga")
   agent = hire(officer, agent_name, "agent")
   employee = hire(officer, employee_name, "employee")
   Desk { ticket: open_ticket(employee), officer, agent, employee }

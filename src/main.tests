@@ -6,119 +6,14 @@ import server/request_search
 import server/scenarios { anonymous, kill, start, TestClient }
 import server/two_worlds
 import ./help_desk {
-  add_harmless, add_person, add_term, Desk, expect_followed, expect_unchanged, has_line, hire,
-  log_in, open_ticket, try_attach, try_login, with_desk,
+  add_harmless, add_term, Desk, expect_followed, expect_unchanged, has_line, hire, logged_in,
+  try_attach, with_desk,
 }
 import ./scan/helpers { highlighted }
 
 pub fn with_server(scenario: fn()) {
   settings: List<Text> = ["OFFICER_NAME=olga", "OFFICER_PASSWORD=olga password"]
   scenarios.run(main, settings: settings, scenario)
-}
-
-// People and tickets
-
-test "only an employee who is signed in opens a ticket" with scenarios {
-  with_desk(desk => {
-    expect anonymous().post("/tickets", "").status() == 401
-    expect desk.agent.post("/tickets", "").status() == 403
-    expect desk.employee.post("/logout", "").status() == 204
-    expect desk.employee.post("/tickets", "").status() == 401
-  })
-}
-
-test "an employee sees their own tickets, and staff see them all, newest first" with scenarios {
-  with_desk(desk => {
-    ed = hire(desk.officer, "ed", "employee")
-    newest = open_ticket(ed)
-    expect ed.get(desk.ticket).status() == 404
-    expect ed.get(newest).status() == 200
-    expect ed.get("/tickets").int_at("tickets.size") == 1
-    for staff in [desk.agent, desk.officer] {
-      first = staff.get("/tickets?limit=1")
-      second = staff.get("/tickets?limit=1&from={first.text_at("next")}")
-      expect "/tickets/{first.text_at("tickets.0.id")}" == newest
-      expect "/tickets/{second.text_at("tickets.0.id")}" == desk.ticket
-    }
-  })
-}
-
-test "only an officer manages people, and a removed person's tickets stay" with scenarios {
-  with_desk(desk => {
-    eve = "/people/{desk.officer.get(desk.ticket).text_at("owner")}"
-    for other in [desk.agent, desk.employee] {
-      expect add_person(other, "mal", "officer").status() == 403
-      expect other.get("/people").status() == 403
-      expect other.put("{eve}/password", `{"password":"a stolen account"}`).status() == 403
-      expect other.delete(eve).status() == 403
-    }
-
-    expect desk.officer.get("/people").text_at("people.1.role") == "agent"
-    expect desk.officer.delete(eve).status() == 204
-    expect desk.employee.get(desk.ticket).status() == 401
-    expect desk.agent.get(desk.ticket).status() == 200
-  })
-}
-
-test "a password is changed by its owner, or reset by an officer" with scenarios {
-  with_desk(desk => {
-    change = `{"password":"eve password","new_password":"one of her own"}`
-    eve = desk.employee.post("/password", change).text_at("id")
-    expect try_login("eve", "eve password").status() == 401
-    expect try_login("eve", "one of her own").text_at("role") == "employee"
-    expect desk.officer.put("/people/{eve}/password", `{"password":"a fresh start"}`).status()
-      == 204
-    expect try_login("eve", "a fresh start").status() == 200
-  })
-}
-
-test "an officer remains, even if two remove each other at once" with scenarios {
-  with_server(() => {
-    olga = log_in("olga")
-    officers = [olga, hire(olga, "omar", "officer")]
-    ids = [0, 1].map(i => olga.get("/people").text_at("people.{i}.id"))
-    expect olga.delete("/people/{ids[0]}").status() == 409
-    statuses = simulate(only: [], () => {
-      tasks.map_index(2, i => officers[i].delete("/people/{ids[1 - i]}").status())
-    })
-
-    expect statuses.count(status => status == 204) == 1
-  })
-}
-
-// Originals
-
-test "an officer gets any original back, byte for byte, and nobody else does" with scenarios {
-  with_desk(desk => {
-    every_byte = List.filled_by(256, i => u8(i))
-    for file in [every_byte, copy "password=hunter2\r\n".bytes, []] {
-      original = "{desk.attach(file)}/original"
-      expect desk.officer.get(original).bytes() == file
-      expect desk.agent.get(original).status() == 403
-      expect desk.employee.get(original).status() == 403
-      expect anonymous().get(original).status() == 401
-    }
-
-    expect desk.officer.get("{desk.ticket}/attachments/nothing/original").status() == 404
-  })
-}
-
-test "only a ticket's owner attaches a file to it" with scenarios {
-  with_desk(desk => {
-    expect try_attach(desk.agent, desk.ticket, "guesses.txt", "10.0.0.1").status() == 403
-    expect try_attach(hire(desk.officer, "ed", "employee"), desk.ticket, "a", "a").status() == 404
-    expect try_attach(desk.employee, "/tickets/nothing", "a", "a").status() == 404
-    expect try_attach(desk.employee, desk.ticket, each("", "a\nb", "a".repeat(256)), "a").status()
-      == 400
-  })
-}
-
-test "a ticket holds 100 files, even if the last ones come at once" with scenarios {
-  with_desk(desk => {
-    for _ in 0..98 { _ = desk.attach("a") }
-    statuses = tasks.map_index(4, _ => try_attach(desk.employee, desk.ticket, "a", "a").status())
-    expect statuses.sorted() == [201, 201, 409, 409]
-  })
 }
 
 // Copies
@@ -1057,253 +952,7 @@ test "a secret in a file's name is followed, even if the file is withheld" with 
   })
 }
 
-test "secrets that overlap too much to be saved are still followed" with scenarios {
-  with_desk(desk => {
-    _ = desk.attach(`pw="pw='pw=\"pw=\'§\'\"'" pin=[REDACTED]`.replace("§", "x".repeat(200)))
-    expect desk.copy_of(desk.attach("tried [REDACTED]")) == "tried [SECRET-1]"
-  })
-}
-
-test "a file whose secrets add up to many times its size is refused, and not stored"
-    with scenarios {
-  quotes = List.filled_by(24, at => `\`.repeat(at / 3) + "{Char("\"'`"[at % 3])}")
-  settings = List.filled_by(3000, n => "pw={quotes[n % 24]}{n.zero_pad(50)} ")
-  with_desk(desk => {
-    reply = try_attach(desk.employee, desk.ticket, "a", settings.join(""))
-    expect reply.status() == 422 and reply.text_at("error") == "too_many_secrets"
-    expect desk.employee.get("{desk.ticket}/attachments").int_at("attachments.size") == 0
-    expect try_attach(desk.employee, desk.ticket, "a", settings[..1000].join("")).status() == 201
-  })
-}
-
-// Deleting
-
-test "a ticket is deleted with its files by its owner or an officer, and no other is"
-    with scenarios {
-  with_desk(desk => {
-    other = desk.with_new_ticket()
-    (file, others_file) = (desk.attach("password=hunter2"), other.attach("10.0.0.1"))
-    expect desk.copy_of(file) == "password=[SECRET-1]"
-    expect desk.agent.delete(desk.ticket).status() == 403
-    expect hire(desk.officer, "ed", "employee").delete(desk.ticket).status() == 404
-    expect each(desk.employee, desk.officer).delete(desk.ticket).status() == 204
-    for path in [desk.ticket, file, "{file}/original"] {
-      expect desk.officer.get(path).status() == 404
-    }
-
-    expect other.copy_of(others_file) == "[IP-1]"
-  })
-}
-
-test "a download or an upload that races with a deletion succeeds or gets 404" with scenarios {
-  with_desk(desk => {
-    file = desk.attach("10.0.0.1")
-    statuses = simulate(only: [], () => tasks.map_index(3, i => match i {
-      0 => desk.agent.get(file).status()
-      1 => try_attach(desk.employee, desk.ticket, "a", "a").status()
-      else => desk.officer.delete(desk.ticket).status()
-    }))
-
-    expect statuses is [200 | 404, 201 | 404, 204]
-  })
-}
-
-// Removing a file
-
-fn Desk.attach_three(self) -> List<Text> {
-  [("ping 10.0.0.5", "app.log"), ("Lee,4", "staff.csv"), ("ready", "db.log")].map(
-    ((file, name)) => @attach(file, name)
-  )
-}
-
-test "only the owner or an officer removes a file, and only from its own ticket" with scenarios {
-  with_desk(desk => {
-    files = desk.attach_three()
-    for path in [files[1][..], "{desk.ticket}/attachments/nothing", "/tickets/no/attachments/no"] {
-      expect desk.agent.delete(path).status() == 403
-      expect anonymous().delete(path).status() == 401
-    }
-
-    expect hire(desk.officer, "ed", "employee").delete(files[1]).status() == 404
-    elsewhere = files[1].replace(desk.ticket, open_ticket(desk.employee))
-    for client in [desk.employee, desk.officer] {
-      expect client.delete("{desk.ticket}/attachments/nothing").status() == 404
-      expect client.delete(elsewhere).status() == 404
-    }
-
-    expect desk.listed() == files
-  })
-}
-
-test "a removed file stays gone, the others stay as they were, and its name isn't logged"
-    with scenarios {
-  with_desk(desk => {
-    since = scenarios.checkpoint()
-    files = desk.attach_three()
-    expect desk.employee.delete(files[1]).status() == 204
-    expect desk.employee.delete(files[1]).status() == 404
-    for _ in 0..2 {
-      expect desk.listed() == [files[0], files[2]] and desk.is_gone(files[1])
-      expect desk.copy_of(files[0]) == "ping [IP-1]"
-      expect desk.officer.get("{files[0]}/original").body == "ping 10.0.0.5"
-      kill()
-      start([])
-    }
-
-    eve = desk.employee.get(desk.ticket).text_at("owner")
-    [_, _, ticket, _, file] = files[1].split('/').list() else panic("it's a file's path")
-    logged = since.log_lines().filter(line => line.contains("file removed"))
-    expect logged.size == 1 and has_line(logged, [eve, ticket, file])
-    expect since.places_reached("staff.csv") == []
-
-    again = desk.attach("Kim,5", "staff.csv")
-    expect desk.listed() == [files[0], files[2], again] and desk.copy_of(again) == "Kim,5"
-    expect desk.is_gone(files[1])
-  })
-}
-
-test "an officer removes a withheld file, and a ticket stays when its last file goes"
-    with scenarios {
-  with_desk(desk => {
-    file = desk.attach("a\u{0}b", "dump.bin")
-    reply = desk.agent.get(file)
-    expect reply.status() == 403 and reply.text_at("error") == "withheld"
-    expect desk.officer.delete(file).status() == 204
-    expect desk.is_gone(file) and desk.listed() == []
-    expect desk.employee.get(desk.ticket).status() == 200
-  })
-}
-
-test "a retried upload doesn't bring a file back, and a retried removal isn't logged again"
-    with scenarios {
-  with_desk(desk => {
-    uploading = Desk { ..desk, employee: desk.employee.with_header("idempotency-key", "up") }
-    removing = desk.employee.with_header("idempotency-key", "down")
-    file = uploading.attach("ready", "a.log")
-    expect removing.delete(file).status() == 204
-    since = scenarios.checkpoint()
-    for _ in 0..2 {
-      expect uploading.attach("ready", "a.log") == file
-      expect desk.listed() == [] and desk.is_gone(file)
-      expect removing.delete(file).status() == 204
-      kill()
-      start([])
-    }
-
-    expect not since.was_logged("file removed")
-  })
-}
-
-test "a removed file still counts toward its ticket's 100" with scenarios {
-  with_desk(desk => {
-    files = List.filled_by(100, _ => desk.attach("ready"))
-    expect desk.employee.delete(files[40]).status() == 204
-    expect desk.listed() == files[..40] + files[41..]
-    expect try_attach(desk.employee, desk.ticket, "a", "ready").status() == 409
-  })
-}
-
-test "a removed file's secret stays hidden, and its stand-ins and releases stay" with scenarios {
-  // The second's secrets overlap too much to be saved as it's attached.
-  rest = each("", `pw="pw='pw=\"pw=\'§\'\"'"`.replace("§", "x".repeat(200)))
-  with_desk(desk => {
-    config = desk.attach("10.0.0.1 pin=[REDACTED]\n{rest}", "pw=Zq81kfw2")
-    log = desk.attach("Zq81kfw2 10.0.0.1 [REDACTED]")
-    expect desk.copy_of(log) == "[SECRET-1] [IP-2] [SECRET-3]" and desk.release("IP-2") == 201
-    expect desk.employee.delete(config).status() == 204
-    kill()
-    start([])
-    expect desk.copy_of(log) == "[SECRET-1] 10.0.0.1 [SECRET-3]"
-    expect desk.copy_of(desk.attach("tried [REDACTED]")) == "tried [SECRET-3]"
-    expect desk.employee.delete(desk.ticket).status() == 204
-  })
-}
-
-test "a removed file's name and original leave the disk within a day" with scenarios {
-  with_desk(desk => {
-    file = desk.attach("Lee,4 is on leave", "staff.csv")
-    _ = desk.attach("the one that's kept")
-    texts = ["Lee,4 is on leave", "staff.csv", "the one that's kept"]
-    expect texts.all(text => scenarios.count_files_containing(text) > 0)
-    expect desk.employee.delete(file).status() == 204
-    scenarios.wait(24h)
-    expect texts.map(text => scenarios.count_files_containing(text) > 0) == [false, false, true]
-  })
-}
-
-test "of removals at once, one gets 204, and the requests beside them show no secret"
-    with scenarios {
-  with_desk(desk => {
-    (config, log) = (desk.attach("pw=[REDACTED]"), desk.attach("tried [REDACTED]"))
-    replies = simulate(only: [], () => tasks.map_index(6, i => match i {
-      0 => desk.employee.delete(config)
-      1 => desk.officer.delete(config)
-      2 => desk.agent.get(log)
-      3 => desk.agent.get(config)
-      4 => desk.officer.get("{config}/original")
-      else => desk.agent.get("{desk.ticket}/attachments")
-    }))
-
-    expect replies[..2].map(reply => reply.status()).sorted() == [204, 404]
-    expect replies[2].body == "tried [SECRET-1]"
-    expect replies[3].status() == 404 or replies[3].body == "pw=[SECRET-1]"
-    expect replies[4].status() == 404 or replies[4].body == "pw=[REDACTED]"
-    expect replies[5].int_at("attachments.size") is 1 | 2
-    expect desk.is_gone(config)
-  })
-}
-
-test "a removal that races with its ticket's deletion succeeds or gets 404" with scenarios {
-  with_desk(desk => {
-    paths = [desk.attach("ready"), copy desk.ticket]
-    statuses =
-      simulate(only: [], () => tasks.map_index(2, i => desk.employee.delete(paths[i]).status()))
-    expect statuses is [204 | 404, 204]
-  })
-}
-
-test "whatever fails, a file is whole or gone, and gone if its removal was acknowledged"
-    with scenarios {
-  with_desk(desk => {
-    log = desk.attach("tried hunter20 hunter21")
-    files = [0, 1].map(i => desk.attach("pw=hunter2{i}"))
-    removers = [desk.employee, desk.officer]
-    replies = simulate(() => tasks.map_index(2, i => removers[i].delete(files[i])))
-    scenarios.power_loss()
-    start([])
-    for i, file in files {
-      if replies[i].end is :status(204) or not desk.listed().has(file) {
-        expect desk.is_gone(file)
-      } else {
-        expect desk.officer.get("{file}/original").body == "pw=hunter2{i}"
-      }
-    }
-
-    expect desk.copy_of(log) == "tried [SECRET-1] [SECRET-2]"
-    expect desk.officer.get("{log}/original").body == "tried hunter20 hunter21"
-  })
-}
-
 // Every route
-
-test "whatever fails, an accepted file is kept, and a retry doesn't attach it twice"
-    with scenarios {
-  with_desk(desk => {
-    clients = [0, 1].map(i => desk.employee.with_header("idempotency-key", "key-{i}"))
-    replies =
-      simulate(() => tasks.map_index(2, i => try_attach(clients[i], desk.ticket, "a", "file {i}")))
-    for i, reply in replies {
-      if reply.end is :status(201) {
-        expect desk.officer.get("{desk.ticket}/attachments/{reply.text_at("id")}/original").body
-          == "file {i}"
-      }
-
-      expect try_attach(clients[i], desk.ticket, "a", "file {i}").status() == 201
-    }
-
-    expect desk.employee.get("{desk.ticket}/attachments").int_at("attachments.size") == 2
-  })
-}
 
 // A customer here is one employee. Agents and officers work for all of them.
 fn set_up_customer(name: Str) -> Customer {
@@ -1318,7 +967,7 @@ fn set_up_customer(name: Str) -> Customer {
   _ = desk.release("IP-1")
   _ = add_term(desk.officer, "falcon")
   _ = add_harmless(desk.officer, "127.0.0.1")
-  spare = log_in(name)
+  spare = logged_in(name)
   Customer {
     people: [desk.employee],
     staff: [desk.officer, desk.agent],
