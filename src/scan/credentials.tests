@@ -1,3 +1,5 @@
+import server/scenarios
+import ../help_desk { with_desk }
 import ./helpers { expect_finds }
 
 test "a URL's password is found, even if it isn't escaped" {
@@ -26,4 +28,24 @@ test "a private key is found, even if it's cut short, and a certificate isn't" {
     "-----BEGIN CERTIFICATE-----\nAAAA\n-----END CERTIFICATE-----",
     "-----BEGIN -----BEGIN PGP PRIVATE KEY BLOCK-----\n«AAAA\nBB»",
   ])
+}
+
+// Passwords in addresses, in whole files
+
+test "the password in a MySQL address is hidden, and followed" with scenarios {
+  lines = [
+    "DSN=app:[REDACTED]@tcp(db:3306)/shop",
+    `{"dsn":"root:[REDACTED]@unix(/tmp/my.sock)/shop"}`,
+    "mysql://app:[REDACTED]@tcp(db)/shop",
+    "app@tcp(db:3306)/shop refused [REDACTED]",
+  ]
+  expected = [
+    "DSN=app:[SECRET-1]@tcp(db:3306)/shop",
+    `{"dsn":"root:[SECRET-2]@unix(/tmp/my.sock)/shop"}`,
+    "mysql://app:[SECRET-1]@tcp(db)/shop",
+    "app@tcp(db:3306)/shop refused [SECRET-1]",
+  ]
+  with_desk(desk => {
+    expect desk.copies_of([lines.join("\n")]) == [expected.join("\n")]
+  })
 }
