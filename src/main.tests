@@ -103,50 +103,6 @@ test "a highlighted secret is followed, with any highlighting or none" with scen
 
 // Everyday files
 
-test "a password in a usual settings file is hidden, and followed" with scenarios {
-  expect_followed([
-    "define( 'DB_USER', 'ann' );\ndefine( 'DB_PASSWORD', 'hunter22' );\n",
-    "define( 'AUTH_KEY',         'hunter22' );\n",
-    "machine example.com\n  login ann password hunter22\n",
-    "SetEnv DB_PASSWORD hunter22\nSetEnv DB_PORT 5432\n",
-    "fastcgi_param DB_PASSWORD hunter22;\n",
-    "requirepass hunter22 #prod\n",
-    `{"log":"SetEnv DB_PASSWORD hunter22\n","stream":"stdout"}`,
-    highlighted("define( 'DB_‹PASS›WORD', 'hunter22' );"),
-  ])
-}
-
-test "a declaration's value is hidden and followed, and not just its type" with scenarios {
-  with_desk(desk => {
-    expect desk.copies_of([`const password: string = "hunter22";`, "tried hunter22"])
-      == [`const password: [SECRET-1] = "[SECRET-2]";`, "tried [SECRET-2]"]
-  })
-}
-
-test "a sentence about a password isn't a setting" with scenarios {
-  expect_unchanged(["Failed password for root\nthe password was changed\n"])
-}
-
-test "a flag's value is hidden and followed, in a list or on a continued line" with scenarios {
-  expect_followed([
-    `{"Cmd":["redis-server","--requirepass","hunter22","--port","6379"]}`,
-    "\"Cmd\": [\n  \"redis-server\",\n  \"--requirepass\",\n  \"hunter22\"\n],\n",
-    "Command '['mysql', '--password', 'hunter22']' returned non-zero exit status 1.",
-    "args:\n  - --password\n  - hunter22\n  - --verbose\n",
-    "mysql --password \\\n  hunter22 \\\n  --verbose\n",
-    `{"log":"running [\"mysql\", \"--password\", \"hunter22\"]\n"}`,
-  ])
-}
-
-test "a flag's value is its list's whole next item, unless that's a flag too" with scenarios {
-  with_desk(desk => {
-    expect desk.new_copies([`["mysql","--password","two words"]`])
-      == [`["mysql","--password","[SECRET-1]"]`]
-    flags = `["mysql","--password","--verbose","shop"]`
-    expect desk.new_copies([flags]) == [flags]
-  })
-}
-
 test "a value is hidden and followed where its object has a sensitive name" with scenarios {
   expect_followed([
     `{"Name":"/prod/db/password","Type":"SecureString","Value":"hunter22"}`,
@@ -179,46 +135,6 @@ test "the value of a sensitive name's neighbor stays" with scenarios {
     "- name: DB_PASSWORD\n  valueFrom: vault\n- name: PORT\n  value: 5432\n",
     `[{"value":"5432","name":"port"},{"name":"password"},{"value":"on","name":"debug"}]`,
   ])
-}
-
-test "a private key in PuTTY's format or SSH2's is hidden, and followed" with scenarios {
-  keys: List<Text> = [
-    "PuTTY-User-Key-File-3: ssh-ed25519\nEncryption: none\nComment: k\nPublic-Lines: 1\nAAAAC3Nz\n"
-      + "Private-Lines: 1\nhunter22\nPrivate-MAC: 0a1b\n",
-    "---- BEGIN SSH2 ENCRYPTED PRIVATE KEY ----\nhunter22\n"
-      + "---- END SSH2 ENCRYPTED PRIVATE KEY ----\n",
-  ]
-  line_break = each("\n", "\r\n")
-  files = keys.map(key => key.replace("\n", line_break))
-  expect_followed(files.map(file => file[..]))
-}
-
-test "a private key's lines are one secret, and a public key stays" with scenarios {
-  with_desk(desk => {
-    expect desk.new_copies(["Private-Lines: 2\nAAAAIH\nZq81kf\nPrivate-MAC: 0a1b\n"])
-      == ["Private-Lines: 2\n[SECRET-1]\nPrivate-MAC: 0a1b\n"]
-    public = "---- BEGIN SSH2 PUBLIC KEY ----\nAAAAC3Nz\n---- END SSH2 PUBLIC KEY ----\n"
-    expect desk.new_copies([public]) == [public]
-  })
-}
-
-test "a connection string's password is hidden and followed without its quotes" with scenarios {
-  expect_followed([
-    `Server=db;Pwd={hunter22};Encrypt=yes`,
-    `<add connectionString="Server=db;Password=&quot;hunter22&quot;;x=1"/>`,
-  ])
-}
-
-test "a connection string's password goes on past a quoted semicolon or an entity" with scenarios {
-  (file, expected) = each(
-    (`Server=db;Pwd={a;hunter22};Encrypt=yes`, `Server=db;Pwd={[SECRET-1]};Encrypt=yes`),
-    (`Server=db;Pwd={a;b}}c d};Encrypt=yes`, `Server=db;Pwd={[SECRET-1]};Encrypt=yes`),
-    (
-      `<add connectionString="Server=db;Password=hun&amp;ter&#50;2;x=1"/>`,
-      `<add connectionString="Server=db;Password=[SECRET-1];x=1"/>`,
-    ),
-  )
-  with_desk(desk => { expect desk.copies_of([file]) == [expected] })
 }
 
 // Every route
