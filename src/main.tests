@@ -2,9 +2,7 @@
 import server/access_test { Customer }
 import server/request_search
 import server/scenarios
-import ./help_desk {
-  add_harmless, add_term, Desk, expect_followed, expect_unchanged, logged_in, with_desk,
-}
+import ./help_desk { add_harmless, add_term, Desk, logged_in, with_desk }
 import ./scan/helpers { highlighted }
 
 pub fn with_server(scenario: fn()) {
@@ -99,42 +97,6 @@ test "a highlighted secret is followed, with any highlighting or none" with scen
       highlighted("saw Zq81kfw2 and Zq‹81›kfw2"),
     ]) == [highlighted("token=‹[SECRET-1]"), "saw [SECRET-2] and [SECRET-3]"]
   })
-}
-
-// Everyday files
-
-test "a value is hidden and followed where its object has a sensitive name" with scenarios {
-  expect_followed([
-    `{"Name":"/prod/db/password","Type":"SecureString","Value":"hunter22"}`,
-    `[{"value":"ann","name":"user[login]"},{"value":"hunter22","name":"user[password]"}]`,
-  ])
-}
-
-test "a value is hidden and followed where its YAML item has a sensitive name" with scenarios {
-  expect_followed([
-    "- name: DB_PASSWORD  # prod\n  value: hunter22\n- name: PORT\n  value: 5432\n",
-    "- name: DB_PASSWORD\n  # prod\n  value: hunter22\n",
-    "- value: hunter22\n  name: DB_PASSWORD\n- value: 5432\n  name: PORT\n",
-  ])
-}
-
-test "a value is hidden and followed where its XML element has a sensitive name" with scenarios {
-  expect_followed([
-    `<add value="80" key="port"/><add value="hunter22" key="password"/>`,
-    `<property name="password" type="string" value="hunter22"/>`,
-    "<property><name>db.password</name><description>x</description><value>hunter22</value>"
-      + "</property>",
-    "<context-param>\n <param-name>db.password</param-name>\n"
-      + " <param-value>hunter22</param-value>\n</context-param>",
-    `<entry type="s" key="password">hunter22</entry>`,
-  ])
-}
-
-test "the value of a sensitive name's neighbor stays" with scenarios {
-  expect_unchanged([
-    "- name: DB_PASSWORD\n  valueFrom: vault\n- name: PORT\n  value: 5432\n",
-    `[{"value":"5432","name":"port"},{"name":"password"},{"value":"on","name":"debug"}]`,
-  ])
 }
 
 // Every route

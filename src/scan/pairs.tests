@@ -21,3 +21,10 @@ test "a pair's value is a secret, even if it's also an address" with scenarios {
       == [`{"value":"[SECRET-1]","name":"token"}`]
   })
 }
+
+test "the value of a sensitive name's neighbor stays" with scenarios {
+  expect_unchanged([
+    "- name: DB_PASSWORD\n  valueFrom: vault\n- name: PORT\n  value: 5432\n",
+    `[{"value":"5432","name":"port"},{"name":"password"},{"value":"on","name":"debug"}]`,
+  ])
+}
