@@ -1,4 +1,4 @@
-// Builds logs from drawn values: their lines, their spelling in JSON, and their color codes.
+// Builds logs from drawn values: their lines, spellings in JSON, color codes and passwords.
 
 // Lines
 
@@ -162,3 +162,11 @@ pub fn Colored.of(file: Str, colors: [(u8, Color)]) -> Colored {
   colored.add_all(file.char_list().map(char => "{char}"), colors, code => Text(code))
   colored
 }
+
+// Passwords
+
+pub const alphabet = "xZ7é😀 !\"#$%&'()*+,-./:;<=>?@[\\]^_`\{|}~".char_list()
+
+pub type Character = Int where 0 <= it < alphabet.size
+
+pub fn text_of(characters: [Character]) -> Text { characters.map(at => "{alphabet[at]}").join("") }
