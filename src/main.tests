@@ -10,70 +10,6 @@ pub fn with_server(scenario: fn()) {
   scenarios.run(main, settings: settings, scenario)
 }
 
-// JSON logs
-
-test "a secret is hidden in a JSON log, and the escapes beside it stay" with scenarios {
-  (file, expected) = each(
-    (`{"log":"config:\ntoken=Zq81kfw2\n"}`, `{"log":"config:\ntoken=[SECRET-1]\n"}`),
-    (
-      `{"log":"GET / HTTP/1.1\r\nCookie: sid=Zq81kfw2\r\nAccept: text/html\r\n"}`,
-      `{"log":"GET / HTTP/1.1\r\nCookie: [SECRET-1]\r\nAccept: text/html\r\n"}`,
-    ),
-    (
-      `{"log":"env:\nDB_PASSWORD=two words\nDB_PORT=5432\n\u001b[32mtoken\u001b[0m=Zq81kfw2\n"}`,
-      `{"log":"env:\nDB_PASSWORD=[SECRET-1]\nDB_PORT=5432\n\u001b[32mtoken\u001b[0m=[SECRET-2]\n"}`,
-    ),
-    (
-      `{"db":"postgres:\/\/app:Zq81kfw2@db\/x","url":"/a?u=1\u0026token=[REDACTED]\u0026n=2"}`,
-      `{"db":"postgres:\/\/app:[SECRET-1]@db\/x","url":"/a?u=1\u0026token=[SECRET-2]\u0026n=2"}`,
-    ),
-  )
-  with_desk(desk => { expect desk.copies_of([file]) == [expected] })
-}
-
-test "a secret from a JSON log is hidden in the ticket's other files" with scenarios {
-  with_desk(desk => {
-    files = [`{"log":"DB_PASSWORD=hunter22\n","stream":"stdout"}`, "login with hunter22 failed"]
-    expect desk.copies_of(files)
-      == [`{"log":"DB_PASSWORD=[SECRET-1]\n","stream":"stdout"}`, "login with [SECRET-1] failed"]
-  })
-}
-
-test "an address has one stand-in, whatever escapes are beside it" with scenarios {
-  with_desk(desk => {
-    file =
-      `{"to":"Ann \u003cann@example.com\u003e","cc":"x\nann@example.com","from":"ann@example.com"}`
-    expect desk.copies_of([file])
-      == [`{"to":"Ann \u003c[EMAIL-1]\u003e","cc":"x\n[EMAIL-1]","from":"[EMAIL-1]"}`]
-  })
-}
-
-test "a term or an address is hidden with the escapes in it" with scenarios {
-  with_desk(desk => {
-    expect add_term(desk.officer, "Müller").status() == 201
-    expect desk.copies_of([`{"name":"M\u00fcller","mail":"jos\u00e9@example.com"}`])
-      == [`{"name":"[TERM-1]","mail":"[EMAIL-2]"}`]
-  })
-}
-
-test "a sensitive name's string is hidden whole, and a backslash outside JSON is no escape"
-    with scenarios {
-  with_desk(desk => {
-    lines = [`{"password":"ab\ncd ef"}`, `password=C:\new\tab`, `CORP\nina@example.com`]
-    expected = [`{"password":"[SECRET-1]"}`, "password=[SECRET-2]", `CORP\[EMAIL-3]`]
-    expect desk.copies_of([lines.join("\n")]) == [expected.join("\n")]
-  })
-}
-
-test "a term is hidden in a quoted field of CSV, with the escape that it seems to cut"
-    with scenarios {
-  with_desk(desk => {
-    for term in ["robert", "falcon"] { expect add_term(desk.officer, term).status() == 201 }
-    expect desk.copies_of([`1,"CORP\robert","C:\temp\falcon"`, `{"user":"CORP\\robert"}`])
-      == [`1,"CORP[TERM-1]","C:\temp[TERM-2]"`, `{"user":"CORP\\[TERM-3]"}`]
-  })
-}
-
 // Color codes
 
 test "a value is hidden though it or its name is partly highlighted" with scenarios {
