@@ -13,7 +13,7 @@ from concurrent.futures import ThreadPoolExecutor
 from pathlib import Path
 
 sys.path.insert(0, str(Path(__file__).resolve().parent.parent / "test"))
-from desk import LARGEST, attach, call, hire, log_in, open_ticket, overlapping, start
+from desk import LARGEST, Desk, call, overlapping
 
 
 def different_secrets(number):
@@ -22,82 +22,85 @@ def different_secrets(number):
     return b"".join(b"pw=%06x\n" % n for n in range(number * count, (number + 1) * count))
 
 
-def most_values():
+def most_values(desk):
     """A ticket of nothing but different secrets is what takes the most memory."""
-    call(officer, "POST", "/terms", {"term": "Falcon"}, 201)  # so the name takes the first stand-in
-    ticket, count = open_ticket(employee), LARGEST // 10
+    # With this term, the file's name takes the first stand-in.
+    call(desk.officer, "POST", "/terms", {"term": "Falcon"}, 201)
+    ticket, count = desk.open_ticket(), LARGEST // 10
     for first in range(0, 4 * count, count):
-        file = attach(employee, ticket, different_secrets(first // count))
-        assert call(agent, "GET", file).endswith(b"\npw=[SECRET-%d]\n" % (first + count + 1))
-    call(employee, "DELETE", ticket, status=204)
+        file = desk.attach(ticket, different_secrets(first // count))
+        assert call(desk.agent, "GET", file).endswith(b"\npw=[SECRET-%d]\n" % (first + count + 1))
+    call(desk.employee, "DELETE", ticket, status=204)
 
 
-def heaviest_ticket():
+def heaviest_ticket(desk):
     """Each route serves a full ticket, after terms have given its values more stand-ins."""
-    ticket = open_ticket(employee)
-    files = [attach(employee, ticket, different_secrets(number)) for number in range(4)]
+    ticket = desk.open_ticket()
+    files = [desk.attach(ticket, different_secrets(number)) for number in range(4)]
     for term in ["falcon", "=0", "w=0"]:
-        call(officer, "POST", "/terms", {"term": term}, 201)
+        call(desk.officer, "POST", "/terms", {"term": term}, 201)
         for file in files:
-            call(agent, "GET", file)
-    for person in [employee, agent, officer]:
+            call(desk.agent, "GET", file)
+    for person in [desk.employee, desk.agent, desk.officer]:
         call(person, "GET", ticket)
         call(person, "GET", f"{ticket}/attachments")
-    assert call(officer, "GET", f"{files[0]}/original") == different_secrets(0)
-    call(employee, "DELETE", ticket, status=204)
+    assert call(desk.officer, "GET", f"{files[0]}/original") == different_secrets(0)
+    call(desk.employee, "DELETE", ticket, status=204)
 
 
-def heaviest_releases():
+def heaviest_releases(desk):
     """The last stand-in of a full ticket is looked up and released, with both lists full."""
     for n in range(10_000):
-        call(officer, "POST", "/terms", {"term": f"falcon {n} ".ljust(500, "x")}, 201)
-        call(officer, "POST", "/harmless", {"address": f"{n}@example.com".rjust(500, "x")}, 201)
-    call(officer, "POST", "/harmless", {"address": "::1"}, 409)
-    ticket, count = open_ticket(employee), 4 * (LARGEST // 10)
-    files = [attach(employee, ticket, different_secrets(number)) for number in range(4)]
+        call(desk.officer, "POST", "/terms", {"term": f"falcon {n} ".ljust(500, "x")}, 201)
+        address = f"{n}@example.com".rjust(500, "x")
+        call(desk.officer, "POST", "/harmless", {"address": address}, 201)
+    call(desk.officer, "POST", "/harmless", {"address": "::1"}, 409)
+    ticket, count = desk.open_ticket(), 4 * (LARGEST // 10)
+    files = [desk.attach(ticket, different_secrets(number)) for number in range(4)]
     for file in files:
-        call(agent, "GET", file)
-    assert b'"%06x"' % (count - 1) in call(officer, "GET", f"{ticket}/stand-ins/SECRET-{count}")
-    call(officer, "PUT", f"{ticket}/releases/SECRET-{count}", status=201)
-    assert call(agent, "GET", files[3]).endswith(b"]\npw=%06x\n" % (count - 1))
-    call(employee, "DELETE", ticket, status=204)
+        call(desk.agent, "GET", file)
+    looked_up = call(desk.officer, "GET", f"{ticket}/stand-ins/SECRET-{count}")
+    assert b'"%06x"' % (count - 1) in looked_up
+    call(desk.officer, "PUT", f"{ticket}/releases/SECRET-{count}", status=201)
+    assert call(desk.agent, "GET", files[3]).endswith(b"]\npw=%06x\n" % (count - 1))
+    call(desk.employee, "DELETE", ticket, status=204)
 
 
-def repeated_release():
+def repeated_release(desk):
     """A released value with a backslash is searched for terms wherever it stands."""
-    ticket, log = open_ticket(employee), b"pw=\\t\n" * (LARGEST // 6)
-    file = attach(employee, ticket, log)
-    call(agent, "GET", file)
-    call(officer, "PUT", f"{ticket}/releases/SECRET-1", status=201)
+    ticket, log = desk.open_ticket(), b"pw=\\t\n" * (LARGEST // 6)
+    file = desk.attach(ticket, log)
+    call(desk.agent, "GET", file)
+    call(desk.officer, "PUT", f"{ticket}/releases/SECRET-1", status=201)
     started = time.monotonic()
-    assert call(agent, "GET", file) == log
+    assert call(desk.agent, "GET", file) == log
     assert time.monotonic() - started < 5
 
 
-def download_at_once(files):
+def download_at_once(desk, files):
     with ThreadPoolExecutor(len(files)) as pool:
-        return list(pool.map(lambda file: call(agent, "GET", file), files))
+        return list(pool.map(lambda file: call(desk.agent, "GET", file), files))
 
 
-def one_ticket_at_once():
+def one_ticket_at_once(desk):
     """An agent saves all 100 files of a ticket, each with addresses and tokens of its own."""
-    ticket, line = open_ticket(employee), b"09:00 10.%d.%d.%d GET /orders?token=%032x took 12 ms\n"
+    ticket, line = desk.open_ticket(), b"09:00 10.%d.%d.%d GET /orders?token=%032x took 12 ms\n"
     logs = [
         b"".join(line % (number, n >> 8, n & 255, number << 16 | n) for n in range(3400))
         for number in range(100)
     ]
-    copies = download_at_once([attach(employee, ticket, log) for log in logs])
+    copies = download_at_once(desk, [desk.attach(ticket, log) for log in logs])
     assert len(set(re.findall(rb"\[IP-\d+\]", b"".join(copies)))) == 100 * 3400
 
 
-def many_tickets_at_once():
+def many_tickets_at_once(desk):
     """Each of these copies fits in the server's memory, but they don't all fit together."""
     files, first, second = [], different_secrets(0), different_secrets(1)
     for _ in range(16):
-        ticket = open_ticket(employee)
-        files.append(attach(employee, ticket, first))
-        attach(employee, ticket, second)
-    assert len(set(download_at_once(files))) == 1
+        ticket = desk.open_ticket()
+        files.append(desk.attach(ticket, first))
+        desk.attach(ticket, second)
+    assert len(set(download_at_once(desk, files))) == 1
 
 
 def stored_size():
@@ -106,35 +109,35 @@ def stored_size():
     return sum(it.stat().st_size for it in files)
 
 
-def overlapping_secrets():
+def overlapping_secrets(desk):
     """However its values overlap, a file takes disk in proportion to what its quota counts."""
     for kinds in [1, 2, 3, 6, 9]:
         file = overlapping(kinds, 36_000)
-        ticket, before = open_ticket(employee), stored_size()
-        attach(employee, ticket, file + b"\npin=hunter22")
+        ticket, before = desk.open_ticket(), stored_size()
+        desk.attach(ticket, file + b"\npin=hunter22")
         assert stored_size() - before < 8 * len(file), (kinds, stored_size() - before, len(file))
-        assert b"hunter22" not in call(agent, "GET", attach(employee, ticket, b"tried hunter22"))
+        assert b"hunter22" not in call(desk.agent, "GET", desk.attach(ticket, b"tried hunter22"))
 
 
-def most_overlap():
+def most_overlap(desk):
     """A full ticket of the most overlap that's allowed is served, and more is refused."""
-    heaviest = seconds_for_copy([different_secrets(number) for number in range(4)])
+    heaviest = seconds_for_copy(desk, [different_secrets(number) for number in range(4)])
     allowed = overlapping(9, LARGEST // 50)[:LARGEST]
     files = [allowed.replace(b"000000", b"%06d" % number) for number in range(4)]
-    assert seconds_for_copy(files) < 2 * heaviest
+    assert seconds_for_copy(desk, files) < 2 * heaviest
 
     short = b"".join(b'"pw=%05x\\/\x1b[m&b c\\n"\n' % n for n in range(LARGEST // 22))
     for file in [overlapping(12, 36_000), overlapping(24, 36_000), short]:
-        call(employee, "POST", f"{open_ticket(employee)}/attachments?name=a", file, 422)
+        call(desk.employee, "POST", f"{desk.open_ticket()}/attachments?name=a", file, 422)
 
 
-def many_removals_at_once():
+def many_removals_at_once(desk):
     """These last scans don't all fit in memory. Each saves less than twice its file."""
     file = overlapping(9, LARGEST // 50)[:LARGEST]
-    files = [attach(employee, open_ticket(employee), file) for _ in range(80)]
+    files = [desk.attach(desk.open_ticket(), file) for _ in range(80)]
     before = stored_size()
     with ThreadPoolExecutor(len(files)) as pool:
-        list(pool.map(lambda it: call(officer, "DELETE", it, status=204), files))
+        list(pool.map(lambda it: call(desk.officer, "DELETE", it, status=204), files))
     assert stored_size() - before < 2 * len(files) * LARGEST
 
 
@@ -142,18 +145,18 @@ def settings(secrets):
     return b"".join(b"pw=%s\n" % secret for secret in secrets)
 
 
-def seconds_for_copy(files):
+def seconds_for_copy(desk, files):
     """Times the copy of the last file of a new ticket."""
-    ticket = open_ticket(employee)
-    last = [attach(employee, ticket, file) for file in files][-1]
+    ticket = desk.open_ticket()
+    last = [desk.attach(ticket, file) for file in files][-1]
     started = time.monotonic()
-    call(agent, "GET", last)
+    call(desk.agent, "GET", last)
     return time.monotonic() - started
 
 
-def similar_secrets():
+def similar_secrets(desk):
     """Whatever its secrets share with each other or a file, a ticket is about as fast as any."""
-    heaviest = seconds_for_copy([different_secrets(number) for number in range(4)])
+    heaviest = seconds_for_copy(desk, [different_secrets(number) for number in range(4)])
     a, block = b"a", random.Random(1).randbytes(2040).hex().encode()
     families = {
         "nested": [settings(a * size for size in range(6, 2049))],
@@ -164,7 +167,8 @@ def similar_secrets():
     }
     for name, files in families.items():
         for unit in [block] if name == "sliding" else [a, a * 50 + b"b", a * 1500 + b"b"]:
-            seconds = seconds_for_copy(files + [(unit * (LARGEST // len(unit) + 1))[:LARGEST]])
+            log = (unit * (LARGEST // len(unit) + 1))[:LARGEST]
+            seconds = seconds_for_copy(desk, files + [log])
             assert seconds < 2 * heaviest, (name, len(unit), seconds, heaviest)
 
 
@@ -173,7 +177,7 @@ def nested(opener, closer):
     return opener * count + closer * count
 
 
-def repetitive_files():
+def repetitive_files(desk):
     """More files that would outlast the time limit if a scanner took quadratic time."""
     units = [
         b'pwd="a"b ', b"'pwd=a ", b"; pwd=a ", b'"pwd":["a",', b"a pwd=[a ", b"#pwd:\n",
@@ -193,8 +197,8 @@ def repetitive_files():
     for line in [b"- --pw\n@- a\n", b"name: pw\n@value:\n"]:
         files.append(b"".join((b"@" + line).replace(b"@", b" " * n) for n in range(2800)))
     for file in files:
-        ticket = open_ticket(employee)
-        call(agent, "GET", attach(employee, ticket, file))
+        ticket = desk.open_ticket()
+        call(desk.agent, "GET", desk.attach(ticket, file))
 
 
 checks = [
@@ -207,12 +211,6 @@ for check in checks:
         continue
     with tempfile.TemporaryDirectory() as folder:
         os.chdir(folder)
-        server = start(STET_MEMORY="3G")
-        try:
-            officer = log_in("olga")
-            agent, employee = hire(officer, "abe", "agent"), hire(officer, "eve", "employee")
-            check()
+        with Desk(STET_MEMORY="3G") as desk:
+            check(desk)
             print(f"{check.__name__} passed")
-        finally:
-            server.kill()
-            server.wait()

@@ -11,21 +11,6 @@ PORT = int(os.environ["PORT"])
 LARGEST = 8 << 20
 
 
-def start(**settings):
-    settings.update(OFFICER_NAME="olga", OFFICER_PASSWORD="olga password")
-    with open("server.log", "ab") as log:
-        server = subprocess.Popen(
-            [os.environ["PROGRAM"]], env={**os.environ, **settings}, stdout=log, stderr=log
-        )
-    while server.poll() is None:
-        try:
-            socket.create_connection(("127.0.0.1", PORT)).close()
-            return server
-        except ConnectionRefusedError:
-            time.sleep(0.05)
-    raise AssertionError("the server didn't start")
-
-
 def call(token, method, path, body=None, status=200):
     """Returns the body of the response, which has to have this status."""
     headers = {"Authorization": f"Bearer {token}"} if token else {}
@@ -51,13 +36,61 @@ def hire(officer, name, role):
     return log_in(name)
 
 
-def open_ticket(employee):
-    return "/tickets/" + json.loads(call(employee, "POST", "/tickets", status=201))["id"]
+class Desk:
+    """Inside a `with`, this is a running server, and the token of one person in each role."""
 
+    def __init__(self, **settings):
+        self.settings = {**settings, "OFFICER_NAME": "olga", "OFFICER_PASSWORD": "olga password"}
 
-def attach(employee, ticket, file):
-    reply = call(employee, "POST", f"{ticket}/attachments?name=falcon.log", file, 201)
-    return f"{ticket}/attachments/{json.loads(reply)['id']}"
+    def __enter__(self):
+        self.start()
+        try:
+            self.officer = log_in("olga")
+            self.agent = hire(self.officer, "abe", "agent")
+            self.employee = hire(self.officer, "eve", "employee")
+        except BaseException:
+            self.kill()
+            raise
+        return self
+
+    def __exit__(self, *_):
+        self.kill()
+
+    def start(self):
+        with open("server.log", "ab") as log:
+            self.server = subprocess.Popen(
+                [os.environ["PROGRAM"]], env={**os.environ, **self.settings}, stdout=log, stderr=log
+            )
+        while self.server.poll() is None:
+            try:
+                socket.create_connection(("127.0.0.1", PORT)).close()
+                return
+            except ConnectionRefusedError:
+                time.sleep(0.05)
+        raise AssertionError("the server didn't start")
+
+    def kill(self):
+        self.server.kill()
+        self.server.wait()
+
+    def crash_and_restart(self):
+        self.kill()
+        self.start()
+
+    def stop(self):
+        self.server.terminate()
+        assert self.server.wait(30) == 0, "the server didn't stop cleanly"
+
+    def logged(self):
+        with open("server.log", "rb") as log:
+            return log.read()
+
+    def open_ticket(self):
+        return "/tickets/" + json.loads(call(self.employee, "POST", "/tickets", status=201))["id"]
+
+    def attach(self, ticket, file):
+        reply = call(self.employee, "POST", f"{ticket}/attachments?name=falcon.log", file, 201)
+        return f"{ticket}/attachments/{json.loads(reply)['id']}"
 
 
 def overlapping(kinds, count):

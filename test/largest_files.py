@@ -5,7 +5,7 @@ import random
 import re
 from concurrent.futures import ThreadPoolExecutor
 
-from desk import LARGEST, attach, call, hire, log_in, open_ticket, start
+from desk import LARGEST, Desk, call
 
 STAND_IN = re.compile(rb"\[(?:EMAIL|IP|MAC|SECRET|TERM)-\d+\]")
 
@@ -30,15 +30,14 @@ def make_log(seed):
     return bytes(log + padding), bytes(outline + padding), values
 
 
-def check_full_ticket():
-    global server
-    ticket = open_ticket(employee)
+def check_full_ticket(desk):
+    ticket = desk.open_ticket()
     logs = [make_log(seed) for seed in range(4)]
-    files = [attach(employee, ticket, log) for log, _, _ in logs]
-    call(employee, "POST", f"{ticket}/attachments?name=a", b"a", 409)
-    call(officer, "POST", "/terms", {"term": "Falcon"}, 201)
+    files = [desk.attach(ticket, log) for log, _, _ in logs]
+    call(desk.employee, "POST", f"{ticket}/attachments?name=a", b"a", 409)
+    call(desk.officer, "POST", "/terms", {"term": "Falcon"}, 201)
     with ThreadPoolExecutor(4) as pool:
-        copies = list(pool.map(lambda file: call(agent, "GET", file), files))
+        copies = list(pool.map(lambda file: call(desk.agent, "GET", file), files))
 
     pairs = set()
     for copy, (_, outline, values) in zip(copies, logs):
@@ -46,33 +45,31 @@ def check_full_ticket():
         pairs.update(zip(values, STAND_IN.findall(copy)))
     assert len(pairs) == len({value for value, _ in pairs}) == len({name for _, name in pairs})
 
-    server.kill()
-    server.wait()
-    server = start()
-    assert call(agent, "GET", files[3]) == copies[3]
-    assert call(officer, "GET", files[0] + "/original") == logs[0][0]
-    assert b"falcon" not in call(agent, "GET", f"{ticket}/attachments")
-    call(officer, "DELETE", ticket, status=204)
+    desk.crash_and_restart()
+    assert call(desk.agent, "GET", files[3]) == copies[3]
+    assert call(desk.officer, "GET", files[0] + "/original") == logs[0][0]
+    assert b"falcon" not in call(desk.agent, "GET", f"{ticket}/attachments")
+    call(desk.officer, "DELETE", ticket, status=204)
 
 
-def check_json_logs():
+def check_json_logs(desk):
     """The largest container's log, and the JSON string that has the most secrets."""
-    ticket = open_ticket(employee)
+    ticket = desk.open_ticket()
     line = rb'{"log":"to \u003c%s\u003e\ntoken=%s\n","stream":"stdout"}' + b"\n"
     count = LARGEST // len(line % (b"ann@example.com", b"12345678"))
     log = b"".join(line % (b"ann@example.com", b"%08x" % n) for n in range(count))
     copy = b"".join(line % (b"[EMAIL-2]", b"[SECRET-%d]" % (n + 3)) for n in range(count))
-    assert call(agent, "GET", attach(employee, ticket, log)) == copy
-    call(employee, "DELETE", ticket, status=204)
+    assert call(desk.agent, "GET", desk.attach(ticket, log)) == copy
+    call(desk.employee, "DELETE", ticket, status=204)
 
-    ticket, count = open_ticket(employee), (LARGEST - 2) // 12
+    ticket, count = desk.open_ticket(), (LARGEST - 2) // 12
     string = b'"' + b"".join(rb"\npw=%05x\/" % n for n in range(count)) + b'"'
-    file = attach(employee, ticket, string)
-    assert call(agent, "GET", file).endswith(rb'\npw=[SECRET-%d]"' % (count + 1))
-    call(employee, "DELETE", ticket, status=204)
+    file = desk.attach(ticket, string)
+    assert call(desk.agent, "GET", file).endswith(rb'\npw=[SECRET-%d]"' % (count + 1))
+    call(desk.employee, "DELETE", ticket, status=204)
 
 
-def check_repetitive_files():
+def check_repetitive_files(desk):
     """Each of these would outlast the server's time limit if a scanner took quadratic time."""
     units = [
         b"a", b"a@", b"1.", b"a:", b"\\", b" ", b"pwd=", b'pwd="', b"pwd=[[", b"pwd:\n ", b"<pwd>",
@@ -84,25 +81,17 @@ def check_repetitive_files():
     files = [unit * (LARGEST // len(unit)) for unit in units]
     files += [b'"' + unit * ((LARGEST - 1) // len(unit)) for unit in in_string]
     for file in files:
-        ticket = open_ticket(employee)
-        call(agent, "GET", attach(employee, ticket, file))
-        call(employee, "DELETE", ticket, status=204)
+        ticket = desk.open_ticket()
+        call(desk.agent, "GET", desk.attach(ticket, file))
+        call(desk.employee, "DELETE", ticket, status=204)
 
 
-server = start()
-try:
-    officer = log_in("olga")
-    agent, employee = hire(officer, "abe", "agent"), hire(officer, "eve", "employee")
-    check_full_ticket()
-    check_json_logs()
-    check_repetitive_files()
+with Desk() as desk:
+    check_full_ticket(desk)
+    check_json_logs(desk)
+    check_repetitive_files(desk)
 
-    server.terminate()
-    assert server.wait(30) == 0, "the server didn't stop cleanly"
-    with open("server.log", "rb") as log:
-        logged = log.read().lower()
+    desk.stop()
+    logged = desk.logged().lower()
     assert b"original fetched" in logged
     assert b"falcon" not in logged and b"example.com" not in logged, "a value was logged"
-finally:
-    server.kill()
-    server.wait()
