@@ -33,7 +33,8 @@ pub fn are_neighbors(text: [u8], first: Name, second: Name) -> Bool {
     and setting_names.is_sensitive(first.word)
 }
 
-// Returns whether a word stands where XML has a pair's name.
+// Returns whether a word stands where XML has a pair's name. If that's an attribute, the value is
+// its element's text, and otherwise it's the next element's.
 pub fn may_be_xml_name(text: [u8], name: Name) -> Bool {
   is_attribute(text, name.start) or text[name.end..].starts_with("</")
 }

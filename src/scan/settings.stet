@@ -1,5 +1,5 @@
 // Finds the values of sensitive settings, in settings files, JSON, headers, URLs and logs' lines.
-// Each syntax's module says where a value begins, and setting_values.stet reads it.
+// The syntaxes have modules of their own, and this asks each of them.
 import ../spans { Span }
 import ./assignments
 import ./characters { masked }

@@ -10,6 +10,7 @@ import ../yaml { block_marks, Entry }
 import ./fields { Fields }
 
 // The keys are looked for in the text's `outline`, and their values are read as any setting's are.
+// A key may come before its name, so the walk over names in settings.stet can't read them.
 pub fn find(text: [u8], outline: [u8]) -> List<Span> {
   var reader = ValueReader(), line = Line(text, 0)
   for at in find_secret_keys(outline) {
