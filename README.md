@@ -22,25 +22,26 @@ Then run this in another shell. It adds an employee and an agent, attaches a log
     login() { curl -s $url/login --json "{\"name\": \"$1\", \"password\": \"a long password\"}" | field token; }
 
     officer="Authorization: Bearer $(login olga)"
-    curl $url/people -H "$officer" --json '{"name": "eve", "password": "a long password", "role": "employee"}'
-    curl $url/people -H "$officer" --json '{"name": "abe", "password": "a long password", "role": "agent"}'
+    add() { curl -fsS -o /dev/null $url/$1 -H "$officer" --json "$2"; }
+    add people '{"name": "eve", "password": "a long password", "role": "employee"}'
+    add people '{"name": "abe", "password": "a long password", "role": "agent"}'
     employee="Authorization: Bearer $(login eve)"
     agent="Authorization: Bearer $(login abe)"
 
     ticket=$url/tickets/$(curl -s -X POST $url/tickets -H "$employee" | field id)
     file=$ticket/attachments/$(printf 'password=hunter2\nann@example.com sent hunter2 to Falcon at 10.0.0.1\n' |
       curl -s "$ticket/attachments?name=app.log" -H "$employee" --data-binary @- | field id)
-    curl $url/terms -H "$officer" --json '{"term": "falcon"}'
-    curl $file -H "$agent"
+    add terms '{"term": "falcon"}'
+    curl -s $file -H "$agent"
 
-The last command prints:
+It prints:
 
     password=[SECRET-1]
     [EMAIL-2] sent [SECRET-1] to [TERM-3] at [IP-4]
 
 ## What's proved, and what's tested
 
-In short, it's proved that a copy hides each value that was found and changes nothing else, that stand-ins match values, and that only an officer gets an original. **That the scanners find every password and address isn't proved, and they do miss some.**
+In short, it's proved that a copy hides each value that was found, unless an officer lets it show, and keeps every other byte. It's also proved that stand-ins match values, and that only an officer gets an original. **That the scanners find every password and address isn't proved, and they do miss some.**
 
 The proofs are about calls that return, and take the store's word for what it saves. They share three gaps, which are only tested:
 - **Finding the values.** Nothing proves that the scanners find a password or an address, or all of it, or the same bytes in each syntax. [The scanners' limits](#the-scanners-limits) include cases where they don't.
@@ -122,7 +123,7 @@ A ticket's copies are made one at a time, and tickets of 64 MiB in all are worke
 
 ## Removing a file
 
-A removal deletes the file's name and its original, and leaves the other files' copies as they were. For that, **some of its values stay in the store until the ticket is deleted:** its followed secrets, and whatever it was given stand-ins for. Agents can't see those, but an officer can still look up a stand-in, whose value may be much of the file. The file also counts toward the limits until then.
+A removal deletes the file's name and its original, and leaves the other files' copies as they were. For that, **some of its values stay in the store until the ticket is deleted:** its followed secrets, and whatever it was given stand-ins for. Agents can't see those, but an officer can still look up a stand-in, whose value may be much of the file. The file also counts toward its ticket's limits and its employee's until then.
 
 A file that's scanned again for each copy, as an earlier release's may be, gets a last scan as it's removed. That takes about a second for 8 MiB, and waits for memory as a copy does. Later scanners can't find more in a removed file.
 
